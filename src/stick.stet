@@ -1,0 +1,48 @@
+// A memory stick, which carries receipts and changes.
+import ./lessons { Change }
+import ./power { Power }
+import ./receipts { Receipt }
+
+pub type Stick {
+  pub readonly capacity: Size,
+  pub readonly receipts: List<Receipt> = [],
+  pub readonly changes: List<Frozen<Change>> = [],
+}
+  // A stick's contents never exceed its capacity.
+  claim @receipts.sum(receipt => receipt.size) + @changes.sum(change => change.size) <= @capacity
+
+pub fn Stick.blank(capacity: Size) -> Stick { Stick { capacity } }
+
+pub fn Stick.used(self) -> Size {
+  @receipts.sum(receipt => receipt.size) + @changes.sum(change => change.size)
+}
+
+// Replaces the contents, or leaves a part of the new ones if the power fails. The first write
+// erases all that isn't staying, so there's room for each write after it.
+pub fn Stick.rewrite(edit self, receipts: [Receipt], changes: [Frozen<Change>], edit power: Power) {
+  proved require receipts.sum(receipt => receipt.size) + changes.sum(change => change.size)
+    <= @capacity
+  claim @capacity == old @capacity
+  claim if power is not :out {
+    identical(@receipts[..], receipts) and identical(@changes[..], changes)
+  }
+
+  claim every receipt in @receipts { receipts.has(receipt) or (old @receipts).has(receipt) }
+
+  if not power.spend() { return }
+  aboard = Set.of(@changes.map(change => change.id))
+  var written_receipts = List<Receipt>(), written_changes = List<Frozen<Change>>()
+  for at, receipt in receipts {
+    invariant written_receipts.sum(each => each.size) <= receipts[..at].sum(each => each.size)
+
+    if power.spend() { written_receipts.push(receipt) }
+  }
+
+  for at, change in changes {
+    invariant written_changes.sum(each => each.size) <= changes[..at].sum(each => each.size)
+
+    if aboard.has(change.id) or power.spend() { written_changes.push(change) }
+  }
+
+  self = Stick { capacity: @capacity, receipts: written_receipts, changes: written_changes }
+}
