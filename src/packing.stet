@@ -1,0 +1,100 @@
+// Chooses what goes on a stick when there isn't room for everything.
+import ./lessons { Change }
+import ./receipts { Receipt }
+
+// How badly a stop needs a change, as far as the loading school knows.
+pub table Need | rank: Int {
+  spare        | 0  // It wrote the change, or its receipt lists it.
+  unheard      | 1  // No receipt has come from it.
+  lacked       | 2  // Its newest receipt doesn't list the change.
+}
+
+pub data Candidate {
+  change: Frozen<Change>,
+  need: Need,        // The greatest among the remaining stops.
+  turns: Size,       // How many turns the change has had for the least served stop that needs it.
+  is_current: Bool,  // False if a later version has replaced it.
+}
+
+pub data Load {
+  receipts: List<Receipt>,
+  changes: List<Candidate>,
+  // The first needed change that the stick could hold. It has had a turn, even if it's left behind.
+  leader: Candidate?,
+}
+
+pub spec fn receipt_bytes(receipts: [Receipt]) -> Int { receipts.sum(receipt => receipt.size) }
+
+// The bytes of the changes that are needed at least as badly as `need` says.
+pub spec fn bytes_from(changes: [Candidate], need: Need) -> Int {
+  changes.sum(each => if each.need.rank >= need.rank { each.change.size } else { 0 })
+}
+
+// `receipts` are in order of preference. Changes that are needed equally take turns, so they all
+// get out in the end, even if no receipt ever comes back. Ties go to the earlier candidate.
+pub fn pack(capacity: Size, receipts: [Receipt], candidates: [Candidate]) -> Load {
+  claim receipt_bytes(result.receipts) + result.changes.sum(each => each.change.size) <= capacity
+  claim every receipt in result.receipts { receipts.has(receipt) }
+  claim every chosen in result.changes { candidates.has(chosen) }
+
+  // A change is left behind only if it wouldn't fit even with every less needed one taken off.
+  claim every each in candidates {
+    result.changes.has(each)
+      or receipt_bytes(result.receipts) + bytes_from(result.changes, each.need) + each.change.size
+        > capacity
+  }
+
+  ranked = candidates.sorted_by(each => (-each.need.rank, each.turns, not each.is_current))
+  leader: Candidate? =
+    ranked.first_where(each => each.need != :spare and each.change.size <= capacity)
+  chosen_receipts = fit_receipts(receipts, room_for_receipts(capacity, leader))
+  room = capacity - chosen_receipts.sum(receipt => receipt.size)
+  Load { receipts: chosen_receipts, changes: fit_changes(ranked, room), leader }
+}
+
+// Receipts are small, and go on first. But on a tight stick they could keep a change off for ever,
+// or it them, so on every other one of the leader's turns they have to leave room.
+fn room_for_receipts(capacity: Size, leader: Candidate?) -> Size {
+  claim result <= capacity
+
+  if leader is some(first) and first.turns % 2 == 0 {
+    return min(capacity / 2, capacity - first.change.size)
+  }
+
+  capacity
+}
+
+fn fit_receipts(receipts: [Receipt], room: Size) -> List<Receipt> {
+  claim receipt_bytes(result) <= room
+  claim every receipt in result { receipts.has(receipt) }
+
+  var chosen = List<Receipt>(), left = room
+  for receipt in receipts {
+    if receipt.size > left { continue }
+    left -= receipt.size
+    chosen.push(receipt)
+  }
+
+  chosen
+}
+
+fn fit_changes(ranked: [Candidate], room: Size) -> List<Candidate> {
+  proved require every i in 0..ranked.size {
+    every j in 0..i { ranked[j].need.rank >= ranked[i].need.rank }
+  }
+
+  claim result.sum(each => each.change.size) <= room
+  claim every chosen in result { ranked.has(chosen) }
+  claim every each in ranked {
+    result.has(each) or bytes_from(result, each.need) + each.change.size > room
+  }
+
+  var chosen = List<Candidate>(), left = room
+  for candidate in ranked {
+    if candidate.change.size > left { continue }
+    left -= candidate.change.size
+    chosen.push(candidate)
+  }
+
+  chosen
+}
