@@ -1,8 +1,9 @@
 // The rules that each school's computer follows. It sees only its own disk, the stick that's
 // plugged in, and the stops that the technician says are still to come.
 import ./lessons { Change, ChangeId, Collection, SchoolId }
+import ./packing { Candidate, Load, Need, bytes_from, pack, receipt_bytes }
 import ./power { Power }
-import ./receipts { Receipt }
+import ./receipts { Receipt, issue }
 import ./stick { Stick }
 
 // All of this is on the disk, and each change to it follows a `power.spend()`. Nothing is kept only
@@ -12,6 +13,10 @@ pub type School {
   pub readonly collection: Collection,
   pub readonly receipts: Map<SchoolId, Receipt> = Map(),  // The newest from each other school.
   edit_count: Size = 0,
+  // How many turns each change and each school's receipt has had on sticks bound for a stop. These
+  // only order things that are needed equally, and never stand for a delivery.
+  change_turns: Map<(SchoolId, ChangeId), Size> = Map(),
+  receipt_turns: Map<(SchoolId?, SchoolId), Size> = Map(),
 }
   claim every school, receipt in @receipts { receipt.school == school }
 
@@ -79,4 +84,130 @@ fn School.is_news(self, receipt: Receipt) -> Bool {
   if receipt.school == @id { return false }
   known = @receipts.get(receipt.school) else return true
   receipt.is_newer_than(known)
+}
+
+// Fills the stick for the remaining `stops`. Returns the load, or none if the power failed, and
+// then the stick may hold only a part of it.
+pub fn School.load(edit self, edit stick: Stick, stops: [SchoolId], edit power: Power) -> Load? {
+  // Loading marks nothing as received.
+  claim @id == old @id and identical(@collection, old @collection)
+  claim identical(@receipts, old @receipts)
+  claim stick.capacity == old stick.capacity
+  claim every receipt in stick.receipts {
+    (old stick.receipts).has(receipt) or (old self).can_vouch(receipt)
+  }
+
+  // A needed change is left behind only if it wouldn't fit with every less needed one taken off.
+  claim (result is none) == (power is :out)
+  claim if result is not none {
+    every id, change in @collection.changes {
+      spec rank = rank_of(@receipts, stops, id)
+      rank == 0
+        or stick.changes.has(change)
+        or receipt_bytes(stick.receipts)
+            + bytes_at_rank(@receipts, stops, stick.changes, rank)
+            + change.size
+          > stick.capacity
+    }
+  }
+
+  load = pack(stick.capacity, @receipts_to_send(stops), @candidates(stick, stops))
+  if not power.spend() { return none }
+  @count_turns(load, stops)
+  stick.rewrite(load.receipts, load.changes.map(each => each.change), edit power)
+  if power is :out { none } else { load }
+}
+
+// A school vouches only for what's on its own disk, or in another school's receipt that it has
+// read.
+pub spec fn School.can_vouch(self, receipt: Receipt) -> Bool {
+  every id: ChangeId {
+    if receipt.lists(id) {
+      @has_receipt(receipt.school, id) or (receipt.school == @id and @has(id))
+    }
+  }
+}
+
+// This is 2 if a stop is known to lack the change, 1 if one may lack it, and 0 if they all have it.
+spec fn rank_of(receipts: Map<SchoolId, Receipt>, stops: [SchoolId], id: ChangeId) -> Int {
+  if any stop in stops {
+    stop != id.author and receipts.has(stop) and not receipts[stop].ids.has(id)
+  } {
+    return 2
+  }
+
+  if any stop in stops { stop != id.author and not receipts.has(stop) } { 1 } else { 0 }
+}
+
+spec fn bytes_at_rank(
+  receipts: Map<SchoolId, Receipt>,
+  stops: [SchoolId],
+  changes: [Frozen<Change>],
+  rank: Int,
+) -> Int {
+  changes.sum(change => if rank_of(receipts, stops, change.id) >= rank { change.size } else { 0 })
+}
+
+pub fn School.need_at(self, stop: SchoolId, id: ChangeId) -> Need {
+  if stop == id.author { return :spare }
+  receipt = @receipts.get(stop) else return :unheard
+  if receipt.lists(id) { :spare } else { :lacked }
+}
+
+fn School.greatest_need(self, stops: [SchoolId], id: ChangeId) -> Need {
+  claim result.rank == rank_of(@receipts, stops, id)
+
+  if stops.any(stop => @need_at(stop, id) == :lacked) { return :lacked }
+  if stops.any(stop => @need_at(stop, id) == :unheard) { :unheard } else { :spare }
+}
+
+// Every change that a stop may need, oldest first, and the spare ones that are already on the
+// stick.
+fn School.candidates(self, stick: Stick, stops: [SchoolId]) -> List<Candidate> {
+  claim every each in result { each.need.rank == rank_of(@receipts, stops, each.change.id) }
+  claim every id, change in @collection.changes {
+    rank_of(@receipts, stops, id) == 0 or any each in result { identical(each.change, change) }
+  }
+
+  aboard = Set.of(stick.changes.map(change => change.id))
+  var candidates = List<Candidate>()
+  for id, change in @collection.changes {
+    need = @greatest_need(stops, id)
+    if need == :spare and not aboard.has(id) { continue }
+    turns = @fewest_turns(stops, id)
+    candidates.push(Candidate { change, need, turns, is_current: @collection.is_current(change) })
+  }
+
+  candidates
+}
+
+pub fn School.stops_in_need(self, stops: [SchoolId], id: ChangeId) -> List<SchoolId> {
+  stops.filter(stop => @need_at(stop, id) != :spare)
+}
+
+fn School.fewest_turns(self, stops: [SchoolId], id: ChangeId) -> Size {
+  @stops_in_need(stops, id).map(stop => @change_turns.get((stop, id)) else 0).min() else 0
+}
+
+// A fresh receipt of this school's, and then the others', unless some have had fewer turns.
+fn School.receipts_to_send(self, stops: [SchoolId]) -> List<Receipt> {
+  claim every receipt in result { @can_vouch(receipt) }
+
+  all = [issue(@id, @collection.changes.keys())] + @receipts.values()
+  all.sorted_by(receipt => @receipt_turns.get((stops.first(), receipt.school)) else 0)
+}
+
+fn School.count_turns(edit self, load: Load, stops: [SchoolId]) {
+  claim @id == old @id and identical(@collection, old @collection)
+  claim identical(@receipts, old @receipts)
+
+  var ids = load.changes.map(each => each.change.id)
+  if load.leader is some(leader) { ids.push_unique(leader.change.id) }
+  for id in ids {
+    for stop in @stops_in_need(stops, id) { @change_turns.get_or_insert((stop, id), 0) += 1 }
+  }
+
+  for receipt in load.receipts {
+    @receipt_turns.get_or_insert((stops.first(), receipt.school), 0) += 1
+  }
 }

@@ -42,3 +42,66 @@ test "a late receipt doesn't undo a newer one" {
   expect school.take_in(stick_with([issue(lira, [])])) == News {}
   expect school.has_receipt(lira, id) and not school.has_receipt(soroti, id)
 }
+
+// Loads the stick, and returns the lessons on it.
+fn School.send(edit self, edit stick: Stick, stops: [SchoolId]) -> List<Text> {
+  var mains = Power.steady
+  _ = @load(edit stick, stops, edit mains)
+  stick.changes.map(change => change.lesson)
+}
+
+test "a change is loaded again and again, until the stop's own receipt comes back" {
+  var home = School.new(gulu), away = School.new(lira), stick = Stick.blank(200)
+  id = home.write("maps")
+  for _ in 0..3 {
+    stick = Stick.blank(200)
+    expect home.send(edit stick, [lira]) == ["maps"]
+    expect not home.has_receipt(lira, id)
+  }
+
+  _ = away.take_in(stick)
+  _ = away.send(edit stick, [gulu])
+  _ = home.take_in(stick)
+  expect home.has_receipt(lira, id)
+
+  stick = Stick.blank(200)
+  expect home.send(edit stick, [lira]) == []
+}
+
+test "a change that the remaining stops have stays aboard until its room is needed" {
+  var home = School.new(gulu), stick = Stick.blank(200)
+  id = home.write("maps")
+  _ = home.send(edit stick, [lira])
+  _ = home.take_in(stick_with([issue(lira, [id])]))
+  expect home.send(edit stick, [lira]) == ["maps"]
+
+  _ = home.write("verbs")
+  expect home.send(edit stick, [lira]) == ["verbs"]
+}
+
+test "a stop that's known to lack a change comes before one that's never been heard from" {
+  var home = School.new(gulu), stick = Stick.blank(200)
+  id = home.write("maps")
+  _ = home.write("verbs")
+  _ = home.take_in(stick_with([issue(lira, [id])]))
+  expect home.send(edit stick, [soroti, lira]) == ["verbs"]
+}
+
+test "without receipts, changes take turns for each stop" {
+  var home = School.new(gulu), stick = Stick.blank(200)
+  _ = home.write("maps")
+  _ = home.write("verbs")
+  for lesson in ["maps", "verbs", "maps"] {
+    expect home.send(edit stick, [lira]) == [lesson]
+    expect home.send(edit stick, [soroti]) == [lesson]
+  }
+}
+
+test "receipts take turns when only one fits" {
+  var home = School.new(gulu), stick = Stick.blank(8)
+  _ = home.take_in(stick_with([issue(soroti, [])]))
+  for school in [gulu, soroti, gulu] {
+    _ = home.send(edit stick, [lira])
+    expect stick.receipts.map(receipt => receipt.school) == [school]
+  }
+}
