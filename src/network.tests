@@ -1,0 +1,125 @@
+type Four = Int where 0 <= it < 4
+type Two = Int where 0 <= it < 2
+type Topic = maps | verbs
+type Bytes = Int where 1 <= it <= 120
+type Writes = Int where 0 <= it <= 4
+
+type Step =
+  | write(school: Four, Topic, Bytes, cut: Writes?)
+  | visit(school: Four, stick: Two, stops: List<Four>, cut: Writes?)
+  | lose(stick: Two)
+
+// These are tight: the smaller is just the size of the largest change.
+const capacities: List<Size> = [120, 300]
+
+fn power_for(cut: Writes?) -> Power {
+  if cut is some(writes) { :failing(writes) } else { :steady }
+}
+
+fn Network.visit(
+  edit self,
+  school: SchoolId,
+  stick: StickId,
+  stops: [SchoolId],
+  take power: Power = :steady,
+) {
+  _ = @read(school, stick, edit power)
+  _ = @load(school, stick, stops, edit power)
+}
+
+// Returns the network after the steps, and the changes that were saved.
+fn play(steps: [Step], check: fn(Network, Network) = no_check) -> (Network, List<ChangeId>) {
+  var network = Network.new(4, capacities), saved = List<ChangeId>()
+  for step in steps {
+    before = copy network
+    match step {
+      :write(school, topic, size, cut) => {
+        var power = power_for(cut)
+        if network.edit_lesson(school, topic.name, size, edit power) is some(id) { saved.push(id) }
+      }
+      :visit(school, stick, stops, cut) =>
+        network.visit(school, stick, stops.map(stop => Size(stop)), power_for(cut))
+      :lose(stick) => network.lose(stick)
+    }
+
+    check(before, network)
+  }
+
+  (network, saved)
+}
+
+fn no_check(_before: Network, _after: Network) {}
+
+test "no number is used twice, and no receipt is forgotten" (steps: List<Step>) {
+  (_, saved) = play(steps, (before, after) => {
+    for school in before.schools {
+      for other, receipt in school.receipts {
+        for id in receipt.ids { expect after.schools[school.id].has_receipt(other, id) }
+      }
+    }
+  })
+
+  expect Set.of(saved).size == saved.size
+}
+
+test "reading a stick twice is the same as reading it once" (
+  steps: List<Step>,
+  school: Four,
+  stick: Two,
+) {
+  var network = play(steps).0, mains = Power.steady
+  _ = network.read(school, stick, edit mains)
+  once = copy network
+  expect network.read(school, stick, edit mains) == News {}
+  expect network == once
+}
+
+test "after any mishaps, one tight stick going round brings everything to everyone" (
+  steps: List<Step>,
+) {
+  (start, saved) = play(steps)
+  var network = start
+  for _ in 0..10 * (saved.size + 4) {
+    for school in 0..4 {
+      network.visit(school, 0, List.filled_by(3, ahead => Size((school + ahead + 1) % 4)))
+    }
+  }
+
+  for school in network.schools {
+    expect saved.all(id => school.has(id))
+    for topic in Topic.all {
+      expect school.collection.versions(topic.name)
+        == network.schools[0].collection.versions(topic.name)
+    }
+  }
+}
+
+test "everything gets down a one-way road, though no receipt ever comes back" (sizes: List<Bytes>) {
+  var network = play(sizes.map(size => Step.write(0, :maps, size, none))).0
+  for _ in 0..4 * sizes.size {
+    network.lose(0)
+    network.visit(0, 0, [1, 2])
+    network.visit(1, 0, [2])
+    network.visit(2, 0, [])
+  }
+
+  expect network.schools[2].collection.changes.size == sizes.size
+  expect network.schools[0].receipts.is_empty()
+}
+
+test "receipts come home secondhand, and then nothing more is sent" (sizes: List<Bytes>) {
+  (start, saved) = play(sizes.map(size => Step.write(0, :maps, size, none)))
+  var network = start
+  for _ in 0..6 * (sizes.size + 2) {
+    network.visit(0, 0, [1, 2])
+    network.visit(1, 0, [2, 0])
+    network.visit(2, 0, [0])
+  }
+
+  expect saved.all(
+    id => network.schools[0].has_receipt(1, id) and network.schools[0].has_receipt(2, id)
+  )
+  network.lose(0)
+  network.visit(0, 0, [1, 2])
+  expect network.sticks[0].changes.is_empty()
+}
