@@ -1,0 +1,61 @@
+const declarations = "school Gulu\nschool Lira\nstick red 4MB\n"
+
+test "every kind of line is read" {
+  actions = """
+    day 1 edit Lira maps 300KB  # A comment.
+
+    day 2 trip red Gulu Lira Gulu
+    day 3 delay red 4
+    day 4 reread red
+    day 5 lose red
+    day 6 cut Gulu
+    day 7 cut Lira after 2
+    """
+  red = StickPlan {
+    name: "red",
+    capacity: 4_000_000,
+    trips: [Trip { day: 2, stops: [0, 1, 0] }],
+    mishaps: [
+      Mishap { day: 3, kind: :delayed(4) },
+      Mishap { day: 4, kind: :read_twice },
+      Mishap { day: 5, kind: :lost },
+    ],
+  }
+
+  expect parse(declarations + actions) == Plan {
+    schools: ["Gulu", "Lira"],
+    sticks: [red],
+    edits: [Edit { day: 1, school: 1, lesson: "maps", size: 300_000 }],
+    cuts: [Cut { day: 6, school: 0, writes: 0 }, Cut { day: 7, school: 1, writes: 2 }],
+  }
+}
+
+test "a file from Notepad is read" {
+  expect parse("\u{feff}school Gulu\r\n\r\n") == Plan { schools: ["Gulu"] }
+}
+
+fn mistake_in(line: Str) -> Text {
+  _ = parse(declarations + line) catch mistake {
+    expect mistake.line_number == 4
+    return mistake.message
+  }
+
+  "no mistake"
+}
+
+test "a mistake is explained, with its line" {
+  expect mistake_in("school Gulu") == "Gulu is declared twice"
+  expect mistake_in("stick red 1B") == "red is declared twice"
+  expect mistake_in("school St Mary") == "expected school NAME"
+  expect mistake_in("school \u{1b}[2J") == "this isn't plain UTF-8 text"
+  expect mistake_in("stick blue 4") == "4 isn't a size in range, such as 500B, 300KB, 4MB or 2GB"
+  expect mistake_in("day 0 lose red") == "0 isn't a number from 1 to 4,294,967,295"
+  expect mistake_in("day 1 delay red -1") == "-1 isn't a number from 1 to 4,294,967,295"
+  expect mistake_in("day 1 lose blue") == "no stick called blue is declared above"
+  expect mistake_in("day 1 trip red Gulu Arua") == "no school called Arua is declared above"
+  expect mistake_in("day 1 trip red") == "expected day N trip STICK SCHOOL..."
+  expect mistake_in("day 1 cut Gulu after -1") == "-1 isn't a number of writes"
+  expect mistake_in(each("day", "day 1", "day 1 fly red", "hello"))
+    == "expected school, stick, or day N and then edit, trip, lose, delay, reread or cut"
+  expect parse([0xff]) fails Mistake { line_number: 1, .. }
+}
