@@ -19,6 +19,7 @@ pub data Candidate {
 pub data Load {
   receipts: List<Receipt>,
   changes: List<Candidate>,
+  left_behind: List<Candidate>,
   // The first needed change that the stick could hold. It has had a turn, even if it's left behind.
   leader: Candidate?,
 }
@@ -49,7 +50,10 @@ pub fn pack(capacity: Size, receipts: [Receipt], candidates: [Candidate]) -> Loa
     ranked.first_where(each => each.need != :spare and each.change.size <= capacity)
   chosen_receipts = fit_receipts(receipts, room_for_receipts(capacity, leader))
   room = capacity - chosen_receipts.sum(receipt => receipt.size)
-  Load { receipts: chosen_receipts, changes: fit_changes(ranked, room), leader }
+  changes = fit_changes(ranked, room)
+  chosen_ids = Set.of(changes.map(each => each.change.id))
+  left_behind = ranked.filter(each => not chosen_ids.has(each.change.id))
+  Load { receipts: chosen_receipts, changes, left_behind, leader }
 }
 
 // Receipts are small, and go on first. But on a tight stick they could keep a change off for ever,

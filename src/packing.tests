@@ -20,6 +20,7 @@ test "a change that's too large doesn't hold up the rest" {
   load =
     pack(20, [], [candidate(1, 21, :lacked), candidate(2, 15, :lacked), candidate(3, 5, :spare)])
   expect load.numbers() == [2, 3]
+  expect load.left_behind.map(each => each.change.id.number) == [1]
   expect load.leader?.change.id.number == 2
 }
 

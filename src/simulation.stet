@@ -1,0 +1,90 @@
+// Plays a plan's events on the network.
+import ./diary
+import ./lessons { SchoolId }
+import ./network { Network }
+import ./plan { Cut, Edit, Plan }
+import ./power { Power }
+import ./sizes
+import ./timetable { Event, Visit }
+import ./wording { change_name, school_list }
+
+pub type Simulation {
+  plan: read Plan,
+  pub readonly network: Network,
+  today: Int = 0,
+  power: Map<SchoolId, Power> = Map(),  // For today. It's steady at any school that isn't here.
+}
+
+pub fn Simulation.new(plan: Plan) -> Simulation {
+  Simulation {
+    plan,
+    network: Network.new(plan.schools.size, plan.sticks.map(stick => stick.capacity)),
+  }
+}
+
+// Plays the next event of the timetable, and returns what there is to say about it.
+pub fn Simulation.play(edit self, event: Event) -> Text {
+  require event.day >= @today
+
+  if event.day > @today { @power.clear() }
+  @today = event.day
+  story = match event.kind {
+    :cut(cut) => @cut_power(cut)
+    :delay(stick, days) =>
+      "{@plan.sticks[stick].name} is held up for {days.with_noun("day", "days")}"
+    :loss(stick, missed) => {
+      @network.lose(stick)
+      "{@plan.sticks[stick].name} is lost"
+        + if missed.is_empty() { "" } else { ", and misses {school_list(@plan, missed)}" }
+    }
+    :edit_lesson(change) => @edit_lesson(change)
+    :visit(visit) => @visit(visit).join("\n")
+  }
+
+  "Day {event.day}: {story}\n"
+}
+
+fn Simulation.cut_power(edit self, cut: Cut) -> Text {
+  // Of two cuts on one day, the sooner counts.
+  writes = if @power.get(cut.school) is some(:failing(left)) {
+    min(left, cut.writes)
+  } else {
+    cut.writes
+  }
+
+  @power[cut.school] = :failing(writes)
+  supply = if writes == 0 { "no power" } else { "power for {writes.with_noun("write", "writes")}" }
+  "{@plan.schools[cut.school]} has {supply}"
+}
+
+fn Simulation.edit_lesson(edit self, change: Edit) -> Text {
+  edit power = @power.get_or_insert(change.school, :steady)
+  saved = @network.edit_lesson(change.school, change.lesson, change.size, edit power)
+  what = "{@plan.schools[change.school]} edits {change.lesson}"
+  id = saved else return "{what}, but has no power to save it"
+  "{what}, as {change_name(@plan, id)} ({sizes.show(change.size)})"
+}
+
+fn Simulation.visit(edit self, visit: Visit) -> List<Text> {
+  edit power = @power.get_or_insert(visit.school, :steady)
+  var lines: List<Text> = [diary.arrival(@plan, visit)]
+  found = @network.read(visit.school, visit.stick, edit power)
+  lines.push("  read: {diary.news(@plan, found)}")
+  if visit.is_read_twice {
+    found_again = @network.read(visit.school, visit.stick, edit power)
+    lines.push("  read again: {diary.news(@plan, found_again)}")
+  }
+
+  load = @network.load(visit.school, visit.stick, visit.remaining, edit power)
+  if load is none {
+    lines.push("  the power is out, and the stick leaves as it is")
+  }
+
+  stick = @network.sticks[visit.stick]
+  lines.append(diary.contents(@plan, @network.schools[visit.school], stick, visit.remaining))
+  if load is some(finished) {
+    lines.append(diary.leftovers(@plan, finished, stick.capacity))
+  }
+
+  lines
+}
