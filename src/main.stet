@@ -6,16 +6,24 @@ import ./plan { Plan }
 import ./simulation { Simulation }
 import ./timetable
 
-// Simulates schools that share lessons on memory sticks, and prints each load.
+// Simulates schools that share lessons on memory sticks, and prints each load and how far every
+// change has spread.
 data Options {
   file: cli.File?,  // the plan, or else standard input
+  summary: Bool,    // print only the closing report
 }
 
 Options is cli.Cli { file as "PLAN" }
 
-fn print_run(schedule: Plan, print: fn([u8]) fails io.Error) {
+fn print_run(schedule: Plan, is_summary: Bool, print: fn([u8]) fails io.Error) {
   var simulation = Simulation.new(schedule)
-  for event in timetable.events(schedule) { print(simulation.play(event)) }
+  for event in timetable.events(schedule) {
+    story = simulation.play(event)
+    if not is_summary { print(story) }
+  }
+
+  if not is_summary { print("\n") }
+  print(simulation.report())
 }
 
 fn report_error(exit_code: u8, message: Str) -> u8 {
@@ -32,7 +40,7 @@ fn main() -> u8 {
     return report_error(1, "line {mistake.line_number}: {mistake.message}")
   }
 
-  io.with_stdout(print => print_run(schedule, print)) catch e {
+  io.with_stdout(print => print_run(schedule, options.summary, print)) catch e {
     return report_error(3, "the output is incomplete: {e.text()}")
   }
 

@@ -49,6 +49,19 @@ test "each load is printed, with its reasons" with scenarios {
         spare: Lira#1
         receipts: Gulu, Lira, Soroti
 
+    How far each change has spread
+      change  lesson  size  day  held by  receipts  spread
+      Gulu#1  maps    600B    1   2 of 3    1 of 2  not at Soroti
+      Gulu#2  film     2KB    1   1 of 3    0 of 2  not at Lira, Soroti
+      Lira#1  verbs   500B    1   3 of 3    0 of 2  everywhere by day 5
+
+    Which versions the schools show
+      maps   Gulu#1  at Gulu, Lira
+      maps   none    at Soroti
+      film   Gulu#2  at Gulu
+      film   none    at Lira, Soroti
+      verbs  Lira#1  everywhere
+
     """
   with_tool(() => { expect output_of(actions) == expected })
 }
@@ -86,8 +99,42 @@ test "mishaps are printed, and a cut lasts only for its day" with scenarios {
         receipts: Gulu, Lira
     Day 5: red is lost, and misses Soroti
 
+    How far each change has spread
+      change  lesson  size  day  held by  receipts  spread
+      Gulu#1  maps    100B    1   2 of 3    0 of 2  not at Soroti
+      Gulu#2  verbs   100B    1   1 of 3    0 of 2  not at Lira, Soroti
+
+    Which versions the schools show
+      maps   Gulu#1  at Gulu, Lira
+      maps   none    at Soroti
+      verbs  Gulu#2  at Gulu
+      verbs  none    at Lira, Soroti
+
     """
   with_tool(() => { expect output_of(actions) == expected })
+}
+
+test "the summary shows edits that crossed" with scenarios {
+  actions = """
+    day 1 edit Gulu maps 100B
+    day 1 edit Lira maps 100B
+    day 2 trip red Gulu Lira Gulu
+    """
+  expected = """
+    How far each change has spread
+      change  lesson  size  day  held by  receipts  spread
+      Gulu#1  maps    100B    1   2 of 3    1 of 2  not at Soroti
+      Lira#1  maps    100B    1   2 of 3    0 of 2  not at Soroti
+
+    Which versions the schools show
+      maps  Gulu#1, Lira#1 (in conflict)  at Gulu, Lira
+      maps  none                          at Soroti
+
+    """
+  with_tool(() => {
+    expect output_of(actions, "--summary") == expected
+    expect output_of("", "--summary") == "No changes were saved.\n"
+  })
 }
 
 test "each exit code" with scenarios {

@@ -1,16 +1,18 @@
 // Plays a plan's events on the network.
 import ./diary
-import ./lessons { SchoolId }
+import ./lessons { ChangeId, SchoolId }
 import ./network { Network }
 import ./plan { Cut, Edit, Plan }
 import ./power { Power }
 import ./sizes
+import ./spread { Dates }
 import ./timetable { Event, Visit }
 import ./wording { change_name, school_list }
 
 pub type Simulation {
   plan: read Plan,
-  pub readonly network: Network,
+  network: Network,
+  dates: Map<ChangeId, Dates> = Map(),
   today: Int = 0,
   power: Map<SchoolId, Power> = Map(),  // For today. It's steady at any school that isn't here.
 }
@@ -44,6 +46,8 @@ pub fn Simulation.play(edit self, event: Event) -> Text {
   "Day {event.day}: {story}\n"
 }
 
+pub fn Simulation.report(self) -> Text { spread.report(@plan, @network.schools, @dates) }
+
 fn Simulation.cut_power(edit self, cut: Cut) -> Text {
   // Of two cuts on one day, the sooner counts.
   writes = if @power.get(cut.school) is some(:failing(left)) {
@@ -62,6 +66,7 @@ fn Simulation.edit_lesson(edit self, change: Edit) -> Text {
   saved = @network.edit_lesson(change.school, change.lesson, change.size, edit power)
   what = "{@plan.schools[change.school]} edits {change.lesson}"
   id = saved else return "{what}, but has no power to save it"
+  @dates[id] = Dates { written: @today, last_arrival: @today }
   "{what}, as {change_name(@plan, id)} ({sizes.show(change.size)})"
 }
 
@@ -69,6 +74,7 @@ fn Simulation.visit(edit self, visit: Visit) -> List<Text> {
   edit power = @power.get_or_insert(visit.school, :steady)
   var lines: List<Text> = [diary.arrival(@plan, visit)]
   found = @network.read(visit.school, visit.stick, edit power)
+  for id in found.changes { @dates[id].last_arrival = @today }
   lines.push("  read: {diary.news(@plan, found)}")
   if visit.is_read_twice {
     found_again = @network.read(visit.school, visit.stick, edit power)

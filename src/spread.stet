@@ -1,0 +1,72 @@
+// The closing report. It sees every disk, as no school can, and so sets how far each change has
+// really spread beside what its author has receipts for.
+import unicode
+import ./lessons { Change, ChangeId, SchoolId }
+import ./plan { Plan }
+import ./school { School }
+import ./sizes
+import ./wording { change_list, change_name, school_list }
+
+// The day on which a change was written, and the last on which it reached a new school.
+pub data Dates { written: Int, last_arrival: Int }
+
+pub fn report(plan: Plan, schools: [School], dates: Map<ChangeId, Dates>) -> Text {
+  if dates.is_empty() { return "No changes were saved.\n" }
+  changes = dates.keys().map(id => schools[id.author].collection.changes[id])
+  var rows: List<List<Text>> = [
+    ["change", "lesson", "size", "day", "held by", "receipts", "spread"],
+  ]
+  for change in changes {
+    rows.push(change_row(plan, schools, change, dates[change.id]))
+  }
+
+  var text = "How far each change has spread\n"
+  text += indented(unicode.format_table(rows, [:left, :left, :right, :right, :right, :right]))
+  text += "\nWhich versions the schools show\n"
+  lessons = Set.of(changes.map(change => change.lesson)).keys()
+  text + indented(
+    unicode.format_table(lessons.flat_map(lesson => lesson_rows(plan, schools, lesson)), [])
+  )
+}
+
+fn indented(block: Str) -> Text { block.lines().map(line => "  {line}\n").join("") }
+
+fn change_row(plan: Plan, schools: [School], change: Change, dates: Dates) -> List<Text> {
+  missing = schools.filter_map(school => if school.has(change.id) { none } else { school.id })
+  receipts = schools.count(school => schools[change.id.author].has_receipt(school.id, change.id))
+  [
+    change_name(plan, change.id),
+    change.lesson,
+    sizes.show(change.size),
+    "{dates.written}",
+    "{schools.size - missing.size} of {schools.size}",
+    "{receipts} of {schools.size - 1}",
+    if missing.is_empty() {
+      "everywhere by day {dates.last_arrival}"
+    } else {
+      "not at {school_list(plan, missing)}"
+    },
+  ]
+}
+
+// There's a row for each group of schools that show the same thing.
+fn lesson_rows(plan: Plan, schools: [School], lesson: Str) -> List<List<Text>> {
+  var groups = Map<List<ChangeId>, List<SchoolId>>()
+  for school in schools {
+    groups.get_or_insert(school.collection.versions(lesson), []).push(school.id)
+  }
+
+  var rows = List<List<Text>>()
+  for versions, group in groups {
+    shown = match versions.size {
+      0 => "none"
+      1 => change_list(plan, versions)
+      else => "{change_list(plan, versions)} (in conflict)"
+    }
+
+    places = if group.size == schools.size { "everywhere" } else { "at {school_list(plan, group)}" }
+    rows.push([lesson, shown, places])
+  }
+
+  rows
+}
