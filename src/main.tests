@@ -137,6 +137,26 @@ test "the summary shows edits that crossed" with scenarios {
   })
 }
 
+test "two sticks that meet at one school get everything through a bad year" with scenarios {
+  var actions = "stick blue 700B\n"
+  for day in 1..=4 {
+    for school in ["Gulu", "Lira", "Soroti"] { actions += "day {day} edit {school} maps 300B\n" }
+  }
+
+  for week in 0..52 {
+    actions += "day {1 + week * 7} trip red Gulu Lira Gulu\n"
+    actions += "day {1 + week * 7} trip blue Soroti Lira Soroti\n"
+  }
+
+  seed = each(1..=10)
+  with_tool(() => {
+    output = output_of(actions, "--mishaps 30 --seed {seed}")
+    expect output.contains("is lost") and output.contains("gave way")
+    expect output.count("3 of 3    2 of 2  everywhere by day") == 12
+    expect output.ends_with("  maps  Gulu#4, Lira#4, Soroti#4 (in conflict)  everywhere\n")
+  })
+}
+
 test "each exit code" with scenarios {
   with_tool(() => {
     expect run_command("", input: "day 1 cut Gulu") == CommandResult {
@@ -146,6 +166,7 @@ test "each exit code" with scenarios {
 
     expect run_command("x")
       == CommandResult { exit_code: 2, stderr: "sticks: \"x\": no such file or folder\n" }
+    expect run_command("--mishaps 101").exit_code == 2
     expect run_command("--help").stdout.contains("usage")
   })
 }
