@@ -13,10 +13,12 @@ pub type School {
   pub readonly collection: Collection,
   pub readonly receipts: Map<SchoolId, Receipt> = Map(),  // The newest from each other school.
   edit_count: Size = 0,
-  // How many turns each change and each school's receipt has had on sticks bound for a stop. These
-  // only order things that are needed equally, and never stand for a delivery.
-  change_turns: Map<(SchoolId, ChangeId), Size> = Map(),
-  receipt_turns: Map<(SchoolId?, SchoolId), Size> = Map(),
+  // The rest only orders things that are needed equally, and never stands for a delivery.
+  load_count: Size = 0,
+  change_turns: Map<(SchoolId, ChangeId), Size> = Map(),  // On sticks bound for each stop.
+  // The last load that took each school's receipt to each next stop. A count of turns wouldn't do,
+  // as a school's new receipt would be kept waiting for all the turns that its old ones had.
+  receipt_last_sent: Map<(SchoolId?, SchoolId), Size> = Map(),
 }
   claim every school, receipt in @receipts { receipt.school == school }
 
@@ -189,12 +191,12 @@ fn School.fewest_turns(self, stops: [SchoolId], id: ChangeId) -> Size {
   @stops_in_need(stops, id).map(stop => @change_turns.get((stop, id)) else 0).min() else 0
 }
 
-// A fresh receipt of this school's, and then the others', unless some have had fewer turns.
+// A fresh receipt of this school's, and the others', with the one that has waited longest first.
 fn School.receipts_to_send(self, stops: [SchoolId]) -> List<Receipt> {
   claim every receipt in result { @can_vouch(receipt) }
 
   all = [issue(@id, @collection.changes.keys())] + @receipts.values()
-  all.sorted_by(receipt => @receipt_turns.get((stops.first(), receipt.school)) else 0)
+  all.sorted_by(receipt => @receipt_last_sent.get((stops.first(), receipt.school)) else 0)
 }
 
 fn School.count_turns(edit self, load: Load, stops: [SchoolId]) {
@@ -207,7 +209,8 @@ fn School.count_turns(edit self, load: Load, stops: [SchoolId]) {
     for stop in @stops_in_need(stops, id) { @change_turns.get_or_insert((stop, id), 0) += 1 }
   }
 
+  @load_count += 1
   for receipt in load.receipts {
-    @receipt_turns.get_or_insert((stops.first(), receipt.school), 0) += 1
+    @receipt_last_sent[(stops.first(), receipt.school)] = @load_count
   }
 }

@@ -105,3 +105,14 @@ test "receipts take turns when only one fits" {
     expect stick.receipts.map(receipt => receipt.school) == [school]
   }
 }
+
+test "a receipt that has gone out often doesn't have to wait for a newcomer's to catch up" {
+  var home = School.new(gulu), stick = Stick.blank(8)
+  for _ in 0..50 { _ = home.send(edit stick, [lira]) }
+
+  _ = home.take_in(stick_with([issue(soroti, [])]))
+  for school in [soroti, gulu, soroti] {
+    _ = home.send(edit stick, [lira])
+    expect stick.receipts.map(receipt => receipt.school) == [school]
+  }
+}
