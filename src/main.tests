@@ -49,7 +49,7 @@ test "each load is printed, with its reasons" with scenarios {
         spare: Lira#1
         receipts: Gulu, Lira, Soroti
 
-    How far each change has spread
+    How far each change has spread, and how many receipts for it its author has
       change  lesson  size  day  held by  receipts  spread
       Gulu#1  maps    600B    1   2 of 3    1 of 2  not at Soroti
       Gulu#2  film     2KB    1   1 of 3    0 of 2  not at Lira, Soroti
@@ -87,7 +87,7 @@ test "mishaps are printed, and a cut lasts only for its day" with scenarios {
     Day 2: Lira edits soil, but has no power to save it
     Day 2: red is at Gulu, bound for Lira, Soroti
       read: nothing new
-      the power is out, and the stick leaves as it is
+      the power is out, so the load isn't finished
       load: 120 of 1,000 bytes
         Gulu#1  maps  100B  no word from Lira, Soroti
         receipts: Gulu
@@ -99,7 +99,7 @@ test "mishaps are printed, and a cut lasts only for its day" with scenarios {
         receipts: Gulu, Lira
     Day 5: red is lost, and misses Soroti
 
-    How far each change has spread
+    How far each change has spread, and how many receipts for it its author has
       change  lesson  size  day  held by  receipts  spread
       Gulu#1  maps    100B    1   2 of 3    0 of 2  not at Soroti
       Gulu#2  verbs   100B    1   1 of 3    0 of 2  not at Lira, Soroti
@@ -121,7 +121,7 @@ test "the summary shows edits that crossed" with scenarios {
     day 2 trip red Gulu Lira Gulu
     """
   expected = """
-    How far each change has spread
+    How far each change has spread, and how many receipts for it its author has
       change  lesson  size  day  held by  receipts  spread
       Gulu#1  maps    100B    1   2 of 3    1 of 2  not at Soroti
       Lira#1  maps    100B    1   2 of 3    0 of 2  not at Soroti

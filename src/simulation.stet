@@ -82,9 +82,7 @@ fn Simulation.visit(edit self, visit: Visit) -> List<Text> {
   }
 
   load = @network.load(visit.school, visit.stick, visit.remaining, edit power)
-  if load is none {
-    lines.push("  the power is out, and the stick leaves as it is")
-  }
+  if load is none { lines.push("  the power is out, so the load isn't finished") }
 
   stick = @network.sticks[visit.stick]
   lines.append(diary.contents(@plan, @network.schools[visit.school], stick, visit.remaining))

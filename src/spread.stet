@@ -20,7 +20,7 @@ pub fn report(plan: Plan, schools: [School], dates: Map<ChangeId, Dates>) -> Tex
     rows.push(change_row(plan, schools, change, dates[change.id]))
   }
 
-  var text = "How far each change has spread\n"
+  var text = "How far each change has spread, and how many receipts for it its author has\n"
   text += indented(unicode.format_table(rows, [:left, :left, :right, :right, :right, :right]))
   text += "\nWhich versions the schools show\n"
   lessons = Set.of(changes.map(change => change.lesson)).keys()
