@@ -3,7 +3,10 @@
 ## Open questions about the spec
 - **When is a stop "known to lack" a change?** We say: when its newest receipt here doesn't list the
   change, and it didn't write it. A stop that has sent no receipt isn't known to lack anything, but
-  probably does. So there are three ranks: *lacked*, then *unheard*, then *spare*.
+  probably does. So there are three ranks: *lacked*, then *unheard*, then *spare*. This has a cost. If
+  one stop's receipt is stale and no newer one can ever get back, what it seems to lack may fill the
+  stick for good, and keep off a change that only an unheard stop needs. Ranking *unheard* with
+  *lacked* would end that, but we read the spec as putting a known lack first.
 - **Do receipts count toward a stick's capacity?** We say yes, since they are part of its contents.
 - **What if two schools edit one lesson without knowing of each other?** We keep both versions, side
   by side, until a school that has both edits the lesson again.
@@ -17,4 +20,24 @@
 5. Reading a stick twice, or late, does no harm.
 6. Schools that have the same changes show the same lessons, and no edit is replaced by one whose
    author didn't know of it.
-7. If sticks keep going round, every change that fits on them reaches every school on the way.
+7. If sticks keep going round, and receipts can get back on them, every change that fits on them
+   reaches every school on the way.
+
+## Other rules
+- A receipt takes 8 bytes, and 12 for each run of consecutive changes by one author.
+- Receipts go on before changes, and the one that has waited longest goes first. But on every other
+  turn of the first needed change that fits the stick, they leave room for it, and take at most half.
+- Among changes that are needed equally, the one with the fewest turns for a stop that needs it goes
+  first, then a current version before a replaced one, and then the one that was saved first.
+- A change is never split, so it doesn't travel on a stick that's smaller than it is.
+- Replaced versions still travel, so that every school gets the whole history.
+- A spare change is never newly put on a stick.
+- At the end of a trip, the remaining stops are those of the stick's next trip.
+- A stick makes one trip at a time, so a late trip holds up its next.
+- A stick that's lost before a trip's first stop is replaced in time for that trip.
+- Within a day, mishaps come first, then edits, and then the sticks in the order they're declared.
+- Each edit, and each change or receipt that's saved, is one write. A load takes one for the school's
+  own notes, one to erase, and one for each receipt and each change that isn't already aboard.
+- An edit with no power isn't saved, and the output says so. Of two cuts on a day, the sooner counts.
+- A random mishap falls on the day for which its stop was planned, so it may miss a late stick. A
+  random delay is 1 to 7 days, and a random cut comes after 0 to 12 writes.
