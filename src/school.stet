@@ -49,6 +49,7 @@ pub fn School.edit_lesson(edit self, lesson: Str, size: Size, edit power: Power)
 // Saves what's new on the stick, one item at a time, for as long as the power lasts.
 pub fn School.read(edit self, stick: Stick, edit power: Power) -> News {
   claim @id == old @id
+  claim if old power is :steady { power is :steady }
 
   // No change is lost, and unless the power fails, every change on the stick is saved.
   claim every id: ChangeId {
@@ -101,6 +102,7 @@ pub fn School.load(edit self, edit stick: Stick, stops: [SchoolId], edit power: 
 
   // A needed change is left behind only if it wouldn't fit with every less needed one taken off.
   claim (result is none) == (power is :out)
+  claim if old power is :steady { power is :steady }
   claim if result is not none {
     every id, change in @collection.changes {
       spec rank = rank_of(@receipts, stops, id)

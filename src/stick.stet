@@ -23,6 +23,7 @@ pub fn Stick.rewrite(edit self, receipts: [Receipt], changes: [Frozen<Change>], 
   proved require receipts.sum(receipt => receipt.size) + changes.sum(change => change.size)
     <= @capacity
   claim @capacity == old @capacity
+  claim if old power is :steady { power is :steady }
   claim if power is not :out {
     identical(@receipts[..], receipts) and identical(@changes[..], changes)
   }
