@@ -157,6 +157,255 @@ test "two sticks that meet at one school get everything through a bad year" with
   })
 }
 
+fn expect_output(plan: Str, options: Str, expected: Str) {
+  with_tool(() => {
+    expect run_command(options, input: plan) == CommandResult { exit_code: 0, stdout: expected }
+  })
+}
+
+test "a large lesson that's loaded at the end of one trip goes out on the next" with scenarios {
+  plan = """
+    school Gulu
+    school Lira
+    stick red 1MB
+    day 2 edit Gulu atlas 900KB
+    day 1 trip red Gulu Lira Gulu
+    day 8 edit Gulu quiz1 200KB
+    day 8 trip red Gulu Lira Gulu
+    day 15 edit Gulu quiz2 200KB
+    day 15 trip red Gulu Lira Gulu
+    day 22 edit Gulu quiz3 200KB
+    day 22 trip red Gulu Lira Gulu
+    day 29 edit Gulu quiz4 200KB
+    day 29 trip red Gulu Lira Gulu
+    """
+  expected = """
+    How far each change has spread, and how many receipts for it its author has
+      change  lesson   size  day  held by  receipts  spread
+      Gulu#1  atlas   900KB    2   2 of 2    1 of 1  everywhere by day 9
+      Gulu#2  quiz1   200KB    8   2 of 2    1 of 1  everywhere by day 16
+      Gulu#3  quiz2   200KB   15   2 of 2    1 of 1  everywhere by day 16
+      Gulu#4  quiz3   200KB   22   2 of 2    1 of 1  everywhere by day 23
+      Gulu#5  quiz4   200KB   29   2 of 2    1 of 1  everywhere by day 30
+
+    Which versions the schools show
+      atlas  Gulu#1  everywhere
+      quiz1  Gulu#2  everywhere
+      quiz2  Gulu#3  everywhere
+      quiz3  Gulu#4  everywhere
+      quiz4  Gulu#5  everywhere
+
+    """
+  expect_output(plan, "--summary", expected)
+}
+
+test "a load that's done over is printed, and costs its lesson no turn" with scenarios {
+  plan = """
+    school Gulu
+    school Lira
+    stick red 1MB
+    day 2 edit Gulu atlas 900KB
+    day 1 trip red Gulu Lira Gulu
+    day 8 edit Gulu quiz1 200KB
+    day 8 trip red Gulu Lira Gulu
+    """
+  expected = """
+    Day 1: red is at Gulu, bound for Lira
+      read: nothing new
+      load: 8 of 1,000,000 bytes
+        receipts: Gulu
+    Day 2: Gulu edits atlas, as Gulu#1 (900KB)
+    Day 2: red is at Lira, bound for Gulu
+      read: receipts from Gulu
+      load: 16 of 1,000,000 bytes
+        receipts: Gulu, Lira
+    Day 3: red is at Gulu, bound for Lira
+      read: receipts from Lira
+      load: 900,028 of 1,000,000 bytes
+        Gulu#1  atlas  900KB  lacked by Lira
+        receipts: Gulu, Lira
+    Day 8: Gulu edits quiz1, as Gulu#2 (200KB)
+    Day 8: red is at Gulu, bound for Lira
+      read: nothing new
+      load: 900,028 of 1,000,000 bytes
+        Gulu#1  atlas  900KB  lacked by Lira
+        receipts: Gulu, Lira
+      no room for: Gulu#2
+    Day 9: red is at Lira, bound for Gulu
+      read: Gulu#1; receipts from Gulu
+      load: 900,040 of 1,000,000 bytes
+        spare: Gulu#1
+        receipts: Gulu, Lira
+    Day 10: red is at Gulu, with no stops to come
+      read: receipts from Lira
+      load: 900,040 of 1,000,000 bytes
+        spare: Gulu#1
+        receipts: Gulu, Lira
+
+    How far each change has spread, and how many receipts for it its author has
+      change  lesson   size  day  held by  receipts  spread
+      Gulu#1  atlas   900KB    2   2 of 2    1 of 1  everywhere by day 9
+      Gulu#2  quiz1   200KB    8   1 of 2    0 of 1  not at Lira
+
+    Which versions the schools show
+      atlas  Gulu#1  everywhere
+      quiz1  Gulu#2  at Gulu
+      quiz1  none    at Lira
+
+    """
+  expect_output(plan, "", expected)
+}
+
+test "a large lesson goes out again when a receipt shows that it was lost" with scenarios {
+  plan = """
+    school Gulu
+    school Lira
+    stick red 1MB
+    day 1 edit Gulu atlas 900KB
+    day 2 lose red
+    day 1 trip red Gulu Lira
+    day 8 edit Gulu quiz1 200KB
+    day 8 trip red Gulu Lira
+    day 15 edit Gulu quiz2 200KB
+    day 15 trip red Gulu Lira
+    day 22 edit Gulu quiz3 200KB
+    day 22 trip red Gulu Lira
+    day 29 edit Gulu quiz4 200KB
+    day 29 trip red Gulu Lira
+    """
+  expected = """
+    How far each change has spread, and how many receipts for it its author has
+      change  lesson   size  day  held by  receipts  spread
+      Gulu#1  atlas   900KB    1   2 of 2    1 of 1  everywhere by day 16
+      Gulu#2  quiz1   200KB    8   2 of 2    1 of 1  everywhere by day 9
+      Gulu#3  quiz2   200KB   15   2 of 2    1 of 1  everywhere by day 23
+      Gulu#4  quiz3   200KB   22   2 of 2    1 of 1  everywhere by day 23
+      Gulu#5  quiz4   200KB   29   2 of 2    0 of 1  everywhere by day 30
+
+    Which versions the schools show
+      atlas  Gulu#1  everywhere
+      quiz1  Gulu#2  everywhere
+      quiz2  Gulu#3  everywhere
+      quiz3  Gulu#4  everywhere
+      quiz4  Gulu#5  everywhere
+
+    """
+  expect_output(plan, "--summary", expected)
+}
+
+test "a large lesson goes out again when a receipt shows that its stop had no power"
+    with scenarios {
+  plan = """
+    school Gulu
+    school Lira
+    stick red 1MB
+    day 1 edit Gulu atlas 900KB
+    day 2 cut Lira
+    day 1 trip red Gulu Lira Gulu
+    day 8 edit Gulu quiz1 200KB
+    day 8 trip red Gulu Lira Gulu
+    day 15 edit Gulu quiz2 200KB
+    day 15 trip red Gulu Lira Gulu
+    day 22 edit Gulu quiz3 200KB
+    day 22 trip red Gulu Lira Gulu
+    day 29 edit Gulu quiz4 200KB
+    day 29 trip red Gulu Lira Gulu
+    """
+  expected = """
+    How far each change has spread, and how many receipts for it its author has
+      change  lesson   size  day  held by  receipts  spread
+      Gulu#1  atlas   900KB    1   2 of 2    1 of 1  everywhere by day 16
+      Gulu#2  quiz1   200KB    8   2 of 2    1 of 1  everywhere by day 9
+      Gulu#3  quiz2   200KB   15   2 of 2    1 of 1  everywhere by day 23
+      Gulu#4  quiz3   200KB   22   2 of 2    1 of 1  everywhere by day 23
+      Gulu#5  quiz4   200KB   29   2 of 2    1 of 1  everywhere by day 30
+
+    Which versions the schools show
+      atlas  Gulu#1  everywhere
+      quiz1  Gulu#2  everywhere
+      quiz2  Gulu#3  everywhere
+      quiz3  Gulu#4  everywhere
+      quiz4  Gulu#5  everywhere
+
+    """
+  expect_output(plan, "--summary", expected)
+}
+
+test "a silent school doesn't keep new lessons from the others" with scenarios {
+  plan = """
+    school Gulu
+    school Lira
+    school Soroti
+    stick red 1MB
+    day 8 edit Gulu atlas 900KB
+    day 10 cut Soroti
+    day 17 cut Soroti
+    day 24 cut Soroti
+    day 31 cut Soroti
+    day 1 trip red Gulu Lira Soroti Gulu
+    day 8 trip red Gulu Lira Soroti Gulu
+    day 15 edit Gulu quiz2 200KB
+    day 15 trip red Gulu Lira Soroti Gulu
+    day 22 edit Gulu quiz3 200KB
+    day 22 trip red Gulu Lira Soroti Gulu
+    day 29 edit Gulu quiz4 200KB
+    day 29 trip red Gulu Lira Soroti Gulu
+    """
+  expected = """
+    How far each change has spread, and how many receipts for it its author has
+      change  lesson   size  day  held by  receipts  spread
+      Gulu#1  atlas   900KB    8   2 of 3    1 of 2  not at Soroti
+      Gulu#2  quiz2   200KB   15   2 of 3    1 of 2  not at Soroti
+      Gulu#3  quiz3   200KB   22   2 of 3    1 of 2  not at Soroti
+      Gulu#4  quiz4   200KB   29   2 of 3    1 of 2  not at Soroti
+
+    Which versions the schools show
+      atlas  Gulu#1  at Gulu, Lira
+      atlas  none    at Soroti
+      quiz2  Gulu#2  at Gulu, Lira
+      quiz2  none    at Soroti
+      quiz3  Gulu#3  at Gulu, Lira
+      quiz3  none    at Soroti
+      quiz4  Gulu#4  at Gulu, Lira
+      quiz4  none    at Soroti
+
+    """
+  expect_output(plan, "--summary", expected)
+}
+
+test "lessons take turns when no receipt comes back" with scenarios {
+  plan = """
+    school Gulu
+    school Lira
+    stick red 1MB
+    day 1 edit Gulu atlas 900KB
+    day 1 edit Gulu choir 900KB
+    day 1 edit Gulu soil 900KB
+    day 2 lose red
+    day 10 lose red
+    day 17 lose red
+    day 24 lose red
+    day 1 trip red Gulu Lira
+    day 8 trip red Gulu Lira
+    day 15 trip red Gulu Lira
+    day 22 trip red Gulu Lira
+    """
+  expected = """
+    How far each change has spread, and how many receipts for it its author has
+      change  lesson   size  day  held by  receipts  spread
+      Gulu#1  atlas   900KB    1   2 of 2    0 of 1  everywhere by day 23
+      Gulu#2  choir   900KB    1   2 of 2    0 of 1  everywhere by day 9
+      Gulu#3  soil    900KB    1   2 of 2    0 of 1  everywhere by day 16
+
+    Which versions the schools show
+      atlas  Gulu#1  everywhere
+      choir  Gulu#2  everywhere
+      soil   Gulu#3  everywhere
+
+    """
+  expect_output(plan, "--summary", expected)
+}
+
 test "each exit code" with scenarios {
   with_tool(() => {
     expect run_command("", input: "day 1 cut Gulu") == CommandResult {
