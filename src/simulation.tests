@@ -1,0 +1,104 @@
+// These tests run weekly routes on which new lessons never stop being written, and expect the
+// earlier lessons to arrive all the same. They say nothing about how the schools manage it.
+import ./plan { Mishap, StickPlan, Trip }
+import ./timetable
+
+const capacity = 1_000_000
+const quiz_size = 200_000
+const early_days = 28  // The mishaps, and the lessons that are waited for, fall within these.
+const weeks = 52
+
+type Four = Int where 0 <= it < 4
+type Weekday = Int where 1 <= it <= 7
+type EarlyDay = Int where 1 <= it <= early_days
+type Large = Int where 500_000 < it <= 900_000
+
+data Round { first_day: Weekday, stops: List<SchoolId> }
+data Atlas { day: EarlyDay, school: Four, size: Large }
+data Quiz { first_day: Weekday, school: Four }  // There's a new one every week.
+type Setback = loss(EarlyDay) | delay(EarlyDay, Weekday) | cut(EarlyDay, Four, writes: Four)
+
+// Each round has a stick of its own. Only the first is lost or delayed.
+fn year(rounds: [Round], atlases: [Atlas], quizzes: [Quiz], setbacks: [Setback] = []) -> Plan {
+  var plan = Plan { schools: ["Gulu", "Lira", "Soroti", "Mbale"] }
+  for round in rounds {
+    trips =
+      List.filled_by(weeks, week => Trip { day: round.first_day + week * 7, stops: round.stops })
+    plan.sticks.push(StickPlan { name: "stick", capacity, trips })
+  }
+
+  for Atlas { day, school, size } in atlases { plan.write(day, school, size) }
+  for quiz in quizzes {
+    for week in 0..weeks {
+      plan.write(quiz.first_day + week * 7, quiz.school, quiz_size)
+    }
+  }
+
+  for setback in setbacks {
+    match setback {
+      :loss(day) => plan.sticks[0].mishaps.push(Mishap { day, kind: :lost })
+      :delay(day, days) => plan.sticks[0].mishaps.push(Mishap { day, kind: :delayed(days) })
+      :cut(day, school, writes) => plan.cuts.push(Cut { day, school, writes })
+    }
+  }
+
+  plan
+}
+
+// Each lesson has a name of its own, so that it stays current.
+fn Plan.write(edit self, day: Int, school: SchoolId, size: Size) {
+  @edits.push(Edit { day, school, lesson: "lesson{@edits.size}", size })
+}
+
+// The early lessons that haven't reached all of `schools` by the end of the plan.
+fn stranded(plan: Plan, schools: [SchoolId]) -> List<ChangeId> {
+  var simulation = Simulation.new(plan), waiting = List<ChangeId>()
+  for event in timetable.events(plan) {
+    if event.day > early_days and waiting.is_empty() { break }
+    _ = simulation.play(event)
+    if event.day <= early_days { waiting = simulation.dates.keys() }
+    waiting.retain(id => schools.any(school => not simulation.network.schools[school].has(id)))
+  }
+
+  waiting
+}
+
+// A way to visit all four schools.
+data Route { first_day: Weekday, start: Four, is_backward: Bool, ends_at_start: Bool }
+
+fn Route.round(self) -> Round {
+  var stops = List.filled_by(4, at => Size((@start + at) % 4))
+  if @is_backward { stops.reverse() }
+  if @ends_at_start { stops.push(stops[0]) }
+  Round { first_day: @first_day, stops }
+}
+
+type Routes = List<Route> where 1 <= it.size <= 2
+type Atlases = List<Atlas> where 1 <= it.size <= 3
+
+// With more, a stick would be sent more in a week than it can carry, and a year wouldn't do.
+type Quizzes = List<Quiz> where it.size <= 2
+
+test "every lesson reaches every school, though new ones never stop being written" (
+  routes: Routes,
+  atlases: Atlases,
+  quizzes: Quizzes,
+  setbacks: List<Setback>,
+) {
+  plan = year(routes.map(route => route.round()), atlases, quizzes, setbacks)
+  expect stranded(plan, [0, 1, 2, 3]) == []
+}
+
+// Mbale writes nothing, and from `last_day` on it has no power.
+test "a school that goes silent doesn't keep lessons from the others" (
+  last_day: EarlyDay,
+  atlases: Atlases,
+  quizzes: Quizzes,
+  setbacks: List<Setback>,
+) {
+  stops: List<SchoolId> = each([0, 3, 1, 2, 0], [0, 1, 3, 2, 0], [0, 1, 2, 3, 0], [0, 3, 1, 2])
+  var plan = year([Round { first_day: 1, stops }], atlases, quizzes, setbacks)
+  plan.edits.retain(change => change.school != 3)
+  for day in last_day..(weeks + 1) * 7 { plan.cuts.push(Cut { day, school: 3, writes: 0 }) }
+  expect stranded(plan, [0, 1, 2]) == []
+}
