@@ -29,6 +29,8 @@
   turn of the first needed change that fits the stick, they leave room for it, and take at most half.
 - Among changes that are needed equally, the one with the fewest turns for a stop that needs it goes
   first, then a current version before a replaced one, and then the one that was saved first.
+- When a school saves a newer receipt from a stop, or its first, what that stop still lacks has had
+  no turns for it. Turns for other stops stand, and a receipt that's no newer changes nothing.
 - A change is never split, so it doesn't travel on a stick that's smaller than it is.
 - Replaced versions still travel, so that every school gets the whole history.
 - A spare change is never newly put on a stick.

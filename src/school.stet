@@ -5,6 +5,7 @@ import ./packing { Candidate, Load, Need, bytes_from, pack, receipt_bytes }
 import ./power { Power }
 import ./receipts { Receipt, issue }
 import ./stick { Stick }
+import ./turns { Sent, Turn, Turns }
 
 // All of this is on the disk, and each change to it follows a `power.spend()`. Nothing is kept only
 // in memory, so there's nothing to recover after a power cut.
@@ -13,12 +14,7 @@ pub type School {
   pub readonly collection: Collection,
   pub readonly receipts: Map<SchoolId, Receipt> = Map(),  // The newest from each other school.
   edit_count: Size = 0,
-  // The rest only orders things that are needed equally, and never stands for a delivery.
-  load_count: Size = 0,
-  change_turns: Map<(SchoolId, ChangeId), Size> = Map(),  // On sticks bound for each stop.
-  // The last load that took each school's receipt to each next stop. A count of turns wouldn't do,
-  // as a school's new receipt would be kept waiting for all the turns that its old ones had.
-  receipt_last_sent: Map<(SchoolId?, SchoolId), Size> = Map(),
+  turns: Turns = Turns.new(),
 }
   claim every school, receipt in @receipts { receipt.school == school }
 
@@ -65,6 +61,12 @@ pub fn School.read(edit self, stick: Stick, edit power: Power) -> News {
     (old @receipts).get(school) == receipt or stick.receipts.has(receipt)
   }
 
+  // A stop's turns start over just when a newer receipt from it is saved.
+  claim every stop: SchoolId, id: ChangeId {
+    @turns.count(stop, id)
+      == if result.receipts.has(stop) { 0 } else { (old @turns).count(stop, id) }
+  }
+
   var news = News {}
   for change in stick.changes {
     if not @has(change.id) and power.spend() {
@@ -76,6 +78,7 @@ pub fn School.read(edit self, stick: Stick, edit power: Power) -> News {
   for receipt in stick.receipts {
     if @is_news(receipt) and power.spend() {
       @receipts[receipt.school] = receipt
+      @turns.start_over(receipt.school)
       news.receipts.push(receipt.school)
     }
   }
@@ -117,7 +120,7 @@ pub fn School.load(edit self, edit stick: Stick, stops: [SchoolId], edit power: 
 
   load = pack(stick.capacity, @receipts_to_send(stops), @candidates(stick, stops))
   if not power.spend() { return none }
-  @count_turns(load, stops)
+  @turns.record(@sent(load, stops))
   stick.rewrite(load.receipts, load.changes.map(each => each.change), edit power)
   if power is :out { none } else { load }
 }
@@ -190,7 +193,7 @@ pub fn School.stops_in_need(self, stops: [SchoolId], id: ChangeId) -> List<Schoo
 }
 
 fn School.fewest_turns(self, stops: [SchoolId], id: ChangeId) -> Size {
-  @stops_in_need(stops, id).map(stop => @change_turns.get((stop, id)) else 0).min() else 0
+  @stops_in_need(stops, id).map(stop => @turns.count(stop, id)).min() else 0
 }
 
 // A fresh receipt of this school's, and the others', with the one that has waited longest first.
@@ -198,21 +201,15 @@ fn School.receipts_to_send(self, stops: [SchoolId]) -> List<Receipt> {
   claim every receipt in result { @can_vouch(receipt) }
 
   all = [issue(@id, @collection.changes.keys())] + @receipts.values()
-  all.sorted_by(receipt => @receipt_last_sent.get((stops.first(), receipt.school)) else 0)
+  all.sorted_by(receipt => @turns.last_sent(stops.first(), receipt.school))
 }
 
-fn School.count_turns(edit self, load: Load, stops: [SchoolId]) {
-  claim @id == old @id and identical(@collection, old @collection)
-  claim identical(@receipts, old @receipts)
-
+fn School.sent(self, load: Load, stops: [SchoolId]) -> Sent {
   var ids = load.changes.map(each => each.change.id)
   if load.leader is some(leader) { ids.push_unique(leader.change.id) }
-  for id in ids {
-    for stop in @stops_in_need(stops, id) { @change_turns.get_or_insert((stop, id), 0) += 1 }
-  }
-
-  @load_count += 1
-  for receipt in load.receipts {
-    @receipt_last_sent[(stops.first(), receipt.school)] = @load_count
+  Sent {
+    next_stop: stops.first(),
+    turns: ids.flat_map(id => @stops_in_need(stops, id).map(stop => Turn { stop, id })),
+    receipts: load.receipts.map(receipt => receipt.school),
   }
 }

@@ -97,6 +97,28 @@ test "without receipts, changes take turns for each stop" {
   }
 }
 
+test "a first or newer receipt starts that stop's turns over, and no other does" {
+  var home = School.new(gulu), stick = Stick.blank(200)
+  _ = home.write("maps")
+  _ = home.write("verbs")
+  first = stick_with([issue(lira, [])])
+  newer = stick_with([issue(lira, [ChangeId { author: lira, number: 1 }])])
+  expect home.send(edit stick, [soroti]) == ["maps"]
+  expect home.send(edit stick, [lira]) == ["maps"]
+
+  for receipt in [first, newer] {
+    _ = home.take_in(receipt)
+    expect home.send(edit stick, [lira]) == ["maps"]
+  }
+
+  // These are old, the same, and not saved.
+  _ = home.take_in(first)
+  _ = home.take_in(newer)
+  _ = home.take_in(stick_with([issue(soroti, [])]), :failing(0))
+  expect home.send(edit stick, [lira]) == ["verbs"]
+  expect home.send(edit stick, [soroti]) == ["verbs"]
+}
+
 test "receipts take turns when only one fits" {
   var home = School.new(gulu), stick = Stick.blank(8)
   _ = home.take_in(stick_with([issue(soroti, [])]))
