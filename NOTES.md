@@ -29,6 +29,10 @@
   turn of the first needed change that fits the stick, they leave room for it, and take at most half.
 - Among changes that are needed equally, the one with the fewest turns for a stop that needs it goes
   first, then a current version before a replaced one, and then the one that was saved first.
+- A load that the same school does over, before the stick has made a stop anywhere else, isn't a turn
+  for its changes or its receipts. A stop with no power is still a stop. While the stick waits for
+  that second load, the first doesn't count on other sticks either. It does count, from the stick's
+  next load there, if the stick left with it after all, or was lost.
 - When a school saves a newer receipt from a stop, or its first, what that stop still lacks has had
   no turns for it. Turns for other stops stand, and a receipt that's no newer changes nothing.
 - A change is never split, so it doesn't travel on a stick that's smaller than it is.

@@ -406,6 +406,61 @@ test "lessons take turns when no receipt comes back" with scenarios {
   expect_output(plan, "--summary", expected)
 }
 
+// The rest of the first line of a load that begins with `label`, from `day` on.
+fn loaded_on(day: Int, actions: Str, label: Str = "Gulu#") -> Text {
+  stop = output_of(actions).cut_text("Day {day}: ").1 else panic("nothing happens that day")
+  line = stop.cut_text("\n    {label}").1 else panic("nothing is loaded")
+  line.cut('\n').0
+}
+
+// Only one of these fits, and Lira never answers. Days 1 and 3 load maps and then verbs.
+const two_lessons = """
+  day 1 edit Gulu maps 600B
+  day 1 edit Gulu verbs 600B
+  day 1 trip red Gulu Lira Gulu
+  day 2 cut Lira
+  day 9 cut Lira
+
+  """
+
+test "a parked load is a turn only if the stick leaves with it, or is lost" with scenarios {
+  (actions, day, lesson) = each(
+    ("day 8 trip red Gulu Lira", 8, "verbs"),
+    ("day 6 trip red Gulu Gulu Gulu Lira", 8, "verbs"),
+    ("day 6 trip red Gulu Gulu Gulu Lira\nday 7 cut Gulu", 8, "verbs"),
+    ("day 8 trip red Gulu Lira\nday 3 cut Gulu", 8, "verbs"),
+    ("day 8 trip red Gulu Lira\nday 5 lose red", 8, "maps"),
+    ("day 8 trip red Gulu Lira Gulu Lira\nday 8 cut Gulu", 10, "maps"),
+    ("day 8 trip red Gulu Lira\nstick blue 1KB\nday 5 trip blue Gulu Lira", 5, "verbs"),
+  )
+  with_tool(() => {
+    expect loaded_on(day, two_lessons + actions).contains(lesson)
+  })
+}
+
+test "a receipt starts over the turn of a parked load that left" with scenarios {
+  actions = """
+    day 1 edit Gulu maps 600B
+    day 1 edit Gulu verbs 600B
+    day 1 trip red Gulu
+    day 2 cut Gulu
+    day 2 trip red Gulu Lira Gulu Lira
+    day 3 cut Lira
+    stick blue 1KB
+    day 2 trip blue Lira Gulu
+    """
+  with_tool(() => { expect loaded_on(4, actions).contains("maps") })
+}
+
+test "a load that's done over doesn't cost a receipt its place" with scenarios {
+  var actions = "stick tiny 8B\n"
+  for day in [1, 8, 15] { actions += "day {day} trip tiny Gulu Lira Gulu\n" }
+  with_tool(() => {
+    expect [1, 8, 15].map(day => loaded_on(day, actions, "receipts: "))[..]
+      == ["Gulu", "Lira", "Gulu"]
+  })
+}
+
 test "each exit code" with scenarios {
   with_tool(() => {
     expect run_command("", input: "day 1 cut Gulu") == CommandResult {

@@ -1,16 +1,18 @@
 // All the schools and sticks. Its methods may be called in any order, so what's claimed here holds
 // whatever the routes, delays and power cuts.
 import ./lessons { ChangeId, SchoolId }
+import ./logbook { Logbook, StickId }
 import ./packing { Load }
 import ./power { Power }
 import ./receipts { Receipt }
 import ./school { News, School }
 import ./stick { Stick }
 
-// A stick's position in the list of sticks.
-pub type StickId = Size
-
-pub type Network { pub readonly schools: List<School>, pub readonly sticks: List<Stick> }
+pub type Network {
+  pub readonly schools: List<School>,
+  pub readonly sticks: List<Stick>,
+  logbooks: List<Logbook>,  // One for each stick.
+}
   claim every at, school in @schools { school.id == at }
 
   // Nobody believes that a school has a change unless it does, and no stick says so either.
@@ -48,6 +50,7 @@ pub fn Network.new(school_count: Size, capacities: [Size]) -> Network {
   Network {
     schools: List.filled_by(school_count, id => School.new(id)),
     sticks: capacities.map(capacity => Stick.blank(capacity)),
+    logbooks: List.filled_by(capacities.size, stick => Logbook.new(stick)),
   }
 }
 
@@ -65,17 +68,22 @@ pub fn Network.read(edit self, school: SchoolId, stick: StickId, edit power: Pow
   @schools[school].read(@sticks[stick], edit power)
 }
 
+// Every stop ends with this, even at a school with no power. `is_parked` says that the stick's next
+// stop is at this same school.
 pub fn Network.load(
   edit self,
   school: SchoolId,
   stick: StickId,
   stops: [SchoolId],
+  is_parked: Bool,
   edit power: Power,
 ) -> Load? {
-  @schools[school].load(edit @sticks[stick], stops, edit power)
+  @logbooks[stick].record_stop(school, is_parked)
+  @schools[school].load(edit @sticks[stick], stops, @logbooks[stick], edit power)
 }
 
 // All that the stick held is gone, and a blank one of the same size takes its place.
 pub fn Network.lose(edit self, stick: StickId) {
   @sticks[stick] = Stick.blank(@sticks[stick].capacity)
+  @logbooks[stick].record_loss()
 }

@@ -1,7 +1,7 @@
 // A plan says which schools and sticks there are, and what happens on each day. README.md has its
 // format.
 import ./lessons { SchoolId }
-import ./network { StickId }
+import ./logbook { StickId }
 import ./sizes
 
 // Days fit in 32 bits, so that adding delays to them can't overflow.

@@ -1,6 +1,7 @@
 // The rules that each school's computer follows. It sees only its own disk, the stick that's
-// plugged in, and the stops that the technician says are still to come.
+// plugged in, and what the technician says of where that has been and where it's going.
 import ./lessons { Change, ChangeId, Collection, SchoolId }
+import ./logbook { Logbook }
 import ./packing { Candidate, Load, Need, bytes_from, pack, receipt_bytes }
 import ./power { Power }
 import ./receipts { Receipt, issue }
@@ -94,7 +95,13 @@ fn School.is_news(self, receipt: Receipt) -> Bool {
 
 // Fills the stick for the remaining `stops`. Returns the load, or none if the power failed, and
 // then the stick may hold only a part of it.
-pub fn School.load(edit self, edit stick: Stick, stops: [SchoolId], edit power: Power) -> Load? {
+pub fn School.load(
+  edit self,
+  edit stick: Stick,
+  stops: [SchoolId],
+  logbook: Logbook,
+  edit power: Power,
+) -> Load? {
   // Loading marks nothing as received.
   claim @id == old @id and identical(@collection, old @collection)
   claim identical(@receipts, old @receipts)
@@ -118,9 +125,11 @@ pub fn School.load(edit self, edit stick: Stick, stops: [SchoolId], edit power: 
     }
   }
 
-  load = pack(stick.capacity, @receipts_to_send(stops), @candidates(stick, stops))
+  // The notes on turns are saved in one write.
   if not power.spend() { return none }
-  @turns.record(@sent(load, stops))
+  @turns.settle(@id, logbook)
+  load = pack(stick.capacity, @receipts_to_send(stops), @candidates(stick, stops))
+  @turns.record(@sent(load, stops), logbook)
   stick.rewrite(load.receipts, load.changes.map(each => each.change), edit power)
   if power is :out { none } else { load }
 }

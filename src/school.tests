@@ -43,10 +43,10 @@ test "a late receipt doesn't undo a newer one" {
   expect school.has_receipt(lira, id) and not school.has_receipt(soroti, id)
 }
 
-// Loads the stick, and returns the lessons on it.
+// Loads the stick for the road, and returns the lessons on it.
 fn School.send(edit self, edit stick: Stick, stops: [SchoolId]) -> List<Text> {
   var mains = Power.steady
-  _ = @load(edit stick, stops, edit mains)
+  _ = @load(edit stick, stops, Logbook.new(0), edit mains)
   stick.changes.map(change => change.lesson)
 }
 

@@ -81,7 +81,7 @@ fn Simulation.visit(edit self, visit: Visit) -> List<Text> {
     lines.push("  read again: {diary.news(@plan, found_again)}")
   }
 
-  load = @network.load(visit.school, visit.stick, visit.remaining, edit power)
+  load = @network.load(visit.school, visit.stick, visit.remaining, visit.is_parked, edit power)
   if load is none { lines.push("  the power is out, so the load isn't finished") }
 
   stick = @network.sticks[visit.stick]

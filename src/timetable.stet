@@ -1,6 +1,6 @@
 // Works out what really happens on each day, once delays and losses have upset the planned trips.
 import ./lessons { SchoolId }
-import ./network { StickId }
+import ./logbook { StickId }
 import ./plan { Cut, Days, Edit, Mishap, Plan, StickPlan, Trip }
 
 pub data Event { day: Int, kind: EventKind }
@@ -12,7 +12,13 @@ pub type EventKind =
   | edit_lesson(Edit)
   | visit(Visit)
 
-pub data Visit { stick: StickId, school: SchoolId, remaining: List<SchoolId>, is_read_twice: Bool }
+pub data Visit {
+  stick: StickId,
+  school: SchoolId,
+  remaining: List<SchoolId>,
+  is_parked: Bool,  // The stick's next stop is planned for this same school.
+  is_read_twice: Bool,
+}
 
 // Within a day, mishaps come first, then edits, and then the sticks in the order they're declared.
 table phase(kind: EventKind) -> Int {
@@ -60,7 +66,8 @@ fn Journey.travel(edit self, trip: Trip, next_trip: [SchoolId]) {
 
     day = max(trip.day, @free_from)
     remaining = remaining_stops(school, trip.stops[at + 1..], next_trip)
-    visit = Visit { stick: @stick, school, remaining, is_read_twice: @is_read_twice }
+    is_parked = (trip.stops.get(at + 1) else next_trip.first()) == school
+    visit = Visit { stick: @stick, school, remaining, is_parked, is_read_twice: @is_read_twice }
     @events.push(Event { day, kind: :visit(visit) })
     @is_read_twice = false
     @free_from = day + 1

@@ -20,6 +20,14 @@ test "a trip makes a stop a day, and its last loads for the next trip" {
   ]
 }
 
+test "a stick is parked when its next stop is at the same school" {
+  plan = parse(
+    "school A\nschool B\nstick s 1MB\nday 1 trip s A A B A\nday 9 trip s A B\nday 20 trip s A"
+  )
+  expect events(plan).map(event => event.kind is :visit(visit) and visit.is_parked)
+    == [true, false, false, true, false, false, false]
+}
+
 test "a delay holds up the rest of the trip, and the next if it has to" {
   expect timetable(["day 1 trip s A B", "day 4 trip s C", "day 2 delay s 5"])
     == ["1 at 0 for [1]", "2 delay", "7 at 1 for [2]", "8 at 2 for []"]

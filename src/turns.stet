@@ -1,6 +1,7 @@
 // A school's notes on what it has sent. They only order things that are needed equally, and never
 // stand for a delivery.
 import ./lessons { ChangeId, SchoolId }
+import ./logbook { Logbook, StickId }
 
 // One change's turn on a stick, for one stop that needs it.
 pub data Turn { stop: SchoolId, id: ChangeId }
@@ -8,12 +9,20 @@ pub data Turn { stop: SchoolId, id: ChangeId }
 // What one load took, and which way.
 pub data Sent { next_stop: SchoolId?, turns: List<Turn>, receipts: List<SchoolId> }
 
+// A school's last load of one stick, until it learns where the stick went.
+data LastLoad {
+  sent: Sent,
+  logged: Size,     // How many entries the stick's logbook had.
+  is_parked: Bool,  // If so, the load is due to be done over, and hasn't been counted.
+}
+
 pub type Turns {
   counts: Map<SchoolId, Map<ChangeId, Size>> = Map(),  // For each stop, since its newest receipt.
   load_count: Size = 0,
   // The last load that took each school's receipt to each next stop. A count of turns wouldn't do,
   // as a school's new receipt would be kept waiting for all the turns that its old ones had.
   receipt_last_sent: Map<(SchoolId?, SchoolId), Size> = Map(),
+  last_loads: Map<StickId, LastLoad> = Map(),
 }
 
 pub fn Turns.new() -> Turns { Turns {} }
@@ -34,9 +43,31 @@ pub fn Turns.start_over(edit self, stop: SchoolId) {
   }
 
   _ = @counts.swap_remove(stop)
+  for _, edit last in @last_loads { last.sent.turns.retain(turn => turn.stop != stop) }
 }
 
-pub fn Turns.record(edit self, sent: Sent) {
+// Call this before each load. A parked load counts after all if the stick left with it or was lost.
+pub fn Turns.settle(edit self, here: SchoolId, logbook: Logbook) {
+  last = @last_loads.swap_remove(logbook.stick) else return
+  has_left = logbook.entries[last.logged..].any(entry => entry != :stop(here))
+  if last.is_parked and has_left { @add(last.sent) }
+}
+
+pub fn Turns.record(edit self, sent: Sent, logbook: Logbook) {
+  // A load that's due to be done over costs nothing its place, on this stick or any other.
+  claim if logbook.is_parked {
+    identical(self, Turns { ..old self, last_loads: @last_loads })
+  }
+
+  if not logbook.is_parked { @add(sent) }
+  @last_loads[logbook.stick] = LastLoad {
+    sent,
+    logged: logbook.entries.size,
+    is_parked: logbook.is_parked,
+  }
+}
+
+fn Turns.add(edit self, sent: Sent) {
   for turn in sent.turns {
     @counts.get_or_insert(turn.stop, Map()).get_or_insert(turn.id, 0) += 1
   }

@@ -1,0 +1,23 @@
+// What the technician knows of a stick's travels, and tells each school. The stick can't say it,
+// since a school with no power leaves no mark there.
+import ./lessons { SchoolId }
+
+// A stick's position in the list of sticks.
+pub type StickId = Size
+
+pub type Entry = stop(SchoolId) | loss
+
+pub type Logbook {
+  pub readonly stick: StickId,
+  pub readonly entries: List<Entry> = [],
+  pub readonly is_parked: Bool = false,  // Its next stop is at the school where it is now.
+}
+
+pub fn Logbook.new(stick: StickId) -> Logbook { Logbook { stick } }
+
+pub fn Logbook.record_stop(edit self, school: SchoolId, is_parked: Bool) {
+  @entries.push(:stop(school))
+  @is_parked = is_parked
+}
+
+pub fn Logbook.record_loss(edit self) { @entries.push(:loss) }
