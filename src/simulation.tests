@@ -102,3 +102,10 @@ test "a school that goes silent doesn't keep lessons from the others" (
   for day in last_day..(weeks + 1) * 7 { plan.cuts.push(Cut { day, school: 3, writes: 0 }) }
   expect stranded(plan, [0, 1, 2]) == []
 }
+
+// Lira loads the atlas on the way out, and mustn't always take it off again on the way back.
+test "a lesson gets home on a road that goes out and back" {
+  round = Round { first_day: 1, stops: [0, 1, 2, 1, 0] }
+  atlas = Atlas { day: 1, school: 1, size: 900_000 }
+  expect stranded(year([round], [atlas], [Quiz { first_day: 1, school: 1 }]), [0, 1, 2]) == []
+}
