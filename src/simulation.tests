@@ -63,12 +63,22 @@ fn stranded(plan: Plan, schools: [SchoolId]) -> List<ChangeId> {
   waiting
 }
 
-// A way to visit all four schools.
-data Route { first_day: Weekday, start: Four, is_backward: Bool, ends_at_start: Bool }
+// A way to visit all four schools within a week, and some of them more than once.
+data Route {
+  first_day: Weekday,
+  start: Four,
+  is_backward: Bool,
+  ends_at_start: Bool,
+  detours: Detours,
+}
+
+data Detour { after: Four, school: Four }
+type Detours = List<Detour> where it.size <= 2
 
 fn Route.round(self) -> Round {
   var stops = List.filled_by(4, at => Size((@start + at) % 4))
   if @is_backward { stops.reverse() }
+  for detour in @detours { stops.insert(detour.after + 1, detour.school) }
   if @ends_at_start { stops.push(stops[0]) }
   Round { first_day: @first_day, stops }
 }
@@ -96,7 +106,14 @@ test "a school that goes silent doesn't keep lessons from the others" (
   quizzes: Quizzes,
   setbacks: List<Setback>,
 ) {
-  stops: List<SchoolId> = each([0, 3, 1, 2, 0], [0, 1, 3, 2, 0], [0, 1, 2, 3, 0], [0, 3, 1, 2])
+  stops: List<SchoolId> = each(
+    [0, 3, 1, 2, 0],
+    [0, 1, 3, 2, 0],
+    [0, 1, 2, 3, 0],
+    [0, 3, 1, 2],
+    [0, 1, 2, 3, 2, 1, 0],
+    [0, 1, 0, 3, 0, 2, 0],
+  )
   var plan = year([Round { first_day: 1, stops }], atlases, quizzes, setbacks)
   plan.edits.retain(change => change.school != 3)
   for day in last_day..(weeks + 1) * 7 { plan.cuts.push(Cut { day, school: 3, writes: 0 }) }
