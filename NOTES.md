@@ -35,6 +35,8 @@
   next load there, if the stick left with it after all, or was lost.
 - When a school saves a newer receipt from a stop, or its first, what that stop still lacks has had
   no turns for it. Turns for other stops stand, and a receipt that's no newer changes nothing.
+- Once a school has loaded a change 9 times for a stop that's known to lack it, only the 16th, 25th,
+  36th load and so on are turns for that stop. A newer receipt doesn't start this count over.
 - A change is never split, so it doesn't travel on a stick that's smaller than it is.
 - Replaced versions still travel, so that every school gets the whole history.
 - A spare change is never newly put on a stick.

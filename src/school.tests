@@ -119,6 +119,17 @@ test "a first or newer receipt starts that stop's turns over, and no other does"
   expect home.send(edit stick, [soroti]) == ["verbs"]
 }
 
+test "after nine loads, turns grow longer for a stop that's known to lack a change" {
+  (is_heard, expected) =
+    each((false, "ab".repeat(25)), (true, "ab".repeat(9) + "aaaaaaabbbbbbb" + "aaaaaaaaabbbbbbbbb"))
+  var home = School.new(gulu), stick = Stick.blank(200), sent = ""
+  _ = home.write("a")
+  _ = home.write("b")
+  if is_heard { _ = home.take_in(stick_with([issue(lira, [])])) }
+  for _ in 0..50 { sent += home.send(edit stick, [lira]).join("") }
+  expect sent == expected
+}
+
 test "receipts take turns when only one fits" {
   var home = School.new(gulu), stick = Stick.blank(8)
   _ = home.take_in(stick_with([issue(soroti, [])]))

@@ -126,3 +126,25 @@ test "a lesson gets home on a road that goes out and back" {
   atlas = Atlas { day: 1, school: 1, size: 900_000 }
   expect stranded(year([round], [atlas], [Quiz { first_day: 1, school: 1 }]), [0, 1, 2]) == []
 }
+
+// Gulu and Lira each load the atlas for Mbale by way of the other, which has a quiz to send
+// instead.
+test "a lesson gets through where two sticks go opposite ways" {
+  rounds = [
+    Round { first_day: 2, stops: [0, 3, 2, 1] },
+    Round { first_day: 1, stops: [0, 1, 3, 0, 2, 1, 0] },
+  ]
+  atlas = Atlas { day: 24, school: 0, size: 900_000 }
+  expect stranded(year(rounds, [atlas], [Quiz { first_day: 3, school: 1 }]), [0, 1, 2, 3]) == []
+}
+
+test "a lesson gets through though the stick is lost between every two trips" {
+  round = Round { first_day: 1, stops: [0, 1, 0] }
+  atlas = Atlas { day: 2, school: 0, size: 900_000 }
+  var plan = year([round], [atlas], [Quiz { first_day: 1, school: 0 }])
+  for week in 0..weeks {
+    plan.sticks[0].mishaps.push(Mishap { day: 5 + week * 7, kind: :lost })
+  }
+
+  expect stranded(plan, [0, 1]) == []
+}

@@ -3,6 +3,12 @@
 import ./lessons { ChangeId, SchoolId }
 import ./logbook { Logbook, StickId }
 
+// A route can repeat so that a change's turn always falls on a load that doesn't get it there. So
+// after this many loads for a stop that's known to lack it, its turns last for several loads: they
+// end at the 16th, the 25th, the 36th and so on. They grow until one outlasts a round of any route,
+// and each still ends, so that a silent school can't hold the room for good.
+const short_turns = 9
+
 // One change's turn on a stick, for one stop that needs it.
 pub data Turn { stop: SchoolId, id: ChangeId }
 
@@ -18,6 +24,8 @@ data LastLoad {
 
 pub type Turns {
   counts: Map<SchoolId, Map<ChangeId, Size>> = Map(),  // For each stop, since its newest receipt.
+  // For each stop that has sent a receipt, all the loads since its first.
+  tries: Map<SchoolId, Map<ChangeId, Size>> = Map(),
   load_count: Size = 0,
   // The last load that took each school's receipt to each next stop. A count of turns wouldn't do,
   // as a school's new receipt would be kept waiting for all the turns that its old ones had.
@@ -43,6 +51,7 @@ pub fn Turns.start_over(edit self, stop: SchoolId) {
   }
 
   _ = @counts.swap_remove(stop)
+  if not @tries.has(stop) { @tries[stop] = Map() }
   for _, edit last in @last_loads { last.sent.turns.retain(turn => turn.stop != stop) }
 }
 
@@ -69,9 +78,16 @@ pub fn Turns.record(edit self, sent: Sent, logbook: Logbook) {
 
 fn Turns.add(edit self, sent: Sent) {
   for turn in sent.turns {
+    if edit @tries.get(turn.stop) is some(tries) {
+      tries.get_or_insert(turn.id, 0) += 1
+      if not ends_turn(tries[turn.id]) { continue }
+    }
+
     @counts.get_or_insert(turn.stop, Map()).get_or_insert(turn.id, 0) += 1
   }
 
   @load_count += 1
   for signer in sent.receipts { @receipt_last_sent[(sent.next_stop, signer)] = @load_count }
 }
+
+fn ends_turn(tries: Size) -> Bool { tries <= short_turns or tries.isqrt().pow(2) == tries }
