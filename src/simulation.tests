@@ -11,7 +11,7 @@ const weeks = 52
 type Four = Int where 0 <= it < 4
 type Weekday = Int where 1 <= it <= 7
 type EarlyDay = Int where 1 <= it <= early_days
-type Large = Int where 500_000 < it <= 900_000
+type Large = Int where 500_000 < it <= capacity
 
 data Round { first_day: Weekday, stops: List<SchoolId> }
 data Atlas { day: EarlyDay, school: Four, size: Large }
@@ -147,4 +147,12 @@ test "a lesson gets through though the stick is lost between every two trips" {
   }
 
   expect stranded(plan, [0, 1]) == []
+}
+
+// Each receipt that comes home makes it the atlas's first turn again, when receipts give way to it.
+test "a lesson that fills the stick doesn't keep receipts off it for good" {
+  round = Round { first_day: 1, stops: [0, 1, 2, 3, 0] }
+  atlas = Atlas { day: 1, school: 0, size: 999_969 }
+  quizzes = [Quiz { first_day: 1, school: 2 }, Quiz { first_day: 1, school: 1 }]
+  expect stranded(year([round], [atlas], quizzes), [0, 1, 2, 3]) == []
 }
