@@ -37,6 +37,7 @@
   no turns for it. Turns for other stops stand, and a receipt that's no newer changes nothing.
 - Once a school has loaded a change 9 times for a stop that's known to lack it, only the 16th, 25th,
   36th load and so on are turns for that stop. A newer receipt doesn't start this count over.
+  Receipts then leave room for it on loads 10 to 16, 26 to 36 and so on, and not on those between.
 - A change is never split, so it doesn't travel on a stick that's smaller than it is.
 - Replaced versions still travel, so that every school gets the whole history.
 - A spare change is never newly put on a stick.

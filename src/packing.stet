@@ -11,9 +11,10 @@ pub table Need | rank: Int {
 
 pub data Candidate {
   change: Frozen<Change>,
-  need: Need,        // The greatest among the remaining stops.
-  turns: Size,       // How many turns the change has had for the least served stop that needs it.
+  need: Need,  // The greatest among the remaining stops.
+  turns: Size,  // How many turns the change has had for the least served stop that needs it.
   is_current: Bool,  // False if a later version has replaced it.
+  long_turns: Size? = none,  // The most that it has had for a stop that needs it.
 }
 
 pub data Load {
@@ -57,11 +58,12 @@ pub fn pack(capacity: Size, receipts: [Receipt], candidates: [Candidate]) -> Loa
 }
 
 // Receipts are small, and go on first. But on a tight stick they could keep a change off for ever,
-// or it them, so on every other one of the leader's turns they have to leave room.
+// or it them, so on every other one of the leader's turns they have to leave room. A change
+// that's slow to arrive goes by its long turns, since each newer receipt puts the others back to 0.
 fn room_for_receipts(capacity: Size, leader: Candidate?) -> Size {
   claim result <= capacity
 
-  if leader is some(first) and first.turns % 2 == 0 {
+  if leader is some(first) and (first.long_turns else first.turns) % 2 == 0 {
     return min(capacity / 2, capacity - first.change.size)
   }
 

@@ -38,6 +38,13 @@ test "a change that fills the stick takes turns with the receipts" {
   expect second.numbers() == [] and second.receipts.size == 1
 }
 
+test "once its turns are long, a change that fills the stick goes by those" {
+  (turns, long_turns) = (each(0..2), each(0..3))
+  load = pack(100, [issue(0, [])], [Candidate { ..candidate(1, 100, :lacked, turns), long_turns }])
+  expect load.receipts.is_empty() == (long_turns != 1)
+  expect load.changes.is_empty() == (long_turns == 1)
+}
+
 test "receipts leave half of a tight stick for changes, but needn't for spare ones" {
   receipts = List.filled_by(5, school => issue(school, []))
   expect pack(40, receipts, [candidate(1, 1, :lacked)]).receipts.size == 2

@@ -190,8 +190,14 @@ fn School.candidates(self, stick: Stick, stops: [SchoolId]) -> List<Candidate> {
   for id, change in @collection.changes {
     need = @greatest_need(stops, id)
     if need == :spare and not aboard.has(id) { continue }
-    turns = @fewest_turns(stops, id)
-    candidates.push(Candidate { change, need, turns, is_current: @collection.is_current(change) })
+    in_need = @stops_in_need(stops, id)
+    candidates.push(Candidate {
+      change,
+      need,
+      turns: in_need.map(stop => @turns.count(stop, id)).min() else 0,
+      is_current: @collection.is_current(change),
+      long_turns: in_need.filter_map(stop => @turns.long_turns(stop, id)).max(),
+    })
   }
 
   candidates
@@ -199,10 +205,6 @@ fn School.candidates(self, stick: Stick, stops: [SchoolId]) -> List<Candidate> {
 
 pub fn School.stops_in_need(self, stops: [SchoolId], id: ChangeId) -> List<SchoolId> {
   stops.filter(stop => @need_at(stop, id) != :spare)
-}
-
-fn School.fewest_turns(self, stops: [SchoolId], id: ChangeId) -> Size {
-  @stops_in_need(stops, id).map(stop => @turns.count(stop, id)).min() else 0
 }
 
 // A fresh receipt of this school's, and the others', with the one that has waited longest first.

@@ -40,6 +40,14 @@ pub fn Turns.count(self, stop: SchoolId, id: ChangeId) -> Size {
   counts.get(id) else 0
 }
 
+// How many long turns the change has had for `stop`, whatever receipts have come since. It's none
+// while its turns are still short.
+pub fn Turns.long_turns(self, stop: SchoolId, id: ChangeId) -> Size? {
+  for_stop = try @tries.get(stop)
+  tries = try for_stop.get(id)
+  if tries < short_turns { none } else { tries.isqrt() - short_turns.isqrt() }
+}
+
 pub fn Turns.last_sent(self, next_stop: SchoolId?, signer: SchoolId) -> Size {
   @receipt_last_sent.get((next_stop, signer)) else 0
 }
