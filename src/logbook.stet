@@ -5,19 +5,19 @@ import ./lessons { SchoolId }
 // A stick's position in the list of sticks.
 pub type StickId = Size
 
-pub type Entry = stop(SchoolId) | loss
-
 pub type Logbook {
   pub readonly stick: StickId,
-  pub readonly entries: List<Entry> = [],
+  pub readonly moves: Size = 0,  // How often it has stopped at a different school, or been lost.
   pub readonly is_parked: Bool = false,  // Its next stop is at the school where it is now.
+  last_stop: SchoolId? = none,
 }
 
 pub fn Logbook.new(stick: StickId) -> Logbook { Logbook { stick } }
 
 pub fn Logbook.record_stop(edit self, school: SchoolId, is_parked: Bool) {
-  @entries.push(:stop(school))
+  if @last_stop != school { @moves += 1 }
+  @last_stop = school
   @is_parked = is_parked
 }
 
-pub fn Logbook.record_loss(edit self) { @entries.push(:loss) }
+pub fn Logbook.record_loss(edit self) { @moves += 1 }

@@ -127,7 +127,7 @@ pub fn School.load(
 
   // The notes on turns are saved in one write.
   if not power.spend() { return none }
-  @turns.settle(@id, logbook)
+  @turns.settle(logbook)
   load = pack(stick.capacity, @receipts_to_send(stops), @candidates(stick, stops))
   @turns.record(@sent(load, stops), logbook)
   stick.rewrite(load.receipts, load.changes.map(each => each.change), edit power)

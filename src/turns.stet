@@ -15,12 +15,8 @@ pub data Turn { stop: SchoolId, id: ChangeId }
 // What one load took, and which way.
 pub data Sent { next_stop: SchoolId?, turns: List<Turn>, receipts: List<SchoolId> }
 
-// A school's last load of one stick, until it learns where the stick went.
-data LastLoad {
-  sent: Sent,
-  logged: Size,     // How many entries the stick's logbook had.
-  is_parked: Bool,  // If so, the load is due to be done over, and hasn't been counted.
-}
+// A load that's due to be done over, and the stick's moves when it was made.
+data ParkedLoad { sent: Sent, moves: Size }
 
 pub type Turns {
   counts: Map<SchoolId, Map<ChangeId, Size>> = Map(),  // For each stop, since its newest receipt.
@@ -30,7 +26,9 @@ pub type Turns {
   // The last load that took each school's receipt to each next stop. A count of turns wouldn't do,
   // as a school's new receipt would be kept waiting for all the turns that its old ones had.
   receipt_last_sent: Map<(SchoolId?, SchoolId), Size> = Map(),
-  last_loads: Map<StickId, LastLoad> = Map(),
+  // These aren't counted yet. If they were, two parked sticks could each keep a change off the
+  // other.
+  parked: Map<StickId, ParkedLoad> = Map(),
 }
 
 pub fn Turns.new() -> Turns { Turns {} }
@@ -60,27 +58,27 @@ pub fn Turns.start_over(edit self, stop: SchoolId) {
 
   _ = @counts.swap_remove(stop)
   if not @tries.has(stop) { @tries[stop] = Map() }
-  for _, edit last in @last_loads { last.sent.turns.retain(turn => turn.stop != stop) }
+  for _, edit load in @parked { load.sent.turns.retain(turn => turn.stop != stop) }
 }
 
 // Call this before each load. A parked load counts after all if the stick left with it or was lost.
-pub fn Turns.settle(edit self, here: SchoolId, logbook: Logbook) {
-  last = @last_loads.swap_remove(logbook.stick) else return
-  has_left = logbook.entries[last.logged..].any(entry => entry != :stop(here))
-  if last.is_parked and has_left { @add(last.sent) }
+pub fn Turns.settle(edit self, logbook: Logbook) {
+  claim if (old @parked).get(logbook.stick) is some(load) and load.moves == logbook.moves {
+    identical(self, Turns { ..old self, parked: @parked })
+  }
+
+  load = @parked.swap_remove(logbook.stick) else return
+  if load.moves != logbook.moves { @add(load.sent) }
 }
 
 pub fn Turns.record(edit self, sent: Sent, logbook: Logbook) {
   // A load that's due to be done over costs nothing its place, on this stick or any other.
-  claim if logbook.is_parked {
-    identical(self, Turns { ..old self, last_loads: @last_loads })
-  }
+  claim if logbook.is_parked { identical(self, Turns { ..old self, parked: @parked }) }
 
-  if not logbook.is_parked { @add(sent) }
-  @last_loads[logbook.stick] = LastLoad {
-    sent,
-    logged: logbook.entries.size,
-    is_parked: logbook.is_parked,
+  if logbook.is_parked {
+    @parked[logbook.stick] = ParkedLoad { sent, moves: logbook.moves }
+  } else {
+    @add(sent)
   }
 }
 
