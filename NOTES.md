@@ -1,15 +1,17 @@
 # Notes
 
 ## Open questions about the spec
-- **When is a stop "known to lack" a change?** We say: when its newest receipt here doesn't list the
-  change, and it didn't write it. A stop that has sent no receipt isn't known to lack anything, but
-  probably does. So there are three ranks: *lacked*, then *unheard*, then *spare*. This has a cost. If
-  one stop's receipt is stale and no newer one can ever get back, what it seems to lack may fill the
-  stick for good, and keep off a change that only an unheard stop needs. Ranking *unheard* with
-  *lacked* would end that, but we read the spec as putting a known lack first.
-- **Do receipts count toward a stick's capacity?** We say yes, since they are part of its contents.
-- **What if two schools edit one lesson without knowing of each other?** We keep both versions, side
-  by side, until a school that has both edits the lesson again.
+- **Should a school load for the next trip too, when only silent schools remain on this one?** We say
+  no, and that leaves a gap in rules 8 and 9. On `Gulu Lira Soroti`, Lira loads only for Soroti. If
+  Soroti is silent, each of Lira's lessons rides on to Gulu just once, and a large one that Gulu misses
+  then waits behind new ones for good. Ending the trips at Gulu avoids it. Closing the gap would change
+  which stops count as remaining, and so what's printed.
+- **How soon should a change's turns grow longer?** Where one load is one turn, a repeating route can
+  strand a lesson, as `Gulu Lira Soroti Lira Gulu` does: Lira gives it its turn on the way out, and
+  takes it off on the way back. To keep rule 8, turns grow after 9 loads (see below), so on that route
+  it can be nine weeks late. A lower `short_turns` would be quicker, but would change more loads.
+- **Is a load a turn if the stick is lost while it waits for its next trip?** We say yes, as with any
+  lost stick, since the blank one's load isn't the same load done over.
 
 ## Rules that must always hold
 1. A stick never holds more than its capacity, even if the power fails while it's being loaded.
@@ -22,11 +24,20 @@
    author didn't know of it.
 7. If sticks keep going round, and receipts can get back on them, every change that fits on them
    reaches every school on the way.
+8. On a route that keeps running and brings receipts home, a current lesson that fits the stick
+   reaches every school, even if new lessons never stop being written.
+9. A school that has gone silent never keeps new lessons from the others.
+10. A school decides only from its own disk, the stick and what the technician tells it.
 
 ## Other rules
-- A receipt takes 8 bytes, and 12 for each run of consecutive changes by one author.
+- A stop is known to lack a change when its newest receipt here doesn't list it, and it didn't write it.
+  That goes before a stop that's never been heard from, even if the receipt is stale.
+- Edits that cross are both kept, until a school that has both edits the lesson again.
+- Receipts count toward a stick's capacity. One takes 8 bytes, and 12 for each run of consecutive
+  changes by one author.
 - Receipts go on before changes, and the one that has waited longest goes first. But on every other
   turn of the first needed change that fits the stick, they leave room for it, and take at most half.
+  So a school that writes a stick-filling lesson for every trip may send no receipts.
 - Among changes that are needed equally, the one with the fewest turns for a stop that needs it goes
   first, then a current version before a replaced one, and then the one that was saved first.
 - A load that the same school does over, before the stick has made a stop anywhere else, isn't a turn
@@ -39,8 +50,11 @@
   36th load and so on are turns for that stop. A newer receipt doesn't start this count over.
   Receipts then leave room for it on loads 10 to 16, 26 to 36 and so on, and not on those between.
 - A change is never split, so it doesn't travel on a stick that's smaller than it is.
-- Replaced versions still travel, so that every school gets the whole history.
+- Replaced versions still travel, so that every school gets the whole history. But they may wait
+  behind current ones for as long as those keep coming.
 - A spare change is never newly put on a stick.
+- The technician tells a school the remaining stops, whether the stick has been elsewhere or was lost
+  since its last load there, and whether its next stop is there again.
 - At the end of a trip, the remaining stops are those of the stick's next trip.
 - A stick makes one trip at a time, so a late trip holds up its next.
 - A stick that's lost before a trip's first stop is replaced in time for that trip.

@@ -23,7 +23,9 @@ A stop is printed like this:
 
 `Kitgum#1` is Kitgum's first change. It's *lacked* by a stop whose newest receipt here doesn't list
 it. Those go on first, and then changes for stops that there's *no word from*. A *spare* change is
-one that every remaining stop has, and it stays aboard only until its room is needed.
+one that every remaining stop has, and it stays aboard only until its room is needed. Changes that
+are needed equally take turns, and a stop's newer receipt starts its turns over. NOTES.md says what
+counts as a turn.
 
 The exit code is 1 for a mistake in the plan, 2 for a wrong option or a file that can't be read, and
 3 if output was lost.
@@ -53,10 +55,16 @@ These hold for any order of edits, stops, lost sticks and power cuts.
   wouldn't fit beside the receipts even with every less needed change taken off.
 - No school loses a change that it has saved, and a read that the power doesn't cut short saves every
   change on the stick.
+- A read sets a stop's counted turns to none if it saves a receipt from that stop, and leaves every
+  other stop's as they were.
 
 ## What's only tested
 - Every change gets everywhere in the end, and receipts come home, even on very tight sticks. That
   includes how room is shared between receipts and changes, and the order among equals.
+- Early lessons arrive within a year though small ones are written every week, on drawn routes of four
+  schools with early mishaps, and on six routes with a silent school. NOTES.md has a known gap. If more
+  is written than the sticks can carry, lessons fall further and further behind.
+- Which loads count as turns, and that only a first or newer receipt is saved.
 - A second read changes nothing, a late receipt doesn't undo a newer one, and no number is given to
   two changes.
 - Which versions of a lesson a school shows, against a model.
@@ -67,5 +75,6 @@ is a name and a size, with no text. test/large.sh runs 50 schools, 2,000 changes
 about 3 seconds. Time grows with changes times stops.
 
 ## The code
-src/school.stet has a computer's rules, and uses packing, lessons, receipts, stick and power.
-src/network.stet joins the schools and sticks. The other modules read the plan, play it and print.
+src/school.stet has a computer's rules, and uses packing, turns, lessons, receipts, stick, logbook and
+power. src/network.stet joins the schools and sticks. The other modules read the plan, play it and
+print.
