@@ -55,8 +55,8 @@ These hold for any order of edits, stops, lost sticks and power cuts.
   wouldn't fit beside the receipts even with every less needed change taken off.
 - No school loses a change that it has saved, and a read that the power doesn't cut short saves every
   change on the stick.
-- A read sets a stop's counted turns to none if it saves a receipt from that stop, and leaves every
-  other stop's as they were.
+- A read sets a stop's counted turns to none if it saves that stop's first receipt or a longer one,
+  and leaves every other stop's turns and receipt as they were.
 
 ## What's only tested
 - Every change gets everywhere in the end, and receipts come home, even on very tight sticks. That
@@ -64,7 +64,7 @@ These hold for any order of edits, stops, lost sticks and power cuts.
 - Early lessons arrive within a year though small ones are written every week, on drawn routes of four
   schools with early mishaps, and on six routes with a silent school. NOTES.md has a known gap. If more
   is written than the sticks can carry, lessons fall further and further behind.
-- Which loads count as turns, and that only a first or newer receipt is saved.
+- Which loads count as turns, and that a newer receipt on the stick does get saved.
 - A second read changes nothing, a late receipt doesn't undo a newer one, and no number is given to
   two changes.
 - Which versions of a lesson a school shows, against a model.

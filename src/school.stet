@@ -68,6 +68,15 @@ pub fn School.read(edit self, stick: Stick, edit power: Power) -> News {
       == if result.receipts.has(stop) { 0 } else { (old @turns).count(stop, id) }
   }
 
+  claim every stop: SchoolId {
+    if result.receipts.has(stop) {
+      @receipts.has(stop)
+        and (not (old @receipts).has(stop) or @receipts[stop].is_newer_than((old @receipts)[stop]))
+    } else {
+      @receipts.get(stop) == (old @receipts).get(stop)
+    }
+  }
+
   var news = News {}
   for change in stick.changes {
     if not @has(change.id) and power.spend() {
