@@ -32,6 +32,11 @@ pub fn Collection.new() -> Collection { Collection { changes: Map(), current: Ma
 
 pub fn Collection.has(self, id: ChangeId) -> Bool { @changes.has(id) }
 
+// Whether this very change is here, with the same lesson, size and history.
+pub spec fn Collection.holds(self, change: Frozen<Change>) -> Bool {
+  @changes.get(change.id) is some(saved) and identical(saved, change)
+}
+
 pub fn Collection.add(edit self, change: Frozen<Change>) {
   claim every id: ChangeId { @has(id) == (id == change.id or (old self).has(id)) }
   claim if (old self).has(change.id) { identical(self, old self) }

@@ -35,9 +35,19 @@ pub spec fn bytes_from(changes: [Candidate], need: Need) -> Int {
 // `receipts` are in order of preference. Changes that are needed equally take turns, so they all
 // get out in the end, even if no receipt ever comes back. Ties go to the earlier candidate.
 pub fn pack(capacity: Size, receipts: [Receipt], candidates: [Candidate]) -> Load {
+  proved require receipts.all_distinct(receipt => receipt.school)
+  proved require candidates.all_distinct(each => each.change.id)
   claim receipt_bytes(result.receipts) + result.changes.sum(each => each.change.size) <= capacity
-  claim every receipt in result.receipts { receipts.has(receipt) }
-  claim every chosen in result.changes { candidates.has(chosen) }
+  claim every chosen in result.receipts {
+    any receipt in receipts { identical(chosen, receipt) }
+  }
+
+  claim every chosen in result.changes {
+    any each in candidates { identical(chosen, each) }
+  }
+
+  claim result.receipts.all_distinct(receipt => receipt.school)
+  claim result.changes.all_distinct(each => each.change.id)
 
   // A change is left behind only if it wouldn't fit even with every less needed one taken off.
   claim every each in candidates {
@@ -71,8 +81,12 @@ fn room_for_receipts(capacity: Size, leader: Candidate?) -> Size {
 }
 
 fn fit_receipts(receipts: [Receipt], room: Size) -> List<Receipt> {
+  proved require receipts.all_distinct(receipt => receipt.school)
+  claim result.all_distinct(receipt => receipt.school)
   claim receipt_bytes(result) <= room
-  claim every receipt in result { receipts.has(receipt) }
+  claim every chosen in result {
+    any receipt in receipts { identical(chosen, receipt) }
+  }
 
   var chosen = List<Receipt>(), left = room
   for receipt in receipts {
@@ -89,8 +103,13 @@ fn fit_changes(ranked: [Candidate], room: Size) -> List<Candidate> {
     every j in 0..i { ranked[j].need.rank >= ranked[i].need.rank }
   }
 
+  proved require ranked.all_distinct(each => each.change.id)
+  claim result.all_distinct(each => each.change.id)
   claim result.sum(each => each.change.size) <= room
-  claim every chosen in result { ranked.has(chosen) }
+  claim every chosen in result {
+    any each in ranked { identical(chosen, each) }
+  }
+
   claim every each in ranked {
     result.has(each) or bytes_from(result, each.need) + each.change.size > room
   }

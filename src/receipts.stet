@@ -12,13 +12,19 @@ pub type Receipt {
   pub readonly ids: Frozen<Set<ChangeId>>,
   pub readonly size: Size,
 }
+  // A receipt takes no more room than its runs need, and no less.
+  claim @size == 8 + 12 * @ids.keys().count(id => starts_run(@ids, id))
+
+spec fn starts_run(ids: Set<ChangeId>, id: ChangeId) -> Bool {
+  not any other in ids { other.author == id.author and other.number + 1 == id.number }
+}
 
 pub fn issue(school: SchoolId, saved: [ChangeId]) -> Receipt {
   claim result.school == school
   claim every id: ChangeId { result.lists(id) == saved.has(id) }
 
   ids = Set.of(saved)
-  runs = saved.count(id => id.number == 0 or not ids.has(ChangeId { ..id, number: id.number - 1 }))
+  runs = ids.count(id => id.number == 0 or not ids.has(ChangeId { ..id, number: id.number - 1 }))
   Receipt { school, ids: Frozen.of(ids), size: header_bytes + run_bytes * runs }
 }
 

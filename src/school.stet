@@ -18,6 +18,7 @@ pub type School {
   turns: Turns = Turns.new(),
 }
   claim every school, receipt in @receipts { receipt.school == school }
+  claim not @receipts.has(@id)
 
 // What a school found on a stick that it didn't have.
 pub data News { changes: List<ChangeId> = [], receipts: List<SchoolId> = [] }
@@ -119,9 +120,25 @@ pub fn School.load(
     (old stick.receipts).has(receipt) or (old self).can_vouch(receipt)
   }
 
-  // A needed change is left behind only if it wouldn't fit with every less needed one taken off.
   claim (result is none) == (power is :out)
   claim if old power is :steady { power is :steady }
+
+  // A finished load has only changes from this disk, and no spare one that wasn't already aboard.
+  claim if result is not none {
+    every change in stick.changes {
+      @collection.holds(change)
+        and (rank_of(@receipts, stops, change.id) > 0
+          or any aboard in old stick.changes { aboard.id == change.id })
+    }
+  }
+
+  // Its receipts are the newest that this school has, and its own lists all that's on its disk.
+  claim if result is not none {
+    every receipt in stick.receipts { @is_newest(receipt) }
+  }
+
+  // A needed change is left behind only if it wouldn't fit with every less needed one taken off.
+  // Stick's own claims rule out using up the room on repeats.
   claim if result is not none {
     every id, change in @collection.changes {
       spec rank = rank_of(@receipts, stops, id)
@@ -151,6 +168,11 @@ pub spec fn School.can_vouch(self, receipt: Receipt) -> Bool {
       @has_receipt(receipt.school, id) or (receipt.school == @id and @has(id))
     }
   }
+}
+
+spec fn School.is_newest(self, receipt: Receipt) -> Bool {
+  if receipt.school != @id { return identical(@receipts.get(receipt.school), receipt) }
+  every id: ChangeId { receipt.lists(id) == @has(id) }
 }
 
 // This is 2 if a stop is known to lack the change, 1 if one may lack it, and 0 if they all have it.
@@ -189,7 +211,13 @@ fn School.greatest_need(self, stops: [SchoolId], id: ChangeId) -> Need {
 // Every change that a stop may need, oldest first, and the spare ones that are already on the
 // stick.
 fn School.candidates(self, stick: Stick, stops: [SchoolId]) -> List<Candidate> {
+  claim result.all_distinct(each => each.change.id)
   claim every each in result { each.need.rank == rank_of(@receipts, stops, each.change.id) }
+  claim every each in result { @collection.holds(each.change) }
+  claim every each in result {
+    each.need != :spare or any aboard in stick.changes { aboard.id == each.change.id }
+  }
+
   claim every id, change in @collection.changes {
     rank_of(@receipts, stops, id) == 0 or any each in result { identical(each.change, change) }
   }
@@ -197,6 +225,9 @@ fn School.candidates(self, stick: Stick, stops: [SchoolId]) -> List<Candidate> {
   aboard = Set.of(stick.changes.map(change => change.id))
   var candidates = List<Candidate>()
   for id, change in @collection.changes {
+    invariant every each in candidates { not _rest.has(each.change.id) }
+    invariant candidates.all_distinct(each => each.change.id)
+
     need = @greatest_need(stops, id)
     if need == :spare and not aboard.has(id) { continue }
     in_need = @stops_in_need(stops, id)
@@ -218,7 +249,8 @@ pub fn School.stops_in_need(self, stops: [SchoolId], id: ChangeId) -> List<Schoo
 
 // A fresh receipt of this school's, and the others', with the one that has waited longest first.
 fn School.receipts_to_send(self, stops: [SchoolId]) -> List<Receipt> {
-  claim every receipt in result { @can_vouch(receipt) }
+  claim result.all_distinct(receipt => receipt.school)
+  claim every receipt in result { @can_vouch(receipt) and @is_newest(receipt) }
 
   all = [issue(@id, @collection.changes.keys())] + @receipts.values()
   all.sorted_by(receipt => @turns.last_sent(stops.first(), receipt.school))

@@ -11,6 +11,10 @@ pub type Stick {
   // A stick's contents never exceed its capacity.
   claim @receipts.sum(receipt => receipt.size) + @changes.sum(change => change.size) <= @capacity
 
+  // No room is spent on a second copy of anything.
+  claim @receipts.all_distinct(receipt => receipt.school)
+  claim @changes.all_distinct(change => change.id)
+
 pub fn Stick.blank(capacity: Size) -> Stick { Stick { capacity } }
 
 pub fn Stick.used(self) -> Size {
@@ -22,6 +26,8 @@ pub fn Stick.used(self) -> Size {
 pub fn Stick.rewrite(edit self, receipts: [Receipt], changes: [Frozen<Change>], edit power: Power) {
   proved require receipts.sum(receipt => receipt.size) + changes.sum(change => change.size)
     <= @capacity
+  proved require receipts.all_distinct(receipt => receipt.school)
+  proved require changes.all_distinct(change => change.id)
   claim @capacity == old @capacity
   claim if old power is :steady { power is :steady }
   claim if power is not :out {
