@@ -37,9 +37,15 @@ pub spec fn Collection.holds(self, change: Frozen<Change>) -> Bool {
   @changes.get(change.id) is some(saved) and identical(saved, change)
 }
 
+// Whether every change in `earlier` is still here, unaltered.
+pub spec fn Collection.keeps(self, earlier: Collection) -> Bool {
+  every _, change in earlier.changes { @holds(change) }
+}
+
 pub fn Collection.add(edit self, change: Frozen<Change>) {
   claim every id: ChangeId { @has(id) == (id == change.id or (old self).has(id)) }
-  claim if (old self).has(change.id) { identical(self, old self) }
+  claim if (old self).has(change.id) { identical(self, old self) } else { @holds(change) }
+  claim @keeps(old self)
 
   if @has(change.id) { return }
   @changes[change.id] = change

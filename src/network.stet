@@ -1,6 +1,6 @@
 // All the schools and sticks. Its methods may be called in any order, so what's claimed here holds
 // whatever the routes, delays and power cuts.
-import ./lessons { ChangeId, SchoolId }
+import ./lessons { Change, ChangeId, SchoolId }
 import ./logbook { Logbook, StickId }
 import ./packing { Load }
 import ./power { Power }
@@ -23,7 +23,25 @@ pub type Network {
     every receipt in stick.receipts { is_true(receipt, @schools) }
   }
 
-  // A saved change is never lost, and a stick never grows.
+  // Every copy of a change, on a disk or a stick, is the same as the one on its author's disk.
+  claim every school in @schools {
+    every _, change in school.collection.changes { is_genuine(change, @schools) }
+  }
+  claim every stick in @sticks {
+    every change in stick.changes { is_genuine(change, @schools) }
+  }
+
+  // A school's own changes are numbered from 1 with no gaps, and only an edit makes another.
+  claim every school in @schools {
+    every id: ChangeId {
+      if id.author == school.id { school.has(id) == (1 <= id.number <= school.edit_count) }
+    }
+  }
+  claim every method except [edit_lesson] {
+    every at, school in @schools { school.edit_count == (old @schools)[at].edit_count }
+  }
+
+  // A saved change is never lost or altered, and a stick never grows.
   claim every method { keeps_changes(old @schools, @schools) }
   claim every method {
     @sticks.size == old @sticks.size
@@ -38,12 +56,13 @@ spec fn is_true(receipt: Receipt, schools: [School]) -> Bool {
   }
 }
 
+spec fn is_genuine(change: Frozen<Change>, schools: [School]) -> Bool {
+  change.id.author < schools.size and schools[change.id.author].collection.holds(change)
+}
+
 spec fn keeps_changes(before: [School], after: [School]) -> Bool {
-  after.size == before.size and every at, school in before {
-    every id: ChangeId {
-      if school.has(id) { after[at].has(id) }
-    }
-  }
+  after.size == before.size
+    and every at, school in before { after[at].collection.keeps(school.collection) }
 }
 
 pub fn Network.new(school_count: Size, capacities: [Size]) -> Network {
@@ -61,6 +80,29 @@ pub fn Network.edit_lesson(
   size: Size,
   edit power: Power,
 ) -> ChangeId? {
+  // An edit is saved as it was written, under a number that's on no disk and no stick.
+  claim if result is some(id) {
+    id.author == school
+      and @schools[school].collection.changes.get(id) is some(change)
+      and change.lesson == lesson
+      and change.size == size
+  }
+
+  claim if result is some(id) {
+    (every other in old @schools { not other.has(id) }) and every stick in old @sticks {
+      every change in stick.changes { change.id != id }
+    }
+  }
+
+  // It adds nothing else anywhere, and only a power cut can stop it.
+  claim every at, other in @schools {
+    every id: ChangeId {
+      other.has(id) == ((old @schools)[at].has(id) or (at == school and result == id))
+    }
+  }
+
+  claim if old power is :steady { result is not none }
+
   @schools[school].edit_lesson(lesson, size, edit power)
 }
 

@@ -14,7 +14,7 @@ pub type School {
   pub readonly id: SchoolId,
   pub readonly collection: Collection,
   pub readonly receipts: Map<SchoolId, Receipt> = Map(),  // The newest from each other school.
-  edit_count: Size = 0,
+  pub readonly edit_count: Size = 0,
   turns: Turns = Turns.new(),
 }
   claim every school, receipt in @receipts { receipt.school == school }
@@ -36,6 +36,18 @@ pub fn School.has_receipt(self, other: SchoolId, id: ChangeId) -> Bool {
 pub fn School.edit_lesson(edit self, lesson: Str, size: Size, edit power: Power) -> ChangeId? {
   claim @id == old @id and identical(@receipts, old @receipts)
   claim every id: ChangeId { @has(id) == (result == id or (old self).has(id)) }
+  claim @collection.keeps(old @collection)
+  claim if result is some(id) {
+    id.author == @id and id.number == @edit_count and @edit_count == old @edit_count + 1
+  } else {
+    power is :out and identical(self, old self)
+  }
+
+  claim if result is some(id) and not (old self).has(id) {
+    @collection.changes[id].lesson == lesson and @collection.changes[id].size == size
+  }
+
+  claim if old power is :steady { power is :steady }
 
   if not power.spend() { return none }
   @edit_count += 1
@@ -46,19 +58,20 @@ pub fn School.edit_lesson(edit self, lesson: Str, size: Size, edit power: Power)
 
 // Saves what's new on the stick, one item at a time, for as long as the power lasts.
 pub fn School.read(edit self, stick: Stick, edit power: Power) -> News {
-  claim @id == old @id
+  claim @id == old @id and @edit_count == old @edit_count
   claim if old power is :steady { power is :steady }
 
   // No change is lost, and unless the power fails, every change on the stick is saved.
-  claim every id: ChangeId {
-    if (old self).has(id) { @has(id) }
-  }
-
+  claim @collection.keeps(old @collection)
   claim if power is not :out {
     every change in stick.changes { @has(change.id) }
   }
 
-  // Receipts come only from the stick.
+  // Changes and receipts come only from the stick.
+  claim every _, change in @collection.changes {
+    (old @collection).holds(change) or stick.carries(change)
+  }
+
   claim every school, receipt in @receipts {
     (old @receipts).get(school) == receipt or stick.receipts.has(receipt)
   }
@@ -114,8 +127,9 @@ pub fn School.load(
 ) -> Load? {
   // Loading marks nothing as received.
   claim @id == old @id and identical(@collection, old @collection)
-  claim identical(@receipts, old @receipts)
+  claim identical(@receipts, old @receipts) and @edit_count == old @edit_count
   claim stick.capacity == old stick.capacity
+  claim every change in stick.changes { (old stick).carries(change) or @collection.holds(change) }
   claim every receipt in stick.receipts {
     (old stick.receipts).has(receipt) or (old self).can_vouch(receipt)
   }

@@ -17,6 +17,10 @@ pub type Stick {
 
 pub fn Stick.blank(capacity: Size) -> Stick { Stick { capacity } }
 
+pub spec fn Stick.carries(self, change: Frozen<Change>) -> Bool {
+  any aboard in @changes { identical(aboard, change) }
+}
+
 pub fn Stick.used(self) -> Size {
   @receipts.sum(receipt => receipt.size) + @changes.sum(change => change.size)
 }
@@ -35,6 +39,9 @@ pub fn Stick.rewrite(edit self, receipts: [Receipt], changes: [Frozen<Change>], 
   }
 
   claim every receipt in @receipts { receipts.has(receipt) or (old @receipts).has(receipt) }
+  claim every change in @changes {
+    (old self).carries(change) or any wanted in changes { identical(wanted, change) }
+  }
 
   if not power.spend() { return }
   aboard = Set.of(@changes.map(change => change.id))
