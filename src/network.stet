@@ -107,6 +107,16 @@ pub fn Network.edit_lesson(
 }
 
 pub fn Network.read(edit self, school: SchoolId, stick: StickId, edit power: Power) -> News {
+  claim identical(@sticks, old @sticks)
+  claim every at, other in @schools { at == school or identical(other, (old @schools)[at]) }
+  claim if old power is :steady { power is :steady }
+  claim if power is not :out { @schools[school].is_up_to_date_with(@sticks[stick]) }
+
+  // A stick that has nothing new, as when it's read twice, changes nothing anywhere.
+  claim if (old @schools)[school].is_up_to_date_with(@sticks[stick]) {
+    identical(self, old self) and power == old power and result == News {}
+  }
+
   @schools[school].read(@sticks[stick], edit power)
 }
 

@@ -76,6 +76,20 @@ pub fn School.read(edit self, stick: Stick, edit power: Power) -> News {
     (old @receipts).get(school) == receipt or stick.receipts.has(receipt)
   }
 
+  // Unless the power fails, nothing on the stick is left to learn, whether a change or a receipt.
+  claim if power is not :out { @is_up_to_date_with(stick) }
+
+  // So a second read changes nothing and takes no write, and nor does a late one that's all old
+  // news.
+  claim if (old self).is_up_to_date_with(stick) {
+    identical(self, old self) and power == old power and result == News {}
+  }
+
+  // It reports just the changes that it saved.
+  claim every id: ChangeId {
+    result.changes.has(id) == (@has(id) and not (old self).has(id))
+  }
+
   // A stop's turns start over just when a newer receipt from it is saved.
   claim every stop: SchoolId, id: ChangeId {
     @turns.count(stop, id)
@@ -108,6 +122,15 @@ pub fn School.read(edit self, stick: Stick, edit power: Power) -> News {
   }
 
   news
+}
+
+// Whether this school has every change on the stick, and for each other school's receipt there, one
+// that lists at least as many.
+pub spec fn School.is_up_to_date_with(self, stick: Stick) -> Bool {
+  (every change in stick.changes { @has(change.id) }) and every receipt in stick.receipts {
+    receipt.school == @id
+      or (@receipts.get(receipt.school) is some(known) and known.ids.size >= receipt.ids.size)
+  }
 }
 
 fn School.is_news(self, receipt: Receipt) -> Bool {
