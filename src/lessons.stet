@@ -37,9 +37,10 @@ pub spec fn Collection.holds(self, change: Frozen<Change>) -> Bool {
   @changes.get(change.id) is some(saved) and identical(saved, change)
 }
 
-// Whether every change in `earlier` is still here, unaltered.
+// Whether every change in `earlier` is still here, unaltered and in the order it was saved.
 pub spec fn Collection.keeps(self, earlier: Collection) -> Bool {
-  every _, change in earlier.changes { @holds(change) }
+  earlier.changes.keys().is_prefix_of(@changes.keys())
+    and every _, change in earlier.changes { @holds(change) }
 }
 
 pub fn Collection.add(edit self, change: Frozen<Change>) {

@@ -23,6 +23,24 @@ pub type Network {
     every receipt in stick.receipts { is_true(receipt, @schools) }
   }
 
+  // Each receipt lists all that its school had saved at some time. So of two from one school, the
+  // longer lists all that the shorter does.
+  claim every school in @schools {
+    every _, receipt in school.receipts { is_snapshot(receipt, @schools) }
+  }
+  claim every stick in @sticks {
+    every receipt in stick.receipts { is_snapshot(receipt, @schools) }
+  }
+
+  // What a school has marked as received stays marked, however late a stick is read.
+  claim every method {
+    every at, school in old @schools {
+      every other: SchoolId, id: ChangeId {
+        if school.has_receipt(other, id) { @schools[at].has_receipt(other, id) }
+      }
+    }
+  }
+
   // Every copy of a change, on a disk or a stick, is the same as the one on its author's disk.
   claim every school in @schools {
     every _, change in school.collection.changes { is_genuine(change, @schools) }
@@ -54,6 +72,32 @@ spec fn is_true(receipt: Receipt, schools: [School]) -> Bool {
       receipt.school < schools.size and schools[receipt.school].has(id)
     }
   }
+}
+
+spec fn is_snapshot(receipt: Receipt, schools: [School]) -> Bool {
+  receipt.school < schools.size
+    and receipt.ids.keys().is_prefix_of(schools[receipt.school].collection.changes.keys())
+}
+
+// A receipt says nothing that a longer one from the same school doesn't.
+proof fn longer_lists_all(shorter: Receipt, longer: Receipt, schools: [School]) {
+  require is_snapshot(shorter, schools), is_snapshot(longer, schools)
+  require shorter.school == longer.school, shorter.ids.size <= longer.ids.size
+  claim every id: ChangeId {
+    if shorter.lists(id) { longer.lists(id) }
+  }
+
+  prove shorter.ids.keys().is_prefix_of(longer.ids.keys())
+}
+
+proof fn marks_all(school: School, receipt: Receipt, schools: [School]) {
+  require every _, known in school.receipts { is_snapshot(known, schools) }
+  require is_snapshot(receipt, schools), school.has_caught_up_with(receipt)
+  claim every id: ChangeId {
+    if receipt.lists(id) { school.has_receipt(receipt.school, id) }
+  }
+
+  longer_lists_all(receipt, school.receipts[receipt.school], schools)
 }
 
 spec fn is_genuine(change: Frozen<Change>, schools: [School]) -> Bool {
@@ -112,12 +156,44 @@ pub fn Network.read(edit self, school: SchoolId, stick: StickId, edit power: Pow
   claim if old power is :steady { power is :steady }
   claim if power is not :out { @schools[school].is_up_to_date_with(@sticks[stick]) }
 
+  // Unless the power fails, all that another school's receipt on the stick lists is now marked.
+  claim if power is not :out {
+    every receipt in @sticks[stick].receipts {
+      every id in receipt.ids {
+        receipt.school == school or @schools[school].has_receipt(receipt.school, id)
+      }
+    }
+  }
+
   // A stick that has nothing new, as when it's read twice, changes nothing anywhere.
   claim if (old @schools)[school].is_up_to_date_with(@sticks[stick]) {
     identical(self, old self) and power == old power and result == News {}
   }
 
-  @schools[school].read(@sticks[stick], edit power)
+  spec before = @schools
+  news = @schools[school].read(@sticks[stick], edit power)
+  spec reader = @schools[school]
+  prove keeps_changes(before, @schools)
+  prove every _, receipt in reader.receipts { is_snapshot(receipt, before) }
+  prove every _, receipt in before[school].receipts {
+    every id: ChangeId {
+      if receipt.lists(id) { reader.has_receipt(receipt.school, id) }
+    }
+  } by {
+    marks_all(reader, receipt, before)
+  }
+
+  prove every receipt in @sticks[stick].receipts {
+    if reader.has_caught_up_with(receipt) {
+      every id: ChangeId {
+        if receipt.lists(id) { reader.has_receipt(receipt.school, id) }
+      }
+    }
+  } by {
+    marks_all(reader, receipt, before)
+  }
+
+  news
 }
 
 // Every stop ends with this, even at a school with no power. `is_parked` says that the stick's next

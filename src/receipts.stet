@@ -21,6 +21,7 @@ spec fn starts_run(ids: Set<ChangeId>, id: ChangeId) -> Bool {
 
 pub fn issue(school: SchoolId, saved: [ChangeId]) -> Receipt {
   claim result.school == school
+  claim if saved.all_distinct(id => id) { result.ids.keys() == saved }
   claim every id: ChangeId { result.lists(id) == saved.has(id) }
 
   ids = Set.of(saved)

@@ -73,7 +73,7 @@ pub fn School.read(edit self, stick: Stick, edit power: Power) -> News {
   }
 
   claim every school, receipt in @receipts {
-    (old @receipts).get(school) == receipt or stick.receipts.has(receipt)
+    identical((old @receipts).get(school), receipt) or stick.carries_receipt(receipt)
   }
 
   // Unless the power fails, nothing on the stick is left to learn, whether a change or a receipt.
@@ -84,6 +84,9 @@ pub fn School.read(edit self, stick: Stick, edit power: Power) -> News {
   claim if (old self).is_up_to_date_with(stick) {
     identical(self, old self) and power == old power and result == News {}
   }
+
+  // A receipt gives way only to a longer one.
+  claim every _, receipt in old @receipts { @has_caught_up_with(receipt) }
 
   // It reports just the changes that it saved.
   claim every id: ChangeId {
@@ -124,13 +127,15 @@ pub fn School.read(edit self, stick: Stick, edit power: Power) -> News {
   news
 }
 
-// Whether this school has every change on the stick, and for each other school's receipt there, one
-// that lists at least as many.
+// Whether the stick has nothing new for this school.
 pub spec fn School.is_up_to_date_with(self, stick: Stick) -> Bool {
-  (every change in stick.changes { @has(change.id) }) and every receipt in stick.receipts {
-    receipt.school == @id
-      or (@receipts.get(receipt.school) is some(known) and known.ids.size >= receipt.ids.size)
-  }
+  (every change in stick.changes { @has(change.id) })
+    and every receipt in stick.receipts { receipt.school == @id or @has_caught_up_with(receipt) }
+}
+
+// Whether this school has a receipt from the same school that lists at least as many changes.
+pub spec fn School.has_caught_up_with(self, receipt: Receipt) -> Bool {
+  @receipts.get(receipt.school) is some(known) and known.ids.size >= receipt.ids.size
 }
 
 fn School.is_news(self, receipt: Receipt) -> Bool {
@@ -154,7 +159,7 @@ pub fn School.load(
   claim stick.capacity == old stick.capacity
   claim every change in stick.changes { (old stick).carries(change) or @collection.holds(change) }
   claim every receipt in stick.receipts {
-    (old stick.receipts).has(receipt) or (old self).can_vouch(receipt)
+    (old stick).carries_receipt(receipt) or (old self).is_newest(receipt)
   }
 
   claim (result is none) == (power is :out)
@@ -197,19 +202,10 @@ pub fn School.load(
   if power is :out { none } else { load }
 }
 
-// A school vouches only for what's on its own disk, or in another school's receipt that it has
-// read.
-pub spec fn School.can_vouch(self, receipt: Receipt) -> Bool {
-  every id: ChangeId {
-    if receipt.lists(id) {
-      @has_receipt(receipt.school, id) or (receipt.school == @id and @has(id))
-    }
-  }
-}
-
-spec fn School.is_newest(self, receipt: Receipt) -> Bool {
+// Whether this is the school's own receipt as of now, or the one that it keeps from another school.
+pub spec fn School.is_newest(self, receipt: Receipt) -> Bool {
   if receipt.school != @id { return identical(@receipts.get(receipt.school), receipt) }
-  every id: ChangeId { receipt.lists(id) == @has(id) }
+  receipt.ids.keys() == @collection.changes.keys()
 }
 
 // This is 2 if a stop is known to lack the change, 1 if one may lack it, and 0 if they all have it.
@@ -287,7 +283,7 @@ pub fn School.stops_in_need(self, stops: [SchoolId], id: ChangeId) -> List<Schoo
 // A fresh receipt of this school's, and the others', with the one that has waited longest first.
 fn School.receipts_to_send(self, stops: [SchoolId]) -> List<Receipt> {
   claim result.all_distinct(receipt => receipt.school)
-  claim every receipt in result { @can_vouch(receipt) and @is_newest(receipt) }
+  claim every receipt in result { @is_newest(receipt) }
 
   all = [issue(@id, @collection.changes.keys())] + @receipts.values()
   all.sorted_by(receipt => @turns.last_sent(stops.first(), receipt.school))

@@ -21,6 +21,10 @@ pub spec fn Stick.carries(self, change: Frozen<Change>) -> Bool {
   any aboard in @changes { identical(aboard, change) }
 }
 
+pub spec fn Stick.carries_receipt(self, receipt: Receipt) -> Bool {
+  any aboard in @receipts { identical(aboard, receipt) }
+}
+
 pub fn Stick.used(self) -> Size {
   @receipts.sum(receipt => receipt.size) + @changes.sum(change => change.size)
 }
@@ -38,7 +42,10 @@ pub fn Stick.rewrite(edit self, receipts: [Receipt], changes: [Frozen<Change>], 
     identical(@receipts[..], receipts) and identical(@changes[..], changes)
   }
 
-  claim every receipt in @receipts { receipts.has(receipt) or (old @receipts).has(receipt) }
+  claim every receipt in @receipts {
+    (old self).carries_receipt(receipt) or any wanted in receipts { identical(wanted, receipt) }
+  }
+
   claim every change in @changes {
     (old self).carries(change) or any wanted in changes { identical(wanted, change) }
   }
