@@ -1,6 +1,8 @@
 // All the schools and sticks. Its methods may be called in any order, so what's claimed here holds
 // whatever the routes, delays and power cuts.
-import ./lessons { Change, ChangeId, SchoolId }
+part proofs/network
+
+import ./lessons { Change, ChangeId, SchoolId, reaches }
 import ./logbook { Logbook, StickId }
 import ./packing { Load }
 import ./power { Power }
@@ -49,6 +51,11 @@ pub type Network {
     every change in stick.changes { is_genuine(change, @schools) }
   }
 
+  // No change descends from one that hasn't been written, and all of their histories agree. So each
+  // school shows just the latest versions that it has, as Collection.versions claims.
+  claim histories_agree(@schools)
+  claim every school in @schools { school.collection.is_consistent() }
+
   // A school's own changes are numbered from 1 with no gaps, and only an edit makes another.
   claim every school in @schools {
     every id: ChangeId {
@@ -66,6 +73,38 @@ pub type Network {
       and every at, stick in @sticks { stick.capacity == (old @sticks)[at].capacity }
   }
 
+// Schools that have the same changes show the same versions of every lesson.
+pub proof fn same_changes_show_the_same(
+  network: Network,
+  one: SchoolId,
+  other: SchoolId,
+  lesson: Str,
+) {
+  require one < network.schools.size, other < network.schools.size
+  require every id: ChangeId {
+    network.schools[one].has(id) == network.schools[other].has(id)
+  }
+
+  claim every id: ChangeId {
+    network.schools[one].collection.versions(lesson).has(id)
+      == network.schools[other].collection.versions(lesson).has(id)
+  }
+
+  spec ours = network.schools[one].collection
+  spec theirs = network.schools[other].collection
+  prove every id, change in ours.changes { theirs.holds(change) } by {
+    prove network.schools[other].has(id)
+    prove is_genuine(change, network.schools) and is_genuine(theirs.changes[id], network.schools)
+  }
+
+  prove every id, change in theirs.changes { ours.holds(change) } by {
+    prove network.schools[one].has(id)
+  }
+
+  prove every id: ChangeId { ours.is_latest(id) == theirs.is_latest(id) }
+  prove ours.is_consistent() and theirs.is_consistent()
+}
+
 spec fn is_true(receipt: Receipt, schools: [School]) -> Bool {
   every id: ChangeId {
     if receipt.lists(id) {
@@ -79,29 +118,30 @@ spec fn is_snapshot(receipt: Receipt, schools: [School]) -> Bool {
     and receipt.ids.keys().is_prefix_of(schools[receipt.school].collection.changes.keys())
 }
 
-// A receipt says nothing that a longer one from the same school doesn't.
-proof fn longer_lists_all(shorter: Receipt, longer: Receipt, schools: [School]) {
-  require is_snapshot(shorter, schools), is_snapshot(longer, schools)
-  require shorter.school == longer.school, shorter.ids.size <= longer.ids.size
-  claim every id: ChangeId {
-    if shorter.lists(id) { longer.lists(id) }
-  }
-
-  prove shorter.ids.keys().is_prefix_of(longer.ids.keys())
-}
-
-proof fn marks_all(school: School, receipt: Receipt, schools: [School]) {
-  require every _, known in school.receipts { is_snapshot(known, schools) }
-  require is_snapshot(receipt, schools), school.has_caught_up_with(receipt)
-  claim every id: ChangeId {
-    if receipt.lists(id) { school.has_receipt(receipt.school, id) }
-  }
-
-  longer_lists_all(receipt, school.receipts[receipt.school], schools)
-}
-
 spec fn is_genuine(change: Frozen<Change>, schools: [School]) -> Bool {
   change.id.author < schools.size and schools[change.id.author].collection.holds(change)
+}
+
+spec fn histories_agree(schools: [School]) -> Bool {
+  every school in schools {
+    every _, change in school.collection.changes {
+      has_written_history(change, schools) and agrees_with_all(change, schools)
+    }
+  }
+}
+
+spec fn has_written_history(change: Change, schools: [School]) -> Bool {
+  every author, number in change.history {
+    author < schools.size and number <= schools[author].edit_count
+  }
+}
+
+spec fn agrees_with_all(change: Change, schools: [School]) -> Bool {
+  every school in schools {
+    every _, other in school.collection.changes {
+      change.agrees_with(other) and other.agrees_with(change)
+    }
+  }
 }
 
 spec fn keeps_changes(before: [School], after: [School]) -> Bool {
@@ -138,6 +178,16 @@ pub fn Network.edit_lesson(
     }
   }
 
+  // It replaces just the versions that its author has, and those that they had replaced.
+  claim if result is some(id) {
+    every other in old @schools {
+      every _, earlier in other.collection.changes {
+        @schools[school].collection.changes[id].covers(earlier)
+          == (earlier.lesson == lesson and (old @schools)[school].collection.knows_of(earlier))
+      }
+    }
+  }
+
   // It adds nothing else anywhere, and only a power cut can stop it.
   claim every at, other in @schools {
     every id: ChangeId {
@@ -147,7 +197,27 @@ pub fn Network.edit_lesson(
 
   claim if old power is :steady { result is not none }
 
-  @schools[school].edit_lesson(lesson, size, edit power)
+  spec before = @schools
+  saved = @schools[school].edit_lesson(lesson, size, edit power)
+  prove histories_agree(@schools) by {
+    if saved is some(id) {
+      editing_keeps_histories(before, @schools, @schools[school].collection.changes[id])
+    }
+  }
+
+  if saved is some(id) {
+    spec new = @schools[school].collection.changes[id]
+    prove every other in before {
+      every _, earlier in other.collection.changes {
+        new.covers(earlier)
+          == (earlier.lesson == lesson and before[school].collection.knows_of(earlier))
+      }
+    } by {
+      new_change_agrees(new, earlier, before)
+    }
+  }
+
+  saved
 }
 
 pub fn Network.read(edit self, school: SchoolId, stick: StickId, edit power: Power) -> News {
@@ -174,6 +244,7 @@ pub fn Network.read(edit self, school: SchoolId, stick: StickId, edit power: Pow
   news = @schools[school].read(@sticks[stick], edit power)
   spec reader = @schools[school]
   prove keeps_changes(before, @schools)
+  proof copying_keeps_histories(before, @schools)
   prove every _, receipt in reader.receipts { is_snapshot(receipt, before) }
   prove every _, receipt in before[school].receipts {
     every id: ChangeId {

@@ -44,7 +44,11 @@ pub fn School.edit_lesson(edit self, lesson: Str, size: Size, edit power: Power)
   }
 
   claim if result is some(id) and not (old self).has(id) {
-    @collection.changes[id].lesson == lesson and @collection.changes[id].size == size
+    @collection.changes[id].lesson == lesson
+      and @collection.changes[id].size == size
+      and if (old @collection).is_consistent() {
+        (old @collection).leads_to(@collection.changes[id])
+      }
   }
 
   claim if old power is :steady { power is :steady }

@@ -62,6 +62,12 @@ pub fn Stick.rewrite(edit self, receipts: [Receipt], changes: [Frozen<Change>], 
   for at, change in changes {
     invariant written_changes.sum(each => each.size) <= changes[..at].sum(each => each.size)
 
+    // What's written is a selection of the changes so far, so it has no repeats.
+    invariant written_changes.all_distinct(each => each.id)
+    invariant every written in written_changes {
+      any each in changes[..at] { identical(each, written) }
+    }
+
     if aboard.has(change.id) or power.spend() { written_changes.push(change) }
   }
 
