@@ -1,3 +1,5 @@
+import ./sketches { Sketch, typed }
+
 const declarations = "school Gulu\nschool Lira\nstick red 4MB\n"
 
 test "every kind of line is read" {
@@ -28,6 +30,10 @@ test "every kind of line is read" {
     edits: [Edit { day: 1, school: 1, lesson: "maps", size: 300_000 }],
     cuts: [Cut { day: 6, school: 0, writes: 0 }, Cut { day: 7, school: 1, writes: 2 }],
   }
+}
+
+test "a drawn plan reads back as it's typed" (sketch: Sketch) {
+  expect parse(typed(sketch.plan())) == sketch.plan()
 }
 
 test "a file from Notepad is read" {

@@ -28,6 +28,13 @@ table phase(kind: EventKind) -> Int {
 }
 
 pub fn events(plan: Plan) -> List<Event> {
+  claim every later in 0..result.size {
+    every earlier in 0..later {
+      (result[earlier].day, phase(result[earlier].kind))
+        <= (result[later].day, phase(result[later].kind))
+    }
+  }
+
   var all = plan.cuts.map(cut => Event { day: cut.day, kind: :cut(cut) })
   for each in plan.edits { all.push(Event { day: each.day, kind: :edit_lesson(each) }) }
   for id, stick in plan.sticks { all.append(follow(id, stick)) }
@@ -94,6 +101,14 @@ fn Journey.suffer(edit self, mishap: Mishap, at_risk: [SchoolId]) {
 
 // The other schools on the rest of this trip. At its end, the stick is loaded for its next trip.
 fn remaining_stops(here: SchoolId, rest: [SchoolId], next_trip: [SchoolId]) -> List<SchoolId> {
+  claim result.all_distinct(school => school) and not result.has(here)
+  claim every school: SchoolId {
+    if school != here {
+      result.has(school)
+        == (rest.has(school) or (next_trip.has(school) and every stop in rest { stop == here }))
+    }
+  }
+
   ahead = if rest.any(school => school != here) { rest } else { next_trip }
   Set.of(ahead).keys().filter(school => school != here)
 }

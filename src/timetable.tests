@@ -1,4 +1,6 @@
+import ./model_timetable { day_by_day }
 import ./plan { parse }
+import ./sketches { Sketch }
 
 // Describes each event in a few words, with schools A, B and C as 0, 1 and 2.
 fn timetable(actions: [Str]) -> List<Text> {
@@ -51,4 +53,28 @@ test "only the next stop reads twice" {
 test "a day's cuts come before its edits, and those before its stops" {
   expect timetable(["day 1 trip s A", "day 1 edit A maps 1B", "day 1 cut A"])
     == ["1 cut", "1 edit", "1 at 0 for []"]
+}
+
+test "the timetable agrees with going through a drawn plan day by day" (sketch: Sketch) {
+  plan = sketch.plan()
+  expect events(plan) == day_by_day(plan)
+}
+
+test "a stick makes at most one stop a day, and each planned stop is made or said to be missed" (
+  sketch: Sketch,
+) {
+  plan = sketch.plan()
+  all = events(plan)
+  for id, stick in plan.sticks {
+    var stops = List<SchoolId>(), days = Set<Int>()
+    for event in all {
+      if event.kind is :loss(lost, missed) and lost == id { stops.extend(missed) }
+      if event.kind is :visit(visit) and visit.stick == id {
+        stops.push(visit.school)
+        expect days.add(event.day)
+      }
+    }
+
+    expect stops == stick.trips.sorted_by(trip => trip.day).flat_map(trip => trip.stops)
+  }
 }

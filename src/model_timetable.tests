@@ -1,0 +1,100 @@
+// A plain model of the timetable, which goes through the calendar one day at a time. It shares only
+// types with timetable.stet, so that a slip there isn't repeated here.
+import ./lessons { SchoolId }
+import ./logbook { StickId }
+import ./plan { MishapKind, Plan, Trip }
+import ./timetable { Event, EventKind, Visit }
+
+type Technician {
+  stick: StickId,
+  trips: List<Trip>,           // Those that haven't begun, with the next one first.
+  stops: List<SchoolId> = [],  // What's left of the trip that has.
+  days_to_wait: Int = 0,
+  reads_twice: Bool = false,
+}
+
+pub fn day_by_day(plan: Plan) -> List<Event> {
+  var technicians = List.filled_by(plan.sticks.size, stick => Technician {
+    stick,
+    trips: plan.sticks[stick].trips.sorted_by(trip => trip.day),
+  })
+
+  mishaps = plan.sticks.flat_map(stick => stick.mishaps.map(mishap => mishap.day))
+  last_day =
+    (mishaps + plan.cuts.map(cut => cut.day) + plan.edits.map(each => each.day)).max() else 0
+  var events = List<Event>(), day = 0
+  while day < last_day or technicians.any(each => each.trips.size + each.stops.size > 0) {
+    day += 1
+    for cut in plan.cuts {
+      if cut.day == day { events.push(Event { day, kind: :cut(cut) }) }
+    }
+
+    for edit technician in technicians {
+      for mishap in plan.sticks[technician.stick].mishaps {
+        if mishap.day == day and technician.suffer(mishap.kind) is some(kind) {
+          events.push(Event { day, kind })
+        }
+      }
+    }
+
+    for each in plan.edits {
+      if each.day == day { events.push(Event { day, kind: :edit_lesson(each) }) }
+    }
+
+    for edit technician in technicians {
+      if technician.work(day) is some(visit) { events.push(Event { day, kind: :visit(visit) }) }
+    }
+  }
+
+  events
+}
+
+fn Technician.suffer(edit self, mishap: MishapKind) -> EventKind? {
+  match mishap {
+    :lost => {
+      @days_to_wait = 0
+      :loss(@stick, replace(edit @stops, []))
+    }
+    :delayed(days) => {
+      @days_to_wait = max(@days_to_wait, days)
+      :delay(@stick, days)
+    }
+    :read_twice => {
+      @reads_twice = true
+      none
+    }
+  }
+}
+
+fn Technician.work(edit self, day: Int) -> Visit? {
+  if @days_to_wait > 0 {
+    @days_to_wait -= 1
+    return none
+  }
+
+  if @stops.is_empty() {
+    if @trips.is_empty() or @trips[0].day > day { return none }
+    @stops = @trips.remove(0).stops
+  }
+
+  school = @stops.remove(0)
+  next_trip: List<SchoolId> = if @trips.is_empty() { [] } else { @trips[0].stops }
+  var remaining = others(@stops, school)
+  if remaining.is_empty() { remaining = others(next_trip, school) }
+  Visit {
+    stick: @stick,
+    school,
+    remaining,
+    is_parked: (@stops + next_trip).first() == school,
+    is_read_twice: replace(edit @reads_twice, false),
+  }
+}
+
+fn others(stops: [SchoolId], here: SchoolId) -> List<SchoolId> {
+  var found = List<SchoolId>()
+  for stop in stops {
+    if stop != here { found.push_unique(stop) }
+  }
+
+  found
+}

@@ -1,0 +1,92 @@
+// Whole plans for tests to draw. They have few schools, days and lessons, so that things coincide.
+import ./plan { Cut, Edit, Mishap, MishapKind, Plan, StickPlan, Trip }
+
+type Four = Int where 0 <= it < 4
+type Two = Int where 0 <= it < 2
+type Day = Int where 1 <= it <= 16
+type Few = Int where 1 <= it <= 6
+type Writes = Int where 0 <= it <= 8
+type Topic = maps | verbs | soil
+
+// A receipt takes 8 to some 60 bytes here, so receipts and changes have to compete for the room.
+type Capacity = Int where 1 <= it <= 400
+type Bytes = Int where 1 <= it <= 200
+
+// It takes a dozen trips for a change's turns to grow long.
+type Repeats = Int where 1 <= it <= 20
+type Stops = List<Four> where 1 <= it.size <= 5
+
+data Round { stick: Two, first_day: Day, stops: Stops, repeats: Repeats, days_apart: Few }
+data Writing { school: Four, first_day: Day, topic: Topic, size: Bytes, repeats: Few }
+type Setback = lose(Two) | delay(Two, Few) | reread(Two) | cut(Four, Writes)
+
+type Rounds = List<Round> where 1 <= it.size <= 3
+type Writings = List<Writing> where it.size <= 6
+
+pub data Sketch {
+  capacities: [Capacity; 2],
+  rounds: Rounds,
+  writings: Writings,
+  setbacks: List<(Day, Setback)>,
+}
+
+pub fn Sketch.plan(self) -> Plan {
+  var plan = Plan { schools: ["Gulu", "Lira", "Soroti", "Mbale"] }
+  for at, name in ["red", "blue"] {
+    plan.sticks.push(StickPlan { name, capacity: @capacities[at] })
+  }
+
+  for round in @rounds {
+    for time in 0..round.repeats {
+      day = round.first_day + time * round.days_apart
+      plan.sticks[round.stick].trips.push(Trip { day, stops: round.stops.map(stop => Size(stop)) })
+    }
+  }
+
+  for Writing { school, first_day, topic, size, repeats } in @writings {
+    for week in 0..repeats {
+      plan.edits.push(Edit { day: first_day + week * 7, school, lesson: topic.name, size })
+    }
+  }
+
+  for (day, setback) in @setbacks {
+    match setback {
+      :lose(stick) => plan.sticks[stick].mishaps.push(Mishap { day, kind: :lost })
+      :delay(stick, days) => plan.sticks[stick].mishaps.push(Mishap { day, kind: :delayed(days) })
+      :reread(stick) => plan.sticks[stick].mishaps.push(Mishap { day, kind: :read_twice })
+      :cut(school, writes) => plan.cuts.push(Cut { day, school, writes })
+    }
+  }
+
+  plan
+}
+
+// The plan as someone would type it. Its days aren't in order.
+pub fn typed(plan: Plan) -> Text {
+  var lines = plan.schools.map(name => "school {name}")
+  for stick in plan.sticks {
+    lines.push("stick {stick.name} {stick.capacity}B")
+    for trip in stick.trips {
+      stops = trip.stops.map(stop => plan.schools[stop]).join(" ")
+      lines.push("day {trip.day} trip {stick.name} {stops}")
+    }
+
+    for mishap in stick.mishaps {
+      lines.push(match mishap.kind {
+        :lost => "day {mishap.day} lose {stick.name}"
+        :delayed(days) => "day {mishap.day} delay {stick.name} {days}"
+        :read_twice => "day {mishap.day} reread {stick.name}"
+      })
+    }
+  }
+
+  for each in plan.edits {
+    lines.push("day {each.day} edit {plan.schools[each.school]} {each.lesson} {each.size}B")
+  }
+
+  for cut in plan.cuts {
+    lines.push("day {cut.day} cut {plan.schools[cut.school]} after {cut.writes}")
+  }
+
+  lines.join("\n")
+}
