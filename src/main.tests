@@ -1,5 +1,7 @@
 // These tests run the real main on a simulated machine.
 import server/scenarios { CommandResult, run_command }
+import ./model_output { expected_lines }
+import ./sketches { Sketch, typed }
 
 const declarations = "school Gulu\nschool Lira\nschool Soroti\nstick red 1KB\n"
 
@@ -458,6 +460,37 @@ test "a load that's done over doesn't cost a receipt its place" with scenarios {
   with_tool(() => {
     expect [1, 8, 15].map(day => loaded_on(day, actions, "receipts: "))[..]
       == ["Gulu", "Lira", "Gulu"]
+  })
+}
+
+// Compares line by line, so that a failure shows the first that differs.
+fn expect_lines(plan: Plan, options: Str, expected: [Text]) {
+  result = run_command(options, input: typed(plan))
+  expect result.exit_code == 0 and result.stderr == ""
+  printed = result.stdout.lines().map(line => line.words().list().join(" "))
+  for at, line in expected { expect printed.get(at) == line }
+  expect printed.size == expected.size
+}
+
+test "all that's printed for a drawn plan is what the model says" (sketch: Sketch) with scenarios {
+  plan = sketch.plan()
+  (days, report) = expected_lines(plan)
+  with_tool(() => {
+    expect_lines(plan, "", days + [""] + report)
+    expect_lines(plan, "--summary", report)
+  })
+}
+
+test "all that's printed with random mishaps is what the model says" (
+  sketch: Sketch,
+  chance: luck.Percent,
+  seed: u16,
+) with scenarios {
+  var unlucky = sketch.plan()
+  luck.add_mishaps(edit unlucky, chance, seed)
+  (days, report) = expected_lines(unlucky)
+  with_tool(() => {
+    expect_lines(sketch.plan(), "--mishaps {chance} --seed {seed}", days + [""] + report)
   })
 }
 

@@ -1,0 +1,213 @@
+// Plays a plan on the models of the timetable and the schools, and says what should be printed. It
+// puts one space between columns, and leaves their padding to the examples in main.tests.
+import ./lessons { SchoolId }
+import ./model_school { Computer, Drive, Id, Version }
+import ./model_timetable { day_by_day }
+import ./plan { Edit, Plan }
+import ./timetable { Event, Visit }
+
+type World {
+  plan: Plan,
+  computers: List<Computer>,
+  drives: List<Drive>,
+  day: Int = 0,
+  written: List<(Version, Int)> = [],  // Each change, and its day.
+  last_arrival: Map<Id, Int> = Map(),
+  lines: List<Text> = [],
+}
+
+// The lines about each day, and those of the closing report. Sizes have to be under 1,000 bytes.
+pub fn expected_lines(plan: Plan) -> (List<Text>, List<Text>) {
+  var world = World {
+    plan,
+    computers: List.filled_by(plan.schools.size, id => Computer.new(id)),
+    drives: plan.sticks.map(stick => Drive { capacity: stick.capacity }),
+  }
+
+  for event in day_by_day(plan) { world.play(event) }
+  report = world.report()
+  (world.lines, report)
+}
+
+fn World.play(edit self, event: Event) {
+  if event.day != @day {
+    for edit computer in @computers { computer.writes_left = none }
+  }
+
+  @day = event.day
+  match event.kind {
+    :cut(cut) => {
+      writes = min(cut.writes, @computers[cut.school].writes_left else cut.writes)
+      @computers[cut.school].writes_left = writes
+      supply = match writes {
+        0 => "no power"
+        1 => "power for 1 write"
+        else => "power for {writes} writes"
+      }
+
+      @announce("{@plan.schools[cut.school]} has {supply}")
+    }
+    :delay(stick, days) => {
+      delay = if days == 1 { "1 day" } else { "{days} days" }
+      @announce("{@plan.sticks[stick].name} is held up for {delay}")
+    }
+    :loss(stick, missed) => {
+      @drives[stick] = Drive { capacity: @plan.sticks[stick].capacity }
+      for edit computer in @computers { computer.see_off(stick) }
+      rest = if missed.is_empty() { "" } else { ", and misses {@names(missed)}" }
+      @announce("{@plan.sticks[stick].name} is lost{rest}")
+    }
+    :edit_lesson(change) => @write(change)
+    :visit(visit) => @visit(visit)
+  }
+}
+
+fn World.announce(edit self, story: Str) { @lines.push("Day {@day}: {story}") }
+
+fn World.write(edit self, change: Edit) {
+  what = "{@plan.schools[change.school]} edits {change.lesson}"
+  if @computers[change.school].write(change.lesson, change.size) is some(version) {
+    @written.push((version, @day))
+    @announce("{what}, as {@runs([version.id])} ({change.size}B)")
+  } else {
+    @announce("{what}, but has no power to save it")
+  }
+}
+
+fn World.visit(edit self, visit: Visit) {
+  Visit { stick, school, remaining, is_parked, is_read_twice } = visit
+  ahead = if remaining.is_empty() {
+    "with no stops to come"
+  } else {
+    "bound for {@names(remaining)}"
+  }
+
+  @announce("{@plan.sticks[stick].name} is at {@plan.schools[school]}, {ahead}")
+  for edit computer in @computers {
+    if computer.id != school { computer.see_off(stick) }
+  }
+
+  (ids, signers) = @computers[school].read(@drives[stick])
+  for id in ids { @last_arrival[id] = @day }
+  news = parts([("", @runs(ids)), ("receipts from ", @names(signers.sorted()))])
+  @lines.push(if news.is_empty() { "read: nothing new" } else { "read: {news}" })
+
+  // The model doesn't read again, since that should make no difference.
+  if is_read_twice { @lines.push("read again: nothing new") }
+
+  left = @computers[school].load(stick, edit @drives[stick], remaining, is_parked)
+  @lines.append(@describe_load(@computers[school], @drives[stick], remaining, left))
+}
+
+fn World.describe_load(
+  self,
+  computer: Computer,
+  drive: Drive,
+  stops: [SchoolId],
+  left: [Version],
+) -> List<Text> {
+  var lines = List<Text>()
+  if computer.is_out() { lines.push("the power is out, so the load isn't finished") }
+  lines.push("load: {drive.used()} of {drive.capacity} bytes")
+  for Version { id, lesson, size, .. } in drive.versions {
+    why = parts([
+      ("lacked by ", @names(computer.lacking(stops, id))),
+      ("no word from ", @names(computer.unheard(stops, id))),
+    ])
+    if not why.is_empty() { lines.push("{@runs([id])} {lesson} {size}B {why}") }
+  }
+
+  spare = drive.versions.filter(version => computer.in_need(stops, version.id).is_empty())
+  lines.push(parts([("spare: ", @list(spare))]))
+  lines.push(parts([
+    ("receipts: ", @names(drive.receipts.map(receipt => receipt.signer).sorted())),
+  ]))
+  if not computer.is_out() {
+    needed = left.filter(version => computer.in_need(stops, version.id).size > 0)
+    lines.push(parts([("gave way: ", @list(left.filter(version => not needed.has(version))))]))
+    lines.push(parts([
+      ("no room for: ", @list(needed.filter(version => version.size <= drive.capacity))),
+    ]))
+    lines.push(parts([
+      (
+        "too large for this stick: ",
+        @list(needed.filter(version => version.size > drive.capacity)),
+      ),
+    ]))
+  }
+
+  lines.filter(line => not line.is_empty())
+}
+
+fn World.report(self) -> List<Text> {
+  if @written.is_empty() { return ["No changes were saved."] }
+  var lines: List<Text> = [
+    "How far each change has spread, and how many receipts for it its author has",
+    "change lesson size day held by receipts spread",
+  ]
+  var lessons = List<Text>()
+  for (version, day) in @written {
+    lines.push(@spread(version, day))
+    lessons.push_unique(version.lesson)
+  }
+
+  lines.append(["", "Which versions the schools show"])
+  for lesson in lessons {
+    for computer in @computers {
+      shown = @shown(computer, lesson)
+      alike =
+        @computers.filter_map(other => if @shown(other, lesson) == shown { other.id } else { none })
+      places = if alike.size == @computers.size { "everywhere" } else { "at {@names(alike)}" }
+      if alike[0] == computer.id { lines.push("{lesson} {shown} {places}") }
+    }
+  }
+
+  lines
+}
+
+fn World.spread(self, version: Version, day: Int) -> Text {
+  Version { id, lesson, size, .. } = version
+  missing = @computers.filter_map(computer => if computer.has(id) { none } else { computer.id })
+  held_by = "{@computers.count(computer => computer.has(id))} of {@computers.size}"
+  receipts = "{@computers[id.0].receipts.count((_, receipt) => receipt.ids.has(id))} of {@computers.size - 1}"
+  spread = if missing.is_empty() {
+    "everywhere by day {@last_arrival.get(id) else day}"
+  } else {
+    "not at {@names(missing)}"
+  }
+
+  "{@runs([id])} {lesson} {size}B {day} {held_by} {receipts} {spread}"
+}
+
+fn World.shown(self, computer: Computer, lesson: Str) -> Text {
+  versions =
+    computer.versions.filter(version => version.lesson == lesson and computer.shows(version))
+  if versions.is_empty() { return "none" }
+  @list(versions) + if versions.size > 1 { " (in conflict)" } else { "" }
+}
+
+fn World.names(self, schools: [SchoolId]) -> Text {
+  schools.map(school => @plan.schools[school]).join(", ")
+}
+
+fn World.list(self, versions: [Version]) -> Text { @runs(versions.map(version => version.id)) }
+
+fn World.runs(self, ids: [Id]) -> Text {
+  var runs = List<Text>()
+  for (author, first) in ids.sorted() {
+    if ids.has((author, first - 1)) { continue }
+    var last = first
+    while ids.has((author, last + 1)) { last += 1 }
+    runs.push("{@plan.schools[author]}#{first}" + if last > first { "-{last}" } else { "" })
+  }
+
+  runs.join(", ")
+}
+
+// Joins the lists that aren't empty, each after its label.
+fn parts(labeled: [(Str, Text)]) -> Text {
+  labeled
+    .filter(((_, list)) => not list.is_empty())
+    .map(((label, list)) => "{label}{list}")
+    .join("; ")
+}
