@@ -1,7 +1,7 @@
 // These tests run the real main on a simulated machine.
 import server/scenarios { CommandResult, run_command }
 import ./model_output { expected_lines }
-import ./sketches { Sketch, typed }
+import ./sketches { Silence, Sketch, typed }
 
 const declarations = "school Gulu\nschool Lira\nschool Soroti\nstick red 1KB\n"
 
@@ -492,6 +492,28 @@ test "all that's printed with random mishaps is what the model says" (
   with_tool(() => {
     expect_lines(sketch.plan(), "--mishaps {chance} --seed {seed}", days + [""] + report)
   })
+}
+
+fn expect_as_modeled(plan: Plan) {
+  (days, report) = expected_lines(plan)
+  with_tool(() => expect_lines(plan, "", days + [""] + report))
+}
+
+test "all that's printed once turns grow long is what the model says" (silence: Silence)
+    with scenarios {
+  expect_as_modeled(silence.plan())
+}
+
+// Drawn plans seldom have a lesson whose long turns are out of step at two stops.
+test "receipts leave room by the stop that has had the most long turns" with scenarios {
+  silence = Silence {
+    stops: [2, 1, 2],
+    sizes: [1, 1, 1],
+    authors: [0, 0, 2],
+    last_days: [1, 1, none, none],
+  }
+
+  expect_as_modeled(silence.plan())
 }
 
 test "each exit code" with scenarios {

@@ -162,8 +162,8 @@ fn Computer.fewest_turns(self, stops: [SchoolId], id: Id) -> Int {
   @in_need(stops, id).map(stop => @turns.get((stop, id)) else 0).min() else 0
 }
 
-// No drawn plan makes enough loads to get to the end of these.
-const long_turn_ends = [16, 25, 36, 49, 64, 81, 100, 121, 144, 169, 196, 225, 256, 289, 324]
+// These are 16, 25, 36 and so on. No test makes enough loads to get to the last.
+const long_turn_ends: List<Int> = List.filled_by(30, at => (at + 4) * (at + 4))
 
 fn Computer.do_receipts_leave_room(self, stops: [SchoolId], id: Id) -> Bool {
   loads = @in_need(stops, id).map(stop => @loads.get((stop, id)) else 0).max() else 0

@@ -1,6 +1,8 @@
 // Whole plans for tests to draw. They have few schools, days and lessons, so that things coincide.
 import ./plan { Cut, Edit, Mishap, MishapKind, Plan, StickPlan, Trip }
 
+const school_names: List<Text> = ["Gulu", "Lira", "Soroti", "Mbale"]
+
 type Four = Int where 0 <= it < 4
 type Two = Int where 0 <= it < 2
 type Day = Int where 1 <= it <= 16
@@ -31,7 +33,7 @@ pub data Sketch {
 }
 
 pub fn Sketch.plan(self) -> Plan {
-  var plan = Plan { schools: ["Gulu", "Lira", "Soroti", "Mbale"] }
+  var plan = Plan { schools: school_names }
   for at, name in ["red", "blue"] {
     plan.sticks.push(StickPlan { name, capacity: @capacities[at] })
   }
@@ -56,6 +58,40 @@ pub fn Sketch.plan(self) -> Plan {
       :reread(stick) => plan.sticks[stick].mishaps.push(Mishap { day, kind: :read_twice })
       :cut(school, writes) => plan.cuts.push(Cut { day, school, writes })
     }
+  }
+
+  plan
+}
+
+// A long plan in which turns grow long. Every school answers at first, and then some fall silent
+// while lessons compete for the stick.
+pub data Silence { stops: Stops, sizes: [Bytes; 3], authors: [Four; 3], last_days: [Day?; 4] }
+
+pub fn Silence.plan(self) -> Plan {
+  var plan = Plan { schools: school_names }
+  var stick = StickPlan {
+    name: "red",
+    capacity: 220,
+    trips: [Trip { day: 1, stops: [0, 1, 2, 3, 2, 1, 0] }],
+  }
+
+  for week in 1..40 {
+    stick.trips.push(Trip { day: 1 + week * 7, stops: @stops.map(stop => Size(stop)) + [0] })
+  }
+
+  plan.sticks.push(stick)
+  for at, topic in Topic.all {
+    plan.edits.push(Edit {
+      day: 8 + at * 14,
+      school: @authors[at],
+      lesson: topic.name,
+      size: 220 - @sizes[at],
+    })
+  }
+
+  for school, last_day in @last_days {
+    first_silent_day = 7 + (last_day else continue)
+    for day in first_silent_day..=40 * 7 { plan.cuts.push(Cut { day, school, writes: 0 }) }
   }
 
   plan
