@@ -46,7 +46,7 @@ pub fn Simulation.play(edit self, event: Event) -> Text {
   "Day {event.day}: {story}\n"
 }
 
-pub fn Simulation.report(self) -> Text { spread.report(@plan, @network.schools, @dates) }
+pub fn Simulation.report(self) -> Text { spread.report(@plan, @network, @dates) }
 
 fn Simulation.cut_power(edit self, cut: Cut) -> Text {
   // Of two cuts on one day, the sooner counts.

@@ -2,6 +2,7 @@
 // really spread beside what its author has receipts for.
 import unicode
 import ./lessons { Change, ChangeId, SchoolId }
+import ./network { Network }
 import ./plan { Plan }
 import ./school { School }
 import ./sizes
@@ -10,14 +11,22 @@ import ./wording { change_list, change_name, school_list }
 // The day on which a change was written, and the last on which it reached a new school.
 pub data Dates { written: Int, last_arrival: Int }
 
-pub fn report(plan: Plan, schools: [School], dates: Map<ChangeId, Dates>) -> Text {
+// How far one change has spread.
+data Reach {
+  held_by: Int,
+  missing: List<SchoolId>,
+  receipts: Int,  // The schools from which its author has a receipt for it.
+}
+
+pub fn report(plan: Plan, network: Network, dates: Map<ChangeId, Dates>) -> Text {
   if dates.is_empty() { return "No changes were saved.\n" }
+  schools = network.schools
   changes = dates.keys().map(id => schools[id.author].collection.changes[id])
   var rows: List<List<Text>> = [
     ["change", "lesson", "size", "day", "held by", "receipts", "spread"],
   ]
   for change in changes {
-    rows.push(change_row(plan, schools, change, dates[change.id]))
+    rows.push(change_row(plan, network, change, dates[change.id]))
   }
 
   var text = "How far each change has spread, and how many receipts for it its author has\n"
@@ -31,16 +40,36 @@ pub fn report(plan: Plan, schools: [School], dates: Map<ChangeId, Dates>) -> Tex
 
 fn indented(block: Str) -> Text { block.lines().map(line => "  {line}\n").join("") }
 
-fn change_row(plan: Plan, schools: [School], change: Change, dates: Dates) -> List<Text> {
-  missing = schools.filter_map(school => if school.has(change.id) { none } else { school.id })
-  receipts = schools.count(school => schools[change.id.author].has_receipt(school.id, change.id))
+fn reach_of(network: Network, id: ChangeId) -> Reach {
+  spec all = network.schools
+  claim result.held_by == all.count(school => school.has(id))
+  claim every at: SchoolId {
+    result.missing.has(at) == (at < all.size and not all[at].has(id))
+  }
+
+  claim result.receipts == all.count(school => all[id.author].has_receipt(school.id, id))
+
+  // Receipts never make a change look more widespread than it is.
+  claim if all[id.author].has(id) { result.receipts <= result.held_by - 1 }
+
+  schools = network.schools
+  author = schools[id.author]
+  Reach {
+    held_by: schools.count(school => school.has(id)),
+    missing: schools.filter_map(school => if school.has(id) { none } else { school.id }),
+    receipts: schools.count(school => author.has_receipt(school.id, id)),
+  }
+}
+
+fn change_row(plan: Plan, network: Network, change: Change, dates: Dates) -> List<Text> {
+  Reach { held_by, missing, receipts } = reach_of(network, change.id)
   [
     change_name(plan, change.id),
     change.lesson,
     sizes.show(change.size),
     "{dates.written}",
-    "{schools.size - missing.size} of {schools.size}",
-    "{receipts} of {schools.size - 1}",
+    "{held_by} of {network.schools.size}",
+    "{receipts} of {network.schools.size - 1}",
     if missing.is_empty() {
       "everywhere by day {dates.last_arrival}"
     } else {
