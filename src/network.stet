@@ -43,6 +43,11 @@ pub type Network {
     }
   }
 
+  // Only reading a stick marks anything as received.
+  claim every method except [read] {
+    every at, school in @schools { identical(school.receipts, (old @schools)[at].receipts) }
+  }
+
   // Every copy of a change, on a disk or a stick, is the same as the one on its author's disk.
   claim every school in @schools {
     every _, change in school.collection.changes { is_genuine(change, @schools) }
@@ -277,12 +282,20 @@ pub fn Network.load(
   is_parked: Bool,
   edit power: Power,
 ) -> Load? {
+  // Loading delivers nothing, and touches no other school or stick.
+  claim identical(@schools[school].collection, (old @schools)[school].collection)
+  claim every at, other in @schools { at == school or identical(other, (old @schools)[at]) }
+  claim every at, other in @sticks { at == stick or identical(other, (old @sticks)[at]) }
+
   @logbooks[stick].record_stop(school, is_parked)
   @schools[school].load(edit @sticks[stick], stops, @logbooks[stick], edit power)
 }
 
 // All that the stick held is gone, and a blank one of the same size takes its place.
 pub fn Network.lose(edit self, stick: StickId) {
+  claim @sticks[stick].receipts.is_empty() and @sticks[stick].changes.is_empty()
+  claim identical(@schools, old @schools)
+
   @sticks[stick] = Stick.blank(@sticks[stick].capacity)
   @logbooks[stick].record_loss()
 }
