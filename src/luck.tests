@@ -25,3 +25,13 @@ test "the seed decides, and every kind happens" {
   expect kinds.has(:lost) and kinds.has(:read_twice) and kinds.has(:delayed(7))
   expect plan.cuts.size > 0
 }
+
+test "a random mishap falls on a planned stop, within its limits" (seed: Int) {
+  var plan = parse("school A\nschool B\nstick s 1MB\nday 5 trip s" + " A B".repeat(100))
+  add_mishaps(edit plan, 100, seed)
+  mishaps = plan.sticks[0].mishaps
+  days = mishaps.map(mishap => mishap.day) + plan.cuts.map(cut => cut.day)
+  expect days.sorted() == List.filled_by(200, at => 5 + at)
+  expect plan.cuts.all(cut => cut.school == (cut.day - 5) % 2 and cut.writes <= 12)
+  expect not mishaps.any(mishap => mishap.kind is :delayed(delay) and delay > 7)
+}
