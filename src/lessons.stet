@@ -147,7 +147,6 @@ pub fn Collection.draft(self, id: ChangeId, lesson: Str, size: Size) -> Change {
       if version.covers(held) { reaches(history, held.history) }
     } by {
       prove @holds(version)
-      prove version.agrees_with(held)
       prove reaches(version.history, held.history)
     }
   }

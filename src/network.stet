@@ -99,15 +99,11 @@ pub proof fn same_changes_show_the_same(
   spec theirs = network.schools[other].collection
   prove every id, change in ours.changes { theirs.holds(change) } by {
     prove network.schools[other].has(id)
-    prove is_genuine(change, network.schools) and is_genuine(theirs.changes[id], network.schools)
   }
 
   prove every id, change in theirs.changes { ours.holds(change) } by {
     prove network.schools[one].has(id)
   }
-
-  prove every id: ChangeId { ours.is_latest(id) == theirs.is_latest(id) }
-  prove ours.is_consistent() and theirs.is_consistent()
 }
 
 spec fn is_true(receipt: Receipt, schools: [School]) -> Bool {

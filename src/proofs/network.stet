@@ -48,18 +48,17 @@ proof fn new_change_agrees(change: Change, other: Frozen<Change>, schools: [Scho
 
   spec author = schools[change.id.author]
   prove has_written_history(other, schools) and agrees_with_all(other, schools)
-  prove other.covers(other)
+
+  // No history has the new number yet.
   prove not other.covers(change)
-  prove change.covers(change)
   if change.covers(other) {
+    // The author holds `other` itself if it wrote it, and otherwise took that entry from a version.
     prove author.collection.knows_of(other) by { cases other.id.author == change.id.author }
 
     prove every _, held in author.collection.changes {
       if held.covers(other) { reaches(change.history, other.history) }
     } by {
       prove held.agrees_with(other)
-      prove has_written_history(held, schools)
-      prove reaches(change.history, held.history)
     }
   }
 }
