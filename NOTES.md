@@ -12,13 +12,17 @@
   it can be nine weeks late. A lower `short_turns` would be quicker, but would change more loads.
 - **Is a load a turn if the stick is lost while it waits for its next trip?** We say yes, as with any
   lost stick, since the blank one's load isn't the same load done over.
+- **Is a load a turn if the power cuts it short?** Today it is, once the school's notes are saved, which
+  is its first write. So a change can lose a turn without getting on the stick. If that load was doing
+  another over, it counts in the other's place, even if the stick leaves with the first one still on it.
 
 ## Rules that must always hold
 1. A stick never holds more than its capacity, even if the power fails while it's being loaded.
 2. Nobody believes that a school has a change unless it really does. Loading a change doesn't count
    as delivering it, and only the school's own receipt marks it received.
 3. A change that a remaining stop needs is never left behind for the sake of one that's needed less.
-4. A saved change is never lost, whatever happens to sticks or to the power.
+4. A saved change is never lost or altered, whatever happens to sticks or to the power. Every copy is
+   the one that its author wrote, and no number is used twice.
 5. Reading a stick twice, or late, does no harm.
 6. Schools that have the same changes show the same lessons, and no edit is replaced by one whose
    author didn't know of it.
@@ -38,6 +42,9 @@
 - Receipts go on before changes, and the one that has waited longest goes first. But on every other
   turn of the first needed change that fits the stick, they leave room for it, and take at most half.
   So a school that writes a stick-filling lesson for every trip may send no receipts.
+- A receipt's wait is counted for each next stop. Of those that have waited equally, the school's own
+  goes first, and then the others in the order it first heard from them.
+- The first needed change that fits the stick has a turn even if receipts then keep it off.
 - Among changes that are needed equally, the one with the fewest turns for a stop that needs it goes
   first, then a current version before a replaced one, and then the one that was saved first.
 - A load that the same school does over, before the stick has made a stop anywhere else, isn't a turn
@@ -48,7 +55,8 @@
   no turns for it. Turns for other stops stand, and a receipt that's no newer changes nothing.
 - Once a school has loaded a change 9 times for a stop that's known to lack it, only the 16th, 25th,
   36th load and so on are turns for that stop. A newer receipt doesn't start this count over.
-  Receipts then leave room for it on loads 10 to 16, 26 to 36 and so on, and not on those between.
+  Receipts then leave room for it on loads 10 to 16, 26 to 36 and so on, and not on those between. That
+  goes by the stop in need that it has had the most loads for.
 - A change is never split, so it doesn't travel on a stick that's smaller than it is.
 - Replaced versions still travel, so that every school gets the whole history. But they may wait
   behind current ones for as long as those keep coming.
@@ -57,6 +65,7 @@
   since its last load there, and whether its next stop is there again.
 - At the end of a trip, the remaining stops are those of the stick's next trip.
 - A stick makes one trip at a time, so a late trip holds up its next.
+- Delays that overlap don't add up, and a lost stick's delay doesn't hold up its replacement.
 - A stick that's lost before a trip's first stop is replaced in time for that trip.
 - Within a day, mishaps come first, then edits, and then the sticks in the order they're declared.
 - Each edit, and each change or receipt that's saved, is one write. A load takes one for the school's

@@ -48,27 +48,52 @@ used. Days may be in any order, and `#` begins a comment.
 
 ## What's proved
 These hold for any order of edits, stops, lost sticks and power cuts.
-- A stick's contents never exceed its capacity, even after a load that was cut short.
-- Loading changes nothing in what a school has marked as received. Those marks come only from
-  receipts on sticks, and every receipt, wherever it is, lists only changes that its school has saved.
+- A stick's contents never exceed its capacity, even after a load that was cut short. It never has
+  two copies of a change, or two receipts from one school. A receipt takes just the room that NOTES.md
+  says.
+- Only reading a stick marks a change as received, and a mark is never taken back. Every receipt,
+  wherever it is, lists just what its school had saved at some time. Loading a stick or losing one
+  gives no school a change or a mark.
 - After a finished load, a change that a remaining stop lacks or may lack is missing only if it
-  wouldn't fit beside the receipts even with every less needed change taken off.
-- No school loses a change that it has saved, and a read that the power doesn't cut short saves every
-  change on the stick.
+  wouldn't fit beside the receipts even with every less needed change taken off. That load has only
+  changes from the school's disk, no spare one that wasn't already aboard, and only the newest
+  receipts that the school has. How many receipts go on is only tested.
+- An edit is saved as it was written, under a number that has never been used. Every copy of a change,
+  on a disk or a stick, is the same as its author's, and no school loses or alters one that it has saved.
+- A read that the power doesn't cut short saves every change on the stick, and marks all that other
+  schools' receipts there list. Reading that stick again changes nothing and takes no write, and
+  neither does reading a late one that has nothing new.
+- A school shows just the versions of a lesson that no other change on its disk replaces, whatever
+  order they came in. So schools with the same changes show the same versions. An edit replaces just
+  the versions that its author had, and those that they had replaced.
+- An edit, a read or a load at one school gives no other school a change or a mark.
 - A read sets a stop's counted turns to none if it saves that stop's first receipt or a longer one,
   and leaves every other stop's turns and receipt as they were.
 
+These are proved of single functions. That they're given the right arguments, and that their answers
+are what's printed, is only tested.
+- The timetable is in order of days, and within a day, mishaps come before edits and those before stops.
+- The remaining stops are the other schools on the rest of the trip, each once, or if there are none,
+  those on the next trip.
+- The report counts the schools that hold a change, names those that don't, and counts its author's
+  receipts for it. There are never more of those than other schools that hold it.
+
+The proofs are about calls that return, and don't rule out a panic.
+
 ## What's only tested
-- Every change gets everywhere in the end, and receipts come home, even on very tight sticks. That
-  includes how room is shared between receipts and changes, and the order among equals.
+- Every change gets everywhere in the end, and receipts come home, even on very tight sticks.
 - Early lessons arrive within a year though small ones are written every week, on drawn routes of four
   schools with early mishaps, and on six routes with a silent school. NOTES.md has a known gap. If more
   is written than the sticks can carry, lessons fall further and further behind.
-- Which loads count as turns, and that a newer receipt on the stick does get saved.
-- A second read changes nothing, a late receipt doesn't undo a newer one, and no number is given to
-  two changes.
-- Which versions of a lesson a school shows, against a model.
-- The size of a receipt, reading plans, the timetable with its remaining stops, and all that's printed.
+- All that's printed for a plan is what a plain model says, on drawn plans of four schools and one or
+  two small sticks, with and without random mishaps. That covers which loads count as turns, the order
+  among equals, how room is shared between receipts and changes, and where the power fails. The model
+  follows NOTES.md, so it would share a mistake there.
+- The day of each stop after delays and losses, and which loads are done over, against a model that
+  goes day by day. A stick makes at most one stop a day, and each planned stop is made or said to be
+  missed.
+- A drawn plan reads back as it's typed, and random mishaps keep to their days and limits. Mistakes in
+  plans, exit codes and the layout of the output have examples only.
 
 The simulation assumes that each write is whole or absent, and that nobody forges a receipt. A lesson
 is a name and a size, with no text. test/large.sh runs 50 schools, 2,000 changes and 7,000 stops, in
@@ -78,3 +103,6 @@ about 3 seconds. Time grows with changes times stops.
 src/school.stet has a computer's rules, and uses packing, turns, lessons, receipts, stick, logbook and
 power. src/network.stet joins the schools and sticks. The other modules read the plan, play it and
 print.
+
+src/proofs has the network's lemmas. The plain model is in src/model_*.tests, and src/sketches.tests
+draws the plans for it. When a rule changes, change the model too, and keep the two apart.
