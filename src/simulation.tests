@@ -50,6 +50,11 @@ fn Plan.write(edit self, day: Int, school: SchoolId, size: Size) {
   @edits.push(Edit { day, school, lesson: "lesson{@edits.size}", size })
 }
 
+// From `first_day` on, the school has no power.
+fn Plan.silence(edit self, school: SchoolId, first_day: Int) {
+  for day in first_day..(weeks + 1) * 7 { @cuts.push(Cut { day, school, writes: 0 }) }
+}
+
 // The early lessons that haven't reached all of `schools` by the end of the plan.
 fn stranded(plan: Plan, schools: [SchoolId]) -> List<ChangeId> {
   var simulation = Simulation.new(plan), waiting = List<ChangeId>()
@@ -116,7 +121,7 @@ test "a school that goes silent doesn't keep lessons from the others" (
   )
   var plan = year([Round { first_day: 1, stops }], atlases, quizzes, setbacks)
   plan.edits.retain(change => change.school != 3)
-  for day in last_day..(weeks + 1) * 7 { plan.cuts.push(Cut { day, school: 3, writes: 0 }) }
+  plan.silence(3, last_day)
   expect stranded(plan, [0, 1, 2]) == []
 }
 
@@ -155,4 +160,21 @@ test "a lesson that fills the stick doesn't keep receipts off it for good" {
   atlas = Atlas { day: 1, school: 0, size: 999_969 }
   quizzes = [Quiz { first_day: 1, school: 2 }, Quiz { first_day: 1, school: 1 }]
   expect stranded(year([round], [atlas], quizzes), [0, 1, 2, 3]) == []
+}
+
+// Soroti saves Lira's lesson, has no room to pass it on, and never has power again.
+test "a lesson that a silent last stop already has still reaches the others" {
+  round = Round { first_day: 1, stops: [0, 1, 2] }
+  var plan = year([round], [Atlas { day: 1, school: 2, size: 900_000 }], [])
+  plan.write(1, 1, quiz_size)
+  plan.silence(2, 10)
+  expect stranded(plan, [0, 1]) == []
+}
+
+test "a large lesson that was lost once gets past a silent last stop" {
+  round = Round { first_day: 1, stops: [0, 1, 2] }
+  atlas = Atlas { day: 1, school: 1, size: 900_000 }
+  var plan = year([round], [atlas], [Quiz { first_day: 3, school: 1 }], [:loss(5)])
+  plan.silence(2, 1)
+  expect stranded(plan, [0, 1]) == []
 }
