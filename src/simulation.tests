@@ -8,6 +8,7 @@ const quiz_size = 200_000
 const early_days = 28  // The mishaps, and the lessons that are waited for, fall within these.
 const weeks = 52
 
+type Two = Int where 0 <= it < 2
 type Four = Int where 0 <= it < 4
 type Weekday = Int where 1 <= it <= 7
 type EarlyDay = Int where 1 <= it <= early_days
@@ -50,12 +51,13 @@ fn Plan.write(edit self, day: Int, school: SchoolId, size: Size) {
   @edits.push(Edit { day, school, lesson: "lesson{@edits.size}", size })
 }
 
-// From `first_day` on, the school has no power.
-fn Plan.silence(edit self, school: SchoolId, first_day: Int) {
-  for day in first_day..(weeks + 1) * 7 { @cuts.push(Cut { day, school, writes: 0 }) }
+// From `first_day` on, the school has no power, or too little to write on a stick.
+fn Plan.silence(edit self, school: SchoolId, first_day: Int, writes: Two = 0) {
+  for day in first_day..(weeks + 1) * 7 { @cuts.push(Cut { day, school, writes }) }
 }
 
-// The early lessons that haven't reached all of `schools` by the end of the plan.
+// The early lessons that haven't reached all of `schools` by the end of the plan, leaving out any
+// that only a silent school has.
 fn stranded(plan: Plan, schools: [SchoolId]) -> List<ChangeId> {
   var simulation = Simulation.new(plan), waiting = List<ChangeId>()
   for event in timetable.events(plan) {
@@ -65,7 +67,9 @@ fn stranded(plan: Plan, schools: [SchoolId]) -> List<ChangeId> {
     waiting.retain(id => schools.any(school => not simulation.network.schools[school].has(id)))
   }
 
-  waiting
+  waiting.filter(id => {
+    schools.any(school => simulation.network.schools[school].has(id))
+  })
 }
 
 // A way to visit all four schools within a week, and some of them more than once.
@@ -123,6 +127,36 @@ test "a school that goes silent doesn't keep lessons from the others" (
   plan.edits.retain(change => change.school != 3)
   plan.silence(3, last_day)
   expect stranded(plan, [0, 1, 2]) == []
+}
+
+// Makes two trips of each week's round, with the same stops on the same days.
+fn StickPlan.split_trips(edit self, at: Size) {
+  @trips = @trips.flat_map(trip => [
+    Trip { day: trip.day, stops: copy trip.stops[..at] },
+    Trip { day: trip.day + at, stops: copy trip.stops[at..] },
+  ])
+}
+
+data Silent { school: Four, first_day: EarlyDay, writes: Two }
+type Silents = List<Silent> where 1 <= it.size <= 2
+
+test "wherever the silent schools are on a route, the others get each other's lessons" (
+  route: Route,
+  split: Four,
+  silents: Silents,
+  atlases: Atlases,
+  quizzes: Quizzes,
+  setbacks: List<Setback>,
+) {
+  var plan = year([route.round()], atlases, quizzes, setbacks)
+  var others: List<SchoolId> = [0, 1, 2, 3]
+  if split > 0 { plan.sticks[0].split_trips(split) }
+  for Silent { school, first_day, writes } in silents {
+    plan.silence(school, first_day, writes)
+    others.retain(other => other != school)
+  }
+
+  expect stranded(plan, others) == []
 }
 
 // Lira loads the atlas on the way out, and mustn't always take it off again on the way back.
