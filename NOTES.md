@@ -1,11 +1,9 @@
 # Notes
 
 ## Open questions about the spec
-- **Should a school load for the next trip too, when only silent schools remain on this one?** We say
-  no, and that leaves a gap in rules 8 and 9. On `Gulu Lira Soroti`, Lira loads only for Soroti. If
-  Soroti is silent, each of Lira's lessons rides on to Gulu just once, and a large one that Gulu misses
-  then waits behind new ones for good. Ending the trips at Gulu avoids it. Closing the gap would change
-  which stops count as remaining, and so what's printed.
+- **When has a school gone silent?** We say when its power has been out at a stick's last 3 stops there.
+  If only silent schools remain on a trip, rule 9 needs the stick to be loaded for its next trip too,
+  and "bound for" then names those stops. With 1 or 2, that would also follow ordinary power cuts.
 - **How soon should a change's turns grow longer?** Where one load is one turn, a repeating route can
   strand a lesson, as `Gulu Lira Soroti Lira Gulu` does: Lira gives it its turn on the way out, and
   takes it off on the way back. To keep rule 8, turns grow after 9 loads (see below), so on that route
@@ -63,7 +61,10 @@
 - A spare change is never newly put on a stick.
 - The technician tells a school the remaining stops, whether the stick has been elsewhere or was lost
   since its last load there, and whether its next stop is there again.
-- At the end of a trip, the remaining stops are those of the stick's next trip.
+- The remaining stops are the other schools on the rest of the trip. While there are none, or all are
+  silent, those of the stick's next trip are added, and then those of the one after.
+- A school is silent, for a stick, once it has finished no load at that stick's last 3 stops there. A
+  replacement stick carries on the count.
 - A stick makes one trip at a time, so a late trip holds up its next.
 - Delays that overlap don't add up, and a lost stick's delay doesn't hold up its replacement.
 - A stick that's lost before a trip's first stop is replaced in time for that trip.

@@ -73,8 +73,8 @@ These hold for any order of edits, stops, lost sticks and power cuts.
 These are proved of single functions. That they're given the right arguments, and that their answers
 are what's printed, is only tested.
 - The timetable is in order of days, and within a day, mishaps come before edits and those before stops.
-- The remaining stops are the other schools on the rest of the trip, each once, or if there are none,
-  those on the next trip.
+- The remaining stops are the other schools on the rest of the trip, each once, and those on just as
+  many more trips as it takes to reach one that isn't silent. Which are silent is only tested.
 - The report counts the schools that hold a change, names those that don't, and counts its author's
   receipts for it. There are never more of those than other schools that hold it.
 
@@ -83,8 +83,8 @@ The proofs are about calls that return, and don't rule out a panic.
 ## What's only tested
 - Every change gets everywhere in the end, and receipts come home, even on very tight sticks.
 - Early lessons arrive within a year though small ones are written every week, on drawn routes of four
-  schools with early mishaps, and on six routes with a silent school. NOTES.md has a known gap. If more
-  is written than the sticks can carry, lessons fall further and further behind.
+  schools with early mishaps, and with one or two of the schools silent. If more is written than the
+  sticks can carry, lessons fall further and further behind.
 - All that's printed for a plan is what a plain model says, on drawn plans of four schools and one or
   two small sticks, with and without random mishaps. That covers which loads count as turns, the order
   among equals, how room is shared between receipts and changes, and where the power fails. The model

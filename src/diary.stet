@@ -9,11 +9,11 @@ import ./stick { Stick }
 import ./timetable { Visit }
 import ./wording { change_list, change_name, school_list }
 
-pub fn arrival(plan: Plan, visit: Visit) -> Text {
-  ahead = if visit.remaining.is_empty() {
+pub fn arrival(plan: Plan, visit: Visit, stops: [SchoolId]) -> Text {
+  ahead = if stops.is_empty() {
     "with no stops to come"
   } else {
-    "bound for {school_list(plan, visit.remaining)}"
+    "bound for {school_list(plan, stops)}"
   }
 
   "{plan.sticks[visit.stick].name} is at {plan.schools[visit.school]}, {ahead}"

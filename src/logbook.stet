@@ -5,11 +5,15 @@ import ./lessons { SchoolId }
 // A stick's position in the list of sticks.
 pub type StickId = Size
 
+// One or two power cuts are ordinary mishaps. After this many in a row, a school has gone silent.
+const stops_until_silent = 3
+
 pub type Logbook {
   pub readonly stick: StickId,
   pub readonly moves: Size = 0,  // How often it has stopped at a different school, or been lost.
   pub readonly is_parked: Bool = false,  // Its next stop is at the school where it is now.
   last_stop: SchoolId? = none,
+  unfinished_loads: Map<SchoolId, Size> = Map(),  // At each school, since it last finished one.
 }
 
 pub fn Logbook.new(stick: StickId) -> Logbook { Logbook { stick } }
@@ -18,6 +22,15 @@ pub fn Logbook.record_stop(edit self, school: SchoolId, is_parked: Bool) {
   if @last_stop != school { @moves += 1 }
   @last_stop = school
   @is_parked = is_parked
+}
+
+pub fn Logbook.record_load(edit self, school: SchoolId, is_finished: Bool) {
+  edit unfinished = @unfinished_loads.get_or_insert(school, 0)
+  unfinished = if is_finished { 0 } else { unfinished + 1 }
+}
+
+pub fn Logbook.silent_schools(self) -> List<SchoolId> {
+  @unfinished_loads.keys().filter(school => @unfinished_loads[school] >= stops_until_silent)
 }
 
 pub fn Logbook.record_loss(edit self) { @moves += 1 }

@@ -463,6 +463,21 @@ test "a load that's done over doesn't cost a receipt its place" with scenarios {
   })
 }
 
+test "a stick is loaded for its next trip too while its last stop is silent" with scenarios {
+  var actions = "day 3 cut Soroti\nday 10 cut Soroti after 1\nday 17 cut Soroti\n"
+  for week in 0..6 { actions += "day {1 + week * 7} trip red Gulu Lira Soroti\n" }
+  with_tool(() => {
+    expect output_of(actions).lines().filter(line => line.contains("is at Lira")) == [
+      "Day 2: red is at Lira, bound for Soroti",
+      "Day 9: red is at Lira, bound for Soroti",
+      "Day 16: red is at Lira, bound for Soroti",
+      "Day 23: red is at Lira, bound for Soroti, Gulu",
+      "Day 30: red is at Lira, bound for Soroti",
+      "Day 37: red is at Lira, bound for Soroti",
+    ]
+  })
+}
+
 // Compares line by line, so that a failure shows the first that differs.
 fn expect_lines(plan: Plan, options: Str, expected: [Text]) {
   result = run_command(options, input: typed(plan))

@@ -1,8 +1,9 @@
 // Plays a plan on the models of the timetable and the schools, and says what should be printed. It
 // puts one space between columns, and leaves their padding to the examples in main.tests.
 import ./lessons { SchoolId }
+import ./logbook { StickId }
 import ./model_school { Computer, Drive, Id, Version }
-import ./model_timetable { day_by_day }
+import ./model_timetable { day_by_day, stops_to_come }
 import ./plan { Edit, Plan }
 import ./timetable { Event, Visit }
 
@@ -13,6 +14,7 @@ type World {
   day: Int = 0,
   written: List<(Version, Int)> = [],  // Each change, and its day.
   last_arrival: Map<Id, Int> = Map(),
+  outages: Map<(StickId, SchoolId), List<Bool>> = Map(),  // Whether the power was out at each stop.
   lines: List<Text> = [],
 }
 
@@ -75,7 +77,11 @@ fn World.write(edit self, change: Edit) {
 }
 
 fn World.visit(edit self, visit: Visit) {
-  Visit { stick, school, remaining, is_parked, is_read_twice } = visit
+  Visit { stick, school, is_parked, is_read_twice, .. } = visit
+  remaining = stops_to_come(visit, stop => {
+    @outages.get((stick, stop)) is some(outages) and outages.last_items(3).count(out => out) == 3
+  })
+
   ahead = if remaining.is_empty() {
     "with no stops to come"
   } else {
@@ -96,6 +102,7 @@ fn World.visit(edit self, visit: Visit) {
   if is_read_twice { @lines.push("read again: nothing new") }
 
   left = @computers[school].load(stick, edit @drives[stick], remaining, is_parked)
+  @outages.get_or_insert((stick, school), []).push(@computers[school].is_out())
   @lines.append(@describe_load(@computers[school], @drives[stick], remaining, left))
 }
 

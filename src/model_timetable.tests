@@ -7,6 +7,7 @@ import ./timetable { Event, EventKind, Visit }
 
 type Technician {
   stick: StickId,
+  all_trips: List<Trip>,
   trips: List<Trip>,           // Those that haven't begun, with the next one first.
   stops: List<SchoolId> = [],  // What's left of the trip that has.
   days_to_wait: Int = 0,
@@ -16,6 +17,7 @@ type Technician {
 pub fn day_by_day(plan: Plan) -> List<Event> {
   var technicians = List.filled_by(plan.sticks.size, stick => Technician {
     stick,
+    all_trips: plan.sticks[stick].trips.sorted_by(trip => trip.day),
     trips: plan.sticks[stick].trips.sorted_by(trip => trip.day),
   })
 
@@ -79,21 +81,28 @@ fn Technician.work(edit self, day: Int) -> Visit? {
 
   school = @stops.remove(0)
   next_trip: List<SchoolId> = if @trips.is_empty() { [] } else { @trips[0].stops }
-  var remaining = others(@stops, school)
-  if remaining.is_empty() { remaining = others(next_trip, school) }
+  var rest = List<SchoolId>()
+  for stop in @stops { rest.push_unique(stop) }
   Visit {
     stick: @stick,
     school,
-    remaining,
+    rest,
+    trips: Frozen.of(@all_trips),
+    trips_begun: @all_trips.size - @trips.size,
     is_parked: (@stops + next_trip).first() == school,
     is_read_twice: replace(edit @reads_twice, false),
   }
 }
 
-fn others(stops: [SchoolId], here: SchoolId) -> List<SchoolId> {
+// The other schools up to the end of the first trip that has one which isn't silent.
+pub fn stops_to_come(visit: Visit, is_silent: fn(SchoolId) -> Bool) -> List<SchoolId> {
   var found = List<SchoolId>()
-  for stop in stops {
-    if stop != here { found.push_unique(stop) }
+  for leg in [visit.rest] + visit.trips[visit.trips_begun..].map(trip => trip.stops) {
+    for stop in leg {
+      if stop != visit.school { found.push_unique(stop) }
+    }
+
+    if not found.all(stop => is_silent(stop)) { break }
   }
 
   found

@@ -13,7 +13,7 @@ import ./stick { Stick }
 pub type Network {
   pub readonly schools: List<School>,
   pub readonly sticks: List<Stick>,
-  logbooks: List<Logbook>,  // One for each stick.
+  pub readonly logbooks: List<Logbook>,  // One for each stick.
 }
   claim every at, school in @schools { school.id == at }
 
@@ -284,7 +284,9 @@ pub fn Network.load(
   claim every at, other in @sticks { at == stick or identical(other, (old @sticks)[at]) }
 
   @logbooks[stick].record_stop(school, is_parked)
-  @schools[school].load(edit @sticks[stick], stops, @logbooks[stick], edit power)
+  load = @schools[school].load(edit @sticks[stick], stops, @logbooks[stick], edit power)
+  @logbooks[stick].record_load(school, is_finished: load is not none)
+  load
 }
 
 // All that the stick held is gone, and a blank one of the same size takes its place.

@@ -72,7 +72,8 @@ fn Simulation.edit_lesson(edit self, change: Edit) -> Text {
 
 fn Simulation.visit(edit self, visit: Visit) -> List<Text> {
   edit power = @power.get_or_insert(visit.school, :steady)
-  var lines: List<Text> = [diary.arrival(@plan, visit)]
+  stops = visit.remaining(@network.logbooks[visit.stick].silent_schools())
+  var lines: List<Text> = [diary.arrival(@plan, visit, stops)]
   found = @network.read(visit.school, visit.stick, edit power)
   for id in found.changes { @dates[id].last_arrival = @today }
   lines.push("  read: {diary.news(@plan, found)}")
@@ -81,11 +82,11 @@ fn Simulation.visit(edit self, visit: Visit) -> List<Text> {
     lines.push("  read again: {diary.news(@plan, found_again)}")
   }
 
-  load = @network.load(visit.school, visit.stick, visit.remaining, visit.is_parked, edit power)
+  load = @network.load(visit.school, visit.stick, stops, visit.is_parked, edit power)
   if load is none { lines.push("  the power is out, so the load isn't finished") }
 
   stick = @network.sticks[visit.stick]
-  lines.append(diary.contents(@plan, @network.schools[visit.school], stick, visit.remaining))
+  lines.append(diary.contents(@plan, @network.schools[visit.school], stick, stops))
   if load is some(finished) {
     lines.append(diary.leftovers(@plan, finished, stick.capacity))
   }

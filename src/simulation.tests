@@ -53,7 +53,8 @@ fn Plan.write(edit self, day: Int, school: SchoolId, size: Size) {
 
 // From `first_day` on, the school has no power, or too little to write on a stick.
 fn Plan.silence(edit self, school: SchoolId, first_day: Int, writes: Two = 0) {
-  for day in first_day..(weeks + 1) * 7 { @cuts.push(Cut { day, school, writes }) }
+  latest_stop = early_days + (weeks + 1) * 7  // Early delays can hold up every trip.
+  for day in first_day..=latest_stop { @cuts.push(Cut { day, school, writes }) }
 }
 
 // The early lessons that haven't reached all of `schools` by the end of the plan, leaving out any

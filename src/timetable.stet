@@ -15,7 +15,9 @@ pub type EventKind =
 pub data Visit {
   stick: StickId,
   school: SchoolId,
-  remaining: List<SchoolId>,
+  rest: List<SchoolId>,       // The schools on the rest of this trip, each once.
+  trips: Frozen<List<Trip>>,  // All of the stick's, in order.
+  trips_begun: Size,
   is_parked: Bool,  // The stick's next stop is planned for this same school.
   is_read_twice: Bool,
 }
@@ -45,6 +47,7 @@ pub fn events(plan: Plan) -> List<Event> {
 // One stick's progress. It makes at most one stop a day, and one trip at a time.
 type Journey {
   stick: StickId,
+  trips: Frozen<List<Trip>>,
   mishaps: List<Mishap>,        // The next one is last.
   free_from: Int = 0,           // The first day on which it can make a stop.
   is_read_twice: Bool = false,  // At its next stop.
@@ -52,17 +55,15 @@ type Journey {
 }
 
 fn follow(stick: StickId, plan: StickPlan) -> List<Event> {
-  trips = plan.trips.sorted_by(trip => trip.day)
-  var journey = Journey { stick, mishaps: plan.mishaps.sorted_by(mishap => mishap.day).reversed() }
-  for at, trip in trips {
-    journey.travel(trip, if at + 1 < trips.size { trips[at + 1].stops[..] } else { [] })
-  }
-
+  trips = Frozen.of(plan.trips.sorted_by(trip => trip.day))
+  mishaps = plan.mishaps.sorted_by(mishap => mishap.day).reversed()
+  var journey = Journey { stick, trips, mishaps }
+  for at, trip in trips { journey.travel(trip, trips_begun: at + 1) }
   while journey.mishaps.pop() is some(mishap) { journey.suffer(mishap, []) }
   journey.events
 }
 
-fn Journey.travel(edit self, trip: Trip, next_trip: [SchoolId]) {
+fn Journey.travel(edit self, trip: Trip, trips_begun: Size) {
   for at, school in trip.stops {
     // A stick that's lost before it sets out is replaced in time for the trip.
     at_risk = if at > 0 { trip.stops[at..] } else { [] }
@@ -72,9 +73,17 @@ fn Journey.travel(edit self, trip: Trip, next_trip: [SchoolId]) {
     }
 
     day = max(trip.day, @free_from)
-    remaining = remaining_stops(school, trip.stops[at + 1..], next_trip)
-    is_parked = (trip.stops.get(at + 1) else next_trip.first()) == school
-    visit = Visit { stick: @stick, school, remaining, is_parked, is_read_twice: @is_read_twice }
+    next_stop: SchoolId? = trip.stops.get(at + 1) else @trips.get(trips_begun)?.stops.first()
+    visit = Visit {
+      stick: @stick,
+      school,
+      rest: Set.of(trip.stops[at + 1..]).keys(),
+      trips: @trips,
+      trips_begun,
+      is_parked: next_stop == school,
+      is_read_twice: @is_read_twice,
+    }
+
     @events.push(Event { day, kind: :visit(visit) })
     @is_read_twice = false
     @free_from = day + 1
@@ -99,16 +108,63 @@ fn Journey.suffer(edit self, mishap: Mishap, at_risk: [SchoolId]) {
   }
 }
 
-// The other schools on the rest of this trip. At its end, the stick is loaded for its next trip.
-fn remaining_stops(here: SchoolId, rest: [SchoolId], next_trip: [SchoolId]) -> List<SchoolId> {
+// The stops to load for, given the schools that have gone silent.
+pub fn Visit.remaining(self, silent: [SchoolId]) -> List<SchoolId> {
+  remaining_stops(@school, @rest, @trips[@trips_begun..], silent)
+}
+
+// The other schools on the rest of this trip. If none of those can take the load and reload the
+// stick, as at the end of a trip, it's loaded for its next trip too, and so on.
+fn remaining_stops(
+  here: SchoolId,
+  rest: [SchoolId],
+  later: [Trip],
+  silent: [SchoolId],
+) -> List<SchoolId> {
   claim result.all_distinct(school => school) and not result.has(here)
   claim every school: SchoolId {
     if school != here {
       result.has(school)
-        == (rest.has(school) or (next_trip.has(school) and every stop in rest { stop == here }))
+        == (rest.has(school) or any at in 0..later.size {
+          later[at].stops.has(school) and is_loaded_for(at, here, rest, later, silent)
+        })
     }
   }
 
-  ahead = if rest.any(school => school != here) { rest } else { next_trip }
-  Set.of(ahead).keys().filter(school => school != here)
+  // A stick is never loaded for silent schools alone while it has another still to visit.
+  claim if is_dead_end(result, here, silent) {
+    is_dead_end(rest, here, silent)
+      and every trip in later { is_dead_end(trip.stops, here, silent) }
+  }
+
+  var ahead = Set.of(rest)
+  for taken, trip in later {
+    invariant every school: SchoolId {
+      ahead.has(school) == (rest.has(school) or any at in 0..taken { later[at].stops.has(school) })
+    }
+
+    invariant every at in 0..taken { is_loaded_for(at, here, rest, later, silent) }
+
+    if ahead.any(school => school != here and not silent.has(school)) { break }
+    ahead.extend(trip.stops)
+  }
+
+  ahead.keys().filter(school => school != here)
+}
+
+spec fn is_dead_end(stops: [SchoolId], here: SchoolId, silent: [SchoolId]) -> Bool {
+  every stop in stops { stop == here or silent.has(stop) }
+}
+
+// Whether the stick meets no school that could reload it before the later trip `at` begins.
+spec fn is_loaded_for(
+  at: Int,
+  here: SchoolId,
+  rest: [SchoolId],
+  later: [Trip],
+  silent: [SchoolId],
+) -> Bool {
+  is_dead_end(rest, here, silent) and every earlier in 0..later.size {
+    if earlier < at { is_dead_end(later[earlier].stops, here, silent) }
+  }
 }

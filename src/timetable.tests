@@ -10,7 +10,7 @@ fn timetable(actions: [Str]) -> List<Text> {
     :delay(_, _) => "{event.day} delay"
     :loss(_, missed) => "{event.day} loss {missed}"
     :edit_lesson(_) => "{event.day} edit"
-    :visit(visit) => "{event.day} at {visit.school} for {visit.remaining}"
+    :visit(visit) => "{event.day} at {visit.school} for {visit.remaining([])}"
       + if visit.is_read_twice { " twice" } else { "" }
   })
 }
@@ -20,6 +20,11 @@ test "a trip makes a stop a day, and its last loads for the next trip" {
     "1 at 0 for [1, 2]", "2 at 1 for [0, 2]", "3 at 0 for [2]", "4 at 2 for [0]", "9 at 0 for [2]",
     "10 at 2 for []",
   ]
+}
+
+test "a next trip that stays at this school doesn't hide the one after it" {
+  expect timetable(["day 1 trip s A", "day 2 trip s A", "day 3 trip s B", "day 4 trip s C"])
+    == ["1 at 0 for [1]", "2 at 0 for [1]", "3 at 1 for [2]", "4 at 2 for []"]
 }
 
 test "a stick is parked when its next stop is at the same school" {
