@@ -213,3 +213,13 @@ test "a large lesson that was lost once gets past a silent last stop" {
   plan.silence(2, 1)
   expect stranded(plan, [0, 1]) == []
 }
+
+// Every film is on its first turn, when receipts leave room for it.
+test "a school that fills the stick on every trip still gets a lesson that it missed" {
+  round = Round { first_day: 1, stops: [0, 1, 0] }
+  atlas = Atlas { day: 8, school: 0, size: 900_000 }
+  var plan =
+    year([round], [atlas], [Quiz { first_day: 2, school: 0 }], [:cut(9, 1, 0), :cut(16, 1, 0)])
+  for week in 1..weeks { plan.write(3 + week * 7, 1, capacity) }
+  expect stranded(plan, [0, 1]) == []
+}
