@@ -149,3 +149,29 @@ test "a receipt that has gone out often doesn't have to wait for a newcomer's to
     expect stick.receipts.map(receipt => receipt.school) == [school]
   }
 }
+
+type Capacity = Int where 8 <= it <= 120
+type Sizes = List<Capacity> where 1 <= it.size <= 3
+type OtherSchools = Int where 0 <= it <= 12
+
+test "neither receipts nor lessons keep the other off a stick for good, whatever is written" (
+  capacity: Capacity,
+  sizes: Sizes,
+  others: OtherSchools,
+) {
+  var home = School.new(gulu), signers = Set<SchoolId>(), lessons = Set<Text>()
+  for school in 1..=others { _ = home.take_in(stick_with([issue(school, [])])) }
+  for week in 0..150 {
+    _ = home.write("lesson{week}", min(sizes[week % sizes.size], capacity))
+    var stick = Stick.blank(capacity)
+    lessons.extend(home.send(edit stick, [lira]))
+    signers.extend(stick.receipts.map(receipt => receipt.school))
+  }
+
+  // The school's own receipt takes 20 bytes, and the others 8.
+  for school in 0..=others {
+    expect signers.has(school) == (school != gulu or capacity >= 20)
+  }
+
+  for week in 0..20 { expect lessons.has("lesson{week}") }
+}

@@ -20,17 +20,26 @@ data Quiz { first_day: Weekday, school: Four }  // There's a new one every week.
 type Setback = loss(EarlyDay) | delay(EarlyDay, Weekday) | cut(EarlyDay, Four, writes: Four)
 
 // Each round has a stick of its own. Only the first is lost or delayed.
-fn year(rounds: [Round], atlases: [Atlas], quizzes: [Quiz], setbacks: [Setback] = []) -> Plan {
+fn year(
+  rounds: [Round],
+  atlases: [Atlas],
+  quizzes: [Quiz],
+  setbacks: [Setback] = [],
+  week_count: Size = weeks,
+) -> Plan {
   var plan = Plan { schools: ["Gulu", "Lira", "Soroti", "Mbale"] }
   for round in rounds {
-    trips =
-      List.filled_by(weeks, week => Trip { day: round.first_day + week * 7, stops: round.stops })
+    trips = List.filled_by(week_count, week => Trip {
+      day: round.first_day + week * 7,
+      stops: round.stops,
+    })
+
     plan.sticks.push(StickPlan { name: "stick", capacity, trips })
   }
 
   for Atlas { day, school, size } in atlases { plan.write(day, school, size) }
   for quiz in quizzes {
-    for week in 0..weeks {
+    for week in 0..week_count {
       plan.write(quiz.first_day + week * 7, quiz.school, quiz_size)
     }
   }
@@ -106,6 +115,27 @@ test "every lesson reaches every school, though new ones never stop being writte
   setbacks: List<Setback>,
 ) {
   plan = year(routes.map(route => route.round()), atlases, quizzes, setbacks)
+  expect stranded(plan, [0, 1, 2, 3]) == []
+}
+
+type Slack = Int where 0 <= it <= 40
+
+// The films begin once the early lessons are written, and leave little or no room for receipts.
+// With the quizzes, that's more than the stick can carry, so a lesson may take a few years.
+test "early lessons arrive, though a school goes on to fill the stick every week" (
+  route: Route,
+  film: Quiz,
+  slack: Slack,
+  atlas: Atlas,
+  quiz: Quiz,
+  setbacks: List<Setback>,
+) {
+  week_count = 10 * weeks
+  var plan = year([route.round()], [atlas], [quiz], setbacks, week_count)
+  for day in early_days + film.first_day..week_count * 7 by 7 {
+    plan.write(day, film.school, capacity - slack)
+  }
+
   expect stranded(plan, [0, 1, 2, 3]) == []
 }
 
