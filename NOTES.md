@@ -39,10 +39,12 @@
   changes by one author.
 - Receipts go on before changes, and the one that has waited longest goes first. But on every other
   turn of the first needed change that fits the stick, they leave room for it, and take at most half.
-  So a school that writes a stick-filling lesson for every trip may send no receipts.
+- After 9 loads in a row for one next stop that leave off the first receipt in line, receipts leave no
+  room on the next, and it isn't a turn for a change that they keep off. That goes for long turns too.
+  A receipt that's larger than the stick isn't in line.
 - A receipt's wait is counted for each next stop. Of those that have waited equally, the school's own
   goes first, and then the others in the order it first heard from them.
-- The first needed change that fits the stick has a turn even if receipts then keep it off.
+- The first needed change that fits the stick otherwise has a turn even if receipts then keep it off.
 - Among changes that are needed equally, the one with the fewest turns for a stop that needs it goes
   first, then a current version before a replaced one, and then the one that was saved first.
 - A load that the same school does over, before the stick has made a stop anywhere else, isn't a turn

@@ -75,6 +75,8 @@ are what's printed, is only tested.
 - The timetable is in order of days, and within a day, mishaps come before edits and those before stops.
 - The remaining stops are the other schools on the rest of the trip, each once, and those on just as
   many more trips as it takes to reach one that isn't silent. Which are silent is only tested.
+- Once receipts are overdue, the first in line that fits the stick goes on. When they're overdue is
+  only tested.
 - The report counts the schools that hold a change, names those that don't, and counts its author's
   receipts for it. There are never more of those than other schools that hold it.
 
@@ -83,8 +85,10 @@ The proofs are about calls that return, and don't rule out a panic.
 ## What's only tested
 - Every change gets everywhere in the end, and receipts come home, even on very tight sticks.
 - Early lessons arrive within a year though small ones are written every week, on drawn routes of four
-  schools with early mishaps, and with one or two of the schools silent. If more is written than the
-  sticks can carry, lessons fall further and further behind.
+  schools with early mishaps, and with one or two of the schools silent. They arrive within ten years
+  if one school goes on to fill the stick every week. If more is written than the sticks can carry,
+  lessons fall further and further behind.
+- Neither receipts nor lessons keep the other off a stick for good.
 - All that's printed for a plan is what a plain model says, on drawn plans of four schools and one or
   two small sticks, with and without random mishaps. That covers which loads count as turns, the order
   among equals, how room is shared between receipts and changes, and where the power fails. The model

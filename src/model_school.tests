@@ -24,6 +24,7 @@ data Outing {
   next_stop: SchoolId?,
   turns: List<(SchoolId, Id)>,
   signers: List<SchoolId>,
+  skips_first_receipt: Bool,
   has_left: Bool = false,
 }
 
@@ -117,15 +118,18 @@ pub fn Computer.load(
   if @parked.swap_remove(stick) is some(earlier) and earlier.has_left { @count(earlier) }
 
   queue = @queue(drive, stops)
-  leader: Version? = queue.first_where(
+  var leader: Version? = queue.first_where(
     version => version.size <= drive.capacity and @in_need(stops, version.id).size > 0
   )
+  this_way = @outings.filter(outing => outing.next_stop == stops.first())
+  if this_way.last_items(9).count(outing => outing.skips_first_receipt) == 9 { leader = none }
   var wanted = Drive { capacity: drive.capacity }, room = drive.capacity
   if leader is some(first) and @do_receipts_leave_room(stops, first.id) {
     room = min(room / 2, room - first.size)
   }
 
-  for receipt in @receipts_in_order(stops.first()) {
+  line = @receipts_in_order(stops.first()).filter(receipt => receipt.size() <= drive.capacity)
+  for receipt in line {
     if wanted.used() + receipt.size() <= room { wanted.receipts.push(receipt) }
   }
 
@@ -138,6 +142,7 @@ pub fn Computer.load(
     next_stop: stops.first(),
     turns: served.flat_map(version => @in_need(stops, version.id).map(stop => (stop, version.id))),
     signers: wanted.receipts.map(receipt => receipt.signer),
+    skips_first_receipt: line.size > 0 and not wanted.receipts.has(line[0]),
   }
 
   if is_parked { @parked[stick] = outing } else { @count(outing) }

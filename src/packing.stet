@@ -21,8 +21,10 @@ pub data Load {
   receipts: List<Receipt>,
   changes: List<Candidate>,
   left_behind: List<Candidate>,
-  // The first needed change that the stick could hold. It has had a turn, even if it's left behind.
+  // The first needed change that the stick could hold, unless receipts were overdue. It has had a
+  // turn, even if it's left behind.
   leader: Candidate?,
+  keeps_receipt_waiting: Bool,  // The first that the stick could hold was left off.
 }
 
 pub spec fn receipt_bytes(receipts: [Receipt]) -> Int { receipts.sum(receipt => receipt.size) }
@@ -32,9 +34,22 @@ pub spec fn bytes_from(changes: [Candidate], need: Need) -> Int {
   changes.sum(each => if each.need.rank >= need.rank { each.change.size } else { 0 })
 }
 
+spec fn has_first_that_fits(chosen: [Receipt], receipts: [Receipt], room: Int) -> Bool {
+  every at, receipt in receipts {
+    receipt.size > room
+      or chosen.has(receipt)
+      or any earlier in 0..at { receipts[earlier].size <= room }
+  }
+}
+
 // `receipts` are in order of preference. Changes that are needed equally take turns, so they all
 // get out in the end, even if no receipt ever comes back. Ties go to the earlier candidate.
-pub fn pack(capacity: Size, receipts: [Receipt], candidates: [Candidate]) -> Load {
+pub fn pack(
+  capacity: Size,
+  receipts: [Receipt],
+  candidates: [Candidate],
+  are_receipts_overdue: Bool = false,
+) -> Load {
   proved require receipts.all_distinct(receipt => receipt.school)
   proved require candidates.all_distinct(each => each.change.id)
   claim receipt_bytes(result.receipts) + result.changes.sum(each => each.change.size) <= capacity
@@ -56,15 +71,24 @@ pub fn pack(capacity: Size, receipts: [Receipt], candidates: [Candidate]) -> Loa
         > capacity
   }
 
+  // Once receipts are overdue, no change keeps off the first that fits.
+  claim if are_receipts_overdue { has_first_that_fits(result.receipts, receipts, capacity) }
+
   ranked = candidates.sorted_by(each => (-each.need.rank, each.turns, not each.is_current))
-  leader: Candidate? =
+  leader: Candidate? = if are_receipts_overdue {
+    none
+  } else {
     ranked.first_where(each => each.need != :spare and each.change.size <= capacity)
+  }
+
   chosen_receipts = fit_receipts(receipts, room_for_receipts(capacity, leader))
   room = capacity - chosen_receipts.sum(receipt => receipt.size)
   changes = fit_changes(ranked, room)
   chosen_ids = Set.of(changes.map(each => each.change.id))
   left_behind = ranked.filter(each => not chosen_ids.has(each.change.id))
-  Load { receipts: chosen_receipts, changes, left_behind, leader }
+  first_receipt = receipts.first_where(receipt => receipt.size <= capacity)
+  keeps_receipt_waiting = first_receipt?.school != chosen_receipts.first()?.school
+  Load { receipts: chosen_receipts, changes, left_behind, leader, keeps_receipt_waiting }
 }
 
 // Receipts are small, and go on first. But on a tight stick they could keep a change off for ever,
@@ -88,8 +112,13 @@ fn fit_receipts(receipts: [Receipt], room: Size) -> List<Receipt> {
     any receipt in receipts { identical(chosen, receipt) }
   }
 
+  claim has_first_that_fits(result, receipts, room)
+
   var chosen = List<Receipt>(), left = room
-  for receipt in receipts {
+  for at, receipt in receipts {
+    invariant left == room or any earlier in 0..at { receipts[earlier].size <= room }
+    invariant has_first_that_fits(chosen, receipts[..at], room)
+
     if receipt.size > left { continue }
     left -= receipt.size
     chosen.push(receipt)

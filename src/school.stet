@@ -200,7 +200,12 @@ pub fn School.load(
   // The notes on turns are saved in one write.
   if not power.spend() { return none }
   @turns.settle(logbook)
-  load = pack(stick.capacity, @receipts_to_send(stops), @candidates(stick, stops))
+  load = pack(
+    stick.capacity,
+    @receipts_to_send(stops),
+    @candidates(stick, stops),
+    @turns.are_receipts_overdue(stops.first()),
+  )
   @turns.record(@sent(load, stops), logbook)
   stick.rewrite(load.receipts, load.changes.map(each => each.change), edit power)
   if power is :out { none } else { load }
@@ -300,5 +305,6 @@ fn School.sent(self, load: Load, stops: [SchoolId]) -> Sent {
     next_stop: stops.first(),
     turns: ids.flat_map(id => @stops_in_need(stops, id).map(stop => Turn { stop, id })),
     receipts: load.receipts.map(receipt => receipt.school),
+    keeps_receipt_waiting: load.keeps_receipt_waiting,
   }
 }

@@ -150,6 +150,16 @@ test "a receipt that has gone out often doesn't have to wait for a newcomer's to
   }
 }
 
+test "after nine loads with no room for a receipt, it goes first and costs no lesson its turn" {
+  var home = School.new(gulu), stick = Stick.blank(100), sent = List<Text>()
+  for week in 1..=22 {
+    _ = home.write("{week}")
+    sent.push(home.send(edit stick, [lira]).first() else "receipt")
+  }
+
+  expect sent.join(" ") == "1 2 3 4 5 6 7 8 9 receipt 10 11 12 13 14 15 16 17 18 receipt 19 20"
+}
+
 type Capacity = Int where 8 <= it <= 120
 type Sizes = List<Capacity> where 1 <= it.size <= 3
 type OtherSchools = Int where 0 <= it <= 12

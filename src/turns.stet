@@ -9,11 +9,20 @@ import ./logbook { Logbook, StickId }
 // and each still ends, so that a silent school can't hold the room for good.
 const short_turns = 9
 
+// Receipts leave room for a change on its first turn, so new changes could keep them off for ever.
+// After this many loads in a row that keep the first in line waiting, they're overdue.
+const longest_receipt_wait = 9
+
 // One change's turn on a stick, for one stop that needs it.
 pub data Turn { stop: SchoolId, id: ChangeId }
 
 // What one load took, and which way.
-pub data Sent { next_stop: SchoolId?, turns: List<Turn>, receipts: List<SchoolId> }
+pub data Sent {
+  next_stop: SchoolId?,
+  turns: List<Turn>,
+  receipts: List<SchoolId>,
+  keeps_receipt_waiting: Bool,
+}
 
 // A load that's due to be done over, and the stick's moves when it was made.
 data ParkedLoad { sent: Sent, moves: Size }
@@ -26,6 +35,8 @@ pub type Turns {
   // The last load that took each school's receipt to each next stop. A count of turns wouldn't do,
   // as a school's new receipt would be kept waiting for all the turns that its old ones had.
   receipt_last_sent: Map<(SchoolId?, SchoolId), Size> = Map(),
+  // For each next stop, how many loads in a row have kept the first receipt in line waiting.
+  receipt_waits: Map<SchoolId?, Size> = Map(),
   // These aren't counted yet. If they were, two parked sticks could each keep a change off the
   // other.
   parked: Map<StickId, ParkedLoad> = Map(),
@@ -48,6 +59,10 @@ pub fn Turns.long_turns(self, stop: SchoolId, id: ChangeId) -> Size? {
 
 pub fn Turns.last_sent(self, next_stop: SchoolId?, signer: SchoolId) -> Size {
   @receipt_last_sent.get((next_stop, signer)) else 0
+}
+
+pub fn Turns.are_receipts_overdue(self, next_stop: SchoolId?) -> Bool {
+  (@receipt_waits.get(next_stop) else 0) >= longest_receipt_wait
 }
 
 // A newer receipt has come from `stop`, so the turns so far didn't deliver what it still lacks.
@@ -94,6 +109,8 @@ fn Turns.add(edit self, sent: Sent) {
 
   @load_count += 1
   for signer in sent.receipts { @receipt_last_sent[(sent.next_stop, signer)] = @load_count }
+  edit wait = @receipt_waits.get_or_insert(sent.next_stop, 0)
+  wait = if sent.keeps_receipt_waiting { wait + 1 } else { 0 }
 }
 
 fn ends_turn(tries: Size) -> Bool { tries <= short_turns or tries.isqrt().pow(2) == tries }
