@@ -29,12 +29,19 @@ table phase(kind: EventKind) -> Int {
   :visit(_)                              => 2
 }
 
+// This doesn't go by `phase`, so that a slip there would break the claim.
+spec fn may_precede(first: Event, second: Event) -> Bool {
+  if first.day != second.day { return first.day < second.day }
+  match first.kind {
+    :visit(_) => second.kind is :visit(_)
+    :edit_lesson(_) => second.kind is :edit_lesson(_) | :visit(_)
+    :cut(_) | :delay(_, _) | :loss(_, _) => true
+  }
+}
+
 pub fn events(plan: Plan) -> List<Event> {
   claim every later in 0..result.size {
-    every earlier in 0..later {
-      (result[earlier].day, phase(result[earlier].kind))
-        <= (result[later].day, phase(result[later].kind))
-    }
+    every earlier in 0..later { may_precede(result[earlier], result[later]) }
   }
 
   var all = plan.cuts.map(cut => Event { day: cut.day, kind: :cut(cut) })
