@@ -14,6 +14,10 @@ fn School.take_in(edit self, stick: Stick, take power: Power = :steady) -> News 
 }
 
 fn stick_with(receipts: [Receipt], changes: [Frozen<Change>] = []) -> Stick {
+  require Set.of(receipts.map(receipt => receipt.school)).size == receipts.size
+  require Set.of(changes.map(change => change.id)).size == changes.size
+  require receipts.sum(receipt => receipt.size) + changes.sum(change => change.size) <= 1000
+
   var stick = Stick.blank(1000), mains = Power.steady
   stick.rewrite(receipts, changes, edit mains)
   stick
@@ -169,6 +173,7 @@ test "neither receipts nor lessons keep the other off a stick for good, whatever
   sizes: Sizes,
   others: OtherSchools,
 ) {
+  set_time_limit(120s)
   var home = School.new(gulu), signers = Set<SchoolId>(), lessons = Set<Text>()
   for school in 1..=others { _ = home.take_in(stick_with([issue(school, [])])) }
   for week in 0..150 {

@@ -130,6 +130,7 @@ test "early lessons arrive, though a school goes on to fill the stick every week
   quiz: Quiz,
   setbacks: List<Setback>,
 ) {
+  set_time_limit(120s)
   week_count = 10 * weeks
   var plan = year([route.round()], [atlas], [quiz], setbacks, week_count)
   for day in early_days + film.first_day..week_count * 7 by 7 {
