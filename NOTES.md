@@ -1,6 +1,20 @@
 # Notes
 
 ## Open questions about the spec
+- **Should a newer receipt start turns over at a stop that this stick never gets through to?** It does,
+  as you asked, and that can break rule 8. Say red (1MB) goes `Gulu Lira Soroti Gulu`, Soroti never has
+  power on red's day, and its receipts come home on blue (300KB). Gulu's 900KB atlas then always has no
+  turns for Soroti, so it fills red for good, and Lira gets no more 200KB quizzes. Letting turns stand
+  for a stop that's silent for this stick would free red, but could keep the atlas from a school that
+  has power only now and then.
+- **Should a school that keeps losing power mid-load leave the stick alone?** Today it erases what isn't
+  staying, and may then write nothing in its place. If that happens at every stop, it can break rules 7
+  to 9. On `Gulu Lira Soroti`, with `cut Soroti after 5` every day and a quiz from Soroti every week,
+  Lira's 900KB atlas never reaches Gulu. Writing before erasing, or having the technician skip that
+  school's load, would change the writes that you asked to keep.
+- **Should a read that the power cuts short say so?** It prints only what was saved, so a school with no
+  power has `read: nothing new` even if the stick is full of news. The next line says that the power is
+  out. You asked to keep the form of the output, so we haven't reworded it.
 - **When has a school gone silent?** We say when its power has been out at a stick's last 3 stops there.
   If only silent schools remain on a trip, rule 9 needs the stick to be loaded for its next trip too,
   and "bound for" then names those stops. With 1 or 2, that would also follow ordinary power cuts.
@@ -8,6 +22,8 @@
   strand a lesson, as `Gulu Lira Soroti Lira Gulu` does: Lira gives it its turn on the way out, and
   takes it off on the way back. To keep rule 8, turns grow after 9 loads (see below), so on that route
   it can be nine weeks late. A lower `short_turns` would be quicker, but would change more loads.
+- **How late may a lesson be when more is written than the sticks can carry?** Rule 8 sets no limit. With
+  five schools, one 1MB stick and two 600KB lessons a week, some from the second month have taken decades.
 - **Is a load a turn if the stick is lost while it waits for its next trip?** We say yes, as with any
   lost stick, since the blank one's load isn't the same load done over.
 - **Is a load a turn if the power cuts it short?** Today it is, once the school's notes are saved, which

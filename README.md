@@ -25,7 +25,7 @@ A stop is printed like this:
 it. Those go on first, and then changes for stops that there's *no word from*. A *spare* change is
 one that every remaining stop has, and it stays aboard only until its room is needed. Changes that
 are needed equally take turns, and a stop's newer receipt starts its turns over. NOTES.md says what
-counts as a turn.
+counts as a turn, and which stops remain.
 
 The exit code is 1 for a mistake in the plan, 2 for a wrong option or a file that can't be read, and
 3 if output was lost.
@@ -57,7 +57,8 @@ These hold for any order of edits, stops, lost sticks and power cuts.
 - After a finished load, a change that a remaining stop lacks or may lack is missing only if it
   wouldn't fit beside the receipts even with every less needed change taken off. That load has only
   changes from the school's disk, no spare one that wasn't already aboard, and only the newest
-  receipts that the school has. How many receipts go on is only tested.
+  receipts that the school has. How many receipts go on, and that the school is told the right stops,
+  are only tested.
 - An edit is saved as it was written, under a number that has never been used. Every copy of a change,
   on a disk or a stick, is the same as its author's, and no school loses or alters one that it has saved.
 - A read that the power doesn't cut short saves every change on the stick, and marks all that other
@@ -87,7 +88,8 @@ The proofs are about calls that return, and don't rule out a panic.
 - Early lessons arrive within a year though small ones are written every week, on drawn routes of four
   schools with early mishaps, and with one or two of the schools silent. They arrive within ten years
   if one school goes on to fill the stick every week. If more is written than the sticks can carry,
-  lessons fall further and further behind.
+  lessons fall further and further behind. NOTES.md begins with two known gaps, in which power cuts
+  that never end keep lessons from other schools.
 - Neither receipts nor lessons keep the other off a stick for good.
 - All that's printed for a plan is what a plain model says, on drawn plans of four schools and one or
   two small sticks, with and without random mishaps. That covers which loads count as turns, the order
