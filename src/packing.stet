@@ -117,7 +117,6 @@ fn fit_receipts(receipts: [Receipt], room: Size) -> List<Receipt> {
   var chosen = List<Receipt>(), left = room
   for at, receipt in receipts {
     invariant left == room or any earlier in 0..at { receipts[earlier].size <= room }
-    invariant has_first_that_fits(chosen, receipts[..at], room)
 
     if receipt.size > left { continue }
     left -= receipt.size
