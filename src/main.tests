@@ -408,6 +408,65 @@ test "lessons take turns when no receipt comes back" with scenarios {
   expect_output(plan, "--summary", expected)
 }
 
+test "a silent school whose receipts come home on another stick doesn't hold the room"
+    with scenarios {
+  plan = """
+    school Gulu
+    school Lira
+    school Soroti
+    stick red 1MB
+    stick blue 300KB
+    day 1 edit Gulu atlas 900KB
+    day 1 edit Gulu quiz1 200KB
+    day 1 trip red Gulu Lira Soroti Gulu
+    day 3 cut Soroti
+    day 4 trip blue Gulu Soroti Gulu
+    day 8 edit Gulu quiz2 200KB
+    day 8 trip red Gulu Lira Soroti Gulu
+    day 10 cut Soroti
+    day 11 trip blue Gulu Soroti Gulu
+    day 15 edit Gulu quiz3 200KB
+    day 15 trip red Gulu Lira Soroti Gulu
+    day 17 cut Soroti
+    day 18 trip blue Gulu Soroti Gulu
+    day 22 edit Gulu quiz4 200KB
+    day 22 trip red Gulu Lira Soroti Gulu
+    day 24 cut Soroti
+    day 25 trip blue Gulu Soroti Gulu
+    day 29 edit Gulu quiz5 200KB
+    day 29 trip red Gulu Lira Soroti Gulu
+    day 31 cut Soroti
+    day 32 trip blue Gulu Soroti Gulu
+    day 36 edit Gulu quiz6 200KB
+    day 36 trip red Gulu Lira Soroti Gulu
+    day 38 cut Soroti
+    day 39 trip blue Gulu Soroti Gulu
+    """
+  expected = """
+    How far each change has spread, and how many receipts for it its author has
+      change  lesson   size  day  held by  receipts  spread
+      Gulu#1  atlas   900KB    1   2 of 3    1 of 2  not at Soroti
+      Gulu#2  quiz1   200KB    1   3 of 3    2 of 2  everywhere by day 23
+      Gulu#3  quiz2   200KB    8   3 of 3    2 of 2  everywhere by day 23
+      Gulu#4  quiz3   200KB   15   3 of 3    2 of 2  everywhere by day 23
+      Gulu#5  quiz4   200KB   22   3 of 3    2 of 2  everywhere by day 26
+      Gulu#6  quiz5   200KB   29   3 of 3    2 of 2  everywhere by day 33
+      Gulu#7  quiz6   200KB   36   3 of 3    2 of 2  everywhere by day 40
+
+    Which versions the schools show
+      atlas  Gulu#1  at Gulu, Lira
+      atlas  none    at Soroti
+      quiz1  Gulu#2  everywhere
+      quiz2  Gulu#3  everywhere
+      quiz3  Gulu#4  everywhere
+      quiz4  Gulu#5  everywhere
+      quiz5  Gulu#6  everywhere
+      quiz6  Gulu#7  everywhere
+
+    """
+  expect_output(plan, "--summary", expected)
+}
+
 // The rest of the first line of a load that begins with `label`, from `day` on.
 fn loaded_on(day: Int, actions: Str, label: Str = "Gulu#") -> Text {
   stop = output_of(actions).cut_text("Day {day}: ").1 else panic("nothing happens that day")

@@ -66,6 +66,26 @@ fn Plan.silence(edit self, school: SchoolId, first_day: Int, writes: Two = 0) {
   for day in first_day..=latest_stop { @cuts.push(Cut { day, school, writes }) }
 }
 
+// From `first_day` on, the school's power fails whenever the first stick is there.
+fn Plan.cut_visits(edit self, school: SchoolId, first_day: Int, writes: Size = 0) {
+  for Event { day, kind } in timetable.events(self) {
+    if kind is :visit(visit) and visit.stick == 0 and visit.school == school and day >= first_day {
+      @cuts.push(Cut { day, school, writes })
+    }
+  }
+}
+
+// Adds a stick that makes the round every week, and holds less than the others.
+fn Plan.add_small_stick(edit self, size: Size, round: Round) {
+  @sticks.push(StickPlan { ..year([round], [], []).sticks[0], capacity: size })
+}
+
+fn report_of(plan: Plan) -> Text {
+  var simulation = Simulation.new(plan)
+  for event in timetable.events(plan) { _ = simulation.play(event) }
+  simulation.report()
+}
+
 // The early lessons that haven't reached all of `schools` by the end of the plan, leaving out any
 // that only a silent school has.
 fn stranded(plan: Plan, schools: [SchoolId]) -> List<ChangeId> {
@@ -253,4 +273,14 @@ test "a school that fills the stick on every trip still gets a lesson that it mi
     year([round], [atlas], [Quiz { first_day: 2, school: 0 }], [:cut(9, 1, 0), :cut(16, 1, 0)])
   for week in 1..weeks { plan.write(3 + week * 7, 1, capacity) }
   expect stranded(plan, [0, 1]) == []
+}
+
+test "Lira gets all 52 quizzes, though silent Soroti's receipts keep asking for the atlas" {
+  round = Round { first_day: 1, stops: [0, 1, 2, 0] }
+  var plan =
+    year([round], [Atlas { day: 1, school: 0, size: 900_000 }], [Quiz { first_day: 1, school: 0 }])
+  plan.schools.truncate(3)
+  plan.add_small_stick(300_000, Round { first_day: 4, stops: [0, 2, 0] })
+  plan.cut_visits(2, 1)
+  expect report_of(plan).count("everywhere by day") == 52
 }
