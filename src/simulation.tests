@@ -211,6 +211,32 @@ test "wherever the silent schools are on a route, the others get each other's le
   expect stranded(plan, others) == []
 }
 
+type Small = Int where 100 <= it <= 500_000
+
+// The second stick is too small for an atlas, so each receipt that it brings home asks for them.
+test "the others get each other's lessons, though a silent school answers on another stick" (
+  route: Route,
+  silent: Silent,
+  neighbor: Four,
+  small_size: Small,
+  small_day: Weekday,
+  atlases: Atlases,
+  quizzes: Quizzes,
+  setbacks: List<Setback>,
+) {
+  var plan = year([route.round()], atlases, quizzes, setbacks)
+  plan.add_small_stick(small_size, Round {
+    first_day: small_day,
+    stops: [neighbor, silent.school, neighbor],
+  })
+
+  plan.cut_visits(silent.school, silent.first_day, silent.writes)
+
+  // The last trip could outlast the cuts, and fetch lessons that have no time left to get round.
+  _ = plan.sticks[1].trips.pop()
+  expect stranded(plan, List.filled_by(3, at => Size((silent.school + at + 1) % 4))) == []
+}
+
 // Lira loads the atlas on the way out, and mustn't always take it off again on the way back.
 test "a lesson gets home on a road that goes out and back" {
   round = Round { first_day: 1, stops: [0, 1, 2, 1, 0] }
