@@ -1,12 +1,11 @@
 # Notes
 
 ## Open questions about the spec
-- **Should a newer receipt start turns over at a stop that this stick never gets through to?** It does,
-  as you asked, and that can break rule 8. Say red (1MB) goes `Gulu Lira Soroti Gulu`, Soroti never has
-  power on red's day, and its receipts come home on blue (300KB). Gulu's 900KB atlas then always has no
-  turns for Soroti, so it fills red for good, and Lira gets no more 200KB quizzes. Letting turns stand
-  for a stop that's silent for this stick would free red, but could keep the atlas from a school that
-  has power only now and then.
+- **Should a silent school's known lack go before no word from a school that has power?** It does, as
+  you asked and as rule 3 says, and that can break rule 9 while the other school is never heard from.
+  Say red goes `Gulu Lira Soroti` and is lost after every trip, Soroti is silent for it, and blue takes
+  Gulu's quizzes to Soroti first. The atlas that Soroti lacks then fills red, and Lira gets no quiz.
+  One receipt from Lira ends that.
 - **Should a school that keeps losing power mid-load leave the stick alone?** Today it erases what isn't
   staying, and may then write nothing in its place. If that happens at every stop, it can break rules 7
   to 9. On `Gulu Lira Soroti`, with `cut Soroti after 5` every day and a quiz from Soroti every week,
@@ -15,20 +14,6 @@
 - **Should a read that the power cuts short say so?** It prints only what was saved, so a school with no
   power has `read: nothing new` even if the stick is full of news. The next line says that the power is
   out. You asked to keep the form of the output, so we haven't reworded it.
-- **When has a school gone silent?** We say when its power has been out at a stick's last 3 stops there.
-  If only silent schools remain on a trip, rule 9 needs the stick to be loaded for its next trip too,
-  and "bound for" then names those stops. With 1 or 2, that would also follow ordinary power cuts.
-- **How soon should a change's turns grow longer?** Where one load is one turn, a repeating route can
-  strand a lesson, as `Gulu Lira Soroti Lira Gulu` does: Lira gives it its turn on the way out, and
-  takes it off on the way back. To keep rule 8, turns grow after 9 loads (see below), so on that route
-  it can be nine weeks late. A lower `short_turns` would be quicker, but would change more loads.
-- **How late may a lesson be when more is written than the sticks can carry?** Rule 8 sets no limit. With
-  five schools, one 1MB stick and two 600KB lessons a week, some from the second month have taken decades.
-- **Is a load a turn if the stick is lost while it waits for its next trip?** We say yes, as with any
-  lost stick, since the blank one's load isn't the same load done over.
-- **Is a load a turn if the power cuts it short?** Today it is, once the school's notes are saved, which
-  is its first write. So a change can lose a turn without getting on the stick. If that load was doing
-  another over, it counts in the other's place, even if the stick leaves with the first one still on it.
 
 ## Rules that must always hold
 1. A stick never holds more than its capacity, even if the power fails while it's being loaded.
@@ -44,7 +29,8 @@
    reaches every school on the way.
 8. On a route that keeps running and brings receipts home, a current lesson that fits the stick
    reaches every school, even if new lessons never stop being written.
-9. A school that has gone silent never keeps new lessons from the others.
+9. A school that has gone silent never keeps new lessons from the others, even while its receipts come
+   home on another stick. That outranks getting a lesson to the silent school, in rules 7 and 8.
 10. A school decides only from its own disk, the stick and what the technician tells it.
 
 ## Other rules
@@ -61,8 +47,14 @@
 - A receipt's wait is counted for each next stop. Of those that have waited equally, the school's own
   goes first, and then the others in the order it first heard from them.
 - The first needed change that fits the stick otherwise has a turn even if receipts then keep it off.
-- Among changes that are needed equally, the one with the fewest turns for a stop that needs it goes
-  first, then a current version before a replaced one, and then the one that was saved first.
+- Among changes that are needed equally, one that only silent stops need goes after the others. Next,
+  the one with the fewest turns for a stop that needs it goes first, then a current version before a
+  replaced one, and then the one that was saved first.
+- Turns are counted for silent stops too, but a change goes by those only if no other stop needs it.
+  Its turns for receipts to leave room on are the same ones. A known lack at a silent stop still goes
+  before no word from another.
+- A load that the power cuts short is a turn once the school's notes are saved, even for a change that
+  doesn't get on the stick. If it was doing another over, it counts in the other's place.
 - A load that the same school does over, before the stick has made a stop anywhere else, isn't a turn
   for its changes or its receipts. A stop with no power is still a stop. While the stick waits for
   that second load, the first doesn't count on other sticks either. It does count, from the stick's
@@ -74,6 +66,7 @@
   Receipts then leave room for it on loads 10 to 16, 26 to 36 and so on, and not on those between. That
   goes by the stop in need that it has had the most loads for.
 - A change is never split, so it doesn't travel on a stick that's smaller than it is.
+- There's no limit on how late a lesson is when more is written than the sticks can carry.
 - Replaced versions still travel, so that every school gets the whole history. But they may wait
   behind current ones for as long as those keep coming.
 - A spare change is never newly put on a stick.

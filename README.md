@@ -27,6 +27,10 @@ one that every remaining stop has, and it stays aboard only until its room is ne
 are needed equally take turns, and a stop's newer receipt starts its turns over. NOTES.md says what
 counts as a turn, and which stops remain.
 
+A school is *silent* for a stick once it has finished no load at that stick's last 3 stops there. Among
+changes that are needed equally, one that only silent stops need goes last. So a school that seldom
+has power may wait for a large lesson for as long as the others fill the stick.
+
 The exit code is 1 for a mistake in the plan, 2 for a wrong option or a file that can't be read, and
 3 if output was lost.
 
@@ -86,10 +90,10 @@ The proofs are about calls that return, and don't rule out a panic.
 ## What's only tested
 - Every change gets everywhere in the end, and receipts come home, even on very tight sticks.
 - Early lessons arrive within a year though small ones are written every week, on drawn routes of four
-  schools with early mishaps, and with one or two of the schools silent. They arrive within ten years
-  if one school goes on to fill the stick every week. If more is written than the sticks can carry,
-  lessons fall further and further behind. NOTES.md begins with two known gaps, in which power cuts
-  that never end keep lessons from other schools.
+  schools with early mishaps, and with one or two of the schools silent, or one that's silent but
+  answers on a smaller stick. They arrive within ten years if one school goes on to fill the stick every
+  week. If more is written than the sticks can carry, lessons fall further and further behind. NOTES.md
+  begins with the known gaps, in which mishaps that never end keep lessons from other schools.
 - Neither receipts nor lessons keep the other off a stick for good.
 - All that's printed for a plan is what a plain model says, on drawn plans of four schools and one or
   two small sticks, with and without random mishaps. That covers which loads count as turns, the order

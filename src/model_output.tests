@@ -78,9 +78,11 @@ fn World.write(edit self, change: Edit) {
 
 fn World.visit(edit self, visit: Visit) {
   Visit { stick, school, is_parked, is_read_twice, .. } = visit
-  remaining = stops_to_come(visit, stop => {
+  silent = @computers.map(computer => computer.id).filter(stop => {
     @outages.get((stick, stop)) is some(outages) and outages.last_items(3).count(out => out) == 3
   })
+
+  remaining = stops_to_come(visit, stop => silent.has(stop))
 
   ahead = if remaining.is_empty() {
     "with no stops to come"
@@ -101,7 +103,7 @@ fn World.visit(edit self, visit: Visit) {
   // The model doesn't read again, since that should make no difference.
   if is_read_twice { @lines.push("read again: nothing new") }
 
-  left = @computers[school].load(stick, edit @drives[stick], remaining, is_parked)
+  left = @computers[school].load(stick, edit @drives[stick], remaining, silent, is_parked)
   @outages.get_or_insert((stick, school), []).push(@computers[school].is_out())
   @lines.append(@describe_load(@computers[school], @drives[stick], remaining, left))
 }

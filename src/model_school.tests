@@ -112,19 +112,20 @@ pub fn Computer.load(
   stick: StickId,
   edit drive: Drive,
   stops: [SchoolId],
+  silent: [SchoolId],
   is_parked: Bool,
 ) -> List<Version> {
   if not @can_write() { return [] }
   if @parked.swap_remove(stick) is some(earlier) and earlier.has_left { @count(earlier) }
 
-  queue = @queue(drive, stops)
+  queue = @queue(drive, stops, silent)
   var leader: Version? = queue.first_where(
     version => version.size <= drive.capacity and @in_need(stops, version.id).size > 0
   )
   this_way = @outings.filter(outing => outing.next_stop == stops.first())
   if this_way.last_items(9).count(outing => outing.skips_first_receipt) == 9 { leader = none }
   var wanted = Drive { capacity: drive.capacity }, room = drive.capacity
-  if leader is some(first) and @do_receipts_leave_room(stops, first.id) {
+  if leader is some(first) and @do_receipts_leave_room(stops, silent, first.id) {
     room = min(room / 2, room - first.size)
   }
 
@@ -150,30 +151,32 @@ pub fn Computer.load(
   queue.filter(version => not wanted.has(version.id))
 }
 
-fn Computer.queue(self, drive: Drive, stops: [SchoolId]) -> List<Version> {
+fn Computer.queue(self, drive: Drive, stops: [SchoolId], silent: [SchoolId]) -> List<Version> {
   @versions
     .filter(version => @in_need(stops, version.id).size > 0 or drive.has(version.id))
     .sorted_by(
       version => (
         @lacking(stops, version.id).is_empty(),
         @in_need(stops, version.id).is_empty(),
-        @fewest_turns(stops, version.id),
+        @in_need(stops, version.id).all(stop => silent.has(stop)),
+        @fewest_turns(stops, silent, version.id),
         not @shows(version),
       )
     )
 }
 
-fn Computer.fewest_turns(self, stops: [SchoolId], id: Id) -> Int {
-  @in_need(stops, id).map(stop => @turns.get((stop, id)) else 0).min() else 0
+fn Computer.fewest_turns(self, stops: [SchoolId], silent: [SchoolId], id: Id) -> Int {
+  turns = @in_need(stops, id).map(stop => (silent.has(stop), @turns.get((stop, id)) else 0))
+  turns.sorted().first()?.1 else 0
 }
 
 // These are 16, 25, 36 and so on. No test makes enough loads to get to the last.
 const long_turn_ends: List<Int> = List.filled_by(30, at => (at + 4) * (at + 4))
 
-fn Computer.do_receipts_leave_room(self, stops: [SchoolId], id: Id) -> Bool {
+fn Computer.do_receipts_leave_room(self, stops: [SchoolId], silent: [SchoolId], id: Id) -> Bool {
   loads = @in_need(stops, id).map(stop => @loads.get((stop, id)) else 0).max() else 0
   turns = if loads < 9 {
-    @fewest_turns(stops, id)
+    @fewest_turns(stops, silent, id)
   } else {
     long_turn_ends.count(end => end <= loads)
   }

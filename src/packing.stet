@@ -12,9 +12,12 @@ pub table Need | rank: Int {
 pub data Candidate {
   change: Frozen<Change>,
   need: Need,  // The greatest among the remaining stops.
-  turns: Size,  // How many turns the change has had for the least served stop that needs it.
-  is_current: Bool,  // False if a later version has replaced it.
-  long_turns: Size? = none,  // The most that it has had for a stop that needs it.
+  // How many turns the change has had for the least served stop that needs it. Silent stops are
+  // left out, unless it's only for them.
+  turns: Size,
+  is_current: Bool,                  // False if a later version has replaced it.
+  long_turns: Size? = none,          // The most that it has had for a stop that needs it.
+  is_only_for_silent: Bool = false,  // No stop needs it that isn't silent.
 }
 
 pub data Load {
@@ -74,7 +77,9 @@ pub fn pack(
   // Once receipts are overdue, no change keeps off the first that fits.
   claim if are_receipts_overdue { has_first_that_fits(result.receipts, receipts, capacity) }
 
-  ranked = candidates.sorted_by(each => (-each.need.rank, each.turns, not each.is_current))
+  ranked = candidates.sorted_by(
+    each => (-each.need.rank, each.is_only_for_silent, each.turns, not each.is_current)
+  )
   leader: Candidate? = if are_receipts_overdue {
     none
   } else {

@@ -203,7 +203,7 @@ pub fn School.load(
   load = pack(
     stick.capacity,
     @receipts_to_send(stops),
-    @candidates(stick, stops),
+    @candidates(stick, stops, logbook.silent_schools()),
     @turns.are_receipts_overdue(stops.first()),
   )
   @turns.record(@sent(load, stops), logbook)
@@ -252,7 +252,7 @@ fn School.greatest_need(self, stops: [SchoolId], id: ChangeId) -> Need {
 
 // Every change that a stop may need, oldest first, and the spare ones that are already on the
 // stick.
-fn School.candidates(self, stick: Stick, stops: [SchoolId]) -> List<Candidate> {
+fn School.candidates(self, stick: Stick, stops: [SchoolId], silent: [SchoolId]) -> List<Candidate> {
   claim result.all_distinct(each => each.change.id)
   claim every each in result { each.need.rank == rank_of(@receipts, stops, each.change.id) }
   claim every each in result { @collection.holds(each.change) }
@@ -273,12 +273,15 @@ fn School.candidates(self, stick: Stick, stops: [SchoolId]) -> List<Candidate> {
     need = @greatest_need(stops, id)
     if need == :spare and not aboard.has(id) { continue }
     in_need = @stops_in_need(stops, id)
+    is_only_for_silent = in_need.all(stop => silent.has(stop))
+    served = in_need.filter(stop => is_only_for_silent or not silent.has(stop))
     candidates.push(Candidate {
       change,
       need,
-      turns: in_need.map(stop => @turns.count(stop, id)).min() else 0,
+      turns: served.map(stop => @turns.count(stop, id)).min() else 0,
       is_current: @collection.is_current(change),
       long_turns: in_need.filter_map(stop => @turns.long_turns(stop, id)).max(),
+      is_only_for_silent,
     })
   }
 

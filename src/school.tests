@@ -123,6 +123,44 @@ test "a first or newer receipt starts that stop's turns over, and no other does"
   expect home.send(edit stick, [soroti]) == ["verbs"]
 }
 
+// As `send`, when one school has finished no load at the stick's last three stops there.
+fn School.send_past(
+  edit self,
+  silent: SchoolId,
+  edit stick: Stick,
+  stops: [SchoolId],
+) -> List<Text> {
+  var mains = Power.steady, logbook = Logbook.new(0)
+  for _ in 0..3 { logbook.record_load(silent, is_finished: false) }
+  _ = @load(edit stick, stops, logbook, edit mains)
+  stick.changes.map(change => change.lesson)
+}
+
+test "what only a silent stop lacks goes after what another lacks, but before no word" {
+  var home = School.new(gulu), stick = Stick.blank(200)
+  (maps, verbs) = (home.write("maps"), home.write("verbs"))
+  _ = home.take_in(stick_with([issue(soroti, [verbs])]))
+  for _ in 0..3 {
+    expect home.send_past(soroti, edit stick, [soroti, lira]) == ["maps"]
+  }
+
+  _ = home.take_in(stick_with([issue(lira, [maps])]))
+  for _ in 0..5 {
+    expect home.send_past(soroti, edit stick, [soroti, lira]) == ["verbs"]
+  }
+}
+
+test "a silent stop's turns are counted, but order only what no other stop needs" {
+  var home = School.new(gulu), stick = Stick.blank(200)
+  _ = home.write("maps")
+  _ = home.write("verbs")
+  expect home.send(edit stick, [lira]) == ["maps"]
+  expect home.send_past(soroti, edit stick, [soroti, lira]) == ["verbs"]
+  for lesson in ["maps", "maps", "verbs"] {
+    expect home.send_past(soroti, edit stick, [soroti]) == [lesson]
+  }
+}
+
 test "after nine loads, turns grow longer for a stop that's known to lack a change" {
   (is_heard, expected) =
     each((false, "ab".repeat(25)), (true, "ab".repeat(9) + "aaaaaaabbbbbbb" + "aaaaaaaaabbbbbbbbb"))
