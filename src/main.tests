@@ -467,6 +467,172 @@ test "a silent school whose receipts come home on another stick doesn't hold the
   expect_output(plan, "--summary", expected)
 }
 
+test "a lesson gets past a school whose power fails in every load" with scenarios {
+  plan = """
+    school Gulu
+    school Lira
+    school Soroti
+    stick red 1MB
+    day 8 edit Lira atlas 900KB
+    day 1 edit Soroti quiz1 200KB
+    day 1 trip red Gulu Lira Soroti
+    day 3 cut Soroti after 5
+    day 8 edit Soroti quiz2 200KB
+    day 8 trip red Gulu Lira Soroti
+    day 10 cut Soroti after 5
+    day 15 edit Soroti quiz3 200KB
+    day 15 trip red Gulu Lira Soroti
+    day 17 cut Soroti after 5
+    day 22 edit Soroti quiz4 200KB
+    day 22 trip red Gulu Lira Soroti
+    day 24 cut Soroti after 5
+    day 29 edit Soroti quiz5 200KB
+    day 29 trip red Gulu Lira Soroti
+    day 31 cut Soroti after 5
+    day 36 edit Soroti quiz6 200KB
+    day 36 trip red Gulu Lira Soroti
+    day 38 cut Soroti after 5
+    """
+  expected = """
+    How far each change has spread, and how many receipts for it its author has
+      change    lesson   size  day  held by  receipts  spread
+      Soroti#1  quiz1   200KB    1   3 of 3    2 of 2  everywhere by day 30
+      Lira#1    atlas   900KB    8   3 of 3    2 of 2  everywhere by day 22
+      Soroti#2  quiz2   200KB    8   1 of 3    0 of 2  not at Gulu, Lira
+      Soroti#3  quiz3   200KB   15   1 of 3    0 of 2  not at Gulu, Lira
+      Soroti#4  quiz4   200KB   22   1 of 3    0 of 2  not at Gulu, Lira
+      Soroti#5  quiz5   200KB   29   1 of 3    0 of 2  not at Gulu, Lira
+      Soroti#6  quiz6   200KB   36   1 of 3    0 of 2  not at Gulu, Lira
+
+    Which versions the schools show
+      quiz1  Soroti#1  everywhere
+      atlas  Lira#1    everywhere
+      quiz2  none      at Gulu, Lira
+      quiz2  Soroti#2  at Soroti
+      quiz3  none      at Gulu, Lira
+      quiz3  Soroti#3  at Soroti
+      quiz4  none      at Gulu, Lira
+      quiz4  Soroti#4  at Soroti
+      quiz5  none      at Gulu, Lira
+      quiz5  Soroti#5  at Soroti
+      quiz6  none      at Gulu, Lira
+      quiz6  Soroti#6  at Soroti
+
+    """
+  expect_output(plan, "--summary", expected)
+}
+
+test "receipts that are already aboard outlast a power cut" with scenarios {
+  plan = """
+    school Gulu
+    school Lira
+    school Soroti
+    stick red 1MB
+    day 1 edit Gulu maps 100KB
+    day 1 trip red Gulu Lira Soroti Gulu
+    day 3 cut Soroti after 5
+    """
+  expected = """
+    Day 1: Gulu edits maps, as Gulu#1 (100KB)
+    Day 1: red is at Gulu, bound for Lira, Soroti
+      read: nothing new
+      load: 100,020 of 1,000,000 bytes
+        Gulu#1  maps  100KB  no word from Lira, Soroti
+        receipts: Gulu
+    Day 2: red is at Lira, bound for Soroti, Gulu
+      read: Gulu#1; receipts from Gulu
+      load: 100,040 of 1,000,000 bytes
+        Gulu#1  maps  100KB  no word from Soroti
+        receipts: Gulu, Lira
+    Day 3: Soroti has power for 5 writes
+    Day 3: red is at Soroti, bound for Gulu
+      read: Gulu#1; receipts from Gulu, Lira
+      the power is out, so the load isn't finished
+      load: 100,040 of 1,000,000 bytes
+        spare: Gulu#1
+        receipts: Gulu, Lira
+    Day 4: red is at Gulu, with no stops to come
+      read: receipts from Lira
+      load: 100,040 of 1,000,000 bytes
+        spare: Gulu#1
+        receipts: Gulu, Lira
+
+    How far each change has spread, and how many receipts for it its author has
+      change  lesson   size  day  held by  receipts  spread
+      Gulu#1  maps    100KB    1   3 of 3    1 of 2  everywhere by day 3
+
+    Which versions the schools show
+      maps  Gulu#1  everywhere
+
+    """
+  expect_output(plan, "", expected)
+}
+
+test "a silent school leaves a lesson aboard before it adds its own" with scenarios {
+  plan = """
+    school Gulu
+    school Lira
+    school Soroti
+    stick red 1MB
+    day 1 edit Soroti quiz 200KB
+    day 1 trip red Soroti Soroti Soroti
+    day 1 cut Soroti after 1
+    day 2 cut Soroti
+    day 3 cut Soroti
+    day 4 edit Lira atlas 900KB
+    day 4 trip red Lira Soroti Gulu
+    day 5 cut Soroti after 4
+    """
+  expected = """
+    Day 1: Soroti has power for 1 write
+    Day 1: Soroti edits quiz, as Soroti#1 (200KB)
+    Day 1: red is at Soroti, bound for Lira, Gulu
+      read: nothing new
+      the power is out, so the load isn't finished
+      load: 0 of 1,000,000 bytes
+    Day 2: Soroti has no power
+    Day 2: red is at Soroti, bound for Lira, Gulu
+      read: nothing new
+      the power is out, so the load isn't finished
+      load: 0 of 1,000,000 bytes
+    Day 3: Soroti has no power
+    Day 3: red is at Soroti, bound for Lira, Gulu
+      read: nothing new
+      the power is out, so the load isn't finished
+      load: 0 of 1,000,000 bytes
+    Day 4: Lira edits atlas, as Lira#1 (900KB)
+    Day 4: red is at Lira, bound for Soroti, Gulu
+      read: nothing new
+      load: 900,020 of 1,000,000 bytes
+        Lira#1  atlas  900KB  no word from Soroti, Gulu
+        receipts: Lira
+    Day 5: Soroti has power for 4 writes
+    Day 5: red is at Soroti, bound for Gulu
+      read: Lira#1; receipts from Lira
+      the power is out, so the load isn't finished
+      load: 900,020 of 1,000,000 bytes
+        Lira#1  atlas  900KB  no word from Gulu
+        receipts: Lira
+    Day 6: red is at Gulu, with no stops to come
+      read: Lira#1; receipts from Lira
+      load: 900,040 of 1,000,000 bytes
+        spare: Lira#1
+        receipts: Gulu, Lira
+
+    How far each change has spread, and how many receipts for it its author has
+      change    lesson   size  day  held by  receipts  spread
+      Soroti#1  quiz    200KB    1   1 of 3    0 of 2  not at Gulu, Lira
+      Lira#1    atlas   900KB    4   3 of 3    0 of 2  everywhere by day 6
+
+    Which versions the schools show
+      quiz   none      at Gulu, Lira
+      quiz   Soroti#1  at Soroti
+      atlas  Lira#1    everywhere
+
+    """
+  expect_output(plan, "", expected)
+}
+
 // The rest of the first line of a load that begins with `label`, from `day` on.
 fn loaded_on(day: Int, actions: Str, label: Str = "Gulu#") -> Text {
   stop = output_of(actions).cut_text("Day {day}: ").1 else panic("nothing happens that day")

@@ -310,3 +310,14 @@ test "Lira gets all 52 quizzes, though silent Soroti's receipts keep asking for 
   plan.cut_visits(2, 1)
   expect report_of(plan).count("everywhere by day") == 52
 }
+
+test "an atlas gets past Soroti, whose power fails after five writes on every trip" {
+  round = Round { first_day: 1, stops: [0, 1, 2] }
+  var plan =
+    year([round], [Atlas { day: 8, school: 1, size: 900_000 }], [Quiz { first_day: 1, school: 2 }])
+  plan.schools.truncate(3)
+  plan.cut_visits(2, 1, writes: 5)
+  expect report_of(plan)
+    .lines()
+    .any(line => line.contains("Lira#1") and line.ends_with("everywhere by day 22"))
+}
