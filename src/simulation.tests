@@ -211,6 +211,8 @@ test "wherever the silent schools are on a route, the others get each other's le
   expect stranded(plan, others) == []
 }
 
+fn all_but(school: Four) -> List<SchoolId> { List.filled_by(3, at => Size((school + at + 1) % 4)) }
+
 type Small = Int where 100 <= it <= 500_000
 
 // The second stick is too small for an atlas, so each receipt that it brings home asks for them.
@@ -234,7 +236,31 @@ test "the others get each other's lessons, though a silent school answers on ano
 
   // The last trip could outlast the cuts, and fetch lessons that have no time left to get round.
   _ = plan.sticks[1].trips.pop()
-  expect stranded(plan, List.filled_by(3, at => Size((silent.school + at + 1) % 4))) == []
+  expect stranded(plan, all_but(silent.school)) == []
+}
+
+type Writes = Int where 0 <= it <= 10
+
+// This keeps clear of the limits in README.md. The stick calls at the failing school once a week,
+// and each atlas leaves room for the receipts.
+test "the others get each other's lessons, wherever a school's power fails at every stop" (
+  route: Route,
+  school: Four,
+  first_day: EarlyDay,
+  writes: Writes,
+  atlases: Atlases,
+  quizzes: Quizzes,
+  setbacks: List<Setback>,
+) {
+  var round = route.round()
+  while round.stops.count(stop => stop == school) > 1 {
+    _ = round.stops.remove(round.stops.find(school) else panic("it's there twice"))
+  }
+
+  var plan = year([round], atlases, quizzes, setbacks)
+  for edit change in plan.edits { change.size = min(change.size, capacity - 10_000) }
+  plan.cut_visits(school, first_day, writes)
+  expect stranded(plan, all_but(school)) == []
 }
 
 // Lira loads the atlas on the way out, and mustn't always take it off again on the way back.

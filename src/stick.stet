@@ -50,6 +50,15 @@ pub fn Stick.rewrite(edit self, receipts: [Receipt], changes: [Frozen<Change>], 
     (old self).carries(change) or any wanted in changes { identical(wanted, change) }
   }
 
+  // Wherever the power fails, nothing that was aboard and is staying is lost.
+  claim every receipt in receipts {
+    if (old self).carries_receipt(receipt) { @carries_receipt(receipt) }
+  }
+
+  claim every change in changes {
+    if (old self).carries(change) { @carries(change) }
+  }
+
   if not power.spend() { return }
   aboard = Set.of(@changes.map(change => change.id))
   var written_receipts = List<Receipt>(), written_changes = List<Frozen<Change>>()
