@@ -6,11 +6,9 @@
   Say red goes `Gulu Lira Soroti` and is lost after every trip, Soroti is silent for it, and blue takes
   Gulu's quizzes to Soroti first. The atlas that Soroti lacks then fills red, and Lira gets no quiz.
   One receipt from Lira ends that.
-- **Should a school that keeps losing power mid-load leave the stick alone?** Today it erases what isn't
-  staying, and may then write nothing in its place. If that happens at every stop, it can break rules 7
-  to 9. On `Gulu Lira Soroti`, with `cut Soroti after 5` every day and a quiz from Soroti every week,
-  Lira's 900KB atlas never reaches Gulu. Writing before erasing, or having the technician skip that
-  school's load, would change the writes that you asked to keep.
+- **Should a school whose loads often fail count as silent?** One finished load in three is enough for it
+  not to. README.md says when its cuts can then keep lessons from the others, which breaks rules 7
+  and 8. It also gives the cases in which a silent school still erases a lesson, against rule 9.
 - **Should a read that the power cuts short say so?** It prints only what was saved, so a school with no
   power has `read: nothing new` even if the stick is full of news. The next line says that the power is
   out. You asked to keep the form of the output, so we haven't reworded it.
@@ -50,6 +48,8 @@
 - Among changes that are needed equally, one that only silent stops need goes after the others. Next,
   the one with the fewest turns for a stop that needs it goes first, then a current version before a
   replaced one, and then the one that was saved first.
+- When the loading school is itself silent, among changes that are needed equally, those already aboard
+  go first. That comes before all of the order above.
 - Turns are counted for silent stops too, but a change goes by those only if no other stop needs it.
   Its turns for receipts to leave room on are the same ones. A known lack at a silent stop still goes
   before no word from another.
@@ -71,7 +71,7 @@
   behind current ones for as long as those keep coming.
 - A spare change is never newly put on a stick.
 - The technician tells a school the remaining stops, whether the stick has been elsewhere or was lost
-  since its last load there, and whether its next stop is there again.
+  since its last load there, which schools are silent, and whether its next stop is there again.
 - The remaining stops are the other schools on the rest of the trip. While there are none, or all are
   silent, those of the stick's next trip are added, and then those of the one after.
 - A school is silent, for a stick, once it has finished no load at that stick's last 3 stops there. A
@@ -81,7 +81,8 @@
 - A stick that's lost before a trip's first stop is replaced in time for that trip.
 - Within a day, mishaps come first, then edits, and then the sticks in the order they're declared.
 - Each edit, and each change or receipt that's saved, is one write. A load takes one for the school's
-  own notes, one to erase, and one for each receipt and each change that isn't already aboard.
+  own notes, one to erase, and one for each receipt and each change that isn't already aboard. A
+  receipt that's aboard and unchanged stays through the erase, as a change does.
 - An edit with no power isn't saved, and the output says so. Of two cuts on a day, the sooner counts.
 - A random mishap falls on the day for which its stop was planned, so it may miss a late stick. A
   random delay is 1 to 7 days, and a random cut comes after 0 to 12 writes.

@@ -31,6 +31,18 @@ A school is *silent* for a stick once it has finished no load at that stick's la
 changes that are needed equally, one that only silent stops need goes last. So a school that seldom
 has power may wait for a large lesson for as long as the others fill the stick.
 
+A load erases what isn't staying before it writes, so a school that's itself silent puts what's already
+aboard first among equals. Power that keeps failing mid-load can still keep things from the others,
+even for good:
+- The school's own lessons and receipt wait for as long as its power fails before they're written.
+- A school that finishes one load in three is never silent. On its other loads it erases lessons in
+  favor of ones that it may not get to write, and if it ends a trip, the stops before it load nothing
+  for the next. That can strand a lesson where the stick calls twice a round and one load always fails.
+- A silent school still erases a lesson that a stop only may lack, in favor of one that a stop is known
+  to lack. That lasts until it has saved a receipt from that stop.
+- It also erases a lesson to make room for receipts, or receipts to make room for a lesson, where both
+  won't fit. And it erases a receipt when it has a newer one from the same school.
+
 The exit code is 1 for a mistake in the plan, 2 for a wrong option or a file that can't be read, and
 3 if output was lost.
 
@@ -91,9 +103,11 @@ The proofs are about calls that return, and don't rule out a panic.
 - Every change gets everywhere in the end, and receipts come home, even on very tight sticks.
 - Early lessons arrive within a year though small ones are written every week, on drawn routes of four
   schools with early mishaps, and with one or two of the schools silent, or one that's silent but
-  answers on a smaller stick. They arrive within ten years if one school goes on to fill the stick every
-  week. If more is written than the sticks can carry, lessons fall further and further behind. NOTES.md
-  begins with the known gaps, in which mishaps that never end keep lessons from other schools.
+  answers on a smaller stick. So do lessons that leave room for receipts, if a school that's visited
+  once a week loses power after the same number of writes each time. They arrive within ten years if
+  one school goes on to fill the stick every week. If more is written than the sticks can carry, lessons
+  fall further and further behind. NOTES.md begins with the known gaps, in which mishaps that never end
+  keep lessons from other schools.
 - Neither receipts nor lessons keep the other off a stick for good.
 - All that's printed for a plan is what a plain model says, on drawn plans of four schools and one or
   two small sticks, with and without random mishaps. That covers which loads count as turns, the order

@@ -158,6 +158,7 @@ fn Computer.queue(self, drive: Drive, stops: [SchoolId], silent: [SchoolId]) -> 
       version => (
         @lacking(stops, version.id).is_empty(),
         @in_need(stops, version.id).is_empty(),
+        silent.has(@id) and not drive.has(version.id),
         @in_need(stops, version.id).all(stop => silent.has(stop)),
         @fewest_turns(stops, silent, version.id),
         not @shows(version),
@@ -206,7 +207,7 @@ fn Computer.copy_to(edit self, edit drive: Drive, wanted: Drive) {
   if not @can_write() { return }
   before = replace(edit drive, Drive { capacity: wanted.capacity })
   for receipt in wanted.receipts {
-    if @can_write() { drive.receipts.push(receipt) }
+    if before.receipts.has(receipt) or @can_write() { drive.receipts.push(receipt) }
   }
 
   for version in wanted.versions {

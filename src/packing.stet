@@ -18,6 +18,7 @@ pub data Candidate {
   is_current: Bool,                  // False if a later version has replaced it.
   long_turns: Size? = none,          // The most that it has had for a stop that needs it.
   is_only_for_silent: Bool = false,  // No stop needs it that isn't silent.
+  is_held_over: Bool = false,        // It's aboard, and the school that's loading is silent.
 }
 
 pub data Load {
@@ -78,7 +79,13 @@ pub fn pack(
   claim if are_receipts_overdue { has_first_that_fits(result.receipts, receipts, capacity) }
 
   ranked = candidates.sorted_by(
-    each => (-each.need.rank, each.is_only_for_silent, each.turns, not each.is_current)
+    each => (
+      -each.need.rank,
+      not each.is_held_over,
+      each.is_only_for_silent,
+      each.turns,
+      not each.is_current,
+    )
   )
   leader: Candidate? = if are_receipts_overdue {
     none

@@ -35,6 +35,11 @@ pub fn Receipt.lists(self, id: ChangeId) -> Bool { @ids.has(id) }
 // later one, and no clock has to survive a power cut.
 pub fn Receipt.is_newer_than(self, other: Receipt) -> Bool { @ids.size > other.ids.size }
 
+// Whether this is `other` over again. As above, its school's lists differ only if their lengths do.
+pub fn Receipt.repeats(self, other: Receipt) -> Bool {
+  @school == other.school and @ids.size == other.ids.size
+}
+
 test "a receipt's size depends on its runs" {
   expect issue(0, []).size == 8
   expect issue(0, [1, 2, 3].map(number => ChangeId { author: 1, number })[..]).size == 20

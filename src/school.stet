@@ -282,6 +282,7 @@ fn School.candidates(self, stick: Stick, stops: [SchoolId], silent: [SchoolId]) 
       is_current: @collection.is_current(change),
       long_turns: in_need.filter_map(stop => @turns.long_turns(stop, id)).max(),
       is_only_for_silent,
+      is_held_over: silent.has(@id) and aboard.has(id),
     })
   }
 

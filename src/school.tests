@@ -123,15 +123,19 @@ test "a first or newer receipt starts that stop's turns over, and no other does"
   expect home.send(edit stick, [soroti]) == ["verbs"]
 }
 
-// As `send`, when one school has finished no load at the stick's last three stops there.
+// As `send`, when the `silent` schools have finished no load at the stick's last three stops
+// there.
 fn School.send_past(
   edit self,
-  silent: SchoolId,
+  silent: [SchoolId],
   edit stick: Stick,
   stops: [SchoolId],
 ) -> List<Text> {
   var mains = Power.steady, logbook = Logbook.new(0)
-  for _ in 0..3 { logbook.record_load(silent, is_finished: false) }
+  for school in silent {
+    for _ in 0..3 { logbook.record_load(school, is_finished: false) }
+  }
+
   _ = @load(edit stick, stops, logbook, edit mains)
   stick.changes.map(change => change.lesson)
 }
@@ -141,12 +145,12 @@ test "what only a silent stop lacks goes after what another lacks, but before no
   (maps, verbs) = (home.write("maps"), home.write("verbs"))
   _ = home.take_in(stick_with([issue(soroti, [verbs])]))
   for _ in 0..3 {
-    expect home.send_past(soroti, edit stick, [soroti, lira]) == ["maps"]
+    expect home.send_past([soroti], edit stick, [soroti, lira]) == ["maps"]
   }
 
   _ = home.take_in(stick_with([issue(lira, [maps])]))
   for _ in 0..5 {
-    expect home.send_past(soroti, edit stick, [soroti, lira]) == ["verbs"]
+    expect home.send_past([soroti], edit stick, [soroti, lira]) == ["verbs"]
   }
 }
 
@@ -155,10 +159,32 @@ test "a silent stop's turns are counted, but order only what no other stop needs
   _ = home.write("maps")
   _ = home.write("verbs")
   expect home.send(edit stick, [lira]) == ["maps"]
-  expect home.send_past(soroti, edit stick, [soroti, lira]) == ["verbs"]
+  expect home.send_past([soroti], edit stick, [soroti, lira]) == ["verbs"]
   for lesson in ["maps", "maps", "verbs"] {
-    expect home.send_past(soroti, edit stick, [soroti]) == [lesson]
+    expect home.send_past([soroti], edit stick, [soroti]) == [lesson]
   }
+}
+
+test "a silent school keeps what's aboard whatever its turns, but not before a greater need" {
+  var home = School.new(gulu), stick = Stick.blank(200)
+  maps = home.write("maps")
+  expect home.send(edit stick, [lira]) == ["maps"]
+
+  _ = home.write("verbs")
+  for _ in 0..3 {
+    expect home.send_past([gulu], edit stick, [lira]) == ["maps"]
+  }
+
+  _ = home.take_in(stick_with([issue(soroti, [maps])]))
+  expect home.send_past([gulu], edit stick, [lira, soroti]) == ["verbs"]
+}
+
+test "a silent school keeps what's aboard even if only another silent stop needs it" {
+  var home = School.new(gulu), stick = Stick.blank(200)
+  (maps, verbs) = (home.write("maps"), home.write("verbs"))
+  _ = home.take_in(stick_with([issue(lira, [maps]), issue(soroti, [verbs])]))
+  expect home.send(edit stick, [soroti]) == ["maps"]
+  expect home.send_past([gulu, soroti], edit stick, [soroti, lira]) == ["maps"]
 }
 
 test "after nine loads, turns grow longer for a stop that's known to lack a change" {

@@ -30,7 +30,8 @@ pub fn Stick.used(self) -> Size {
 }
 
 // Replaces the contents, or leaves a part of the new ones if the power fails. The first write
-// erases all that isn't staying, so there's room for each write after it.
+// erases all that isn't staying, so there's room for each write after it. What's staying takes no
+// write.
 pub fn Stick.rewrite(edit self, receipts: [Receipt], changes: [Frozen<Change>], edit power: Power) {
   proved require receipts.sum(receipt => receipt.size) + changes.sum(change => change.size)
     <= @capacity
@@ -65,7 +66,8 @@ pub fn Stick.rewrite(edit self, receipts: [Receipt], changes: [Frozen<Change>], 
   for at, receipt in receipts {
     invariant written_receipts.sum(each => each.size) <= receipts[..at].sum(each => each.size)
 
-    if power.spend() { written_receipts.push(receipt) }
+    is_aboard = @receipts.any(each => receipt.repeats(each))
+    if is_aboard or power.spend() { written_receipts.push(receipt) }
   }
 
   for at, change in changes {

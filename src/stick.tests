@@ -21,3 +21,17 @@ test "a power cut at any write leaves whole items that fit, and spares what was 
   expect swap_with(:failing(3)) == ([3, 2], 100)
   expect swap_with(:steady) == ([3, 2], 100)
 }
+
+test "a receipt that's aboard takes no write, unless it has changed" {
+  writes = each(1..=3)
+  signers: List<List<Size>> = [[0], [1, 0], [1, 0, 2]]
+  var stick = Stick.blank(100), mains = Power.steady, power = Power.failing(writes)
+  stick.rewrite([issue(0, []), issue(1, [])], [], edit mains)
+  stick.rewrite(
+    [issue(1, [ChangeId { author: 1, number: 1 }]), issue(0, []), issue(2, [])],
+    [],
+    edit power,
+  )
+  expect stick.receipts.map(receipt => receipt.school) == signers[writes - 1]
+  expect (power is :out) == (writes < 3)
+}
