@@ -633,6 +633,38 @@ test "a silent school leaves a lesson aboard before it adds its own" with scenar
   expect_output(plan, "", expected)
 }
 
+test "a load on the way out doesn't use up a turn for the way home" with scenarios {
+  plan = """
+    school Gulu
+    school Lira
+    school Soroti
+    stick red 1MB
+    day 1 edit Lira atlas 900KB
+    day 1 edit Lira quiz1 200KB
+    day 1 trip red Gulu Lira Soroti Lira Gulu
+    day 8 edit Lira quiz2 200KB
+    day 8 trip red Gulu Lira Soroti Lira Gulu
+    day 15 edit Lira quiz3 200KB
+    day 15 trip red Gulu Lira Soroti Lira Gulu
+    """
+  expected = """
+    How far each change has spread, and how many receipts for it its author has
+      change  lesson   size  day  held by  receipts  spread
+      Lira#1  atlas   900KB    1   3 of 3    2 of 2  everywhere by day 5
+      Lira#2  quiz1   200KB    1   3 of 3    2 of 2  everywhere by day 12
+      Lira#3  quiz2   200KB    8   3 of 3    2 of 2  everywhere by day 12
+      Lira#4  quiz3   200KB   15   3 of 3    1 of 2  everywhere by day 19
+
+    Which versions the schools show
+      atlas  Lira#1  everywhere
+      quiz1  Lira#2  everywhere
+      quiz2  Lira#3  everywhere
+      quiz3  Lira#4  everywhere
+
+    """
+  expect_output(plan, "--summary", expected)
+}
+
 // The rest of the first line of a load that begins with `label`, from `day` on.
 fn loaded_on(day: Int, actions: Str, label: Str = "Gulu#") -> Text {
   stop = output_of(actions).cut_text("Day {day}: ").1 else panic("nothing happens that day")

@@ -347,3 +347,23 @@ test "an atlas gets past Soroti, whose power fails after five writes on every tr
     .lines()
     .any(line => line.contains("Lira#1") and line.ends_with("everywhere by day 22"))
 }
+
+test "an atlas gets home on its first trip out and back" {
+  round = Round { first_day: 1, stops: [0, 1, 2, 1, 0] }
+  var plan =
+    year([round], [Atlas { day: 1, school: 1, size: 900_000 }], [Quiz { first_day: 1, school: 1 }])
+  plan.schools.truncate(3)
+  expect report_of(plan)
+    .lines()
+    .any(line => line.starts_with("  Lira#1 ") and line.ends_with("everywhere by day 5"))
+}
+
+// Soroti mustn't spend each atlas's turns for Mbale on the detour to Lira.
+test "two lessons that fill the stick get past a detour to a silent school" {
+  round = Round { first_day: 1, stops: [0, 2, 1, 2, 3, 0] }
+  atlases = [999_969, 999_981].map(size => Atlas { day: 1, school: 0, size })
+  quizzes = [Quiz { first_day: 1, school: 2 }, Quiz { first_day: 1, school: 3 }]
+  var plan = year([round], atlases, quizzes, [:loss(2), :loss(9), :loss(16)])
+  plan.cut_visits(1, 1)
+  expect stranded(plan, [0, 2, 3]) == []
+}
