@@ -86,6 +86,12 @@ fn report_of(plan: Plan) -> Text {
   simulation.report()
 }
 
+// The report's line on how far the lesson has spread.
+fn spread_of(plan: Plan, lesson: Str) -> Text {
+  report = report_of(plan)
+  report.lines().first_where(line => line.words().has(lesson)) else panic("it wasn't saved")
+}
+
 // The early lessons that haven't reached all of `schools` by the end of the plan, leaving out any
 // that only a silent school has.
 fn stranded(plan: Plan, schools: [SchoolId]) -> List<ChangeId> {
@@ -263,6 +269,18 @@ test "the others get each other's lessons, wherever a school's power fails at ev
   expect stranded(plan, all_but(school)) == []
 }
 
+// The first trip only spreads receipts. The atlas may need the third for the stops that come before
+// its author's.
+test "with no mishap, a large lesson is everywhere in two trips, however the route doubles back" (
+  route: Route,
+  author: Four,
+) {
+  var plan = year([route.round()], [], [], week_count: 3)
+  plan.write(route.first_day + 7, author, 900_000)
+  for week in 1..3 { plan.write(route.first_day + week * 7, author, quiz_size) }
+  expect spread_of(plan, "lesson0").contains("everywhere")
+}
+
 // Lira loads the atlas on the way out, and mustn't always take it off again on the way back.
 test "a lesson gets home on a road that goes out and back" {
   round = Round { first_day: 1, stops: [0, 1, 2, 1, 0] }
@@ -343,9 +361,7 @@ test "an atlas gets past Soroti, whose power fails after five writes on every tr
     year([round], [Atlas { day: 8, school: 1, size: 900_000 }], [Quiz { first_day: 1, school: 2 }])
   plan.schools.truncate(3)
   plan.cut_visits(2, 1, writes: 5)
-  expect report_of(plan)
-    .lines()
-    .any(line => line.contains("Lira#1") and line.ends_with("everywhere by day 22"))
+  expect spread_of(plan, "lesson0").ends_with("everywhere by day 22")
 }
 
 test "an atlas gets home on its first trip out and back" {
@@ -353,9 +369,7 @@ test "an atlas gets home on its first trip out and back" {
   var plan =
     year([round], [Atlas { day: 1, school: 1, size: 900_000 }], [Quiz { first_day: 1, school: 1 }])
   plan.schools.truncate(3)
-  expect report_of(plan)
-    .lines()
-    .any(line => line.starts_with("  Lira#1 ") and line.ends_with("everywhere by day 5"))
+  expect spread_of(plan, "lesson0").ends_with("everywhere by day 5")
 }
 
 // Soroti mustn't spend each atlas's turns for Mbale on the detour to Lira.
