@@ -9,6 +9,14 @@
 - **Should a school whose loads often fail count as silent?** One finished load in three is enough for it
   not to. README.md says when its cuts can then keep lessons from the others, which breaks rules 7
   and 8. It also gives the cases in which a silent school still erases a lesson, against rule 9.
+- **Should a load on the way out count for the later stops after all, if the load on the way back is
+  never made?** We go by the plan, as you asked, so it doesn't. A large lesson for a later stop then
+  keeps its place for as long as it fails to arrive, which can break rule 8. If red goes
+  `Gulu Lira Soroti Lira Gulu` and is lost after Soroti every week, Lira's atlas keeps all its quizzes
+  from Soroti. More rarely, so can a school that always has power on the way out and never on the way
+  back. Counting such loads would also change what follows a single mishap.
+- **Which stops does a parked load count for, if the stick leaves with it on a trip that comes back?**
+  We take "keep their rules" to mean all remaining stops, and not just those in between.
 - **Should a read that the power cuts short say so?** It prints only what was saved, so a school with no
   power has `read: nothing new` even if the stick is full of news. The next line says that the power is
   out. You asked to keep the form of the output, so we haven't reworded it.
@@ -59,6 +67,8 @@
   for its changes or its receipts. A stop with no power is still a stop. While the stick waits for
   that second load, the first doesn't count on other sticks either. It does count, from the stick's
   next load there, if the stick left with it after all, or was lost.
+- When a trip is planned to leave a school and come back to it, the load on the way out counts only for
+  the stops in between, as a turn and toward long turns. It's still packed for all remaining stops.
 - When a school saves a newer receipt from a stop, or its first, what that stop still lacks has had
   no turns for it. Turns for other stops stand, and a receipt that's no newer changes nothing.
 - Once a school has loaded a change 9 times for a stop that's known to lack it, only the 16th, 25th,
@@ -71,7 +81,8 @@
   behind current ones for as long as those keep coming.
 - A spare change is never newly put on a stick.
 - The technician tells a school the remaining stops, whether the stick has been elsewhere or was lost
-  since its last load there, which schools are silent, and whether its next stop is there again.
+  since its last load there, which schools are silent, and whether this trip comes
+  back there and by which stops, or its next stop is there again.
 - The remaining stops are the other schools on the rest of the trip. While there are none, or all are
   silent, those of the stick's next trip are added, and then those of the one after.
 - A school is silent, for a stick, once it has finished no load at that stick's last 3 stops there. A

@@ -8,20 +8,26 @@ pub type StickId = Size
 // One or two power cuts are ordinary mishaps. After this many in a row, a school has gone silent.
 const stops_until_silent = 3
 
+// What's planned for a stick after a stop.
+pub type Departure =
+  | parked                                 // Its next stop is at this same school.
+  | out_and_back(between: List<SchoolId>)  // It comes back on this trip, after these stops.
+  | onward
+
 pub type Logbook {
   pub readonly stick: StickId,
   pub readonly moves: Size = 0,  // How often it has stopped at a different school, or been lost.
-  pub readonly is_parked: Bool = false,  // Its next stop is at the school where it is now.
+  pub readonly departure: Departure = :onward,  // From the school where it is now.
   last_stop: SchoolId? = none,
   unfinished_loads: Map<SchoolId, Size> = Map(),  // At each school, since it last finished one.
 }
 
 pub fn Logbook.new(stick: StickId) -> Logbook { Logbook { stick } }
 
-pub fn Logbook.record_stop(edit self, school: SchoolId, is_parked: Bool) {
+pub fn Logbook.record_stop(edit self, school: SchoolId, departure: Departure) {
   if @last_stop != school { @moves += 1 }
   @last_stop = school
-  @is_parked = is_parked
+  @departure = departure
 }
 
 pub fn Logbook.record_load(edit self, school: SchoolId, is_finished: Bool) {

@@ -40,29 +40,29 @@ test "each load is printed, with its reasons" with scenarios {
       no room for: Gulu#1
     Day 4: red is at Gulu, bound for Soroti
       read: Lira#1; receipts from Lira
-      load: 564 of 1,000 bytes
-        Lira#1  verbs  500B  no word from Soroti
+      load: 664 of 1,000 bytes
+        Gulu#1  maps  600B  no word from Soroti
         receipts: Gulu, Lira
-      no room for: Gulu#1
+      no room for: Lira#1
       too large for this stick: Gulu#2
     Day 5: red is at Soroti, with no stops to come
-      read: Lira#1; receipts from Gulu, Lira
-      load: 584 of 1,000 bytes
-        spare: Lira#1
+      read: Gulu#1; receipts from Gulu, Lira
+      load: 684 of 1,000 bytes
+        spare: Gulu#1
         receipts: Gulu, Lira, Soroti
 
     How far each change has spread, and how many receipts for it its author has
       change  lesson  size  day  held by  receipts  spread
-      Gulu#1  maps    600B    1   2 of 3    1 of 2  not at Soroti
+      Gulu#1  maps    600B    1   3 of 3    1 of 2  everywhere by day 5
       Gulu#2  film     2KB    1   1 of 3    0 of 2  not at Lira, Soroti
-      Lira#1  verbs   500B    1   3 of 3    0 of 2  everywhere by day 5
+      Lira#1  verbs   500B    1   2 of 3    0 of 2  not at Soroti
 
     Which versions the schools show
-      maps   Gulu#1  at Gulu, Lira
-      maps   none    at Soroti
+      maps   Gulu#1  everywhere
       film   Gulu#2  at Gulu
       film   none    at Lira, Soroti
-      verbs  Lira#1  everywhere
+      verbs  Lira#1  at Gulu, Lira
+      verbs  none    at Soroti
 
     """
   with_tool(() => { expect output_of(actions) == expected })

@@ -77,7 +77,7 @@ fn World.write(edit self, change: Edit) {
 }
 
 fn World.visit(edit self, visit: Visit) {
-  Visit { stick, school, is_parked, is_read_twice, .. } = visit
+  Visit { stick, school, departure, is_read_twice, .. } = visit
   silent = @computers.map(computer => computer.id).filter(stop => {
     @outages.get((stick, stop)) is some(outages) and outages.last_items(3).count(out => out) == 3
   })
@@ -103,7 +103,7 @@ fn World.visit(edit self, visit: Visit) {
   // The model doesn't read again, since that should make no difference.
   if is_read_twice { @lines.push("read again: nothing new") }
 
-  left = @computers[school].load(stick, edit @drives[stick], remaining, silent, is_parked)
+  left = @computers[school].load(stick, edit @drives[stick], remaining, silent, departure)
   @outages.get_or_insert((stick, school), []).push(@computers[school].is_out())
   @lines.append(@describe_load(@computers[school], @drives[stick], remaining, left))
 }

@@ -1,7 +1,7 @@
 // A plain model of one school, written from NOTES.md. It shares no code with the real one, so that
 // a slip there isn't repeated here.
 import ./lessons { SchoolId }
-import ./logbook { StickId }
+import ./logbook { Departure, StickId }
 
 // A change, with all the changes that it descends from. An id is its author and its number.
 pub type Id = (SchoolId, Size)
@@ -113,7 +113,7 @@ pub fn Computer.load(
   edit drive: Drive,
   stops: [SchoolId],
   silent: [SchoolId],
-  is_parked: Bool,
+  departure: Departure,
 ) -> List<Version> {
   if not @can_write() { return [] }
   if @parked.swap_remove(stick) is some(earlier) and earlier.has_left { @count(earlier) }
@@ -139,14 +139,15 @@ pub fn Computer.load(
   }
 
   served = queue.filter(version => wanted.has(version.id) or version.id == leader?.id)
-  outing = Outing {
+  var outing = Outing {
     next_stop: stops.first(),
     turns: served.flat_map(version => @in_need(stops, version.id).map(stop => (stop, version.id))),
     signers: wanted.receipts.map(receipt => receipt.signer),
     skips_first_receipt: line.size > 0 and not wanted.receipts.has(line[0]),
   }
 
-  if is_parked { @parked[stick] = outing } else { @count(outing) }
+  if departure is :out_and_back(between) { outing.turns.retain(((stop, _)) => between.has(stop)) }
+  if departure == :parked { @parked[stick] = outing } else { @count(outing) }
   @copy_to(edit drive, wanted)
   queue.filter(version => not wanted.has(version.id))
 }

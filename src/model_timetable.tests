@@ -1,7 +1,7 @@
 // A plain model of the timetable, which goes through the calendar one day at a time. It shares only
 // types with timetable.stet, so that a slip there isn't repeated here.
 import ./lessons { SchoolId }
-import ./logbook { StickId }
+import ./logbook { Departure, StickId }
 import ./plan { MishapKind, Plan, Trip }
 import ./timetable { Event, EventKind, Visit }
 
@@ -83,13 +83,23 @@ fn Technician.work(edit self, day: Int) -> Visit? {
   next_trip: List<SchoolId> = if @trips.is_empty() { [] } else { @trips[0].stops }
   var rest = List<SchoolId>()
   for stop in @stops { rest.push_unique(stop) }
+  departure: Departure = if (@stops + next_trip).first() == school {
+    :parked
+  } else if @stops.has(school) {
+    :out_and_back(
+      copy @stops.split_where(stop => stop == school).first() else panic("there's always a part")
+    )
+  } else {
+    :onward
+  }
+
   Visit {
     stick: @stick,
     school,
     rest,
     trips: Frozen.of(@all_trips),
     trips_begun: @all_trips.size - @trips.size,
-    is_parked: (@stops + next_trip).first() == school,
+    departure,
     is_read_twice: replace(edit @reads_twice, false),
   }
 }

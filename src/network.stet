@@ -3,7 +3,7 @@
 part proofs/network
 
 import ./lessons { Change, ChangeId, SchoolId, reaches }
-import ./logbook { Logbook, StickId }
+import ./logbook { Departure, Logbook, StickId }
 import ./packing { Load }
 import ./power { Power }
 import ./receipts { Receipt }
@@ -268,14 +268,13 @@ pub fn Network.read(edit self, school: SchoolId, stick: StickId, edit power: Pow
   news
 }
 
-// Every stop ends with this, even at a school with no power. `is_parked` says that the stick's next
-// stop is at this same school.
+// Every stop ends with this, even at a school with no power.
 pub fn Network.load(
   edit self,
   school: SchoolId,
   stick: StickId,
   stops: [SchoolId],
-  is_parked: Bool,
+  departure: Departure,
   edit power: Power,
 ) -> Load? {
   // Loading delivers nothing, and touches no other school or stick.
@@ -283,7 +282,7 @@ pub fn Network.load(
   claim every at, other in @schools { at == school or identical(other, (old @schools)[at]) }
   claim every at, other in @sticks { at == stick or identical(other, (old @sticks)[at]) }
 
-  @logbooks[stick].record_stop(school, is_parked)
+  @logbooks[stick].record_stop(school, departure)
   load = @schools[school].load(edit @sticks[stick], stops, @logbooks[stick], edit power)
   @logbooks[stick].record_load(school, is_finished: load is not none)
   load

@@ -6,7 +6,7 @@ type Writes = Int where 0 <= it <= 4
 
 type Step =
   | write(school: Four, Topic, Bytes, cut: Writes?)
-  | visit(school: Four, stick: Two, stops: List<Four>, cut: Writes?, is_parked: Bool)
+  | visit(school: Four, stick: Two, stops: List<Four>, cut: Writes?, departure: Departure)
   | lose(stick: Two)
 
 // These are tight: the smaller is just the size of the largest change.
@@ -22,10 +22,10 @@ fn Network.visit(
   stick: StickId,
   stops: [SchoolId],
   take power: Power = :steady,
-  is_parked: Bool = false,
+  departure: Departure = :onward,
 ) {
   _ = @read(school, stick, edit power)
-  _ = @load(school, stick, stops, is_parked, edit power)
+  _ = @load(school, stick, stops, departure, edit power)
 }
 
 // Returns the network after the steps, and the changes that were saved.
@@ -38,8 +38,8 @@ fn play(steps: [Step], check: fn(Network, Network) = no_check) -> (Network, List
         var power = power_for(cut)
         if network.edit_lesson(school, topic.name, size, edit power) is some(id) { saved.push(id) }
       }
-      :visit(school, stick, stops, cut, is_parked) =>
-        network.visit(school, stick, stops.map(stop => Size(stop)), power_for(cut), is_parked)
+      :visit(school, stick, stops, cut, departure) =>
+        network.visit(school, stick, stops.map(stop => Size(stop)), power_for(cut), departure)
       :lose(stick) => network.lose(stick)
     }
 

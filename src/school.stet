@@ -1,7 +1,7 @@
 // The rules that each school's computer follows. It sees only its own disk, the stick that's
 // plugged in, and what the technician says of where that has been and where it's going.
 import ./lessons { Change, ChangeId, Collection, SchoolId }
-import ./logbook { Logbook }
+import ./logbook { Departure, Logbook }
 import ./packing { Candidate, Load, Need, bytes_from, pack, receipt_bytes }
 import ./power { Power }
 import ./receipts { Receipt, issue }
@@ -206,7 +206,7 @@ pub fn School.load(
     @candidates(stick, stops, logbook.silent_schools()),
     @turns.are_receipts_overdue(stops.first()),
   )
-  @turns.record(@sent(load, stops), logbook)
+  @turns.record(@sent(load, stops, logbook.departure), logbook)
   stick.rewrite(load.receipts, load.changes.map(each => each.change), edit power)
   if power is :out { none } else { load }
 }
@@ -302,12 +302,14 @@ fn School.receipts_to_send(self, stops: [SchoolId]) -> List<Receipt> {
   all.sorted_by(receipt => @turns.last_sent(stops.first(), receipt.school))
 }
 
-fn School.sent(self, load: Load, stops: [SchoolId]) -> Sent {
+fn School.sent(self, load: Load, stops: [SchoolId], departure: Departure) -> Sent {
+  // If the stick is coming back, it's loaded again before it goes on to the other stops.
+  served = stops.filter(stop => departure is not :out_and_back(between) or between.has(stop))
   var ids = load.changes.map(each => each.change.id)
   if load.leader is some(leader) { ids.push_unique(leader.change.id) }
   Sent {
     next_stop: stops.first(),
-    turns: ids.flat_map(id => @stops_in_need(stops, id).map(stop => Turn { stop, id })),
+    turns: ids.flat_map(id => @stops_in_need(served, id).map(stop => Turn { stop, id })),
     receipts: load.receipts.map(receipt => receipt.school),
     keeps_receipt_waiting: load.keeps_receipt_waiting,
   }

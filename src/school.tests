@@ -198,6 +198,22 @@ test "after nine loads, turns grow longer for a stop that's known to lack a chan
   expect sent == expected
 }
 
+test "loads on the way out count neither as turns nor toward long turns for the stops after" {
+  var home = School.new(gulu)
+  var stick = Stick.blank(200)
+  var mains = Power.steady
+  var logbook = Logbook.new(0)
+  (maps, verbs) = (home.write("maps"), home.write("verbs"))
+  _ = home.take_in(stick_with([issue(lira, [maps, verbs]), issue(soroti, [])]))
+  logbook.record_stop(gulu, :out_and_back([lira]))
+  for _ in 0..11 {
+    _ = home.load(edit stick, [lira, soroti], logbook, edit mains)
+    expect stick.changes.map(change => change.id) == [maps]
+  }
+
+  for lesson in ["maps", "verbs", "maps"] { expect home.send(edit stick, [soroti]) == [lesson] }
+}
+
 test "receipts take turns when only one fits" {
   var home = School.new(gulu), stick = Stick.blank(8)
   _ = home.take_in(stick_with([issue(soroti, [])]))

@@ -82,7 +82,7 @@ fn Simulation.visit(edit self, visit: Visit) -> List<Text> {
     lines.push("  read again: {diary.news(@plan, found_again)}")
   }
 
-  load = @network.load(visit.school, visit.stick, stops, visit.is_parked, edit power)
+  load = @network.load(visit.school, visit.stick, stops, visit.departure, edit power)
   if load is none { lines.push("  the power is out, so the load isn't finished") }
 
   stick = @network.sticks[visit.stick]

@@ -1,6 +1,6 @@
 // Works out what really happens on each day, once delays and losses have upset the planned trips.
 import ./lessons { SchoolId }
-import ./logbook { StickId }
+import ./logbook { Departure, StickId }
 import ./plan { Cut, Days, Edit, Mishap, Plan, StickPlan, Trip }
 
 pub data Event { day: Int, kind: EventKind }
@@ -18,7 +18,7 @@ pub data Visit {
   rest: List<SchoolId>,       // The schools on the rest of this trip, each once.
   trips: Frozen<List<Trip>>,  // All of the stick's, in order.
   trips_begun: Size,
-  is_parked: Bool,  // The stick's next stop is planned for this same school.
+  departure: Departure,
   is_read_twice: Bool,
 }
 
@@ -80,14 +80,13 @@ fn Journey.travel(edit self, trip: Trip, trips_begun: Size) {
     }
 
     day = max(trip.day, @free_from)
-    next_stop: SchoolId? = trip.stops.get(at + 1) else @trips.get(trips_begun)?.stops.first()
     visit = Visit {
       stick: @stick,
       school,
       rest: Set.of(trip.stops[at + 1..]).keys(),
       trips: @trips,
       trips_begun,
-      is_parked: next_stop == school,
+      departure: departure_from(school, trip.stops[at + 1..], @trips[trips_begun..]),
       is_read_twice: @is_read_twice,
     }
 
@@ -95,6 +94,13 @@ fn Journey.travel(edit self, trip: Trip, trips_begun: Size) {
     @is_read_twice = false
     @free_from = day + 1
   }
+}
+
+fn departure_from(here: SchoolId, rest: [SchoolId], later: [Trip]) -> Departure {
+  next_stop: SchoolId? = rest.first() else later.first()?.stops.first()
+  if next_stop == here { return :parked }
+  back = rest.find(here) else return :onward
+  :out_and_back(copy rest[..back])
 }
 
 fn Journey.next_mishap_by(edit self, day: Int) -> Mishap? {

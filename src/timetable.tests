@@ -31,8 +31,25 @@ test "a stick is parked when its next stop is at the same school" {
   plan = parse(
     "school A\nschool B\nstick s 1MB\nday 1 trip s A A B A\nday 9 trip s A B\nday 20 trip s A"
   )
-  expect events(plan).map(event => event.kind is :visit(visit) and visit.is_parked)
+  expect events(plan).map(event => event.kind is :visit(visit) and visit.departure is :parked)
     == [true, false, false, true, false, false, false]
+}
+
+test "a stick is out and back until it next comes to the school on the same trip" {
+  plan =
+    parse("school A\nschool B\nschool C\nstick s 1MB\nday 1 trip s A B A C B A\nday 9 trip s C A")
+  expect events(plan)
+      .filter_map(event => if event.kind is :visit(visit) { visit.departure } else { none })
+    == [
+      :out_and_back([1]),
+      :out_and_back([0, 2]),
+      :out_and_back([2, 1]),
+      :onward,
+      :onward,
+      :onward,
+      :onward,
+      :onward,
+    ]
 }
 
 test "a delay holds up the rest of the trip, and the next if it has to" {

@@ -88,9 +88,9 @@ pub fn Turns.settle(edit self, logbook: Logbook) {
 
 pub fn Turns.record(edit self, sent: Sent, logbook: Logbook) {
   // A load that's due to be done over costs nothing its place, on this stick or any other.
-  claim if logbook.is_parked { identical(self, Turns { ..old self, parked: @parked }) }
+  claim if logbook.departure is :parked { identical(self, Turns { ..old self, parked: @parked }) }
 
-  if logbook.is_parked {
+  if logbook.departure is :parked {
     @parked[logbook.stick] = ParkedLoad { sent, moves: logbook.moves }
   } else {
     @add(sent)
