@@ -665,6 +665,69 @@ test "a load on the way out doesn't use up a turn for the way home" with scenari
   expect_output(plan, "--summary", expected)
 }
 
+test "a read that the power cuts short says so, unless there was nothing new" with scenarios {
+  plan = """
+    school Gulu
+    school Lira
+    stick red 1MB
+    day 1 edit Gulu maps 100KB
+    day 1 edit Gulu sums 100KB
+    day 1 trip red Gulu Lira Lira Lira Lira
+    day 2 cut Lira
+    day 3 cut Lira after 1
+    day 3 reread red
+    day 5 cut Lira
+    """
+  expected = """
+    Day 1: Gulu edits maps, as Gulu#1 (100KB)
+    Day 1: Gulu edits sums, as Gulu#2 (100KB)
+    Day 1: red is at Gulu, bound for Lira
+      read: nothing new
+      load: 200,020 of 1,000,000 bytes
+        Gulu#1  maps  100KB  no word from Lira
+        Gulu#2  sums  100KB  no word from Lira
+        receipts: Gulu
+    Day 2: Lira has no power
+    Day 2: red is at Lira, with no stops to come
+      read: cut short
+      the power is out, so the load isn't finished
+      load: 200,020 of 1,000,000 bytes
+        spare: Gulu#1-2
+        receipts: Gulu
+    Day 3: Lira has power for 1 write
+    Day 3: red is at Lira, with no stops to come
+      read: Gulu#1; cut short
+      read again: cut short
+      the power is out, so the load isn't finished
+      load: 200,020 of 1,000,000 bytes
+        spare: Gulu#1-2
+        receipts: Gulu
+    Day 4: red is at Lira, with no stops to come
+      read: Gulu#2; receipts from Gulu
+      load: 200,040 of 1,000,000 bytes
+        spare: Gulu#1-2
+        receipts: Gulu, Lira
+    Day 5: Lira has no power
+    Day 5: red is at Lira, with no stops to come
+      read: nothing new
+      the power is out, so the load isn't finished
+      load: 200,040 of 1,000,000 bytes
+        spare: Gulu#1-2
+        receipts: Gulu, Lira
+
+    How far each change has spread, and how many receipts for it its author has
+      change  lesson   size  day  held by  receipts  spread
+      Gulu#1  maps    100KB    1   2 of 2    0 of 1  everywhere by day 3
+      Gulu#2  sums    100KB    1   2 of 2    0 of 1  everywhere by day 4
+
+    Which versions the schools show
+      maps  Gulu#1  everywhere
+      sums  Gulu#2  everywhere
+
+    """
+  expect_output(plan, "", expected)
+}
+
 // The rest of the first line of a load that begins with `label`, from `day` on.
 fn loaded_on(day: Int, actions: Str, label: Str = "Gulu#") -> Text {
   stop = output_of(actions).cut_text("Day {day}: ").1 else panic("nothing happens that day")
