@@ -97,11 +97,14 @@ fn World.visit(edit self, visit: Visit) {
 
   (ids, signers) = @computers[school].read(@drives[stick])
   for id in ids { @last_arrival[id] = @day }
-  news = parts([("", @runs(ids)), ("receipts from ", @names(signers.sorted()))])
+  ending = if @computers[school].has_more_to_read(@drives[stick]) { "cut short" } else { "" }
+  news = parts([("", @runs(ids)), ("receipts from ", @names(signers.sorted())), ("", ending)])
   @lines.push(if news.is_empty() { "read: nothing new" } else { "read: {news}" })
 
   // The model doesn't read again, since that should make no difference.
-  if is_read_twice { @lines.push("read again: nothing new") }
+  if is_read_twice {
+    @lines.push("read again: " + if ending.is_empty() { "nothing new" } else { ending })
+  }
 
   left = @computers[school].load(stick, edit @drives[stick], remaining, silent, departure)
   @outages.get_or_insert((stick, school), []).push(@computers[school].is_out())

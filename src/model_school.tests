@@ -78,8 +78,7 @@ pub fn Computer.read(edit self, drive: Drive) -> (List<Id>, List<SchoolId>) {
   }
 
   for receipt in drive.receipts {
-    is_old = @receipts.get(receipt.signer) is some(known) and known.ids.has_all(receipt.ids)
-    if receipt.signer == @id or is_old or not @can_write() { continue }
+    if @knows(receipt) or not @can_write() { continue }
     @receipts[receipt.signer] = receipt
     signers.push(receipt.signer)
     @turns.retain(((stop, _), _) => stop != receipt.signer)
@@ -87,6 +86,16 @@ pub fn Computer.read(edit self, drive: Drive) -> (List<Id>, List<SchoolId>) {
   }
 
   (ids, signers)
+}
+
+fn Computer.knows(self, receipt: Receipt) -> Bool {
+  receipt.signer == @id
+    or (@receipts.get(receipt.signer) is some(known) and known.ids.has_all(receipt.ids))
+}
+
+pub fn Computer.has_more_to_read(self, drive: Drive) -> Bool {
+  not drive.versions.all(version => @has(version.id))
+    or not drive.receipts.all(receipt => @knows(receipt))
 }
 
 pub fn Computer.lacking(self, stops: [SchoolId], id: Id) -> List<SchoolId> {

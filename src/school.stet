@@ -89,6 +89,9 @@ pub fn School.read(edit self, stick: Stick, edit power: Power) -> News {
     identical(self, old self) and power == old power and result == News {}
   }
 
+  // And it reports nothing only then, whatever the power does.
+  claim if result == News {} { (old self).is_up_to_date_with(stick) }
+
   // A receipt gives way only to a longer one.
   claim every _, receipt in old @receipts { @has_caught_up_with(receipt) }
 
