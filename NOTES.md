@@ -17,9 +17,6 @@
   back. Counting such loads would also change what follows a single mishap.
 - **Which stops does a parked load count for, if the stick leaves with it on a trip that comes back?**
   We take "keep their rules" to mean all remaining stops, and not just those in between.
-- **Should a read that the power cuts short say so?** It prints only what was saved, so a school with no
-  power has `read: nothing new` even if the stick is full of news. The next line says that the power is
-  out. You asked to keep the form of the output, so we haven't reworded it.
 
 ## Rules that must always hold
 1. A stick never holds more than its capacity, even if the power fails while it's being loaded.
@@ -38,6 +35,7 @@
 9. A school that has gone silent never keeps new lessons from the others, even while its receipts come
    home on another stick. That outranks getting a lesson to the silent school, in rules 7 and 8.
 10. A school decides only from its own disk, the stick and what the technician tells it.
+11. A read says `nothing new` only if the stick has nothing new for that school.
 
 ## Other rules
 - A stop is known to lack a change when its newest receipt here doesn't list it, and it didn't write it.

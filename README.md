@@ -27,6 +27,8 @@ one that every remaining stop has, and it stays aboard only until its room is ne
 are needed equally take turns, and a stop's newer receipt starts its turns over. NOTES.md says what
 counts as a turn, and which stops remain.
 
+A read ends in `cut short` if the power failed before it had saved every new change and receipt.
+
 A school is *silent* for a stick once it has finished no load at that stick's last 3 stops there. Among
 changes that are needed equally, one that only silent stops need goes last. So a school that seldom
 has power may wait for a large lesson for as long as the others fill the stick.
@@ -66,7 +68,7 @@ used. Days may be in any order, and `#` begins a comment.
 These hold for any order of edits, stops, lost sticks and power cuts.
 - A stick's contents never exceed its capacity, even after a load that was cut short. It never has
   two copies of a change, or two receipts from one school. A receipt takes just the room that NOTES.md
-  says.
+  says. Wherever the power fails, what was aboard and is meant to stay is still there.
 - Only reading a stick marks a change as received, and a mark is never taken back. Every receipt,
   wherever it is, lists just what its school had saved at some time. Loading a stick or losing one
   gives no school a change or a mark.
@@ -80,6 +82,8 @@ These hold for any order of edits, stops, lost sticks and power cuts.
 - A read that the power doesn't cut short saves every change on the stick, and marks all that other
   schools' receipts there list. Reading that stick again changes nothing and takes no write, and
   neither does reading a late one that has nothing new.
+- A read reports nothing new only if the stick has nothing new for that school, and is cut short just
+  when it leaves something new unsaved. The words that are printed for it are only tested.
 - A school shows just the versions of a lesson that no other change on its disk replaces, whatever
   order they came in. So schools with the same changes show the same versions. An edit replaces just
   the versions that its author had, and those that they had replaced.

@@ -26,6 +26,7 @@ pub fn news(plan: Plan, found: News) -> Text {
     parts.push("receipts from {school_list(plan, found.receipts.sorted())}")
   }
 
+  if found.is_cut_short { parts.push("cut short") }
   if parts.is_empty() { "nothing new" } else { parts.join("; ") }
 }
 

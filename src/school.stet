@@ -21,7 +21,11 @@ pub type School {
   claim not @receipts.has(@id)
 
 // What a school found on a stick that it didn't have.
-pub data News { changes: List<ChangeId> = [], receipts: List<SchoolId> = [] }
+pub data News {
+  changes: List<ChangeId> = [],
+  receipts: List<SchoolId> = [],
+  is_cut_short: Bool = false,  // There was more, which the power didn't last for.
+}
 
 pub fn School.new(id: SchoolId) -> School { School { id, collection: Collection.new() } }
 
@@ -92,6 +96,9 @@ pub fn School.read(edit self, stick: Stick, edit power: Power) -> News {
   // And it reports nothing only then, whatever the power does.
   claim if result == News {} { (old self).is_up_to_date_with(stick) }
 
+  // It's cut short just when it leaves something new unsaved.
+  claim result.is_cut_short == not @is_up_to_date_with(stick)
+
   // A receipt gives way only to a longer one.
   claim every _, receipt in old @receipts { @has_caught_up_with(receipt) }
 
@@ -117,18 +124,18 @@ pub fn School.read(edit self, stick: Stick, edit power: Power) -> News {
 
   var news = News {}
   for change in stick.changes {
-    if not @has(change.id) and power.spend() {
-      @collection.add(change)
-      news.changes.push(change.id)
-    }
+    if @has(change.id) { continue }
+    if not power.spend() { return News { ..news, is_cut_short: true } }
+    @collection.add(change)
+    news.changes.push(change.id)
   }
 
   for receipt in stick.receipts {
-    if @is_news(receipt) and power.spend() {
-      @receipts[receipt.school] = receipt
-      @turns.start_over(receipt.school)
-      news.receipts.push(receipt.school)
-    }
+    if not @is_news(receipt) { continue }
+    if not power.spend() { return News { ..news, is_cut_short: true } }
+    @receipts[receipt.school] = receipt
+    @turns.start_over(receipt.school)
+    news.receipts.push(receipt.school)
   }
 
   news

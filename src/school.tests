@@ -34,7 +34,7 @@ test "a read that's cut short is finished by the next, and a third finds nothing
   var author = School.new(gulu), reader = School.new(lira)
   ids = [author.write("maps"), author.write("verbs")]
   stick = stick_with([issue(gulu, ids)], author.collection.changes.values())
-  expect reader.take_in(stick, :failing(1)) == News { changes: [ids[0]] }
+  expect reader.take_in(stick, :failing(1)) == News { changes: [ids[0]], is_cut_short: true }
   expect reader.take_in(stick) == News { changes: [ids[1]], receipts: [gulu] }
   expect reader.take_in(stick) == News {}
 }
