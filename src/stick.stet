@@ -66,6 +66,12 @@ pub fn Stick.rewrite(edit self, receipts: [Receipt], changes: [Frozen<Change>], 
   for at, receipt in receipts {
     invariant written_receipts.sum(each => each.size) <= receipts[..at].sum(each => each.size)
 
+    // What's written is a selection of the receipts so far, so it has no repeats.
+    invariant written_receipts.all_distinct(each => each.school)
+    invariant every written in written_receipts {
+      any each in receipts[..at] { identical(each, written) }
+    }
+
     is_aboard = @receipts.any(each => receipt.repeats(each))
     if is_aboard or power.spend() { written_receipts.push(receipt) }
   }
@@ -73,7 +79,7 @@ pub fn Stick.rewrite(edit self, receipts: [Receipt], changes: [Frozen<Change>], 
   for at, change in changes {
     invariant written_changes.sum(each => each.size) <= changes[..at].sum(each => each.size)
 
-    // What's written is a selection of the changes so far, so it has no repeats.
+    // The same goes for the changes.
     invariant written_changes.all_distinct(each => each.id)
     invariant every written in written_changes {
       any each in changes[..at] { identical(each, written) }
