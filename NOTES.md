@@ -6,9 +6,9 @@
   Say red goes `Gulu Lira Soroti` and is lost after every trip, Soroti is silent for it, and blue takes
   Gulu's quizzes to Soroti first. The atlas that Soroti lacks then fills red, and Lira gets no quiz.
   One receipt from Lira ends that.
-- **Should a school whose loads often fail count as silent?** One finished load in three is enough for it
-  not to. README.md says when its cuts can then keep lessons from the others, which breaks rules 7
-  and 8. It also gives the cases in which a silent school still erases a lesson, against rule 9.
+- **Should more be done about power that keeps failing mid-load?** README.md says when it can still keep
+  lessons from the others. A school that finishes one load in three is never silent, and can break
+  rules 7 and 8. A silent one can still erase a lesson, against rule 9, for a greater need or receipts.
 - **Should a load on the way out count for the later stops after all, if the load on the way back is
   never made?** We go by the plan, as you asked, so it doesn't. A large lesson for a later stop then
   keeps its place for as long as it fails to arrive, which can break rule 8. If red goes
@@ -57,8 +57,8 @@
 - When the loading school is itself silent, among changes that are needed equally, those already aboard
   go first. That comes before all of the order above.
 - Turns are counted for silent stops too, but a change goes by those only if no other stop needs it.
-  Its turns for receipts to leave room on are the same ones. A known lack at a silent stop still goes
-  before no word from another.
+  That holds both for its place in line and for when receipts leave it room, until its turns grow long.
+  A known lack at a silent stop still goes before no word from another.
 - A load that the power cuts short is a turn once the school's notes are saved, even for a change that
   doesn't get on the stick. If it was doing another over, it counts in the other's place.
 - A load that the same school does over, before the stick has made a stop anywhere else, isn't a turn
@@ -78,9 +78,9 @@
 - Replaced versions still travel, so that every school gets the whole history. But they may wait
   behind current ones for as long as those keep coming.
 - A spare change is never newly put on a stick.
-- The technician tells a school the remaining stops, whether the stick has been elsewhere or was lost
-  since its last load there, which schools are silent, and whether this trip comes
-  back there and by which stops, or its next stop is there again.
+- The technician tells a school the remaining stops, which schools are silent, and whether the stick has
+  been elsewhere or was lost since its last load there. The school is also told if the next stop is
+  there again, or else which stops come before the trip returns there, if it does.
 - The remaining stops are the other schools on the rest of the trip. While there are none, or all are
   silent, those of the stick's next trip are added, and then those of the one after.
 - A school is silent, for a stick, once it has finished no load at that stick's last 3 stops there. A

@@ -107,16 +107,18 @@ The proofs are about calls that return, and don't rule out a panic.
 - Every change gets everywhere in the end, and receipts come home, even on very tight sticks.
 - Early lessons arrive within a year though small ones are written every week, on drawn routes of four
   schools with early mishaps, and with one or two of the schools silent, or one that's silent but
-  answers on a smaller stick. So do lessons that leave room for receipts, if a school that's visited
-  once a week loses power after the same number of writes each time. They arrive within ten years if
-  one school goes on to fill the stick every week. If more is written than the sticks can carry, lessons
-  fall further and further behind. NOTES.md begins with the known gaps, in which mishaps that never end
-  keep lessons from other schools.
+  answers on a smaller stick. They arrive within ten years if one school goes on to fill the stick every
+  week. If more is written than the sticks can carry, lessons fall further and further behind. NOTES.md
+  begins with the known gaps, in which mishaps that never end keep lessons from other schools.
+- Early lessons that leave room for receipts get past a school that's visited once a week, and loses
+  power after the same number of writes each time.
+- With no mishap, and once receipts have gone round, a large lesson gets ahead of its author's weekly
+  small ones and is everywhere in two trips, however the route doubles back.
 - Neither receipts nor lessons keep the other off a stick for good.
 - All that's printed for a plan is what a plain model says, on drawn plans of four schools and one or
-  two small sticks, with and without random mishaps. That covers which loads count as turns, the order
-  among equals, how room is shared between receipts and changes, and where the power fails. The model
-  follows NOTES.md, so it would share a mistake there.
+  two small sticks, with and without random mishaps. That covers which loads count as turns and for
+  which stops, the order among equals and what silence does to it, how room is shared between receipts
+  and changes, and where the power fails. The model follows NOTES.md, so it would share a mistake there.
 - The day of each stop after delays and losses, and which loads are done over, against a model that
   goes day by day. A stick makes at most one stop a day, and each planned stop is made or said to be
   missed.
