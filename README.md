@@ -110,8 +110,8 @@ The proofs are about calls that return, and don't rule out a panic.
   answers on a smaller stick. They arrive within ten years if one school goes on to fill the stick every
   week. If more is written than the sticks can carry, lessons fall further and further behind. NOTES.md
   begins with the known gaps, in which mishaps that never end keep lessons from other schools.
-- Early lessons that leave room for receipts get past a school that's visited once a week, and loses
-  power after the same number of writes each time.
+- Other schools' early lessons, if they leave room for receipts, get past one that's visited once a week
+  and loses power after the same number of writes each time.
 - With no mishap, and once receipts have gone round, a large lesson gets ahead of its author's weekly
   small ones and is everywhere in two trips, however the route doubles back.
 - Neither receipts nor lessons keep the other off a stick for good.

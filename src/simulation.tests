@@ -266,7 +266,9 @@ test "the others get each other's lessons, wherever a school's power fails at ev
   var plan = year([round], atlases, quizzes, setbacks)
   for edit change in plan.edits { change.size = min(change.size, capacity - 10_000) }
   plan.cut_visits(school, first_day, writes)
-  expect stranded(plan, all_but(school)) == []
+
+  // The school's own lessons may get out only on the last trip, with no time left to get round.
+  expect stranded(plan, all_but(school)).filter(id => id.author != school) == []
 }
 
 // The first trip only spreads receipts. The atlas may need the third for the stops that come before
