@@ -1,24 +1,12 @@
 # Notes
 
 ## Open questions about the spec
-- **Should a silent school's known lack go before no word from a school that has power?** It does, as
-  you asked and as rule 3 says, and that can break rule 9 while the other school is never heard from.
-  Say red goes `Gulu Lira Soroti` and is lost after every trip, Soroti is silent for it, and blue takes
-  Gulu's quizzes to Soroti first. The atlas that Soroti lacks then fills red, and Lira gets no quiz.
-  One receipt from Lira ends that.
-- **Should more be done about power that keeps failing mid-load?** README.md says when it can still keep
-  lessons from the others. A school that finishes one load in three is never silent, and can break
-  rules 7 and 8. A silent one can still erase a lesson, against rule 9, for a greater need or receipts.
-- **Should a load on the way out count for the later stops after all, if the load on the way back is
-  never made?** We go by the plan, as you asked, so it doesn't. A large lesson for a later stop then
-  keeps its place for as long as it fails to arrive, which can break rule 8. If red goes
-  `Gulu Lira Soroti Lira Gulu` and is lost after Soroti every week, Lira's atlas keeps all its quizzes
-  from Soroti. More rarely, so can a school that always has power on the way out and never on the way
-  back. Counting such loads would also change what follows a single mishap.
-- **Which stops does a parked load count for, if the stick leaves with it on a trip that comes back?**
-  We take "keep their rules" to mean all remaining stops, and not just those in between.
+- **What counts toward the quarter, on a stick that's smaller than a part?** We go by your words. A part
+  counts even if it's too large for the stick, and a change that isn't split doesn't, as it has no parts.
+  That only decides whether a change's short last part is put back there.
 
 ## Rules that must always hold
+What these say of a change holds for each part too. Rules 7 to 9 hold within README.md's limits.
 1. A stick never holds more than its capacity, even if the power fails while it's being loaded.
 2. Nobody believes that a school has a change unless it really does. Loading a change doesn't count
    as delivering it, and only the school's own receipt marks it received.
@@ -30,19 +18,25 @@
    author didn't know of it.
 7. If sticks keep going round, and receipts can get back on them, every change that fits on them
    reaches every school on the way.
-8. On a route that keeps running and brings receipts home, a current lesson that fits the stick
-   reaches every school, even if new lessons never stop being written.
+8. On a route that keeps running and brings receipts home, a current lesson that fits the stick, or
+   whose parts do, reaches every school, even if new lessons never stop being written.
 9. A school that has gone silent never keeps new lessons from the others, even while its receipts come
    home on another stick. That outranks getting a lesson to the silent school, in rules 7 and 8.
 10. A school decides only from its own disk, the stick and what the technician tells it.
 11. A read says `nothing new` only if the stick has nothing new for that school.
+12. No school shows a change, or is counted or marked as holding it, until it has saved every part.
 
 ## Other rules
+- Each part of a split change follows the rules below for a change. It has its own need, turns and
+  place in line, and takes one write to load or save. An edit saves all its parts, in order, in one write.
+- Completing a change takes no write. Until then it replaces nothing at that school, and an edit there
+  doesn't replace it. A part is current unless a change that the school holds has replaced its change.
 - A stop is known to lack a change when its newest receipt here doesn't list it, and it didn't write it.
   That goes before a stop that's never been heard from, even if the receipt is stale.
 - Edits that cross are both kept, until a school that has both edits the lesson again.
 - Receipts count toward a stick's capacity. One takes 8 bytes, and 12 for each run of consecutive
-  changes by one author.
+  held changes by one author, and 12 for each run of consecutive parts of one incomplete change. One
+  more part makes a receipt newer, even if it then takes less room.
 - Receipts go on before changes, and the one that has waited longest goes first. But on every other
   turn of the first needed change that fits the stick, they leave room for it, and take at most half.
 - After 9 loads in a row for one next stop that leave off the first receipt in line, receipts leave no
@@ -56,6 +50,10 @@
   replaced one, and then the one that was saved first.
 - When the loading school is itself silent, among changes that are needed equally, those already aboard
   go first. That comes before all of the order above.
+- Going down that line, the sizes of the parts of all changes that are larger than the stick are added
+  up. Once the total has reached a quarter of its capacity, with no rounding, each later such part is put
+  back. It goes after what isn't put back and ties with it on all but which was saved first. Parts that
+  are put back keep their order, and the first needed change is the first in this new line.
 - Turns are counted for silent stops too, but a change goes by those only if no other stop needs it.
   That holds both for its place in line and for when receipts leave it room, until its turns grow long.
   A known lack at a silent stop still goes before no word from another.
@@ -64,7 +62,8 @@
 - A load that the same school does over, before the stick has made a stop anywhere else, isn't a turn
   for its changes or its receipts. A stop with no power is still a stop. While the stick waits for
   that second load, the first doesn't count on other sticks either. It does count, from the stick's
-  next load there, if the stick left with it after all, or was lost.
+  next load there, if the stick left with it after all, or was lost. It then counts for all the stops
+  that remained, even on a trip that comes back.
 - When a trip is planned to leave a school and come back to it, the load on the way out counts only for
   the stops in between, as a turn and toward long turns. It's still packed for all remaining stops.
 - When a school saves a newer receipt from a stop, or its first, what that stop still lacks has had
@@ -73,7 +72,8 @@
   36th load and so on are turns for that stop. A newer receipt doesn't start this count over.
   Receipts then leave room for it on loads 10 to 16, 26 to 36 and so on, and not on those between. That
   goes by the stop in need that it has had the most loads for.
-- A change is never split, so it doesn't travel on a stick that's smaller than it is.
+- Only the plan's `parts` line splits a change. A part, or a change that isn't split, doesn't travel on
+  a stick that's smaller than it is.
 - There's no limit on how late a lesson is when more is written than the sticks can carry.
 - Replaced versions still travel, so that every school gets the whole history. But they may wait
   behind current ones for as long as those keep coming.
