@@ -33,18 +33,6 @@ A school is *silent* for a stick once it has finished no load at that stick's la
 changes that are needed equally, one that only silent stops need goes last. So a school that seldom
 has power may wait for a large lesson for as long as the others fill the stick.
 
-A load erases what isn't staying before it writes, so a school that's itself silent puts what's already
-aboard first among equals. Power that keeps failing mid-load can still keep things from the others,
-even for good:
-- The school's own lessons and receipt wait for as long as its power fails before they're written.
-- A school that finishes one load in three is never silent. On its other loads it erases lessons in
-  favor of ones that it may not get to write, and if it ends a trip, the stops before it load nothing
-  for the next. That can strand a lesson where the stick calls twice a round and one load always fails.
-- A silent school still erases a lesson that a stop only may lack, in favor of one that a stop is known
-  to lack. That lasts until it has saved a receipt from that stop.
-- It also erases a lesson to make room for receipts, or receipts to make room for a lesson, where both
-  won't fit. And it erases a receipt when it has a newer one from the same school.
-
 The exit code is 1 for a mistake in the plan, 2 for a wrong option or a file that can't be read, and
 3 if output was lost.
 
@@ -63,6 +51,30 @@ used. Days may be in any order, and `#` begins a comment.
 | `day 3 reread red` | Its next stop reads it twice. |
 | `day 3 cut Lira` | Lira has no power that day. |
 | `day 3 cut Lira after 2` | Its power fails after 2 writes to its disk or a stick. |
+
+## Limits
+A silent school's known lack goes before no word from a school that has power, which can keep lessons
+from that school for as long as it's never heard from. Say red goes `Gulu Lira Soroti` and is lost after
+every trip, Soroti is silent for it, and blue takes Gulu's quizzes to Soroti first. The atlas that Soroti
+lacks then fills red, and Lira gets no quiz. One receipt from Lira ends that.
+
+A load erases what isn't staying before it writes, so a school that's itself silent puts what's already
+aboard first among equals. Power that keeps failing mid-load can still keep things from the others,
+even for good:
+- The school's own lessons and receipt wait for as long as its power fails before they're written.
+- A school that finishes one load in three is never silent. On its other loads it erases lessons in
+  favor of ones that it may not get to write, and if it ends a trip, the stops before it load nothing
+  for the next. That can strand a lesson where the stick calls twice a round and one load always fails.
+- A silent school still erases a lesson that a stop only may lack, in favor of one that a stop is known
+  to lack. That lasts until it has saved a receipt from that stop.
+- It also erases a lesson to make room for receipts, or receipts to make room for a lesson, where both
+  won't fit. And it erases a receipt when it has a newer one from the same school.
+
+A load on the way out isn't a turn for the stops after the stick comes back, even if the load on the way
+back is never made. A large lesson for one of those stops then keeps its place for as long as it fails
+to arrive. If red goes `Gulu Lira Soroti Lira Gulu` and is lost after Soroti every week, Lira's atlas
+keeps all its quizzes from Soroti. More rarely, so can a school that always has power on the way out
+and never on the way back.
 
 ## What's proved
 These hold for any order of edits, stops, lost sticks and power cuts.
@@ -108,8 +120,8 @@ The proofs are about calls that return, and don't rule out a panic.
 - Early lessons arrive within a year though small ones are written every week, on drawn routes of four
   schools with early mishaps, and with one or two of the schools silent, or one that's silent but
   answers on a smaller stick. They arrive within ten years if one school goes on to fill the stick every
-  week. If more is written than the sticks can carry, lessons fall further and further behind. NOTES.md
-  begins with the known gaps, in which mishaps that never end keep lessons from other schools.
+  week. If more is written than the sticks can carry, lessons fall further and further behind. The limits
+  above are the known gaps, in which mishaps that never end keep lessons from other schools.
 - Other schools' early lessons, if they leave room for receipts, get past one that's visited once a week
   and loses power after the same number of writes each time.
 - With no mishap, and once receipts have gone round, a large lesson gets ahead of its author's weekly
