@@ -7,11 +7,16 @@ pub type SchoolId = Size
 // Each school numbers its own changes from 1.
 pub data ChangeId { author: SchoolId, number: Size }
 
+pub const max_parts = 1000
+
+pub type PartCount = Int where 1 <= it <= max_parts
+
 // A whole new version of one lesson, so it's of use without the changes that came before it.
 pub data Change {
   id: ChangeId,
   lesson: Text,
   size: Size,  // The bytes that it takes on a stick.
+  part_count: PartCount,
   // Each author's last change to the lesson, up to and with this one.
   history: Map<SchoolId, Size>,
 }
@@ -134,8 +139,15 @@ pub spec fn Collection.leads_to(self, change: Change) -> Bool {
 }
 
 // Returns a change that would replace every version of the lesson that's here.
-pub fn Collection.draft(self, id: ChangeId, lesson: Str, size: Size) -> Change {
+pub fn Collection.draft(
+  self,
+  id: ChangeId,
+  lesson: Str,
+  size: Size,
+  part_count: PartCount = 1,
+) -> Change {
   claim result.id == id and result.lesson == lesson and result.size == size
+  claim result.part_count == part_count
   claim if @is_consistent() { @leads_to(result) }
 
   var history = Map<SchoolId, Size>()
@@ -152,7 +164,7 @@ pub fn Collection.draft(self, id: ChangeId, lesson: Str, size: Size) -> Change {
   }
 
   history[id.author] = id.number
-  Change { id, lesson, size, history }
+  Change { id, lesson, size, part_count, history }
 }
 
 // Each author's last change in any of the versions' histories.

@@ -1,0 +1,35 @@
+// Changes travel as parts. One that isn't split is its own only part.
+import ./lessons { Change, ChangeId, PartCount }
+
+// Part `number` of the `count` that a change has.
+pub data PartId { change: ChangeId, number: PartCount = 1, count: PartCount = 1 }
+  where number <= count
+
+pub fn PartId.is_split(self) -> Bool { @count > 1 }
+
+pub type Part {
+  pub readonly id: PartId,
+  pub readonly change: Frozen<Change>,
+  pub readonly size: Size,
+}
+  claim @id.change == @change.id and @id.count == @change.part_count
+
+// The size above which a change is split.
+pub type PartSize = Size where it > 0
+
+// Returns none if there would be too many.
+pub fn count_parts(size: Size, part_size: PartSize?) -> PartCount? {
+  if part_size is some(most) and size > most { PartCount.of(size.ceil_div(most)) } else { 1 }
+}
+
+pub fn split(change: Frozen<Change>, part_size: PartSize?) -> List<Part> {
+  require count_parts(change.size, part_size) == change.part_count
+
+  count = change.part_count
+  full: Size = part_size else change.size
+  List.filled_by(count, at => Part {
+    id: PartId { change: change.id, number: at + 1, count },
+    change,
+    size: if at + 1 < count { full } else { change.size - at * full },
+  })
+}
