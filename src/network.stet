@@ -5,6 +5,7 @@ part proofs/network
 import ./lessons { Change, ChangeId, SchoolId, reaches }
 import ./logbook { Departure, Logbook, StickId }
 import ./packing { Load }
+import ./parts { Part, PartId }
 import ./power { Power }
 import ./receipts { Receipt }
 import ./school { News, School }
@@ -17,7 +18,7 @@ pub type Network {
 }
   claim every at, school in @schools { school.id == at }
 
-  // Nobody believes that a school has a change unless it does, and no stick says so either.
+  // Nobody believes that a school has a part unless it does, and no stick says so either.
   claim every school in @schools {
     every _, receipt in school.receipts { is_true(receipt, @schools) }
   }
@@ -37,7 +38,7 @@ pub type Network {
   // What a school has marked as received stays marked, however late a stick is read.
   claim every method {
     every at, school in old @schools {
-      every other: SchoolId, id: ChangeId {
+      every other: SchoolId, id: PartId {
         if school.has_receipt(other, id) { @schools[at].has_receipt(other, id) }
       }
     }
@@ -48,12 +49,16 @@ pub type Network {
     every at, school in @schools { identical(school.receipts, (old @schools)[at].receipts) }
   }
 
-  // Every copy of a change, on a disk or a stick, is the same as the one on its author's disk.
+  // Every copy of a change or a part, on a disk or a stick, is the same as the one on its author's
+  // disk.
   claim every school in @schools {
     every _, change in school.collection.changes { is_genuine(change, @schools) }
   }
+  claim every school in @schools {
+    every _, part in school.shelf.parts { is_genuine_part(part, @schools) }
+  }
   claim every stick in @sticks {
-    every change in stick.changes { is_genuine(change, @schools) }
+    every part in stick.parts { is_genuine_part(part, @schools) }
   }
 
   // No change descends from one that hasn't been written, and all of their histories agree. So each
@@ -71,7 +76,7 @@ pub type Network {
     every at, school in @schools { school.edit_count == (old @schools)[at].edit_count }
   }
 
-  // A saved change is never lost or altered, and a stick never grows.
+  // A saved change or part is never lost or altered, and a stick never grows.
   claim every method { keeps_changes(old @schools, @schools) }
   claim every method {
     @sticks.size == old @sticks.size
@@ -107,20 +112,24 @@ pub proof fn same_changes_show_the_same(
 }
 
 spec fn is_true(receipt: Receipt, schools: [School]) -> Bool {
-  every id: ChangeId {
+  every id: PartId {
     if receipt.lists(id) {
-      receipt.school < schools.size and schools[receipt.school].has(id)
+      receipt.school < schools.size and schools[receipt.school].shelf.has(id)
     }
   }
 }
 
 spec fn is_snapshot(receipt: Receipt, schools: [School]) -> Bool {
   receipt.school < schools.size
-    and receipt.ids.keys().is_prefix_of(schools[receipt.school].collection.changes.keys())
+    and receipt.ids.keys().is_prefix_of(schools[receipt.school].shelf.parts.keys())
 }
 
 spec fn is_genuine(change: Frozen<Change>, schools: [School]) -> Bool {
   change.id.author < schools.size and schools[change.id.author].collection.holds(change)
+}
+
+spec fn is_genuine_part(part: Part, schools: [School]) -> Bool {
+  is_genuine(part.change, schools) and schools[part.change.id.author].shelf.holds(part)
 }
 
 spec fn histories_agree(schools: [School]) -> Bool {
@@ -146,8 +155,9 @@ spec fn agrees_with_all(change: Change, schools: [School]) -> Bool {
 }
 
 spec fn keeps_changes(before: [School], after: [School]) -> Bool {
-  after.size == before.size
-    and every at, school in before { after[at].collection.keeps(school.collection) }
+  after.size == before.size and every at, school in before {
+    after[at].collection.keeps(school.collection) and after[at].shelf.keeps(school.shelf)
+  }
 }
 
 pub fn Network.new(school_count: Size, capacities: [Size]) -> Network {
@@ -175,7 +185,7 @@ pub fn Network.edit_lesson(
 
   claim if result is some(id) {
     (every other in old @schools { not other.has(id) }) and every stick in old @sticks {
-      every change in stick.changes { change.id != id }
+      every part in stick.parts { part.change.id != id }
     }
   }
 
@@ -248,7 +258,7 @@ pub fn Network.read(edit self, school: SchoolId, stick: StickId, edit power: Pow
   proof copying_keeps_histories(before, @schools)
   prove every _, receipt in reader.receipts { is_snapshot(receipt, before) }
   prove every _, receipt in before[school].receipts {
-    every id: ChangeId {
+    every id: PartId {
       if receipt.lists(id) { reader.has_receipt(receipt.school, id) }
     }
   } by {
@@ -257,7 +267,7 @@ pub fn Network.read(edit self, school: SchoolId, stick: StickId, edit power: Pow
 
   prove every receipt in @sticks[stick].receipts {
     if reader.has_caught_up_with(receipt) {
-      every id: ChangeId {
+      every id: PartId {
         if receipt.lists(id) { reader.has_receipt(receipt.school, id) }
       }
     }
@@ -279,6 +289,7 @@ pub fn Network.load(
 ) -> Load? {
   // Loading delivers nothing, and touches no other school or stick.
   claim identical(@schools[school].collection, (old @schools)[school].collection)
+  claim identical(@schools[school].shelf, (old @schools)[school].shelf)
   claim every at, other in @schools { at == school or identical(other, (old @schools)[at]) }
   claim every at, other in @sticks { at == stick or identical(other, (old @sticks)[at]) }
 
@@ -290,7 +301,7 @@ pub fn Network.load(
 
 // All that the stick held is gone, and a blank one of the same size takes its place.
 pub fn Network.lose(edit self, stick: StickId) {
-  claim @sticks[stick].receipts.is_empty() and @sticks[stick].changes.is_empty()
+  claim @sticks[stick].receipts.is_empty() and @sticks[stick].parts.is_empty()
   claim identical(@schools, old @schools)
 
   @sticks[stick] = Stick.blank(@sticks[stick].capacity)

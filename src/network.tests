@@ -118,9 +118,10 @@ test "receipts come home secondhand, and then nothing more is sent" (sizes: List
   }
 
   expect saved.all(
-    id => network.schools[0].has_receipt(1, id) and network.schools[0].has_receipt(2, id)
+    id => network.schools[0].has_receipt(1, PartId { change: id })
+      and network.schools[0].has_receipt(2, PartId { change: id })
   )
   network.lose(0)
   network.visit(0, 0, [1, 2])
-  expect network.sticks[0].changes.is_empty()
+  expect network.sticks[0].parts.is_empty()
 }

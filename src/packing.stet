@@ -1,21 +1,21 @@
 // Chooses what goes on a stick when there isn't room for everything.
-import ./lessons { Change }
+import ./parts { Part }
 import ./receipts { Receipt }
 
-// How badly a stop needs a change, as far as the loading school knows.
+// How badly a stop needs a part, as far as the loading school knows.
 pub table Need | rank: Int {
-  spare        | 0  // It wrote the change, or its receipt lists it.
+  spare        | 0  // It wrote the part, or its receipt lists it.
   unheard      | 1  // No receipt has come from it.
-  lacked       | 2  // Its newest receipt doesn't list the change.
+  lacked       | 2  // Its newest receipt doesn't list the part.
 }
 
 pub data Candidate {
-  change: Frozen<Change>,
+  part: Part,
   need: Need,  // The greatest among the remaining stops.
-  // How many turns the change has had for the least served stop that needs it. Silent stops are
+  // How many turns the part has had for the least served stop that needs it. Silent stops are
   // left out, unless it's only for them.
   turns: Size,
-  is_current: Bool,                  // False if a later version has replaced it.
+  is_current: Bool,                  // False if a later version has replaced its change.
   long_turns: Size? = none,          // The most that it has had for a stop that needs it.
   is_only_for_silent: Bool = false,  // No stop needs it that isn't silent.
   is_held_over: Bool = false,        // It's aboard, and the school that's loading is silent.
@@ -23,9 +23,9 @@ pub data Candidate {
 
 pub data Load {
   receipts: List<Receipt>,
-  changes: List<Candidate>,
+  parts: List<Candidate>,
   left_behind: List<Candidate>,
-  // The first needed change that the stick could hold, unless receipts were overdue. It has had a
+  // The first needed part that the stick could hold, unless receipts were overdue. It has had a
   // turn, even if it's left behind.
   leader: Candidate?,
   keeps_receipt_waiting: Bool,  // The first that the stick could hold was left off.
@@ -33,9 +33,9 @@ pub data Load {
 
 pub spec fn receipt_bytes(receipts: [Receipt]) -> Int { receipts.sum(receipt => receipt.size) }
 
-// The bytes of the changes that are needed at least as badly as `need` says.
-pub spec fn bytes_from(changes: [Candidate], need: Need) -> Int {
-  changes.sum(each => if each.need.rank >= need.rank { each.change.size } else { 0 })
+// The bytes of the parts that are needed at least as badly as `need` says.
+pub spec fn bytes_from(parts: [Candidate], need: Need) -> Int {
+  parts.sum(each => if each.need.rank >= need.rank { each.part.size } else { 0 })
 }
 
 spec fn has_first_that_fits(chosen: [Receipt], receipts: [Receipt], room: Int) -> Bool {
@@ -46,7 +46,7 @@ spec fn has_first_that_fits(chosen: [Receipt], receipts: [Receipt], room: Int) -
   }
 }
 
-// `receipts` are in order of preference. Changes that are needed equally take turns, so they all
+// `receipts` are in order of preference. Parts that are needed equally take turns, so they all
 // get out in the end, even if no receipt ever comes back. Ties go to the earlier candidate.
 pub fn pack(
   capacity: Size,
@@ -55,27 +55,27 @@ pub fn pack(
   are_receipts_overdue: Bool = false,
 ) -> Load {
   proved require receipts.all_distinct(receipt => receipt.school)
-  proved require candidates.all_distinct(each => each.change.id)
-  claim receipt_bytes(result.receipts) + result.changes.sum(each => each.change.size) <= capacity
+  proved require candidates.all_distinct(each => each.part.id)
+  claim receipt_bytes(result.receipts) + result.parts.sum(each => each.part.size) <= capacity
   claim every chosen in result.receipts {
     any receipt in receipts { identical(chosen, receipt) }
   }
 
-  claim every chosen in result.changes {
+  claim every chosen in result.parts {
     any each in candidates { identical(chosen, each) }
   }
 
   claim result.receipts.all_distinct(receipt => receipt.school)
-  claim result.changes.all_distinct(each => each.change.id)
+  claim result.parts.all_distinct(each => each.part.id)
 
-  // A change is left behind only if it wouldn't fit even with every less needed one taken off.
+  // A part is left behind only if it wouldn't fit even with every less needed one taken off.
   claim every each in candidates {
-    result.changes.has(each)
-      or receipt_bytes(result.receipts) + bytes_from(result.changes, each.need) + each.change.size
+    result.parts.has(each)
+      or receipt_bytes(result.receipts) + bytes_from(result.parts, each.need) + each.part.size
         > capacity
   }
 
-  // Once receipts are overdue, no change keeps off the first that fits.
+  // Once receipts are overdue, no part keeps off the first that fits.
   claim if are_receipts_overdue { has_first_that_fits(result.receipts, receipts, capacity) }
 
   ranked = candidates.sorted_by(
@@ -90,27 +90,27 @@ pub fn pack(
   leader: Candidate? = if are_receipts_overdue {
     none
   } else {
-    ranked.first_where(each => each.need != :spare and each.change.size <= capacity)
+    ranked.first_where(each => each.need != :spare and each.part.size <= capacity)
   }
 
   chosen_receipts = fit_receipts(receipts, room_for_receipts(capacity, leader))
   room = capacity - chosen_receipts.sum(receipt => receipt.size)
-  changes = fit_changes(ranked, room)
-  chosen_ids = Set.of(changes.map(each => each.change.id))
-  left_behind = ranked.filter(each => not chosen_ids.has(each.change.id))
+  parts = fit_parts(ranked, room)
+  chosen_ids = Set.of(parts.map(each => each.part.id))
+  left_behind = ranked.filter(each => not chosen_ids.has(each.part.id))
   first_receipt = receipts.first_where(receipt => receipt.size <= capacity)
   keeps_receipt_waiting = first_receipt?.school != chosen_receipts.first()?.school
-  Load { receipts: chosen_receipts, changes, left_behind, leader, keeps_receipt_waiting }
+  Load { receipts: chosen_receipts, parts, left_behind, leader, keeps_receipt_waiting }
 }
 
-// Receipts are small, and go on first. But on a tight stick they could keep a change off for ever,
-// or it them, so on every other one of the leader's turns they have to leave room. A change
+// Receipts are small, and go on first. But on a tight stick they could keep a part off for ever,
+// or it them, so on every other one of the leader's turns they have to leave room. A part
 // that's slow to arrive goes by its long turns, since each newer receipt puts the others back to 0.
 fn room_for_receipts(capacity: Size, leader: Candidate?) -> Size {
   claim result <= capacity
 
   if leader is some(first) and (first.long_turns else first.turns) % 2 == 0 {
-    return min(capacity / 2, capacity - first.change.size)
+    return min(capacity / 2, capacity - first.part.size)
   }
 
   capacity
@@ -138,26 +138,26 @@ fn fit_receipts(receipts: [Receipt], room: Size) -> List<Receipt> {
   chosen
 }
 
-fn fit_changes(ranked: [Candidate], room: Size) -> List<Candidate> {
+fn fit_parts(ranked: [Candidate], room: Size) -> List<Candidate> {
   proved require every i in 0..ranked.size {
     every j in 0..i { ranked[j].need.rank >= ranked[i].need.rank }
   }
 
-  proved require ranked.all_distinct(each => each.change.id)
-  claim result.all_distinct(each => each.change.id)
-  claim result.sum(each => each.change.size) <= room
+  proved require ranked.all_distinct(each => each.part.id)
+  claim result.all_distinct(each => each.part.id)
+  claim result.sum(each => each.part.size) <= room
   claim every chosen in result {
     any each in ranked { identical(chosen, each) }
   }
 
   claim every each in ranked {
-    result.has(each) or bytes_from(result, each.need) + each.change.size > room
+    result.has(each) or bytes_from(result, each.need) + each.part.size > room
   }
 
   var chosen = List<Candidate>(), left = room
   for candidate in ranked {
-    if candidate.change.size > left { continue }
-    left -= candidate.change.size
+    if candidate.part.size > left { continue }
+    left -= candidate.part.size
     chosen.push(candidate)
   }
 

@@ -1,12 +1,13 @@
 import ./lessons { ChangeId, Collection }
+import ./parts { split }
 import ./receipts { issue }
 
 fn candidate(number: Size, size: Size, need: Need, turns: Size = 0) -> Candidate {
   change = Collection.new().draft(ChangeId { author: 0, number }, "maps", size)
-  Candidate { change: Frozen.of(change), need, turns, is_current: true }
+  Candidate { part: split(Frozen.of(change), none)[0], need, turns, is_current: true }
 }
 
-fn Load.numbers(self) -> List<Size> { @changes.map(each => each.change.id.number) }
+fn Load.numbers(self) -> List<Size> { @parts.map(each => each.part.change.id.number) }
 
 test "a lacked change goes before an unheard one, and that before a spare one" {
   candidates = [candidate(1, 10, :spare), candidate(2, 10, :unheard), candidate(3, 10, :lacked, 9)]
@@ -20,8 +21,8 @@ test "a change that's too large doesn't hold up the rest" {
   load =
     pack(20, [], [candidate(1, 21, :lacked), candidate(2, 15, :lacked), candidate(3, 5, :spare)])
   expect load.numbers() == [2, 3]
-  expect load.left_behind.map(each => each.change.id.number) == [1]
-  expect load.leader?.change.id.number == 2
+  expect load.left_behind.map(each => each.part.change.id.number) == [1]
+  expect load.leader?.part.change.id.number == 2
 }
 
 test "among equals, fewer turns go first, and then current versions" {
@@ -42,7 +43,7 @@ test "once its turns are long, a change that fills the stick goes by those" {
   (turns, long_turns) = (each(0..2), each(0..3))
   load = pack(100, [issue(0, [])], [Candidate { ..candidate(1, 100, :lacked, turns), long_turns }])
   expect load.receipts.is_empty() == (long_turns != 1)
-  expect load.changes.is_empty() == (long_turns == 1)
+  expect load.parts.is_empty() == (long_turns == 1)
 }
 
 test "receipts leave half of a tight stick for changes, but needn't for spare ones" {

@@ -1,10 +1,12 @@
 // The rules that each school's computer follows. It sees only its own disk, the stick that's
 // plugged in, and what the technician says of where that has been and where it's going.
-import ./lessons { Change, ChangeId, Collection, SchoolId }
+import ./lessons { ChangeId, Collection, SchoolId }
 import ./logbook { Departure, Logbook }
 import ./packing { Candidate, Load, Need, bytes_from, pack, receipt_bytes }
+import ./parts { Part, PartId, split }
 import ./power { Power }
 import ./receipts { Receipt, issue }
+import ./shelf { Shelf }
 import ./stick { Stick }
 import ./turns { Sent, Turn, Turns }
 
@@ -13,6 +15,7 @@ import ./turns { Sent, Turn, Turns }
 pub type School {
   pub readonly id: SchoolId,
   pub readonly collection: Collection,
+  pub readonly shelf: Shelf = Shelf.new(),
   pub readonly receipts: Map<SchoolId, Receipt> = Map(),  // The newest from each other school.
   pub readonly edit_count: Size = 0,
   turns: Turns = Turns.new(),
@@ -22,6 +25,7 @@ pub type School {
 
 // What a school found on a stick that it didn't have.
 pub data News {
+  parts: List<PartId> = [],
   changes: List<ChangeId> = [],
   receipts: List<SchoolId> = [],
   is_cut_short: Bool = false,  // There was more, which the power didn't last for.
@@ -31,8 +35,8 @@ pub fn School.new(id: SchoolId) -> School { School { id, collection: Collection.
 
 pub fn School.has(self, id: ChangeId) -> Bool { @collection.has(id) }
 
-// Whether this school has marked the change as received by `other`.
-pub fn School.has_receipt(self, other: SchoolId, id: ChangeId) -> Bool {
+// Whether this school has marked the part as received by `other`.
+pub fn School.has_receipt(self, other: SchoolId, id: PartId) -> Bool {
   @receipts.get(other) is some(receipt) and receipt.lists(id)
 }
 
@@ -40,7 +44,7 @@ pub fn School.has_receipt(self, other: SchoolId, id: ChangeId) -> Bool {
 pub fn School.edit_lesson(edit self, lesson: Str, size: Size, edit power: Power) -> ChangeId? {
   claim @id == old @id and identical(@receipts, old @receipts)
   claim every id: ChangeId { @has(id) == (result == id or (old self).has(id)) }
-  claim @collection.keeps(old @collection)
+  claim @collection.keeps(old @collection) and @shelf.keeps(old @shelf)
   claim if result is some(id) {
     id.author == @id and id.number == @edit_count and @edit_count == old @edit_count + 1
   } else {
@@ -60,7 +64,9 @@ pub fn School.edit_lesson(edit self, lesson: Str, size: Size, edit power: Power)
   if not power.spend() { return none }
   @edit_count += 1
   id = ChangeId { author: @id, number: @edit_count }
-  @collection.add(Frozen.of(@collection.draft(id, lesson, size)))
+  change = Frozen.of(@collection.draft(id, lesson, size))
+  for part in split(change, none) { @shelf.add(part) }
+  @collection.add(change)
   id
 }
 
@@ -69,22 +75,23 @@ pub fn School.read(edit self, stick: Stick, edit power: Power) -> News {
   claim @id == old @id and @edit_count == old @edit_count
   claim if old power is :steady { power is :steady }
 
-  // No change is lost, and unless the power fails, every change on the stick is saved.
-  claim @collection.keeps(old @collection)
+  // Nothing is lost, and unless the power fails, every part on the stick is saved.
+  claim @collection.keeps(old @collection) and @shelf.keeps(old @shelf)
   claim if power is not :out {
-    every change in stick.changes { @has(change.id) }
+    every part in stick.parts { @shelf.has(part.id) }
   }
 
-  // Changes and receipts come only from the stick.
+  // Parts, changes and receipts come only from the stick.
+  claim every _, part in @shelf.parts { (old @shelf).holds(part) or stick.carries(part) }
   claim every _, change in @collection.changes {
-    (old @collection).holds(change) or stick.carries(change)
+    (old @collection).holds(change) or any part in stick.parts { identical(part.change, change) }
   }
 
   claim every school, receipt in @receipts {
     identical((old @receipts).get(school), receipt) or stick.carries_receipt(receipt)
   }
 
-  // Unless the power fails, nothing on the stick is left to learn, whether a change or a receipt.
+  // Unless the power fails, nothing on the stick is left to learn, whether a part or a receipt.
   claim if power is not :out { @is_up_to_date_with(stick) }
 
   // So a second read changes nothing and takes no write, and nor does a late one that's all old
@@ -102,13 +109,17 @@ pub fn School.read(edit self, stick: Stick, edit power: Power) -> News {
   // A receipt gives way only to a longer one.
   claim every _, receipt in old @receipts { @has_caught_up_with(receipt) }
 
-  // It reports just the changes that it saved.
+  // It reports just the parts that it saved, and the changes that it now holds.
+  claim every id: PartId {
+    result.parts.has(id) == (@shelf.has(id) and not (old @shelf).has(id))
+  }
+
   claim every id: ChangeId {
     result.changes.has(id) == (@has(id) and not (old self).has(id))
   }
 
   // A stop's turns start over just when a newer receipt from it is saved.
-  claim every stop: SchoolId, id: ChangeId {
+  claim every stop: SchoolId, id: PartId {
     @turns.count(stop, id)
       == if result.receipts.has(stop) { 0 } else { (old @turns).count(stop, id) }
   }
@@ -123,11 +134,13 @@ pub fn School.read(edit self, stick: Stick, edit power: Power) -> News {
   }
 
   var news = News {}
-  for change in stick.changes {
-    if @has(change.id) { continue }
+  for part in stick.parts {
+    if @shelf.has(part.id) { continue }
     if not power.spend() { return News { ..news, is_cut_short: true } }
-    @collection.add(change)
-    news.changes.push(change.id)
+    @shelf.add(part)
+    news.parts.push(part.id)
+    @collection.add(part.change)
+    news.changes.push(part.change.id)
   }
 
   for receipt in stick.receipts {
@@ -143,11 +156,11 @@ pub fn School.read(edit self, stick: Stick, edit power: Power) -> News {
 
 // Whether the stick has nothing new for this school.
 pub spec fn School.is_up_to_date_with(self, stick: Stick) -> Bool {
-  (every change in stick.changes { @has(change.id) })
+  (every part in stick.parts { @shelf.has(part.id) })
     and every receipt in stick.receipts { receipt.school == @id or @has_caught_up_with(receipt) }
 }
 
-// Whether this school has a receipt from the same school that lists at least as many changes.
+// Whether this school has a receipt from the same school that lists at least as many parts.
 pub spec fn School.has_caught_up_with(self, receipt: Receipt) -> Bool {
   @receipts.get(receipt.school) is some(known) and known.ids.size >= receipt.ids.size
 }
@@ -159,7 +172,7 @@ fn School.is_news(self, receipt: Receipt) -> Bool {
 }
 
 // Fills the stick for the remaining `stops`. Returns the load, or none if the power failed, and
-// then the stick may hold only a part of it.
+// then the stick may hold only some of it.
 pub fn School.load(
   edit self,
   edit stick: Stick,
@@ -168,10 +181,10 @@ pub fn School.load(
   edit power: Power,
 ) -> Load? {
   // Loading marks nothing as received.
-  claim @id == old @id and identical(@collection, old @collection)
+  claim @id == old @id and identical(@collection, old @collection) and identical(@shelf, old @shelf)
   claim identical(@receipts, old @receipts) and @edit_count == old @edit_count
   claim stick.capacity == old stick.capacity
-  claim every change in stick.changes { (old stick).carries(change) or @collection.holds(change) }
+  claim every part in stick.parts { (old stick).carries(part) or @shelf.holds(part) }
   claim every receipt in stick.receipts {
     (old stick).carries_receipt(receipt) or (old self).is_newest(receipt)
   }
@@ -179,12 +192,12 @@ pub fn School.load(
   claim (result is none) == (power is :out)
   claim if old power is :steady { power is :steady }
 
-  // A finished load has only changes from this disk, and no spare one that wasn't already aboard.
+  // A finished load has only parts from this disk, and no spare one that wasn't already aboard.
   claim if result is not none {
-    every change in stick.changes {
-      @collection.holds(change)
-        and (rank_of(@receipts, stops, change.id) > 0
-          or any aboard in old stick.changes { aboard.id == change.id })
+    every part in stick.parts {
+      @shelf.holds(part)
+        and (rank_of(@receipts, stops, part.id) > 0
+          or any aboard in old stick.parts { aboard.id == part.id })
     }
   }
 
@@ -193,16 +206,16 @@ pub fn School.load(
     every receipt in stick.receipts { @is_newest(receipt) }
   }
 
-  // A needed change is left behind only if it wouldn't fit with every less needed one taken off.
+  // A needed part is left behind only if it wouldn't fit with every less needed one taken off.
   // Stick's own claims rule out using up the room on repeats.
   claim if result is not none {
-    every id, change in @collection.changes {
+    every id, part in @shelf.parts {
       spec rank = rank_of(@receipts, stops, id)
       rank == 0
-        or stick.changes.has(change)
+        or stick.parts.has(part)
         or receipt_bytes(stick.receipts)
-            + bytes_at_rank(@receipts, stops, stick.changes, rank)
-            + change.size
+            + bytes_at_rank(@receipts, stops, stick.parts, rank)
+            + part.size
           > stick.capacity
     }
   }
@@ -217,68 +230,68 @@ pub fn School.load(
     @turns.are_receipts_overdue(stops.first()),
   )
   @turns.record(@sent(load, stops, logbook.departure), logbook)
-  stick.rewrite(load.receipts, load.changes.map(each => each.change), edit power)
+  stick.rewrite(load.receipts, load.parts.map(each => each.part), edit power)
   if power is :out { none } else { load }
 }
 
 // Whether this is the school's own receipt as of now, or the one that it keeps from another school.
 pub spec fn School.is_newest(self, receipt: Receipt) -> Bool {
   if receipt.school != @id { return identical(@receipts.get(receipt.school), receipt) }
-  receipt.ids.keys() == @collection.changes.keys()
+  receipt.ids.keys() == @shelf.parts.keys()
 }
 
-// This is 2 if a stop is known to lack the change, 1 if one may lack it, and 0 if they all have it.
-spec fn rank_of(receipts: Map<SchoolId, Receipt>, stops: [SchoolId], id: ChangeId) -> Int {
+// This is 2 if a stop is known to lack the part, 1 if one may lack it, and 0 if they all have it.
+spec fn rank_of(receipts: Map<SchoolId, Receipt>, stops: [SchoolId], id: PartId) -> Int {
   if any stop in stops {
-    stop != id.author and receipts.has(stop) and not receipts[stop].ids.has(id)
+    stop != id.change.author and receipts.has(stop) and not receipts[stop].ids.has(id)
   } {
     return 2
   }
 
-  if any stop in stops { stop != id.author and not receipts.has(stop) } { 1 } else { 0 }
+  if any stop in stops { stop != id.change.author and not receipts.has(stop) } { 1 } else { 0 }
 }
 
 spec fn bytes_at_rank(
   receipts: Map<SchoolId, Receipt>,
   stops: [SchoolId],
-  changes: [Frozen<Change>],
+  parts: [Part],
   rank: Int,
 ) -> Int {
-  changes.sum(change => if rank_of(receipts, stops, change.id) >= rank { change.size } else { 0 })
+  parts.sum(part => if rank_of(receipts, stops, part.id) >= rank { part.size } else { 0 })
 }
 
-pub fn School.need_at(self, stop: SchoolId, id: ChangeId) -> Need {
-  if stop == id.author { return :spare }
+pub fn School.need_at(self, stop: SchoolId, id: PartId) -> Need {
+  if stop == id.change.author { return :spare }
   receipt = @receipts.get(stop) else return :unheard
   if receipt.lists(id) { :spare } else { :lacked }
 }
 
-fn School.greatest_need(self, stops: [SchoolId], id: ChangeId) -> Need {
+fn School.greatest_need(self, stops: [SchoolId], id: PartId) -> Need {
   claim result.rank == rank_of(@receipts, stops, id)
 
   if stops.any(stop => @need_at(stop, id) == :lacked) { return :lacked }
   if stops.any(stop => @need_at(stop, id) == :unheard) { :unheard } else { :spare }
 }
 
-// Every change that a stop may need, oldest first, and the spare ones that are already on the
+// Every part that a stop may need, oldest first, and the spare ones that are already on the
 // stick.
 fn School.candidates(self, stick: Stick, stops: [SchoolId], silent: [SchoolId]) -> List<Candidate> {
-  claim result.all_distinct(each => each.change.id)
-  claim every each in result { each.need.rank == rank_of(@receipts, stops, each.change.id) }
-  claim every each in result { @collection.holds(each.change) }
+  claim result.all_distinct(each => each.part.id)
+  claim every each in result { each.need.rank == rank_of(@receipts, stops, each.part.id) }
+  claim every each in result { @shelf.holds(each.part) }
   claim every each in result {
-    each.need != :spare or any aboard in stick.changes { aboard.id == each.change.id }
+    each.need != :spare or any aboard in stick.parts { aboard.id == each.part.id }
   }
 
-  claim every id, change in @collection.changes {
-    rank_of(@receipts, stops, id) == 0 or any each in result { identical(each.change, change) }
+  claim every id, part in @shelf.parts {
+    rank_of(@receipts, stops, id) == 0 or any each in result { identical(each.part, part) }
   }
 
-  aboard = Set.of(stick.changes.map(change => change.id))
+  aboard = Set.of(stick.parts.map(part => part.id))
   var candidates = List<Candidate>()
-  for id, change in @collection.changes {
-    invariant every each in candidates { not _rest.has(each.change.id) }
-    invariant candidates.all_distinct(each => each.change.id)
+  for id, part in @shelf.parts {
+    invariant every each in candidates { not _rest.has(each.part.id) }
+    invariant candidates.all_distinct(each => each.part.id)
 
     need = @greatest_need(stops, id)
     if need == :spare and not aboard.has(id) { continue }
@@ -286,10 +299,10 @@ fn School.candidates(self, stick: Stick, stops: [SchoolId], silent: [SchoolId]) 
     is_only_for_silent = in_need.all(stop => silent.has(stop))
     served = in_need.filter(stop => is_only_for_silent or not silent.has(stop))
     candidates.push(Candidate {
-      change,
+      part,
       need,
       turns: served.map(stop => @turns.count(stop, id)).min() else 0,
-      is_current: @collection.is_current(change),
+      is_current: @collection.is_current(part.change),
       long_turns: in_need.filter_map(stop => @turns.long_turns(stop, id)).max(),
       is_only_for_silent,
       is_held_over: silent.has(@id) and aboard.has(id),
@@ -299,7 +312,7 @@ fn School.candidates(self, stick: Stick, stops: [SchoolId], silent: [SchoolId]) 
   candidates
 }
 
-pub fn School.stops_in_need(self, stops: [SchoolId], id: ChangeId) -> List<SchoolId> {
+pub fn School.stops_in_need(self, stops: [SchoolId], id: PartId) -> List<SchoolId> {
   stops.filter(stop => @need_at(stop, id) != :spare)
 }
 
@@ -308,15 +321,15 @@ fn School.receipts_to_send(self, stops: [SchoolId]) -> List<Receipt> {
   claim result.all_distinct(receipt => receipt.school)
   claim every receipt in result { @is_newest(receipt) }
 
-  all = [issue(@id, @collection.changes.keys())] + @receipts.values()
+  all = [issue(@id, @shelf.parts.keys())] + @receipts.values()
   all.sorted_by(receipt => @turns.last_sent(stops.first(), receipt.school))
 }
 
 fn School.sent(self, load: Load, stops: [SchoolId], departure: Departure) -> Sent {
   // If the stick is coming back, it's loaded again before it goes on to the other stops.
   served = stops.filter(stop => departure is not :out_and_back(between) or between.has(stop))
-  var ids = load.changes.map(each => each.change.id)
-  if load.leader is some(leader) { ids.push_unique(leader.change.id) }
+  var ids = load.parts.map(each => each.part.id)
+  if load.leader is some(leader) { ids.push_unique(leader.part.id) }
   Sent {
     next_stop: stops.first(),
     turns: ids.flat_map(id => @stops_in_need(served, id).map(stop => Turn { stop, id })),

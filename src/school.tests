@@ -4,22 +4,23 @@ const gulu = 0
 const lira = 1
 const soroti = 2
 
-fn School.write(edit self, lesson: Str, size: Size = 100) -> ChangeId {
+fn School.write(edit self, lesson: Str, size: Size = 100) -> PartId {
   var mains = Power.steady
-  @edit_lesson(lesson, size, edit mains) else panic("the power is steady")
+  change = @edit_lesson(lesson, size, edit mains) else panic("the power is steady")
+  PartId { change }
 }
 
 fn School.take_in(edit self, stick: Stick, take power: Power = :steady) -> News {
   @read(stick, edit power)
 }
 
-fn stick_with(receipts: [Receipt], changes: [Frozen<Change>] = []) -> Stick {
+fn stick_with(receipts: [Receipt], parts: [Part] = []) -> Stick {
   require Set.of(receipts.map(receipt => receipt.school)).size == receipts.size
-  require Set.of(changes.map(change => change.id)).size == changes.size
-  require receipts.sum(receipt => receipt.size) + changes.sum(change => change.size) <= 1000
+  require Set.of(parts.map(part => part.id)).size == parts.size
+  require receipts.sum(receipt => receipt.size) + parts.sum(part => part.size) <= 1000
 
   var stick = Stick.blank(1000), mains = Power.steady
-  stick.rewrite(receipts, changes, edit mains)
+  stick.rewrite(receipts, parts, edit mains)
   stick
 }
 
@@ -27,15 +28,17 @@ test "an edit that isn't saved doesn't use up a number" {
   var school = School.new(gulu), power = Power.failing(1)
   expect school.edit_lesson("maps", 1, edit power) == ChangeId { author: gulu, number: 1 }
   expect school.edit_lesson("verbs", 1, edit power) is none
-  expect school.write("soil").number == 2
+  expect school.write("soil").change.number == 2
 }
 
 test "a read that's cut short is finished by the next, and a third finds nothing" {
   var author = School.new(gulu), reader = School.new(lira)
   ids = [author.write("maps"), author.write("verbs")]
-  stick = stick_with([issue(gulu, ids)], author.collection.changes.values())
-  expect reader.take_in(stick, :failing(1)) == News { changes: [ids[0]], is_cut_short: true }
-  expect reader.take_in(stick) == News { changes: [ids[1]], receipts: [gulu] }
+  stick = stick_with([issue(gulu, ids)], author.shelf.parts.values())
+  expect reader.take_in(stick, :failing(1))
+    == News { parts: [ids[0]], changes: [ids[0].change], is_cut_short: true }
+  expect reader.take_in(stick)
+    == News { parts: [ids[1]], changes: [ids[1].change], receipts: [gulu] }
   expect reader.take_in(stick) == News {}
 }
 
@@ -51,7 +54,7 @@ test "a late receipt doesn't undo a newer one" {
 fn School.send(edit self, edit stick: Stick, stops: [SchoolId]) -> List<Text> {
   var mains = Power.steady
   _ = @load(edit stick, stops, Logbook.new(0), edit mains)
-  stick.changes.map(change => change.lesson)
+  stick.parts.map(part => part.change.lesson)
 }
 
 test "a change is loaded again and again, until the stop's own receipt comes back" {
@@ -106,7 +109,7 @@ test "a first or newer receipt starts that stop's turns over, and no other does"
   _ = home.write("maps")
   _ = home.write("verbs")
   first = stick_with([issue(lira, [])])
-  newer = stick_with([issue(lira, [ChangeId { author: lira, number: 1 }])])
+  newer = stick_with([issue(lira, [PartId { change: ChangeId { author: lira, number: 1 } }])])
   expect home.send(edit stick, [soroti]) == ["maps"]
   expect home.send(edit stick, [lira]) == ["maps"]
 
@@ -137,7 +140,7 @@ fn School.send_past(
   }
 
   _ = @load(edit stick, stops, logbook, edit mains)
-  stick.changes.map(change => change.lesson)
+  stick.parts.map(part => part.change.lesson)
 }
 
 test "what only a silent stop lacks goes after what another lacks, but before no word" {
@@ -208,7 +211,7 @@ test "loads on the way out count neither as turns nor toward long turns for the 
   logbook.record_stop(gulu, :out_and_back([lira]))
   for _ in 0..11 {
     _ = home.load(edit stick, [lira, soroti], logbook, edit mains)
-    expect stick.changes.map(change => change.id) == [maps]
+    expect stick.parts.map(part => part.id) == [maps]
   }
 
   for lesson in ["maps", "verbs", "maps"] { expect home.send(edit stick, [soroti]) == [lesson] }

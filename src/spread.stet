@@ -3,6 +3,7 @@
 import unicode
 import ./lessons { Change, ChangeId, SchoolId }
 import ./network { Network }
+import ./parts { PartId }
 import ./plan { Plan }
 import ./school { School }
 import ./sizes
@@ -47,7 +48,8 @@ fn reach_of(network: Network, id: ChangeId) -> Reach {
     result.missing.has(at) == (at < all.size and not all[at].has(id))
   }
 
-  claim result.receipts == all.count(school => all[id.author].has_receipt(school.id, id))
+  claim result.receipts
+    == all.count(school => all[id.author].has_receipt(school.id, PartId { change: id }))
 
   // Receipts never make a change look more widespread than it is.
   claim if all[id.author].has(id) { result.receipts <= result.held_by - 1 }
@@ -57,7 +59,7 @@ fn reach_of(network: Network, id: ChangeId) -> Reach {
   Reach {
     held_by: schools.count(school => school.has(id)),
     missing: schools.filter_map(school => if school.has(id) { none } else { school.id }),
-    receipts: schools.count(school => author.has_receipt(school.id, id)),
+    receipts: schools.count(school => author.has_receipt(school.id, PartId { change: id })),
   }
 }
 

@@ -1,24 +1,24 @@
-// A memory stick, which carries receipts and changes.
-import ./lessons { Change }
+// A memory stick, which carries receipts and parts.
+import ./parts { Part }
 import ./power { Power }
 import ./receipts { Receipt }
 
 pub type Stick {
   pub readonly capacity: Size,
   pub readonly receipts: List<Receipt> = [],
-  pub readonly changes: List<Frozen<Change>> = [],
+  pub readonly parts: List<Part> = [],
 }
   // A stick's contents never exceed its capacity.
-  claim @receipts.sum(receipt => receipt.size) + @changes.sum(change => change.size) <= @capacity
+  claim @receipts.sum(receipt => receipt.size) + @parts.sum(part => part.size) <= @capacity
 
   // No room is spent on a second copy of anything.
   claim @receipts.all_distinct(receipt => receipt.school)
-  claim @changes.all_distinct(change => change.id)
+  claim @parts.all_distinct(part => part.id)
 
 pub fn Stick.blank(capacity: Size) -> Stick { Stick { capacity } }
 
-pub spec fn Stick.carries(self, change: Frozen<Change>) -> Bool {
-  any aboard in @changes { identical(aboard, change) }
+pub spec fn Stick.carries(self, part: Part) -> Bool {
+  any aboard in @parts { identical(aboard, part) }
 }
 
 pub spec fn Stick.carries_receipt(self, receipt: Receipt) -> Bool {
@@ -26,29 +26,28 @@ pub spec fn Stick.carries_receipt(self, receipt: Receipt) -> Bool {
 }
 
 pub fn Stick.used(self) -> Size {
-  @receipts.sum(receipt => receipt.size) + @changes.sum(change => change.size)
+  @receipts.sum(receipt => receipt.size) + @parts.sum(part => part.size)
 }
 
-// Replaces the contents, or leaves a part of the new ones if the power fails. The first write
+// Replaces the contents, or leaves some of the new ones if the power fails. The first write
 // erases all that isn't staying, so there's room for each write after it. What's staying takes no
 // write.
-pub fn Stick.rewrite(edit self, receipts: [Receipt], changes: [Frozen<Change>], edit power: Power) {
-  proved require receipts.sum(receipt => receipt.size) + changes.sum(change => change.size)
-    <= @capacity
+pub fn Stick.rewrite(edit self, receipts: [Receipt], parts: [Part], edit power: Power) {
+  proved require receipts.sum(receipt => receipt.size) + parts.sum(part => part.size) <= @capacity
   proved require receipts.all_distinct(receipt => receipt.school)
-  proved require changes.all_distinct(change => change.id)
+  proved require parts.all_distinct(part => part.id)
   claim @capacity == old @capacity
   claim if old power is :steady { power is :steady }
   claim if power is not :out {
-    identical(@receipts[..], receipts) and identical(@changes[..], changes)
+    identical(@receipts[..], receipts) and identical(@parts[..], parts)
   }
 
   claim every receipt in @receipts {
     (old self).carries_receipt(receipt) or any wanted in receipts { identical(wanted, receipt) }
   }
 
-  claim every change in @changes {
-    (old self).carries(change) or any wanted in changes { identical(wanted, change) }
+  claim every part in @parts {
+    (old self).carries(part) or any wanted in parts { identical(wanted, part) }
   }
 
   // Wherever the power fails, nothing that was aboard and is staying is lost.
@@ -56,13 +55,13 @@ pub fn Stick.rewrite(edit self, receipts: [Receipt], changes: [Frozen<Change>], 
     if (old self).carries_receipt(receipt) { @carries_receipt(receipt) }
   }
 
-  claim every change in changes {
-    if (old self).carries(change) { @carries(change) }
+  claim every part in parts {
+    if (old self).carries(part) { @carries(part) }
   }
 
   if not power.spend() { return }
-  aboard = Set.of(@changes.map(change => change.id))
-  var written_receipts = List<Receipt>(), written_changes = List<Frozen<Change>>()
+  aboard = Set.of(@parts.map(part => part.id))
+  var written_receipts = List<Receipt>(), written_parts = List<Part>()
   for at, receipt in receipts {
     invariant written_receipts.sum(each => each.size) <= receipts[..at].sum(each => each.size)
 
@@ -76,17 +75,17 @@ pub fn Stick.rewrite(edit self, receipts: [Receipt], changes: [Frozen<Change>], 
     if is_aboard or power.spend() { written_receipts.push(receipt) }
   }
 
-  for at, change in changes {
-    invariant written_changes.sum(each => each.size) <= changes[..at].sum(each => each.size)
+  for at, part in parts {
+    invariant written_parts.sum(each => each.size) <= parts[..at].sum(each => each.size)
 
-    // The same goes for the changes.
-    invariant written_changes.all_distinct(each => each.id)
-    invariant every written in written_changes {
-      any each in changes[..at] { identical(each, written) }
+    // The same goes for the parts.
+    invariant written_parts.all_distinct(each => each.id)
+    invariant every written in written_parts {
+      any each in parts[..at] { identical(each, written) }
     }
 
-    if aboard.has(change.id) or power.spend() { written_changes.push(change) }
+    if aboard.has(part.id) or power.spend() { written_parts.push(part) }
   }
 
-  self = Stick { capacity: @capacity, receipts: written_receipts, changes: written_changes }
+  self = Stick { capacity: @capacity, receipts: written_receipts, parts: written_parts }
 }

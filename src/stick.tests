@@ -1,8 +1,9 @@
 import ./lessons { ChangeId, Collection }
+import ./parts { split }
 import ./receipts { issue }
 
-fn change(number: Size, size: Size) -> Frozen<Change> {
-  Frozen.of(Collection.new().draft(ChangeId { author: 0, number }, "maps", size))
+fn change(number: Size, size: Size) -> Part {
+  split(Frozen.of(Collection.new().draft(ChangeId { author: 0, number }, "maps", size)), none)[0]
 }
 
 // Swaps change 1 for a receipt and change 3 on a full stick. Returns the numbers and bytes left on
@@ -11,7 +12,7 @@ fn swap_with(take power: Power) -> (List<Size>, Size) {
   var stick = Stick.blank(100), mains = Power.steady
   stick.rewrite([], [change(1, 60), change(2, 40)], edit mains)
   stick.rewrite([issue(0, [])], [change(3, 52), change(2, 40)], edit power)
-  (stick.changes.map(each => each.id.number), stick.used())
+  (stick.parts.map(each => each.change.id.number), stick.used())
 }
 
 test "a power cut at any write leaves whole items that fit, and spares what was staying" {
@@ -27,11 +28,7 @@ test "a receipt that's aboard takes no write, unless it has changed" {
   signers: List<List<Size>> = [[0], [1, 0], [1, 0, 2]]
   var stick = Stick.blank(100), mains = Power.steady, power = Power.failing(writes)
   stick.rewrite([issue(0, []), issue(1, [])], [], edit mains)
-  stick.rewrite(
-    [issue(1, [ChangeId { author: 1, number: 1 }]), issue(0, []), issue(2, [])],
-    [],
-    edit power,
-  )
+  stick.rewrite([issue(1, [change(1, 60).id]), issue(0, []), issue(2, [])], [], edit power)
   expect stick.receipts.map(receipt => receipt.school) == signers[writes - 1]
   expect (power is :out) == (writes < 3)
 }

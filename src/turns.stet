@@ -1,20 +1,21 @@
 // A school's notes on what it has sent. They only order things that are needed equally, and never
 // stand for a delivery.
-import ./lessons { ChangeId, SchoolId }
+import ./lessons { SchoolId }
 import ./logbook { Logbook, StickId }
+import ./parts { PartId }
 
-// A route can repeat so that a change's turn always falls on a load that doesn't get it there. So
+// A route can repeat so that a part's turn always falls on a load that doesn't get it there. So
 // after this many loads for a stop that's known to lack it, its turns last for several loads: they
 // end at the 16th, the 25th, the 36th and so on. They grow until one outlasts a round of any route,
 // and each still ends, so that a silent school can't hold the room for good.
 const short_turns = 9
 
-// Receipts leave room for a change on its first turn, so new changes could keep them off for ever.
+// Receipts leave room for a part on its first turn, so new parts could keep them off for ever.
 // After this many loads in a row that keep the first in line waiting, they're overdue.
 const longest_receipt_wait = 9
 
-// One change's turn on a stick, for one stop that needs it.
-pub data Turn { stop: SchoolId, id: ChangeId }
+// One part's turn on a stick, for one stop that needs it.
+pub data Turn { stop: SchoolId, id: PartId }
 
 // What one load took, and which way.
 pub data Sent {
@@ -28,30 +29,30 @@ pub data Sent {
 data ParkedLoad { sent: Sent, moves: Size }
 
 pub type Turns {
-  counts: Map<SchoolId, Map<ChangeId, Size>> = Map(),  // For each stop, since its newest receipt.
+  counts: Map<SchoolId, Map<PartId, Size>> = Map(),  // For each stop, since its newest receipt.
   // For each stop that has sent a receipt, all the loads since its first.
-  tries: Map<SchoolId, Map<ChangeId, Size>> = Map(),
+  tries: Map<SchoolId, Map<PartId, Size>> = Map(),
   load_count: Size = 0,
   // The last load that took each school's receipt to each next stop. A count of turns wouldn't do,
   // as a school's new receipt would be kept waiting for all the turns that its old ones had.
   receipt_last_sent: Map<(SchoolId?, SchoolId), Size> = Map(),
   // For each next stop, how many loads in a row have kept the first receipt in line waiting.
   receipt_waits: Map<SchoolId?, Size> = Map(),
-  // These aren't counted yet. If they were, two parked sticks could each keep a change off the
+  // These aren't counted yet. If they were, two parked sticks could each keep a part off the
   // other.
   parked: Map<StickId, ParkedLoad> = Map(),
 }
 
 pub fn Turns.new() -> Turns { Turns {} }
 
-pub fn Turns.count(self, stop: SchoolId, id: ChangeId) -> Size {
+pub fn Turns.count(self, stop: SchoolId, id: PartId) -> Size {
   counts = @counts.get(stop) else return 0
   counts.get(id) else 0
 }
 
-// How many long turns the change has had for `stop`, whatever receipts have come since. It's none
+// How many long turns the part has had for `stop`, whatever receipts have come since. It's none
 // while its turns are still short.
-pub fn Turns.long_turns(self, stop: SchoolId, id: ChangeId) -> Size? {
+pub fn Turns.long_turns(self, stop: SchoolId, id: PartId) -> Size? {
   for_stop = try @tries.get(stop)
   tries = try for_stop.get(id)
   if tries < short_turns { none } else { tries.isqrt() - short_turns.isqrt() }
@@ -67,7 +68,7 @@ pub fn Turns.are_receipts_overdue(self, next_stop: SchoolId?) -> Bool {
 
 // A newer receipt has come from `stop`, so the turns so far didn't deliver what it still lacks.
 pub fn Turns.start_over(edit self, stop: SchoolId) {
-  claim every other: SchoolId, id: ChangeId {
+  claim every other: SchoolId, id: PartId {
     @count(other, id) == if other == stop { 0 } else { (old self).count(other, id) }
   }
 

@@ -1,5 +1,6 @@
 // How schools and changes are named in the output.
 import ./lessons { ChangeId, SchoolId }
+import ./parts { PartId }
 import ./plan { Plan }
 
 pub fn school_list(plan: Plan, schools: [SchoolId]) -> Text {
@@ -24,6 +25,8 @@ pub fn change_list(plan: Plan, ids: [ChangeId]) -> Text {
   )
   names.join(", ")
 }
+
+pub fn part_list(plan: Plan, ids: [PartId]) -> Text { change_list(plan, ids.map(id => id.change)) }
 
 test "runs of changes are shortened" {
   ids = [(1, 6), (0, 5), (0, 2), (0, 1), (0, 3)].map(((author, number)) => ChangeId {

@@ -5,7 +5,7 @@ part of network
 proof fn longer_lists_all(shorter: Receipt, longer: Receipt, schools: [School]) {
   require is_snapshot(shorter, schools), is_snapshot(longer, schools)
   require shorter.school == longer.school, shorter.ids.size <= longer.ids.size
-  claim every id: ChangeId {
+  claim every id: PartId {
     if shorter.lists(id) { longer.lists(id) }
   }
 
@@ -15,7 +15,7 @@ proof fn longer_lists_all(shorter: Receipt, longer: Receipt, schools: [School]) 
 proof fn marks_all(school: School, receipt: Receipt, schools: [School]) {
   require every _, known in school.receipts { is_snapshot(known, schools) }
   require is_snapshot(receipt, schools), school.has_caught_up_with(receipt)
-  claim every id: ChangeId {
+  claim every id: PartId {
     if receipt.lists(id) { school.has_receipt(receipt.school, id) }
   }
 

@@ -1,0 +1,29 @@
+// All the parts that a school has saved, in the order it saved them, whether or not their changes
+// are complete.
+import ./parts { Part, PartId }
+
+pub type Shelf { pub readonly parts: Map<PartId, Part> }
+  claim every id, part in @parts { part.id == id }
+
+pub fn Shelf.new() -> Shelf { Shelf { parts: Map() } }
+
+pub fn Shelf.has(self, id: PartId) -> Bool { @parts.has(id) }
+
+// Whether this very part is here, with the same change and size.
+pub spec fn Shelf.holds(self, part: Part) -> Bool {
+  @parts.get(part.id) is some(saved) and identical(saved, part)
+}
+
+// Whether every part in `earlier` is still here, unaltered and in the order it was saved.
+pub spec fn Shelf.keeps(self, earlier: Shelf) -> Bool {
+  earlier.parts.keys().is_prefix_of(@parts.keys())
+    and every _, part in earlier.parts { @holds(part) }
+}
+
+pub fn Shelf.add(edit self, part: Part) {
+  claim every id: PartId { @has(id) == (id == part.id or (old self).has(id)) }
+  claim if (old self).has(part.id) { identical(self, old self) } else { @holds(part) }
+  claim @keeps(old self)
+
+  if not @has(part.id) { @parts[part.id] = part }
+}
