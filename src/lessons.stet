@@ -201,8 +201,10 @@ fn joined_histories(versions: [Frozen<Change>]) -> Map<SchoolId, Size> {
   history
 }
 
+// Whether no change here has replaced this one, which needn't be here itself.
 pub fn Collection.is_current(self, change: Change) -> Bool {
-  @current.get(change.lesson) is some(versions) and versions.any(each => each.id == change.id)
+  versions = @current.get(change.lesson) else return true
+  versions.all(version => version.id == change.id or not version.includes(change))
 }
 
 // The current versions of a lesson, in an order that's the same at every school.

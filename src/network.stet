@@ -5,7 +5,7 @@ part proofs/network
 import ./lessons { Change, ChangeId, SchoolId, reaches }
 import ./logbook { Departure, Logbook, StickId }
 import ./packing { Load }
-import ./parts { Part, PartId }
+import ./parts { Part, PartId, PartSize }
 import ./power { Power }
 import ./receipts { Receipt }
 import ./school { News, School }
@@ -173,6 +173,7 @@ pub fn Network.edit_lesson(
   school: SchoolId,
   lesson: Str,
   size: Size,
+  part_size: PartSize?,
   edit power: Power,
 ) -> ChangeId? {
   // An edit is saved as it was written, under a number that's on no disk and no stick.
@@ -209,7 +210,7 @@ pub fn Network.edit_lesson(
   claim if old power is :steady { result is not none }
 
   spec before = @schools
-  saved = @schools[school].edit_lesson(lesson, size, edit power)
+  saved = @schools[school].edit_lesson(lesson, size, part_size, edit power)
   prove histories_agree(@schools) by {
     if saved is some(id) {
       editing_keeps_histories(before, @schools, @schools[school].collection.changes[id])

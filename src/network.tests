@@ -36,7 +36,9 @@ fn play(steps: [Step], check: fn(Network, Network) = no_check) -> (Network, List
     match step {
       :write(school, topic, size, cut) => {
         var power = power_for(cut)
-        if network.edit_lesson(school, topic.name, size, edit power) is some(id) { saved.push(id) }
+        if network.edit_lesson(school, topic.name, size, none, edit power) is some(id) {
+          saved.push(id)
+        }
       }
       :visit(school, stick, stops, cut, departure) =>
         network.visit(school, stick, stops.map(stop => Size(stop)), power_for(cut), departure)

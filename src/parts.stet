@@ -7,6 +7,20 @@ pub data PartId { change: ChangeId, number: PartCount = 1, count: PartCount = 1 
 
 pub fn PartId.is_split(self) -> Bool { @count > 1 }
 
+// Whether `has` is true of every part of this one's change.
+pub fn PartId.is_complete(self, has: fn(PartId) -> Bool) -> Bool {
+  // Parts mostly come in order, so one that's missing is found soonest from the end.
+  for at in reverse 0..@count {
+    if not has(PartId { ..self, number: at + 1 }) { return false }
+  }
+
+  true
+}
+
+pub fn first_part(change: Change) -> PartId {
+  PartId { change: change.id, count: change.part_count }
+}
+
 pub type Part {
   pub readonly id: PartId,
   pub readonly change: Frozen<Change>,

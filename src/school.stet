@@ -1,9 +1,9 @@
 // The rules that each school's computer follows. It sees only its own disk, the stick that's
 // plugged in, and what the technician says of where that has been and where it's going.
-import ./lessons { ChangeId, Collection, SchoolId }
+import ./lessons { Change, ChangeId, Collection, SchoolId }
 import ./logbook { Departure, Logbook }
 import ./packing { Candidate, Load, Need, bytes_from, pack, receipt_bytes }
-import ./parts { Part, PartId, split }
+import ./parts { Part, PartId, PartSize, count_parts, first_part, split }
 import ./power { Power }
 import ./receipts { Receipt, issue }
 import ./shelf { Shelf }
@@ -14,7 +14,7 @@ import ./turns { Sent, Turn, Turns }
 // in memory, so there's nothing to recover after a power cut.
 pub type School {
   pub readonly id: SchoolId,
-  pub readonly collection: Collection,
+  pub readonly collection: Collection,  // The changes that have all their parts on the shelf.
   pub readonly shelf: Shelf = Shelf.new(),
   pub readonly receipts: Map<SchoolId, Receipt> = Map(),  // The newest from each other school.
   pub readonly edit_count: Size = 0,
@@ -26,7 +26,7 @@ pub type School {
 // What a school found on a stick that it didn't have.
 pub data News {
   parts: List<PartId> = [],
-  changes: List<ChangeId> = [],
+  changes: List<ChangeId> = [],  // Those that the parts completed.
   receipts: List<SchoolId> = [],
   is_cut_short: Bool = false,  // There was more, which the power didn't last for.
 }
@@ -40,8 +40,19 @@ pub fn School.has_receipt(self, other: SchoolId, id: PartId) -> Bool {
   @receipts.get(other) is some(receipt) and receipt.lists(id)
 }
 
-// Saves a new version of a lesson. Returns none if the power fails first.
-pub fn School.edit_lesson(edit self, lesson: Str, size: Size, edit power: Power) -> ChangeId? {
+// Whether it has marked every part of the change.
+pub fn School.has_full_receipt(self, other: SchoolId, change: Change) -> Bool {
+  first_part(change).is_complete(id => @has_receipt(other, id))
+}
+
+// Saves a new version of a lesson, with all its parts. Returns none if the power fails first.
+pub fn School.edit_lesson(
+  edit self,
+  lesson: Str,
+  size: Size,
+  part_size: PartSize?,
+  edit power: Power,
+) -> ChangeId? {
   claim @id == old @id and identical(@receipts, old @receipts)
   claim every id: ChangeId { @has(id) == (result == id or (old self).has(id)) }
   claim @collection.keeps(old @collection) and @shelf.keeps(old @shelf)
@@ -61,11 +72,12 @@ pub fn School.edit_lesson(edit self, lesson: Str, size: Size, edit power: Power)
 
   claim if old power is :steady { power is :steady }
 
+  count = count_parts(size, part_size) else panic("a plan has no edit with too many parts")
   if not power.spend() { return none }
   @edit_count += 1
   id = ChangeId { author: @id, number: @edit_count }
-  change = Frozen.of(@collection.draft(id, lesson, size))
-  for part in split(change, none) { @shelf.add(part) }
+  change = Frozen.of(@collection.draft(id, lesson, size, count))
+  for part in split(change, part_size) { @shelf.add(part) }
   @collection.add(change)
   id
 }
@@ -139,6 +151,7 @@ pub fn School.read(edit self, stick: Stick, edit power: Power) -> News {
     if not power.spend() { return News { ..news, is_cut_short: true } }
     @shelf.add(part)
     news.parts.push(part.id)
+    if not @shelf.has_whole(part.id) { continue }
     @collection.add(part.change)
     news.changes.push(part.change.id)
   }

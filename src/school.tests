@@ -6,7 +6,7 @@ const soroti = 2
 
 fn School.write(edit self, lesson: Str, size: Size = 100) -> PartId {
   var mains = Power.steady
-  change = @edit_lesson(lesson, size, edit mains) else panic("the power is steady")
+  change = @edit_lesson(lesson, size, none, edit mains) else panic("the power is steady")
   PartId { change }
 }
 
@@ -26,8 +26,8 @@ fn stick_with(receipts: [Receipt], parts: [Part] = []) -> Stick {
 
 test "an edit that isn't saved doesn't use up a number" {
   var school = School.new(gulu), power = Power.failing(1)
-  expect school.edit_lesson("maps", 1, edit power) == ChangeId { author: gulu, number: 1 }
-  expect school.edit_lesson("verbs", 1, edit power) is none
+  expect school.edit_lesson("maps", 1, none, edit power) == ChangeId { author: gulu, number: 1 }
+  expect school.edit_lesson("verbs", 1, none, edit power) is none
   expect school.write("soil").change.number == 2
 }
 
@@ -245,6 +245,52 @@ test "after nine loads with no room for a receipt, it goes first and costs no le
   }
 
   expect sent.join(" ") == "1 2 3 4 5 6 7 8 9 receipt 10 11 12 13 14 15 16 17 18 receipt 19 20"
+}
+
+// Returns the parts of a new version, which take 100 bytes each.
+fn School.write_parts(edit self, lesson: Str, count: Size) -> List<Part> {
+  var power = Power.failing(1)
+  id = @edit_lesson(lesson, 100 * count, 100, edit power) else panic("an edit is one write")
+  @shelf.parts.values().filter(part => part.change.id == id)
+}
+
+test "a change is held once its last part is saved, in any order and with no extra write" {
+  var author = School.new(gulu), reader = School.new(lira)
+  parts = author.write_parts("film", 3)
+  film = parts[0].change
+  for step, at in each([0, 1, 2], [2, 1, 0], [2, 0, 1]) {
+    held: List<ChangeId> = if step == 2 { [film.id] } else { [] }
+    news = reader.take_in(stick_with([], [parts[at]]), :failing(1))
+    expect news == News { parts: [parts[at].id], changes: held }
+    expect reader.collection.versions("film") == held
+
+    _ = author.take_in(stick_with([issue(lira, reader.shelf.parts.keys())]))
+    expect author.has_receipt(lira, parts[at].id)
+    expect author.has_full_receipt(lira, film) == (step == 2)
+  }
+}
+
+test "an incomplete change is passed on, replaces nothing, and isn't replaced by an edit" {
+  var author = School.new(gulu), reader = School.new(lira), stick = Stick.blank(1000)
+  (first, second) = (author.write_parts("maps", 1), author.write_parts("maps", 2))
+  _ = reader.take_in(stick_with([], [first[0], second[0]]))
+  expect reader.collection.versions("maps") == [first[0].change.id]
+
+  // The first version is now replaced, so it goes last.
+  own = reader.write("maps")
+  _ = reader.send(edit stick, [soroti])
+  expect stick.parts.map(part => part.id) == [second[0].id, own, first[0].id]
+
+  _ = reader.take_in(stick_with([], second))
+  expect reader.collection.versions("maps") == [second[0].change.id, own.change]
+}
+
+test "a part isn't current if the school holds a change that replaces its own" {
+  var author = School.new(gulu), reader = School.new(lira), stick = Stick.blank(1000)
+  (first, second) = (author.write_parts("maps", 2), author.write_parts("maps", 1))
+  _ = reader.take_in(stick_with([], [first[0], second[0]]))
+  _ = reader.send(edit stick, [soroti])
+  expect stick.parts == [second[0], first[0]]
 }
 
 type Capacity = Int where 8 <= it <= 120

@@ -9,6 +9,9 @@ pub fn Shelf.new() -> Shelf { Shelf { parts: Map() } }
 
 pub fn Shelf.has(self, id: PartId) -> Bool { @parts.has(id) }
 
+// Whether every part of this one's change is here.
+pub fn Shelf.has_whole(self, id: PartId) -> Bool { id.is_complete(each => @has(each)) }
+
 // Whether this very part is here, with the same change and size.
 pub spec fn Shelf.holds(self, part: Part) -> Bool {
   @parts.get(part.id) is some(saved) and identical(saved, part)

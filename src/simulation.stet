@@ -63,7 +63,7 @@ fn Simulation.cut_power(edit self, cut: Cut) -> Text {
 
 fn Simulation.edit_lesson(edit self, change: Edit) -> Text {
   edit power = @power.get_or_insert(change.school, :steady)
-  saved = @network.edit_lesson(change.school, change.lesson, change.size, edit power)
+  saved = @network.edit_lesson(change.school, change.lesson, change.size, none, edit power)
   what = "{@plan.schools[change.school]} edits {change.lesson}"
   id = saved else return "{what}, but has no power to save it"
   @dates[id] = Dates { written: @today, last_arrival: @today }

@@ -3,7 +3,6 @@
 import unicode
 import ./lessons { Change, ChangeId, SchoolId }
 import ./network { Network }
-import ./parts { PartId }
 import ./plan { Plan }
 import ./school { School }
 import ./sizes
@@ -41,30 +40,30 @@ pub fn report(plan: Plan, network: Network, dates: Map<ChangeId, Dates>) -> Text
 
 fn indented(block: Str) -> Text { block.lines().map(line => "  {line}\n").join("") }
 
-fn reach_of(network: Network, id: ChangeId) -> Reach {
+fn reach_of(network: Network, change: Change) -> Reach {
   spec all = network.schools
-  claim result.held_by == all.count(school => school.has(id))
+  claim result.held_by == all.count(school => school.has(change.id))
   claim every at: SchoolId {
-    result.missing.has(at) == (at < all.size and not all[at].has(id))
+    result.missing.has(at) == (at < all.size and not all[at].has(change.id))
   }
 
   claim result.receipts
-    == all.count(school => all[id.author].has_receipt(school.id, PartId { change: id }))
+    == all.count(school => all[change.id.author].has_full_receipt(school.id, change))
 
   // Receipts never make a change look more widespread than it is.
-  claim if all[id.author].has(id) { result.receipts <= result.held_by - 1 }
+  claim if all[change.id.author].has(change.id) { result.receipts <= result.held_by - 1 }
 
   schools = network.schools
-  author = schools[id.author]
+  author = schools[change.id.author]
   Reach {
-    held_by: schools.count(school => school.has(id)),
-    missing: schools.filter_map(school => if school.has(id) { none } else { school.id }),
-    receipts: schools.count(school => author.has_receipt(school.id, PartId { change: id })),
+    held_by: schools.count(school => school.has(change.id)),
+    missing: schools.filter_map(school => if school.has(change.id) { none } else { school.id }),
+    receipts: schools.count(school => author.has_full_receipt(school.id, change)),
   }
 }
 
 fn change_row(plan: Plan, network: Network, change: Change, dates: Dates) -> List<Text> {
-  Reach { held_by, missing, receipts } = reach_of(network, change.id)
+  Reach { held_by, missing, receipts } = reach_of(network, change)
   [
     change_name(plan, change.id),
     change.lesson,
