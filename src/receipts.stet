@@ -3,8 +3,8 @@
 import ./lessons { ChangeId, SchoolId }
 import ./parts { PartId }
 
-// On a stick, a receipt is a header and a list of runs, such as "Gulu's changes 1 to 40". So it
-// doesn't grow with the collection, only with the gaps in it.
+// On a stick, a receipt is a header and a list of runs, such as "Gulu's changes 1 to 40" or
+// "parts 2 to 4 of Lira's change 7". So it doesn't grow with the collection, only with its gaps.
 const header_bytes = 8
 const run_bytes = 12
 
@@ -16,9 +16,24 @@ pub type Receipt {
   // A receipt takes no more room than its runs need, and no less.
   claim @size == 8 + 12 * @ids.keys().count(id => starts_run(@ids, id))
 
+// A run of complete changes is counted at its first change's first part.
 spec fn starts_run(ids: Set<PartId>, id: PartId) -> Bool {
-  not any other in ids {
-    other.change.author == id.change.author and other.change.number + 1 == id.change.number
+  if not has_every_part(ids, id) {
+    return not any other in ids {
+      other.change == id.change and other.count == id.count and other.number + 1 == id.number
+    }
+  }
+
+  id.number == 1 and not any other in ids {
+    other.change.author == id.change.author
+      and other.change.number + 1 == id.change.number
+      and has_every_part(ids, other)
+  }
+}
+
+spec fn has_every_part(ids: Set<PartId>, id: PartId) -> Bool {
+  every other: PartId {
+    if other.change == id.change and other.count == id.count { ids.has(other) }
   }
 }
 
@@ -28,9 +43,30 @@ pub fn issue(school: SchoolId, saved: [PartId]) -> Receipt {
   claim every id: PartId { result.lists(id) == saved.has(id) }
 
   ids = Set.of(saved)
-  held = Set.of(saved.map(id => id.change))
-  runs = held.count(id => id.number == 0 or not held.has(ChangeId { ..id, number: id.number - 1 }))
-  Receipt { school, ids: Frozen.of(ids), size: header_bytes + run_bytes * runs }
+  size = header_bytes + run_bytes * count_runs(ids)
+  Receipt { school, ids: Frozen.of(ids), size }
+}
+
+fn count_runs(ids: Set<PartId>) -> Size {
+  // The split changes that have all their parts here. Most changes aren't split, and need no entry.
+  var completed = Set<ChangeId>()
+  for id in ids {
+    if id.is_split() and id.number == 1 and id.is_complete(each => ids.has(each)) {
+      completed.add(id.change)
+    }
+  }
+
+  ids.count(id => not continues_run(ids, completed, id))
+}
+
+fn continues_run(ids: Set<PartId>, completed: Set<ChangeId>, id: PartId) -> Bool {
+  if id.number > 1 { return ids.has(PartId { ..id, number: id.number - 1 }) }
+  if id.change.number == 0 or (id.is_split() and not id.is_complete(each => ids.has(each))) {
+    return false
+  }
+
+  previous = ChangeId { ..id.change, number: id.change.number - 1 }
+  ids.has(PartId { change: previous }) or completed.has(previous)
 }
 
 pub fn Receipt.lists(self, id: PartId) -> Bool { @ids.has(id) }
