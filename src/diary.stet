@@ -2,13 +2,13 @@
 import unicode
 import ./lessons { SchoolId }
 import ./packing { Load }
-import ./parts { PartId }
+import ./parts { Part, PartId }
 import ./plan { Plan }
 import ./school { News, School }
 import ./sizes
 import ./stick { Stick }
 import ./timetable { Visit }
-import ./wording { part_list, school_list }
+import ./wording { part_list, run_name, school_list }
 
 pub fn arrival(plan: Plan, visit: Visit, stops: [SchoolId]) -> Text {
   ahead = if stops.is_empty() {
@@ -31,9 +31,12 @@ pub fn news(plan: Plan, found: News) -> Text {
   if clauses.is_empty() { "nothing new" } else { clauses.join("; ") }
 }
 
+// Consecutive parts of one change that are aboard for the same reason, and their total size.
+data Row { first: Part, last: PartId, size: Size, why: Text }
+
 // Describes what's really on the stick, which after a power cut isn't all that was meant to be.
 pub fn contents(plan: Plan, school: School, stick: Stick, stops: [SchoolId]) -> List<Text> {
-  var rows = List<List<Text>>(), spare = List<PartId>()
+  var rows = List<Row>(), spare = List<PartId>()
   for part in stick.parts {
     if school.stops_in_need(stops, part.id).is_empty() {
       spare.push(part.id)
@@ -41,17 +44,27 @@ pub fn contents(plan: Plan, school: School, stick: Stick, stops: [SchoolId]) -> 
     }
 
     why = reason(plan, school, stops, part.id)
-    rows.push([part_list(plan, [part.id]), part.change.lesson, sizes.show(part.size), why])
+    if edit rows.last() is some(row) and part.id.follows(row.last) and row.why == why {
+      row.last = part.id
+      row.size += part.size
+    } else {
+      rows.push(Row { first: part, last: part.id, size: part.size, why })
+    }
   }
 
   var lines: List<Text> = [
     "  load: {stick.used().with_commas()} of {stick.capacity.with_commas()} bytes",
   ]
-  for row in unicode.format_table(rows, [:left, :left, :right]).lines() { lines.push("    {row}") }
+  cells = rows.map(row => row.cells(plan))
+  for row in unicode.format_table(cells, [:left, :left, :right]).lines() { lines.push("    {row}") }
   if spare.size > 0 { lines.push("    spare: {part_list(plan, spare)}") }
   signers = stick.receipts.map(receipt => receipt.school).sorted()
   if signers.size > 0 { lines.push("    receipts: {school_list(plan, signers)}") }
   lines
+}
+
+fn Row.cells(self, plan: Plan) -> List<Text> {
+  [run_name(plan, @first.id, @last), @first.change.lesson, sizes.show(@size), @why]
 }
 
 fn reason(plan: Plan, school: School, stops: [SchoolId], id: PartId) -> Text {

@@ -7,6 +7,10 @@ pub data PartId { change: ChangeId, number: PartCount = 1, count: PartCount = 1 
 
 pub fn PartId.is_split(self) -> Bool { @count > 1 }
 
+pub fn PartId.follows(self, other: PartId) -> Bool {
+  @change == other.change and @number == other.number + 1
+}
+
 // Whether `has` is true of every part of this one's change.
 pub fn PartId.is_complete(self, has: fn(PartId) -> Bool) -> Bool {
   // Parts mostly come in order, so one that's missing is found soonest from the end.
