@@ -8,7 +8,7 @@ import ./school { News, School }
 import ./sizes
 import ./stick { Stick }
 import ./timetable { Visit }
-import ./wording { part_list, run_name, school_list }
+import ./wording { change_list, part_list, run_name, school_list }
 
 pub fn arrival(plan: Plan, visit: Visit, stops: [SchoolId]) -> Text {
   ahead = if stops.is_empty() {
@@ -23,6 +23,9 @@ pub fn arrival(plan: Plan, visit: Visit, stops: [SchoolId]) -> Text {
 pub fn news(plan: Plan, found: News) -> Text {
   var clauses = List<Text>()
   if found.parts.size > 0 { clauses.push(part_list(plan, found.parts)) }
+  split = Set.of(found.parts.filter_map(id => if id.is_split() { id.change } else { none }))
+  completed = found.changes.filter(id => split.has(id))
+  if completed.size > 0 { clauses.push("completes {change_list(plan, completed)}") }
   if found.receipts.size > 0 {
     clauses.push("receipts from {school_list(plan, found.receipts.sorted())}")
   }

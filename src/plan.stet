@@ -1,7 +1,8 @@
 // A plan says which schools and sticks there are, and what happens on each day. README.md has its
 // format.
-import ./lessons { SchoolId }
+import ./lessons { SchoolId, max_parts }
 import ./logbook { StickId }
+import ./parts { PartSize, count_parts }
 import ./sizes
 
 // Days fit in 32 bits, so that adding delays to them can't overflow.
@@ -12,6 +13,7 @@ pub type Days = Int where 1 <= it <= max_days
 pub data Plan {
   schools: List<Text> = [],
   sticks: List<StickPlan> = [],
+  part_size: PartSize? = none,
   edits: List<Edit> = [],
   cuts: List<Cut> = [],
 }
@@ -40,6 +42,9 @@ type Problem =
   | bad_size(Text)
   | bad_days(Text)
   | bad_writes(Text)
+  | parts_twice
+  | parts_below_edit
+  | too_many_parts
 
 fn Problem.message(self) -> Text {
   match self {
@@ -52,6 +57,9 @@ fn Problem.message(self) -> Text {
     :bad_size(word) => "{word} isn't a size in range, such as 500B, 300KB, 4MB or 2GB"
     :bad_days(word) => "{word} isn't a number from 1 to {max_days.with_commas()}"
     :bad_writes(word) => "{word} isn't a number of writes"
+    :parts_twice => "the parts line is given twice"
+    :parts_below_edit => "the parts line has to be above every edit"
+    :too_many_parts => "this edit would make over {max_parts.with_commas()} parts"
   }
 }
 
@@ -82,17 +90,26 @@ fn Plan.add_line(edit self, line: [u8]) {
       if @sticks.any(stick => stick.name == name) { fail Problem.declared_twice(name) }
       @sticks.push(StickPlan { name, capacity: parse_size(size) })
     }
+    ["parts", size] => {
+      if @part_size is not none { fail Problem.parts_twice }
+      if @edits.size > 0 { fail Problem.parts_below_edit }
+      @part_size = parse_size(size)
+    }
     ["day", day, ..] => @add_action(parse_days(day), words[2..])
     ["school", ..] => fail Problem.usage("school NAME")
     ["stick", ..] => fail Problem.usage("stick NAME SIZE")
+    ["parts", ..] => fail Problem.usage("parts SIZE")
     else => fail Problem.unknown_line
   }
 }
 
 fn Plan.add_action(edit self, day: Days, words: [Str]) {
   match words {
-    ["edit", school, lesson, size] =>
-      @edits.push(Edit { day, school: @find_school(school), lesson, size: parse_size(size) })
+    ["edit", school, lesson, size] => {
+      change = Edit { day, school: @find_school(school), lesson, size: parse_size(size) }
+      if count_parts(change.size, @part_size) is none { fail Problem.too_many_parts }
+      @edits.push(change)
+    }
     ["trip", name, _, ..] => {
       stick = @find_stick(name)
       stops = words[2..].map(school => @find_school(school))

@@ -65,3 +65,14 @@ test "a mistake is explained, with its line" {
     == "expected school, stick, or day N and then edit, trip, lose, delay, reread or cut"
   expect parse([0xff]) fails Mistake { line_number: 1, .. }
 }
+
+test "the parts line comes once, above every edit, and allows an edit 1,000 parts" {
+  expect parse(declarations + "day 1 lose red\nparts 1KB\nday 1 edit Gulu film 1MB").part_size
+    == 1000
+  expect mistake_in(each("parts", "parts 1KB 2KB")) == "expected parts SIZE"
+  expect mistake_in("parts 0B") == "0B isn't a size in range, such as 500B, 300KB, 4MB or 2GB"
+  expect parse("parts 1KB\nparts 1KB") fails Mistake {
+    line_number: 2,
+    message: "the parts line is given twice",
+  }
+}

@@ -1,6 +1,7 @@
 // All the parts that a school has saved, in the order it saved them, whether or not their changes
 // are complete.
-import ./parts { Part, PartId }
+import ./lessons { Change }
+import ./parts { Part, PartId, first_part }
 
 pub type Shelf { pub readonly parts: Map<PartId, Part> }
   claim every id, part in @parts { part.id == id }
@@ -11,6 +12,16 @@ pub fn Shelf.has(self, id: PartId) -> Bool { @parts.has(id) }
 
 // Whether every part of this one's change is here.
 pub fn Shelf.has_whole(self, id: PartId) -> Bool { id.is_complete(each => @has(each)) }
+
+// How many of the change's parts are here.
+pub fn Shelf.count_of(self, change: Change) -> Size {
+  var count = 0
+  for at in 0..change.part_count {
+    if @has(PartId { ..first_part(change), number: at + 1 }) { count += 1 }
+  }
+
+  count
+}
 
 // Whether this very part is here, with the same change and size.
 pub spec fn Shelf.holds(self, part: Part) -> Bool {

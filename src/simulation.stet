@@ -63,11 +63,14 @@ fn Simulation.cut_power(edit self, cut: Cut) -> Text {
 
 fn Simulation.edit_lesson(edit self, change: Edit) -> Text {
   edit power = @power.get_or_insert(change.school, :steady)
-  saved = @network.edit_lesson(change.school, change.lesson, change.size, none, edit power)
+  saved =
+    @network.edit_lesson(change.school, change.lesson, change.size, @plan.part_size, edit power)
   what = "{@plan.schools[change.school]} edits {change.lesson}"
   id = saved else return "{what}, but has no power to save it"
   @dates[id] = Dates { written: @today, last_arrival: @today }
-  "{what}, as {change_name(@plan, id)} ({sizes.show(change.size)})"
+  count = @network.schools[change.school].collection.changes[id].part_count
+  parts = if count > 1 { ", {count.with_commas()} parts" } else { "" }
+  "{what}, as {change_name(@plan, id)} ({sizes.show(change.size)}{parts})"
 }
 
 fn Simulation.visit(edit self, visit: Visit) -> List<Text> {

@@ -74,9 +74,17 @@ fn change_row(plan: Plan, network: Network, change: Change, dates: Dates) -> Lis
     if missing.is_empty() {
       "everywhere by day {dates.last_arrival}"
     } else {
-      "not at {school_list(plan, missing)}"
+      "not at " + missing.map(at => progress(plan, network.schools[at], change)).join(", ")
     },
   ]
+}
+
+// Names a school that doesn't hold the change, with how many of its parts it has, if any.
+fn progress(plan: Plan, school: School, change: Change) -> Text {
+  name = plan.schools[school.id]
+  saved = school.shelf.count_of(change)
+  if saved == 0 { return name }
+  "{name} ({saved} of {change.part_count.with_commas()} parts)"
 }
 
 // There's a row for each group of schools that show the same thing.
