@@ -1024,6 +1024,63 @@ test "a part that's too large for one stick goes on another" with scenarios {
   expect_output(plan, "", expected)
 }
 
+test "films share a quarter of the stick, and then let other lessons go first" with scenarios {
+  plan = """
+    school Gulu
+    school Lira
+    stick red 1MB
+    parts 125KB
+    day 1 edit Gulu film 2MB
+    day 1 edit Gulu choir 1100KB
+    day 1 edit Gulu atlas 400KB
+    day 1 edit Gulu quiz 100KB
+    day 1 trip red Gulu Lira Gulu
+    """
+  expected = """
+    Day 1: Gulu edits film, as Gulu#1 (2MB, 16 parts)
+    Day 1: Gulu edits choir, as Gulu#2 (1100KB, 9 parts)
+    Day 1: Gulu edits atlas, as Gulu#3 (400KB, 4 parts)
+    Day 1: Gulu edits quiz, as Gulu#4 (100KB)
+    Day 1: red is at Gulu, bound for Lira
+      read: nothing new
+      load: 975,020 of 1,000,000 bytes
+        Gulu#1/1-2  film   250KB  no word from Lira
+        Gulu#3/1-4  atlas  400KB  no word from Lira
+        Gulu#4      quiz   100KB  no word from Lira
+        Gulu#1/3    film   125KB  no word from Lira
+        Gulu#2/9    choir  100KB  no word from Lira
+        receipts: Gulu
+      no room for: Gulu#1/4-16, Gulu#2/1-8
+    Day 2: red is at Lira, bound for Gulu
+      read: Gulu#1/1-3, Gulu#2/9, Gulu#3/1-4, Gulu#4; completes Gulu#3; receipts from Gulu
+      load: 975,064 of 1,000,000 bytes
+        spare: Gulu#1/1-3, Gulu#2/9, Gulu#3/1-4, Gulu#4
+        receipts: Gulu, Lira
+    Day 3: red is at Gulu, with no stops to come
+      read: receipts from Lira
+      load: 975,064 of 1,000,000 bytes
+        spare: Gulu#1/1-3, Gulu#2/9, Gulu#3/1-4, Gulu#4
+        receipts: Gulu, Lira
+
+    How far each change has spread, and how many receipts for it its author has
+      change  lesson    size  day  held by  receipts  spread
+      Gulu#1  film       2MB    1   1 of 2    0 of 1  not at Lira (3 of 16 parts)
+      Gulu#2  choir   1100KB    1   1 of 2    0 of 1  not at Lira (1 of 9 parts)
+      Gulu#3  atlas    400KB    1   2 of 2    1 of 1  everywhere by day 2
+      Gulu#4  quiz     100KB    1   2 of 2    1 of 1  everywhere by day 2
+
+    Which versions the schools show
+      film   Gulu#1  at Gulu
+      film   none    at Lira
+      choir  Gulu#2  at Gulu
+      choir  none    at Lira
+      atlas  Gulu#3  everywhere
+      quiz   Gulu#4  everywhere
+
+    """
+  expect_output(plan, "", expected)
+}
+
 // The rest of the first line of a load that begins with `label`, from `day` on.
 fn loaded_on(day: Int, actions: Str, label: Str = "Gulu#") -> Text {
   stop = output_of(actions).cut_text("Day {day}: ").1 else panic("nothing happens that day")

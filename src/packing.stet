@@ -1,5 +1,5 @@
 // Chooses what goes on a stick when there isn't room for everything.
-import ./parts { Part }
+import ./parts { Part, PartId }
 import ./receipts { Receipt }
 
 // How badly a stop needs a part, as far as the loading school knows.
@@ -47,7 +47,8 @@ spec fn has_first_that_fits(chosen: [Receipt], receipts: [Receipt], room: Int) -
 }
 
 // `receipts` are in order of preference. Parts that are needed equally take turns, so they all
-// get out in the end, even if no receipt ever comes back. Ties go to the earlier candidate.
+// get out in the end, even if no receipt ever comes back. Ties go to the earlier candidate, unless
+// it's put back.
 pub fn pack(
   capacity: Size,
   receipts: [Receipt],
@@ -78,15 +79,7 @@ pub fn pack(
   // Once receipts are overdue, no part keeps off the first that fits.
   claim if are_receipts_overdue { has_first_that_fits(result.receipts, receipts, capacity) }
 
-  ranked = candidates.sorted_by(
-    each => (
-      -each.need.rank,
-      not each.is_held_over,
-      each.is_only_for_silent,
-      each.turns,
-      not each.is_current,
-    )
-  )
+  ranked = line_up(candidates, capacity)
   leader: Candidate? = if are_receipts_overdue {
     none
   } else {
@@ -101,6 +94,33 @@ pub fn pack(
   first_receipt = receipts.first_where(receipt => receipt.size <= capacity)
   keeps_receipt_waiting = first_receipt?.school != chosen_receipts.first()?.school
   Load { receipts: chosen_receipts, parts, left_behind, leader, keeps_receipt_waiting }
+}
+
+fn line_up(candidates: [Candidate], capacity: Size) -> List<Candidate> {
+  var line = candidates.sorted_by(each => each.standing())
+  put_back = parts_to_put_back(line, capacity)
+  if put_back.size > 0 {
+    line.sort_by(each => (each.standing(), put_back.has(each.part.id)))
+  }
+
+  line
+}
+
+// The least goes first.
+fn Candidate.standing(self) -> (Int, Bool, Bool, Size, Bool) {
+  (-@need.rank, not @is_held_over, @is_only_for_silent, @turns, not @is_current)
+}
+
+// Changes that are larger than the stick share a quarter of it, and then let their equals go first.
+// Otherwise a film's parts would fill every load until the last had gone.
+fn parts_to_put_back(line: [Candidate], capacity: Size) -> Set<PartId> {
+  var put_back = Set<PartId>(), total = 0
+  for Candidate { part, .. } in line {
+    if not part.id.is_split() or part.change.size <= capacity { continue }
+    if total * 4 >= capacity { put_back.add(part.id) } else { total += part.size }
+  }
+
+  put_back
 }
 
 // Receipts are small, and go on first. But on a tight stick they could keep a part off for ever,

@@ -1,5 +1,5 @@
 import ./lessons { ChangeId, Collection }
-import ./parts { split }
+import ./parts { PartSize, count_parts, split }
 import ./receipts { issue }
 
 fn candidate(number: Size, size: Size, need: Need, turns: Size = 0) -> Candidate {
@@ -50,4 +50,47 @@ test "receipts leave half of a tight stick for changes, but needn't for spare on
   receipts = List.filled_by(5, school => issue(school, []))
   expect pack(40, receipts, [candidate(1, 1, :lacked)]).receipts.size == 2
   expect pack(40, receipts, [candidate(1, 1, :spare)]).receipts.size == 5
+}
+
+// All the parts of a change that a stop lacks.
+fn film(number: Size, size: Size, part_size: PartSize) -> List<Candidate> {
+  count = count_parts(size, part_size) else panic("there are too many parts")
+  change = Collection.new().draft(ChangeId { author: 0, number }, "film", size, count)
+  split(Frozen.of(change), part_size)
+    .map(part => Candidate { part, need: :lacked, turns: 0, is_current: true })
+}
+
+test "parts are put back once they reach a quarter of the stick, with no rounding" {
+  candidates = film(1, 50, 10) + [candidate(2, 10, :lacked)]
+  expect pack(40, [], candidates).numbers() == [1, 2, 1, 1]
+  expect pack(41, [], candidates).numbers() == [1, 1, 2, 1]
+}
+
+test "a change that's no larger than the stick isn't put back, and doesn't count" {
+  expect pack(40, [], film(1, 40, 10) + [candidate(2, 10, :lacked)]).numbers() == [1, 1, 1, 1]
+  expect pack(40, [], film(1, 20, 10) + film(2, 50, 10) + [candidate(3, 10, :lacked)]).numbers()
+    == [1, 1, 2, 3]
+}
+
+test "a part that's put back goes only behind its equals" {
+  quiz = candidate(2, 10, :lacked)
+  later = each(
+    Candidate { ..quiz, need: :unheard },
+    Candidate { ..quiz, is_only_for_silent: true },
+    Candidate { ..quiz, turns: 1 },
+    Candidate { ..quiz, is_current: false },
+  )
+  expect pack(40, [], film(1, 50, 10) + [later]).numbers() == [1, 1, 1, 1]
+}
+
+test "one total runs down the whole line, over all large changes" {
+  waiting =
+    (film(2, 50, 10) + [candidate(3, 10, :lacked)]).map(each => Candidate { ..each, turns: 1 })
+  expect pack(40, [], waiting + [film(1, 50, 10)[0]]).numbers() == [1, 3, 2, 2]
+}
+
+test "a part that's too large for the stick counts toward the quarter, but an unsplit change doesn't" {
+  (parts, quiz) = (film(2, 60, 50), candidate(3, 10, :lacked))
+  expect pack(40, [], parts + [quiz]).numbers() == [3, 2]
+  expect pack(40, [], [candidate(1, 50, :lacked), parts[1], quiz]).numbers() == [2, 3]
 }
