@@ -1,7 +1,7 @@
 // These tests run the real main on a simulated machine.
 import server/scenarios { CommandResult, run_command }
 import ./model_output { expected_lines }
-import ./sketches { Silence, Sketch, typed }
+import ./sketches { PartBytes, Silence, Sketch, typed }
 
 const declarations = "school Gulu\nschool Lira\nschool Soroti\nstick red 1KB\n"
 
@@ -1190,6 +1190,30 @@ fn expect_as_modeled(plan: Plan) {
 test "all that's printed once turns grow long is what the model says" (silence: Silence)
     with scenarios {
   expect_as_modeled(silence.plan())
+}
+
+test "all that's printed for a drawn plan with parts is what the model says" (
+  sketch: Sketch,
+  part_size: PartBytes,
+  chance: luck.Percent,
+) with scenarios {
+  set_time_limit(120s)
+  var plan = Plan { ..sketch.plan(), part_size }
+  luck.add_mishaps(edit plan, chance, 1)
+
+  // This makes more of the changes larger than a stick.
+  for edit change in plan.edits { change.size *= 2 }
+  expect_as_modeled(plan)
+}
+
+test "all that's printed once parts' turns grow long is what the model says" (
+  silence: Silence,
+  part_size: PartBytes,
+) with scenarios {
+  set_time_limit(120s)
+  var plan = Plan { ..silence.plan(), part_size }
+  for edit change in plan.edits { change.size *= 2 }
+  expect_as_modeled(plan)
 }
 
 // Drawn plans seldom have a lesson whose long turns are out of step at two stops.

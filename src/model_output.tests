@@ -2,7 +2,7 @@
 // puts one space between columns, and leaves their padding to the examples in main.tests.
 import ./lessons { SchoolId }
 import ./logbook { StickId }
-import ./model_school { Computer, Drive, Id, Version }
+import ./model_school { Computer, Drive, Id, Piece, PieceId, Version }
 import ./model_timetable { day_by_day, stops_to_come }
 import ./plan { Edit, Plan }
 import ./timetable { Event, Visit }
@@ -68,9 +68,10 @@ fn World.announce(edit self, story: Str) { @lines.push("Day {@day}: {story}") }
 
 fn World.write(edit self, change: Edit) {
   what = "{@plan.schools[change.school]} edits {change.lesson}"
-  if @computers[change.school].write(change.lesson, change.size) is some(version) {
+  if @computers[change.school].write(change.lesson, change.size, @plan.part_size) is some(version) {
     @written.push((version, @day))
-    @announce("{what}, as {@runs([version.id])} ({change.size}B)")
+    split = if version.part_count == 1 { "" } else { ", {version.part_count} parts" }
+    @announce("{what}, as {@changes([version.id])} ({change.size}B{split})")
   } else {
     @announce("{what}, but has no power to save it")
   }
@@ -95,10 +96,17 @@ fn World.visit(edit self, visit: Visit) {
     if computer.id != school { computer.see_off(stick) }
   }
 
+  held_before = @computers[school].versions.size
   (ids, signers) = @computers[school].read(@drives[stick])
-  for id in ids { @last_arrival[id] = @day }
+  arrived = @computers[school].versions[held_before..].map(version => version.id)
+  for id in arrived { @last_arrival[id] = @day }
   ending = if @computers[school].has_more_to_read(@drives[stick]) { "cut short" } else { "" }
-  news = parts([("", @runs(ids)), ("receipts from ", @names(signers.sorted())), ("", ending)])
+  news = parts([
+    ("", @runs(ids)),
+    ("completes ", @changes(arrived.filter(id => not ids.has((id, 0))))),
+    ("receipts from ", @names(signers.sorted())),
+    ("", ending),
+  ])
   @lines.push(if news.is_empty() { "read: nothing new" } else { "read: {news}" })
 
   // The model doesn't read again, since that should make no difference.
@@ -116,39 +124,52 @@ fn World.describe_load(
   computer: Computer,
   drive: Drive,
   stops: [SchoolId],
-  left: [Version],
+  left: [Piece],
 ) -> List<Text> {
   var lines = List<Text>()
   if computer.is_out() { lines.push("the power is out, so the load isn't finished") }
   lines.push("load: {drive.used()} of {drive.capacity} bytes")
-  for Version { id, lesson, size, .. } in drive.versions {
-    why = parts([
-      ("lacked by ", @names(computer.lacking(stops, id))),
-      ("no word from ", @names(computer.unheard(stops, id))),
-    ])
-    if not why.is_empty() { lines.push("{@runs([id])} {lesson} {size}B {why}") }
-  }
-
-  spare = drive.versions.filter(version => computer.in_need(stops, version.id).is_empty())
+  lines.append(@rows(computer, drive, stops))
+  spare = drive.pieces.filter(piece => computer.in_need(stops, piece.id).is_empty())
   lines.push(parts([("spare: ", @list(spare))]))
   lines.push(parts([
     ("receipts: ", @names(drive.receipts.map(receipt => receipt.signer).sorted())),
   ]))
   if not computer.is_out() {
-    needed = left.filter(version => computer.in_need(stops, version.id).size > 0)
-    lines.push(parts([("gave way: ", @list(left.filter(version => not needed.has(version))))]))
+    needed = left.filter(piece => computer.in_need(stops, piece.id).size > 0)
+    lines.push(parts([("gave way: ", @list(left.filter(piece => not needed.has(piece))))]))
     lines.push(parts([
-      ("no room for: ", @list(needed.filter(version => version.size <= drive.capacity))),
+      ("no room for: ", @list(needed.filter(piece => piece.size <= drive.capacity))),
     ]))
     lines.push(parts([
-      (
-        "too large for this stick: ",
-        @list(needed.filter(version => version.size > drive.capacity)),
-      ),
+      ("too large for this stick: ", @list(needed.filter(piece => piece.size > drive.capacity))),
     ]))
   }
 
   lines.filter(line => not line.is_empty())
+}
+
+fn World.rows(self, computer: Computer, drive: Drive, stops: [SchoolId]) -> List<Text> {
+  needed = drive.pieces.filter(piece => computer.in_need(stops, piece.id).size > 0)
+  reasons = needed.map(piece => parts([
+    ("lacked by ", @names(computer.lacking(stops, piece.id))),
+    ("no word from ", @names(computer.unheard(stops, piece.id))),
+  ]))
+
+  var rows = List<Text>(), row = List<Piece>()
+  for at, piece in needed {
+    row.push(piece)
+    if needed.get(at + 1) is some(next)
+        and next.id == (piece.id.0, piece.id.1 + 1)
+        and reasons[at + 1] == reasons[at] {
+      continue
+    }
+
+    rows.push("{@list(row)} {piece.version.lesson} {row.sum(each => each.size)}B {reasons[at]}")
+    row.clear()
+  }
+
+  rows
 }
 
 fn World.report(self) -> List<Text> {
@@ -179,38 +200,56 @@ fn World.report(self) -> List<Text> {
 
 fn World.spread(self, version: Version, day: Int) -> Text {
   Version { id, lesson, size, .. } = version
-  missing = @computers.filter_map(computer => if computer.has(id) { none } else { computer.id })
-  held_by = "{@computers.count(computer => computer.has(id))} of {@computers.size}"
-  receipts = "{@computers[id.0].receipts.count((_, receipt) => receipt.ids.has(id))} of {@computers.size - 1}"
+  missing = @computers.filter_map(computer => if computer.holds(id) { none } else { computer.id })
+  held_by = "{@computers.count(computer => computer.holds(id))} of {@computers.size}"
+  receipts = "{@computers[id.0].receipts.count((_, receipt) => receipt.held.has(id))} of {@computers.size - 1}"
   spread = if missing.is_empty() {
     "everywhere by day {@last_arrival.get(id) else day}"
   } else {
-    "not at {@names(missing)}"
+    "not at " + missing.map(school => @progress(school, version)).join(", ")
   }
 
-  "{@runs([id])} {lesson} {size}B {day} {held_by} {receipts} {spread}"
+  "{@changes([id])} {lesson} {size}B {day} {held_by} {receipts} {spread}"
+}
+
+fn World.progress(self, school: SchoolId, version: Version) -> Text {
+  count = @computers[school].count_pieces(version.id)
+  @names([school]) + if count > 0 { " ({count} of {version.part_count} parts)" } else { "" }
 }
 
 fn World.shown(self, computer: Computer, lesson: Str) -> Text {
   versions =
-    computer.versions.filter(version => version.lesson == lesson and computer.shows(version))
+    computer.versions.filter(version => version.lesson == lesson and computer.is_current(version))
   if versions.is_empty() { return "none" }
-  @list(versions) + if versions.size > 1 { " (in conflict)" } else { "" }
+  @changes(versions.map(version => version.id))
+    + if versions.size > 1 { " (in conflict)" } else { "" }
 }
 
 fn World.names(self, schools: [SchoolId]) -> Text {
   schools.map(school => @plan.schools[school]).join(", ")
 }
 
-fn World.list(self, versions: [Version]) -> Text { @runs(versions.map(version => version.id)) }
+fn World.list(self, pieces: [Piece]) -> Text { @runs(pieces.map(piece => piece.id)) }
 
-fn World.runs(self, ids: [Id]) -> Text {
+fn World.changes(self, ids: [Id]) -> Text { @runs(ids.map(id => (id, Size(0)))) }
+
+fn World.runs(self, ids: [PieceId]) -> Text {
   var runs = List<Text>()
-  for (author, first) in ids.sorted() {
-    if ids.has((author, first - 1)) { continue }
+  for ((author, change), part) in ids.sorted() {
+    (before, first) = if part == 0 {
+      (((author, change - 1), part), change)
+    } else {
+      (((author, change), part - 1), part)
+    }
+
+    if ids.has(before) { continue }
     var last = first
-    while ids.has((author, last + 1)) { last += 1 }
-    runs.push("{@plan.schools[author]}#{first}" + if last > first { "-{last}" } else { "" })
+    while ids.has(if part == 0 { ((author, last + 1), 0) } else { ((author, change), last + 1) }) {
+      last += 1
+    }
+
+    name = "{@plan.schools[author]}#{change}" + if part == 0 { "" } else { "/{part}" }
+    runs.push(name + if last > first { "-{last}" } else { "" })
   }
 
   runs.join(", ")

@@ -5,24 +5,30 @@ import ./logbook { Departure, StickId }
 
 // A change, with all the changes that it descends from. An id is its author and its number.
 pub type Id = (SchoolId, Size)
-pub data Version { id: Id, lesson: Text, size: Size, ancestors: Set<Id> }
-pub data Receipt { signer: SchoolId, ids: Set<Id> }
-pub data Drive { capacity: Size, receipts: List<Receipt> = [], versions: List<Version> = [] }
+pub data Version { id: Id, lesson: Text, size: Size, part_count: Size, ancestors: Set<Id> }
+
+// What travels: a part of a change, or with the number 0, the whole of one that isn't split.
+pub type PieceId = (Id, Size)
+pub data Piece { id: PieceId, version: Version, size: Size }
+pub data Receipt { signer: SchoolId, held: Set<Id>, ids: Set<PieceId> }
+pub data Drive { capacity: Size, receipts: List<Receipt> = [], pieces: List<Piece> = [] }
 
 pub fn Receipt.size(self) -> Int {
-  8 + 12 * @ids.count(((author, number)) => not @ids.has((author, number + 1)))
+  change_runs = @held.count(((author, number)) => not @held.has((author, number + 1)))
+  part_runs = @ids.count(((id, number)) => not @held.has(id) and not @ids.has((id, number + 1)))
+  8 + 12 * change_runs + 12 * part_runs
 }
 
 pub fn Drive.used(self) -> Int {
-  @receipts.sum(receipt => receipt.size()) + @versions.sum(version => version.size)
+  @receipts.sum(receipt => receipt.size()) + @pieces.sum(piece => piece.size)
 }
 
-pub fn Drive.has(self, id: Id) -> Bool { @versions.any(version => version.id == id) }
+pub fn Drive.has(self, id: PieceId) -> Bool { @pieces.any(piece => piece.id == id) }
 
 // What a load would count as, once it's a turn.
 data Outing {
   next_stop: SchoolId?,
-  turns: List<(SchoolId, Id)>,
+  turns: List<(SchoolId, PieceId)>,
   signers: List<SchoolId>,
   skips_first_receipt: Bool,
   has_left: Bool = false,
@@ -30,18 +36,30 @@ data Outing {
 
 pub type Computer {
   pub id: SchoolId,
-  pub versions: List<Version> = [],  // In the order that they were saved.
+  pub versions: List<Version> = [],  // Those that it holds.
+  pub pieces: List<Piece> = [],      // In the order that they were saved.
   pub receipts: Map<SchoolId, Receipt> = Map(),
   pub writes_left: Int? = none,  // For today. It goes below 0 when a write is refused.
-  turns: Map<(SchoolId, Id), Int> = Map(),
-  loads: Map<(SchoolId, Id), Int> = Map(),  // Those that were for a stop that's known to lack it.
+  turns: Map<(SchoolId, PieceId), Int> = Map(),
+  // Those that were for a stop that's known to lack it.
+  loads: Map<(SchoolId, PieceId), Int> = Map(),
   outings: List<Outing> = [],
   parked: Map<StickId, Outing> = Map(),
 }
 
 pub fn Computer.new(id: SchoolId) -> Computer { Computer { id } }
 
-pub fn Computer.has(self, id: Id) -> Bool { @versions.any(version => version.id == id) }
+pub fn Computer.has(self, id: PieceId) -> Bool { @pieces.any(piece => piece.id == id) }
+
+pub fn Computer.holds(self, id: Id) -> Bool { @versions.any(version => version.id == id) }
+
+pub fn Computer.count_pieces(self, id: Id) -> Size { @pieces.count(piece => piece.id.0 == id) }
+
+fn Computer.save(edit self, piece: Piece) {
+  @pieces.push(piece)
+  saved = @pieces.sum(each => if each.id.0 == piece.id.0 { each.size } else { 0 })
+  if saved == piece.version.size { @versions.push(piece.version) }
+}
 
 pub fn Computer.is_out(self) -> Bool { @writes_left is some(left) and left < 0 }
 
@@ -50,11 +68,11 @@ fn Computer.can_write(edit self) -> Bool {
   not @is_out()
 }
 
-pub fn Computer.shows(self, version: Version) -> Bool {
+pub fn Computer.is_current(self, version: Version) -> Bool {
   not @versions.any(other => other.ancestors.has(version.id))
 }
 
-pub fn Computer.write(edit self, lesson: Str, size: Size) -> Version? {
+pub fn Computer.write(edit self, lesson: Str, size: Size, part_size: Int?) -> Version? {
   if not @can_write() { return none }
   var ancestors = Set<Id>()
   for earlier in @versions.filter(version => version.lesson == lesson) {
@@ -63,18 +81,23 @@ pub fn Computer.write(edit self, lesson: Str, size: Size) -> Version? {
   }
 
   number = @versions.count(version => version.id.0 == @id) + 1
-  version = Version { id: (@id, number), lesson, size, ancestors }
-  @versions.push(version)
+  var sizes = List<Size>()
+  while sizes.sum() < size { sizes.push(min(size - sizes.sum(), part_size else size)) }
+  version = Version { id: (@id, number), lesson, size, part_count: sizes.size, ancestors }
+  for at, bytes in sizes {
+    @save(Piece { id: (version.id, if bytes == size { 0 } else { at + 1 }), version, size: bytes })
+  }
+
   version
 }
 
-// Returns the changes and the receipts that were saved.
-pub fn Computer.read(edit self, drive: Drive) -> (List<Id>, List<SchoolId>) {
-  var ids = List<Id>(), signers = List<SchoolId>()
-  for version in drive.versions {
-    if @has(version.id) or not @can_write() { continue }
-    @versions.push(version)
-    ids.push(version.id)
+// Returns the pieces and the receipts that were saved.
+pub fn Computer.read(edit self, drive: Drive) -> (List<PieceId>, List<SchoolId>) {
+  var ids = List<PieceId>(), signers = List<SchoolId>()
+  for piece in drive.pieces {
+    if @has(piece.id) or not @can_write() { continue }
+    @save(piece)
+    ids.push(piece.id)
   }
 
   for receipt in drive.receipts {
@@ -94,19 +117,19 @@ fn Computer.knows(self, receipt: Receipt) -> Bool {
 }
 
 pub fn Computer.has_more_to_read(self, drive: Drive) -> Bool {
-  not drive.versions.all(version => @has(version.id))
+  not drive.pieces.all(piece => @has(piece.id))
     or not drive.receipts.all(receipt => @knows(receipt))
 }
 
-pub fn Computer.lacking(self, stops: [SchoolId], id: Id) -> List<SchoolId> {
-  stops.filter(stop => stop != id.0 and @receipts.has(stop) and not @receipts[stop].ids.has(id))
+pub fn Computer.lacking(self, stops: [SchoolId], id: PieceId) -> List<SchoolId> {
+  stops.filter(stop => stop != id.0.0 and @receipts.has(stop) and not @receipts[stop].ids.has(id))
 }
 
-pub fn Computer.unheard(self, stops: [SchoolId], id: Id) -> List<SchoolId> {
-  stops.filter(stop => stop != id.0 and not @receipts.has(stop))
+pub fn Computer.unheard(self, stops: [SchoolId], id: PieceId) -> List<SchoolId> {
+  stops.filter(stop => stop != id.0.0 and not @receipts.has(stop))
 }
 
-pub fn Computer.in_need(self, stops: [SchoolId], id: Id) -> List<SchoolId> {
+pub fn Computer.in_need(self, stops: [SchoolId], id: PieceId) -> List<SchoolId> {
   @lacking(stops, id) + @unheard(stops, id)
 }
 
@@ -115,7 +138,7 @@ pub fn Computer.see_off(edit self, stick: StickId) {
   if edit @parked.get(stick) is some(outing) { outing.has_left = true }
 }
 
-// Returns the changes that might have gone on the stick and didn't.
+// Returns the pieces that might have gone on the stick and didn't.
 pub fn Computer.load(
   edit self,
   stick: StickId,
@@ -123,14 +146,13 @@ pub fn Computer.load(
   stops: [SchoolId],
   silent: [SchoolId],
   departure: Departure,
-) -> List<Version> {
+) -> List<Piece> {
   if not @can_write() { return [] }
   if @parked.swap_remove(stick) is some(earlier) and earlier.has_left { @count(earlier) }
 
   queue = @queue(drive, stops, silent)
-  var leader: Version? = queue.first_where(
-    version => version.size <= drive.capacity and @in_need(stops, version.id).size > 0
-  )
+  var leader: Piece? =
+    queue.first_where(piece => piece.size <= drive.capacity and @in_need(stops, piece.id).size > 0)
   this_way = @outings.filter(outing => outing.next_stop == stops.first())
   if this_way.last_items(9).count(outing => outing.skips_first_receipt) == 9 { leader = none }
   var wanted = Drive { capacity: drive.capacity }, room = drive.capacity
@@ -143,14 +165,14 @@ pub fn Computer.load(
     if wanted.used() + receipt.size() <= room { wanted.receipts.push(receipt) }
   }
 
-  for version in queue {
-    if wanted.used() + version.size <= drive.capacity { wanted.versions.push(version) }
+  for piece in queue {
+    if wanted.used() + piece.size <= drive.capacity { wanted.pieces.push(piece) }
   }
 
-  served = queue.filter(version => wanted.has(version.id) or version.id == leader?.id)
+  served = queue.filter(piece => wanted.has(piece.id) or piece.id == leader?.id)
   var outing = Outing {
     next_stop: stops.first(),
-    turns: served.flat_map(version => @in_need(stops, version.id).map(stop => (stop, version.id))),
+    turns: served.flat_map(piece => @in_need(stops, piece.id).map(stop => (stop, piece.id))),
     signers: wanted.receipts.map(receipt => receipt.signer),
     skips_first_receipt: line.size > 0 and not wanted.receipts.has(line[0]),
   }
@@ -158,25 +180,45 @@ pub fn Computer.load(
   if departure is :out_and_back(between) { outing.turns.retain(((stop, _)) => between.has(stop)) }
   if departure == :parked { @parked[stick] = outing } else { @count(outing) }
   @copy_to(edit drive, wanted)
-  queue.filter(version => not wanted.has(version.id))
+  queue.filter(piece => not wanted.has(piece.id))
 }
 
-fn Computer.queue(self, drive: Drive, stops: [SchoolId], silent: [SchoolId]) -> List<Version> {
-  @versions
-    .filter(version => @in_need(stops, version.id).size > 0 or drive.has(version.id))
-    .sorted_by(
-      version => (
-        @lacking(stops, version.id).is_empty(),
-        @in_need(stops, version.id).is_empty(),
-        silent.has(@id) and not drive.has(version.id),
-        @in_need(stops, version.id).all(stop => silent.has(stop)),
-        @fewest_turns(stops, silent, version.id),
-        not @shows(version),
+fn Computer.queue(self, drive: Drive, stops: [SchoolId], silent: [SchoolId]) -> List<Piece> {
+  // Those in one group tie on everything but which was saved first.
+  groups = @pieces
+    .filter(piece => @in_need(stops, piece.id).size > 0 or drive.has(piece.id))
+    .group_by(
+      piece => (
+        @lacking(stops, piece.id).is_empty(),
+        @in_need(stops, piece.id).is_empty(),
+        silent.has(@id) and not drive.has(piece.id),
+        @in_need(stops, piece.id).all(stop => silent.has(stop)),
+        @fewest_turns(stops, silent, piece.id),
+        not @is_current(piece.version),
       )
     )
+
+  var queue = List<Piece>(), total = 0
+  for key in groups.keys().sorted() {
+    var put_back = List<Piece>()
+    for piece in groups[key] {
+      counts = piece.id.1 > 0 and piece.version.size > drive.capacity
+      if counts and total >= drive.capacity.ceil_div(4) {
+        put_back.push(piece)
+      } else {
+        queue.push(piece)
+      }
+
+      if counts { total += piece.size }
+    }
+
+    queue.append(put_back)
+  }
+
+  queue
 }
 
-fn Computer.fewest_turns(self, stops: [SchoolId], silent: [SchoolId], id: Id) -> Int {
+fn Computer.fewest_turns(self, stops: [SchoolId], silent: [SchoolId], id: PieceId) -> Int {
   turns = @in_need(stops, id).map(stop => (silent.has(stop), @turns.get((stop, id)) else 0))
   turns.sorted().first()?.1 else 0
 }
@@ -184,7 +226,12 @@ fn Computer.fewest_turns(self, stops: [SchoolId], silent: [SchoolId], id: Id) ->
 // These are 16, 25, 36 and so on. No test makes enough loads to get to the last.
 const long_turn_ends: List<Int> = List.filled_by(30, at => (at + 4) * (at + 4))
 
-fn Computer.do_receipts_leave_room(self, stops: [SchoolId], silent: [SchoolId], id: Id) -> Bool {
+fn Computer.do_receipts_leave_room(
+  self,
+  stops: [SchoolId],
+  silent: [SchoolId],
+  id: PieceId,
+) -> Bool {
   loads = @in_need(stops, id).map(stop => @loads.get((stop, id)) else 0).max() else 0
   turns = if loads < 9 {
     @fewest_turns(stops, silent, id)
@@ -196,7 +243,12 @@ fn Computer.do_receipts_leave_room(self, stops: [SchoolId], silent: [SchoolId], 
 }
 
 fn Computer.receipts_in_order(self, next_stop: SchoolId?) -> List<Receipt> {
-  own = Receipt { signer: @id, ids: Set.of(@versions.map(version => version.id)) }
+  own = Receipt {
+    signer: @id,
+    held: Set.of(@versions.map(version => version.id)),
+    ids: Set.of(@pieces.map(piece => piece.id)),
+  }
+
   ([own] + @receipts.values()).sorted_by(receipt => {
     @outings.find_last_where(
       outing => outing.next_stop == next_stop and outing.signers.has(receipt.signer)
@@ -220,7 +272,7 @@ fn Computer.copy_to(edit self, edit drive: Drive, wanted: Drive) {
     if before.receipts.has(receipt) or @can_write() { drive.receipts.push(receipt) }
   }
 
-  for version in wanted.versions {
-    if before.has(version.id) or @can_write() { drive.versions.push(version) }
+  for piece in wanted.pieces {
+    if before.has(piece.id) or @can_write() { drive.pieces.push(piece) }
   }
 }

@@ -32,8 +32,9 @@ test "every kind of line is read" {
   }
 }
 
-test "a drawn plan reads back as it's typed" (sketch: Sketch) {
-  expect parse(typed(sketch.plan())) == sketch.plan()
+test "a drawn plan reads back as it's typed" (sketch: Sketch, part_size: PartSize?) {
+  plan = Plan { ..sketch.plan(), part_size }
+  expect parse(typed(plan)) == plan
 }
 
 test "a file from Notepad is read" {

@@ -14,6 +14,9 @@ type Topic = maps | verbs | soil
 type Capacity = Int where 1 <= it <= 400
 type Bytes = Int where 1 <= it <= 200
 
+// A part may be larger than a stick. Smaller ones than these would only slow the model down.
+pub type PartBytes = Int where 17 <= it <= 120
+
 // It takes a dozen trips for a change's turns to grow long.
 type Repeats = Int where 1 <= it <= 20
 type Stops = List<Four> where 1 <= it.size <= 5
@@ -100,6 +103,7 @@ pub fn Silence.plan(self) -> Plan {
 // The plan as someone would type it. Its days aren't in order.
 pub fn typed(plan: Plan) -> Text {
   var lines = plan.schools.map(name => "school {name}")
+  if plan.part_size is some(size) { lines.push("parts {size}B") }
   for stick in plan.sticks {
     lines.push("stick {stick.name} {stick.capacity}B")
     for trip in stick.trips {
