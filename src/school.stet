@@ -282,8 +282,16 @@ pub fn School.need_at(self, stop: SchoolId, id: PartId) -> Need {
 fn School.greatest_need(self, stops: [SchoolId], id: PartId) -> Need {
   claim result.rank == rank_of(@receipts, stops, id)
 
-  if stops.any(stop => @need_at(stop, id) == :lacked) { return :lacked }
-  if stops.any(stop => @need_at(stop, id) == :unheard) { :unheard } else { :spare }
+  var greatest = Need.spare
+  for stop in stops {
+    match @need_at(stop, id) {
+      :lacked => return :lacked
+      :unheard => greatest = :unheard
+      :spare => {}
+    }
+  }
+
+  greatest
 }
 
 // Every part that a stop may need, oldest first, and the spare ones that are already on the
