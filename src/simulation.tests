@@ -245,6 +245,15 @@ test "the others get each other's lessons, though a silent school answers on ano
   expect stranded(plan, all_but(silent.school)) == []
 }
 
+fn Route.round_with_one_stop_at(self, school: SchoolId) -> Round {
+  var round = @round()
+  while round.stops.count(stop => stop == school) > 1 {
+    _ = round.stops.remove(round.stops.find(school) else panic("it's there twice"))
+  }
+
+  round
+}
+
 type Writes = Int where 0 <= it <= 10
 
 // This keeps clear of the limits in README.md. The stick calls at the failing school once a week,
@@ -258,12 +267,7 @@ test "the others get each other's lessons, wherever a school's power fails at ev
   quizzes: Quizzes,
   setbacks: List<Setback>,
 ) {
-  var round = route.round()
-  while round.stops.count(stop => stop == school) > 1 {
-    _ = round.stops.remove(round.stops.find(school) else panic("it's there twice"))
-  }
-
-  var plan = year([round], atlases, quizzes, setbacks)
+  var plan = year([route.round_with_one_stop_at(school)], atlases, quizzes, setbacks)
   for edit change in plan.edits { change.size = min(change.size, capacity - 10_000) }
   plan.cut_visits(school, first_day, writes)
 
@@ -382,4 +386,124 @@ test "two lessons that fill the stick get past a detour to a silent school" {
   var plan = year([round], atlases, quizzes, [:loss(2), :loss(9), :loss(16)])
   plan.cut_visits(1, 1)
   expect stranded(plan, [0, 2, 3]) == []
+}
+
+type PartBytes = Int where 100_000 <= it <= capacity
+type FilmSize = Int where capacity < it <= 3 * capacity
+data Film { day: EarlyDay, school: Four, size: FilmSize }
+type Films = List<Film> where 1 <= it.size <= 2
+
+fn Plan.add_films(edit self, films: [Film], part_size: PartBytes) {
+  @part_size = part_size
+  for Film { day, school, size } in films { @write(day, school, size) }
+}
+
+test "films that are larger than the stick get everywhere, though new lessons never stop" (
+  routes: Routes,
+  films: Films,
+  part_size: PartBytes,
+  atlas: Atlas,
+  quizzes: Quizzes,
+  setbacks: List<Setback>,
+) {
+  var plan = year(routes.map(route => route.round()), [atlas], quizzes, setbacks)
+  plan.add_films(films, part_size)
+  expect stranded(plan, [0, 1, 2, 3]) == []
+}
+
+// Once the early lessons are written, the school writes one of this size every week.
+fn Plan.flood(edit self, flood: Quiz, size: Size, week_count: Size) {
+  for day in early_days + flood.first_day..week_count * 7 by 7 { @write(day, flood.school, size) }
+}
+
+// A weekly lesson that just fills the stick is never put back, and one that's a byte larger is.
+// With more than two schools no deadline would be fair, as a part that leaves late joins a longer
+// line at each school that passes it on.
+test "films that are put back get across, though their school never stops filling the stick" (
+  film: Film,
+  part_size: PartBytes,
+  first_day: Weekday,
+  extra: Two,
+  setbacks: List<Setback>,
+) {
+  set_time_limit(120s)
+  schools: List<SchoolId> = [film.school, (film.school + 1) % 4]
+  weekly = Quiz { first_day, school: film.school }
+  var plan = year([Round { first_day: 1, stops: schools }], [], [weekly], setbacks, 10 * weeks)
+  plan.add_films([film], part_size)
+  plan.flood(weekly, capacity + extra, 10 * weeks)
+  expect stranded(plan, schools) == []
+}
+
+test "early films and quizzes get everywhere, though a school fills the stick for a year" (
+  route: Route,
+  film: Film,
+  part_size: PartBytes,
+  flood: Quiz,
+  extra: Two,
+  quiz: Quiz,
+  setbacks: List<Setback>,
+) {
+  set_time_limit(120s)
+  var plan = year([route.round()], [], [quiz], setbacks, 10 * weeks)
+  plan.add_films([film], part_size)
+  plan.flood(flood, capacity + extra, weeks)
+  expect stranded(plan, [0, 1, 2, 3]) == []
+}
+
+test "a film gets round a route that's always overloaded, though it takes over 20 years" {
+  set_time_limit(120s)
+  round = Round { first_day: 1, stops: [0, 3, 2, 1, 0] }
+  quiz = Quiz { first_day: 1, school: 3 }
+  var plan = year([round], [], [quiz], [:delay(2, 3), :loss(10)], 25 * weeks)
+  plan.add_films([Film { day: 2, school: 0, size: 2_999_432 }], 199_961)
+  plan.flood(Quiz { first_day: 1, school: 2 }, capacity, 25 * weeks)
+  expect stranded(plan, [0, 1, 2, 3]) == []
+}
+
+test "the parts that a silent school lacks don't keep films or quizzes from the others" (
+  route: Route,
+  silent: Silent,
+  films: Films,
+  part_size: PartBytes,
+  quizzes: Quizzes,
+  setbacks: List<Setback>,
+) {
+  var plan = year([route.round()], [], quizzes, setbacks)
+  plan.add_films(films, part_size)
+  plan.silence(silent.school, silent.first_day, silent.writes)
+  expect stranded(plan, all_but(silent.school)) == []
+}
+
+test "films get past a school whose power fails at every stop, at any write" (
+  route: Route,
+  school: Four,
+  first_day: EarlyDay,
+  writes: Writes,
+  films: Films,
+  part_size: PartBytes,
+  quizzes: Quizzes,
+) {
+  var plan = year([route.round_with_one_stop_at(school)], [], quizzes, week_count: 10 * weeks)
+  plan.add_films(films, min(part_size, capacity - 10_000))  // As README.md's limits require.
+  plan.cut_visits(school, first_day, writes)
+  expect stranded(plan, all_but(school)).filter(id => id.author != school) == []
+}
+
+test "parts that can't share the stick with a quiz get past a school whose power always fails" {
+  quizzes = [Quiz { first_day: 6, school: 2 }, Quiz { first_day: 4, school: 0 }]
+  films = [Film { day: 2, school: 1, size: 1_599_795 }, Film { day: 1, school: 1, size: 1_799_846 }]
+  var plan = year([Round { first_day: 1, stops: [1, 2, 0, 3, 2] }], [], quizzes, week_count: 60)
+  plan.add_films(films, 799_897)
+  plan.cut_visits(0, 1, writes: 6)
+  expect stranded(plan, [1, 2, 3]).filter(id => id.author != 0) == []
+}
+
+test "each week's quiz arrives on its own trip, while a film takes 25 trips" {
+  var plan =
+    year([Round { first_day: 1, stops: [0, 1, 2, 3, 0] }], [], [Quiz { first_day: 1, school: 0 }])
+  plan.part_size = 130_000
+  plan.edits.insert(0, Edit { day: 1, school: 0, lesson: "film", size: 19_500_000 })
+  rows = report_of(plan).lines().map(line => line.cut_text("everywhere by day ").1?.to_int())
+  expect rows.filter_map(day => day) == [4 + 24 * 7] + List.filled_by(weeks, week => 4 + week * 7)
 }
