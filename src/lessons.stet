@@ -203,6 +203,11 @@ fn joined_histories(versions: [Frozen<Change>]) -> Map<SchoolId, Size> {
 
 // Whether no change here has replaced this one, which needn't be here itself.
 pub fn Collection.is_current(self, change: Change) -> Bool {
+  claim if @is_consistent()
+      and every _, held in @changes { change.agrees_with(held) and held.agrees_with(change) } {
+    result == every id, held in @changes { id == change.id or not held.covers(change) }
+  }
+
   versions = @current.get(change.lesson) else return true
   versions.all(version => version.id == change.id or not version.includes(change))
 }

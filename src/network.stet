@@ -5,7 +5,7 @@ part proofs/network
 import ./lessons { Change, ChangeId, SchoolId, reaches }
 import ./logbook { Departure, Logbook, StickId }
 import ./packing { Load }
-import ./parts { Part, PartId, PartSize }
+import ./parts { Part, PartId, PartSize, first_part }
 import ./power { Power }
 import ./receipts { Receipt }
 import ./school { News, School }
@@ -111,6 +111,42 @@ pub proof fn same_changes_show_the_same(
   }
 }
 
+// No school shows a change, or holds it, or is marked anywhere as holding it, while it lacks any
+// part that the author made.
+pub proof fn every_part_is_needed(
+  network: Network,
+  change: Frozen<Change>,
+  part: PartId,
+  at: SchoolId,
+) {
+  require at < network.schools.size, is_genuine(change, network.schools)
+  require part.change == change.id, network.schools[change.id.author].shelf.has(part)
+  require not network.schools[at].shelf.has(part)
+
+  claim not network.schools[at].has(change.id)
+  claim not network.schools[at].collection.versions(change.lesson).has(change.id)
+  claim every school in network.schools { not school.has_full_receipt(at, change) }
+}
+
+// A school is marked as holding a change only if it does.
+pub proof fn full_receipt_is_true(
+  network: Network,
+  marker: SchoolId,
+  at: SchoolId,
+  change: Change,
+) {
+  require marker < network.schools.size, at < network.schools.size
+  claim if network.schools[marker].has_full_receipt(at, change) {
+    at != marker and network.schools[at].has(change.id)
+  }
+
+  if network.schools[marker].has_full_receipt(at, change) {
+    prove network.schools[marker].has_receipt(at, first_part(change))
+    prove network.schools[at].shelf.has(first_part(change))
+    prove network.schools[at].shelf.has_every_part(change.id, change.part_count)
+  }
+}
+
 spec fn is_true(receipt: Receipt, schools: [School]) -> Bool {
   every id: PartId {
     if receipt.lists(id) {
@@ -207,10 +243,21 @@ pub fn Network.edit_lesson(
     }
   }
 
+  claim every at, other in @schools { at == school or identical(other, (old @schools)[at]) }
   claim if old power is :steady { result is not none }
 
   spec before = @schools
   saved = @schools[school].edit_lesson(lesson, size, part_size, edit power)
+  prove keeps_changes(before, @schools)
+  prove if saved is some(id) { not before[school].has(id) }
+  prove every _, part in @schools[school].shelf.parts { is_genuine_part(part, @schools) } by {
+    if before[school].shelf.holds(part) {
+      prove is_genuine_part(part, before)
+    } else {
+      prove part.change.id.author == school and @schools[school].shelf.holds(part)
+    }
+  }
+
   prove histories_agree(@schools) by {
     if saved is some(id) {
       editing_keeps_histories(before, @schools, @schools[school].collection.changes[id])

@@ -48,18 +48,51 @@ pub fn issue(school: SchoolId, saved: [PartId]) -> Receipt {
 }
 
 fn count_runs(ids: Set<PartId>) -> Size {
+  claim result == ids.keys().count(id => starts_run(ids, id))
+
   // The split changes that have all their parts here. Most changes aren't split, and need no entry.
   var completed = Set<ChangeId>()
   for id in ids {
+    invariant every change in completed {
+      any each in ids { each.change == change and has_every_part(ids, each) }
+    }
+
+    invariant every each in ids {
+      if not _rest.has(each)
+          and each.is_split()
+          and each.number == 1
+          and has_every_part(ids, each) {
+        completed.has(each.change)
+      }
+    }
+
     if id.is_split() and id.number == 1 and id.is_complete(each => ids.has(each)) {
       completed.add(id.change)
     }
   }
 
+  prove every id in ids {
+    if id.is_split() and has_every_part(ids, id) { completed.has(id.change) }
+  } by {
+    spec first = PartId { ..id, number: 1 }
+    prove ids.has(first) and has_every_part(ids, first)
+  }
+
   ids.count(id => not continues_run(ids, completed, id))
 }
 
+spec fn lists_completed(ids: Set<PartId>, completed: Set<ChangeId>) -> Bool {
+  (every change in completed {
+    any id in ids { id.change == change and has_every_part(ids, id) }
+  })
+    and every id in ids {
+      if id.is_split() and has_every_part(ids, id) { completed.has(id.change) }
+    }
+}
+
 fn continues_run(ids: Set<PartId>, completed: Set<ChangeId>, id: PartId) -> Bool {
+  claim if ids.has(id) and lists_completed(ids, completed) { result == not starts_run(ids, id) }
+
   if id.number > 1 { return ids.has(PartId { ..id, number: id.number - 1 }) }
   if id.change.number == 0 or (id.is_split() and not id.is_complete(each => ids.has(each))) {
     return false

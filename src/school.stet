@@ -23,6 +23,12 @@ pub type School {
   claim every school, receipt in @receipts { receipt.school == school }
   claim not @receipts.has(@id)
 
+  // A school holds a change just when it has saved every part.
+  claim every id, change in @collection.changes { @shelf.has_every_part(id, change.part_count) }
+  claim every id, _ in @shelf.parts {
+    if @shelf.has_every_part(id.change, id.count) { @collection.has(id.change) }
+  }
+
 // What a school found on a stick that it didn't have.
 pub data News {
   parts: List<PartId> = [],
@@ -42,6 +48,10 @@ pub fn School.has_receipt(self, other: SchoolId, id: PartId) -> Bool {
 
 // Whether it has marked every part of the change.
 pub fn School.has_full_receipt(self, other: SchoolId, change: Change) -> Bool {
+  claim result == every id: PartId {
+    if id.is_of(change.id, change.part_count) { @has_receipt(other, id) }
+  }
+
   first_part(change).is_complete(id => @has_receipt(other, id))
 }
 
@@ -55,6 +65,12 @@ pub fn School.edit_lesson(
 ) -> ChangeId? {
   claim @id == old @id and identical(@receipts, old @receipts)
   claim every id: ChangeId { @has(id) == (result == id or (old self).has(id)) }
+  claim every _, part in @shelf.parts {
+    (old @shelf).holds(part)
+      or (result == part.change.id
+        and ((old self).has(part.change.id) or @collection.holds(part.change)))
+  }
+
   claim @collection.keeps(old @collection) and @shelf.keeps(old @shelf)
   claim if result is some(id) {
     id.author == @id and id.number == @edit_count and @edit_count == old @edit_count + 1
@@ -77,7 +93,26 @@ pub fn School.edit_lesson(
   @edit_count += 1
   id = ChangeId { author: @id, number: @edit_count }
   change = Frozen.of(@collection.draft(id, lesson, size, count))
-  for part in split(change, part_size) { @shelf.add(part) }
+  parts = split(change, part_size)
+  @shelf.add_all(parts)
+  prove every each: PartId {
+    if each.is_of(id, count) { @shelf.has(each) }
+  } by {
+    prove parts[each.number - 1].id == each
+  }
+
+  prove every each, _ in @shelf.parts {
+    if each.change != id and @shelf.has_every_part(each.change, each.count) {
+      @collection.has(each.change)
+    }
+  } by {
+    prove every other: PartId {
+      if other.change != id and @shelf.has(other) { (old @shelf).has(other) }
+    }
+
+    prove (old @shelf).has(each) and (old @shelf).has_every_part(each.change, each.count)
+  }
+
   @collection.add(change)
   id
 }
@@ -147,16 +182,22 @@ pub fn School.read(edit self, stick: Stick, edit power: Power) -> News {
 
   var news = News {}
   for part in stick.parts {
+    invariant if news.parts.is_empty() {
+      identical(self, old self) and power == old power and news == News {}
+    }
+
+    invariant if (old self).is_up_to_date_with(stick) { news.parts.is_empty() }
+
     if @shelf.has(part.id) { continue }
     if not power.spend() { return News { ..news, is_cut_short: true } }
-    @shelf.add(part)
     news.parts.push(part.id)
-    if not @shelf.has_whole(part.id) { continue }
-    @collection.add(part.change)
-    news.changes.push(part.change.id)
+    if @save(part) { news.changes.push(part.change.id) }
   }
 
-  for receipt in stick.receipts {
+  for at, receipt in stick.receipts {
+    invariant every each in stick.receipts[..at] { each.school == @id or @has_caught_up_with(each) }
+    invariant if news == News {} { identical(self, old self) }
+
     if not @is_news(receipt) { continue }
     if not power.spend() { return News { ..news, is_cut_short: true } }
     @receipts[receipt.school] = receipt
@@ -165,6 +206,22 @@ pub fn School.read(edit self, stick: Stick, edit power: Power) -> News {
   }
 
   news
+}
+
+// Returns whether the part completes its change.
+fn School.save(edit self, part: Part) -> Bool {
+  claim identical(self, School { ..old self, shelf: @shelf, collection: @collection })
+  claim every id: PartId { @shelf.has(id) == (id == part.id or (old @shelf).has(id)) }
+  claim every id: ChangeId {
+    @has(id) == ((result and id == part.change.id) or (old self).has(id))
+  }
+
+  claim if result { not (old self).has(part.change.id) }
+
+  @shelf.add(part)
+  if @collection.has(part.change.id) or not @shelf.has_whole(part.id) { return false }
+  @collection.add(part.change)
+  true
 }
 
 // Whether the stick has nothing new for this school.

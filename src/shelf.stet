@@ -1,6 +1,6 @@
 // All the parts that a school has saved, in the order it saved them, whether or not their changes
 // are complete.
-import ./lessons { Change }
+import ./lessons { Change, ChangeId }
 import ./parts { Part, PartId, first_part }
 
 pub type Shelf { pub readonly parts: Map<PartId, Part> }
@@ -11,7 +11,17 @@ pub fn Shelf.new() -> Shelf { Shelf { parts: Map() } }
 pub fn Shelf.has(self, id: PartId) -> Bool { @parts.has(id) }
 
 // Whether every part of this one's change is here.
-pub fn Shelf.has_whole(self, id: PartId) -> Bool { id.is_complete(each => @has(each)) }
+pub fn Shelf.has_whole(self, id: PartId) -> Bool {
+  claim result == @has_every_part(id.change, id.count)
+
+  id.is_complete(each => @has(each))
+}
+
+pub spec fn Shelf.has_every_part(self, change: ChangeId, count: Int) -> Bool {
+  every id: PartId {
+    if id.is_of(change, count) { @has(id) }
+  }
+}
 
 // How many of the change's parts are here.
 pub fn Shelf.count_of(self, change: Change) -> Size {
@@ -39,5 +49,23 @@ pub fn Shelf.add(edit self, part: Part) {
   claim if (old self).has(part.id) { identical(self, old self) } else { @holds(part) }
   claim @keeps(old self)
 
+  // It completes no other change.
+  claim every id: PartId {
+    if @has_every_part(id.change, id.count) {
+      (old self).has_every_part(id.change, id.count) or part.id.is_of(id.change, id.count)
+    }
+  }
+
   if not @has(part.id) { @parts[part.id] = part }
+}
+
+pub fn Shelf.add_all(edit self, parts: [Part]) {
+  claim every part in parts { @has(part.id) }
+  claim every _, saved in @parts {
+    (old self).holds(saved) or any part in parts { identical(part, saved) }
+  }
+
+  claim @keeps(old self)
+
+  for part in parts { @add(part) }
 }

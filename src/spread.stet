@@ -2,7 +2,7 @@
 // really spread beside what its author has receipts for.
 import unicode
 import ./lessons { Change, ChangeId, SchoolId }
-import ./network { Network }
+import ./network { Network, full_receipt_is_true }
 import ./plan { Plan }
 import ./school { School }
 import ./sizes
@@ -55,6 +55,14 @@ fn reach_of(network: Network, change: Change) -> Reach {
 
   schools = network.schools
   author = schools[change.id.author]
+  prove every school in schools {
+    if author.has_full_receipt(school.id, change) {
+      school.id != author.id and school.has(change.id)
+    }
+  } by {
+    full_receipt_is_true(network, author.id, school.id, change)
+  }
+
   Reach {
     held_by: schools.count(school => school.has(change.id)),
     missing: schools.filter_map(school => if school.has(change.id) { none } else { school.id }),
