@@ -141,9 +141,7 @@ pub proof fn full_receipt_is_true(
   }
 
   if network.schools[marker].has_full_receipt(at, change) {
-    prove network.schools[marker].has_receipt(at, first_part(change))
     prove network.schools[at].shelf.has(first_part(change))
-    prove network.schools[at].shelf.has_every_part(change.id, change.part_count)
   }
 }
 

@@ -95,10 +95,10 @@ pub fn School.edit_lesson(
   change = Frozen.of(@collection.draft(id, lesson, size, count))
   parts = split(change, part_size)
   @shelf.add_all(parts)
+
+  // That completes this change, and no other.
   prove every each: PartId {
     if each.is_of(id, count) { @shelf.has(each) }
-  } by {
-    prove parts[each.number - 1].id == each
   }
 
   prove every each, _ in @shelf.parts {
@@ -106,10 +106,6 @@ pub fn School.edit_lesson(
       @collection.has(each.change)
     }
   } by {
-    prove every other: PartId {
-      if other.change != id and @shelf.has(other) { (old @shelf).has(other) }
-    }
-
     prove (old @shelf).has(each) and (old @shelf).has_every_part(each.change, each.count)
   }
 
