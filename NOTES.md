@@ -4,6 +4,12 @@
 - **What counts toward the quarter, on a stick that's smaller than a part?** We go by your words. A part
   counts even if it's too large for the stick, and a change that isn't split doesn't, as it has no parts.
   That only decides whether a change's short last part is put back there.
+- **Should quizzes have more protection on a route that's always overloaded?** We keep your order, in
+  which a split lesson that's no larger than the stick is never put back. Say a 1MB stick goes
+  `Lira Soroti Mbale Lira Lira Gulu` weekly, while Lira writes 1MB a week and Soroti a 200KB quiz. In ten
+  years, 80 of the 520 quizzes get everywhere with `parts 300KB`, and 309 without it.
+- **Should the message for an unknown line name `parts`?** It doesn't, since plans without that line are
+  to print what they do today.
 
 ## Rules that must always hold
 What these say of a change holds for each part too. Rules 7 to 9 hold within README.md's limits.

@@ -44,6 +44,7 @@ used. Days may be in any order, and `#` begins a comment.
 |-|-|
 | `school Gulu` | Declares a school. |
 | `stick red 4MB` | Declares a stick. Sizes are in B, KB, MB or GB, and a KB is 1,000 bytes. |
+| `parts 300KB` | Splits every larger change into parts of that size. It comes at most once, above every edit. |
 | `day 1 edit Gulu maps 300KB` | Gulu writes a new version of a lesson, which takes that much room on a stick. |
 | `day 2 trip red Gulu Lira Gulu` | The stick sets out, and makes one stop a day. |
 | `day 3 delay red 4` | It makes no stop for 4 days. |
@@ -52,7 +53,38 @@ used. Days may be in any order, and `#` begins a comment.
 | `day 3 cut Lira` | Lira has no power that day. |
 | `day 3 cut Lira after 2` | Its power fails after 2 writes to its disk or a stick. |
 
+## Parts
+With a `parts` line, a lesson that's larger than the stick travels over several trips and sticks. The
+last part has what's left, and an edit may make up to 1,000. These lines are from
+`tmp/main examples/film.plan`, which has `parts 300KB`:
+
+    Day 1: Gulu edits film, as Gulu#1 (1400KB, 5 parts)
+    Day 1: Gulu edits quiz, as Gulu#2 (200KB)
+    Day 1: red is at Gulu, bound for Lira, Soroti
+      read: nothing new
+      load: 800,020 of 1,000,000 bytes
+        Gulu#1/1  film  300KB  no word from Lira, Soroti
+        Gulu#2    quiz  200KB  no word from Lira, Soroti
+        Gulu#1/2  film  300KB  no word from Lira, Soroti
+        receipts: Gulu
+      no room for: Gulu#1/3-5
+    ...
+    Day 9: red is at Lira, bound for Soroti, Gulu
+      read: Gulu#1/3-5; completes Gulu#1; receipts from Soroti
+
+`Gulu#1/2` is the film's second part. Each part travels as a change does, and schools pass on the ones
+that they have. A school holds the change once it has saved them all. Until then it doesn't show it, and
+the report says how far it has got, as in `not at Lira (2 of 5 parts)`.
+
+Changes that are larger than the stick keep their place in line until their parts add up to a quarter of
+it. Their later parts go behind whatever they'd lead only by having been saved first, such as this quiz.
+
 ## Limits
+Parts can slow other lessons on a full route. A film that used to stay at home now takes a quarter of the
+stick or more, and a part that nearly fills the stick leaves no room for a quiz. If more is written than
+the route can carry, the delays multiply at each school that passes parts on, and can run to many years.
+Small parts also take more writes, and gaps between them make receipts larger.
+
 A silent school's known lack goes before no word from a school that has power, which can keep lessons
 from that school for as long as it's never heard from. Say red goes `Gulu Lira Soroti` and is lost after
 every trip, Soroti is silent for it, and blue takes Gulu's quizzes to Soroti first. The atlas that Soroti
@@ -77,34 +109,41 @@ keeps all its quizzes from Soroti. More rarely, so can a school that always has 
 and never on the way back.
 
 ## What's proved
-These hold for any order of edits, stops, lost sticks and power cuts.
+These hold for any order of edits, stops, lost sticks and power cuts. Here a change that isn't split
+counts as one part.
+- A school holds a change just when it has saved every part. Until then it doesn't show it, and no school
+  has it marked as holding it.
 - A stick's contents never exceed its capacity, even after a load that was cut short. It never has
-  two copies of a change, or two receipts from one school. A receipt takes just the room that NOTES.md
+  two copies of a part, or two receipts from one school. A receipt takes just the room that NOTES.md
   says. Wherever the power fails, what was aboard and is meant to stay is still there.
-- Only reading a stick marks a change as received, and a mark is never taken back. Every receipt,
+- Only reading a stick marks a part as received, and a mark is never taken back. Every receipt,
   wherever it is, lists just what its school had saved at some time. Loading a stick or losing one
-  gives no school a change or a mark.
-- After a finished load, a change that a remaining stop lacks or may lack is missing only if it
-  wouldn't fit beside the receipts even with every less needed change taken off. That load has only
-  changes from the school's disk, no spare one that wasn't already aboard, and only the newest
+  gives no school a part, a change or a mark.
+- After a finished load, a part that a remaining stop lacks or may lack is missing only if it
+  wouldn't fit beside the receipts even with every less needed part taken off. That load has only
+  parts from the school's disk, no spare one that wasn't already aboard, and only the newest
   receipts that the school has. How many receipts go on, and that the school is told the right stops,
   are only tested.
-- An edit is saved as it was written, under a number that has never been used. Every copy of a change,
-  on a disk or a stick, is the same as its author's, and no school loses or alters one that it has saved.
-- A read that the power doesn't cut short saves every change on the stick, and marks all that other
+- An edit is saved as it was written, under a number that has never been used. Every copy of a change
+  or a part, on a disk or a stick, is the same as its author's, and no school loses or alters one that it
+  has saved.
+- A read that the power doesn't cut short saves every part on the stick, and marks all that other
   schools' receipts there list. Reading that stick again changes nothing and takes no write, and
   neither does reading a late one that has nothing new.
 - A read reports nothing new only if the stick has nothing new for that school, and is cut short just
   when it leaves something new unsaved. The words that are printed for it are only tested.
-- A school shows just the versions of a lesson that no other change on its disk replaces, whatever
+- A school shows just the versions of a lesson that no other change that it holds replaces, whatever
   order they came in. So schools with the same changes show the same versions. An edit replaces just
-  the versions that its author had, and those that they had replaced.
-- An edit, a read or a load at one school gives no other school a change or a mark.
+  the versions that its author held, and those that they had replaced.
+- An edit, a read or a load at one school gives no other school a part, a change or a mark.
 - A read sets a stop's counted turns to none if it saves that stop's first receipt or a longer one,
   and leaves every other stop's turns and receipt as they were.
 
 These are proved of single functions. That they're given the right arguments, and that their answers
 are what's printed, is only tested.
+- A change is split just when it's larger than the part size. Its parts are numbered from 1, all but the
+  last are full, and they add up to its size. It has too many just when it would have over 1,000.
+- A part is current unless a change that the school holds has replaced its change.
 - The timetable is in order of days, and within a day, mishaps come before edits and those before stops.
 - The remaining stops are the other schools on the rest of the trip, each once, and those on just as
   many more trips as it takes to reach one that isn't silent. Which are silent is only tested.
@@ -126,11 +165,16 @@ The proofs are about calls that return, and don't rule out a panic.
   and loses power after the same number of writes each time.
 - With no mishap, and once receipts have gone round, a large lesson gets ahead of its author's weekly
   small ones and is everywhere in two trips, however the route doubles back.
+- Films of up to three times the stick arrive within a year beside weekly quizzes, on drawn routes with
+  early mishaps or a silent school. They arrive within ten if one school's power always fails, or if one
+  fills the stick every week for a year, or for ever on a route of two schools. In one example, every
+  weekly quiz arrives on its own trip while a film takes 25.
 - Neither receipts nor lessons keep the other off a stick for good.
 - All that's printed for a plan is what a plain model says, on drawn plans of four schools and one or
-  two small sticks, with and without random mishaps. That covers which loads count as turns and for
-  which stops, the order among equals and what silence does to it, how room is shared between receipts
-  and changes, and where the power fails. The model follows NOTES.md, so it would share a mistake there.
+  two small sticks, with and without random mishaps and parts. That covers which loads count as turns and
+  for which stops, the order among equals and what silence does to it, which parts are put back, how room
+  is shared between receipts and changes, and where the power fails. The model follows NOTES.md, so it
+  would share a mistake there.
 - The day of each stop after delays and losses, and which loads are done over, against a model that
   goes day by day. A stick makes at most one stop a day, and each planned stop is made or said to be
   missed.
@@ -139,12 +183,13 @@ The proofs are about calls that return, and don't rule out a panic.
 
 The simulation assumes that each write is whole or absent, and that nobody forges a receipt. A lesson
 is a name and a size, with no text. test/large.sh runs 50 schools, 2,000 changes and 7,000 stops, in
-about 3 seconds. Time grows with changes times stops.
+about 3 seconds, and test/films.sh sends ten films of 1,000 parts round ten schools in about as long.
+Time grows with parts times stops. slow/overloaded.sh follows a film round an overloaded route.
 
 ## The code
-src/school.stet has a computer's rules, and uses packing, turns, lessons, receipts, stick, logbook and
-power. src/network.stet joins the schools and sticks. The other modules read the plan, play it and
-print.
+src/school.stet has a computer's rules, and uses packing, turns, lessons, parts, shelf, receipts, stick,
+logbook and power. src/network.stet joins the schools and sticks. The other modules read the plan, play
+it and print.
 
 src/proofs has the network's lemmas. The plain model is in src/model_*.tests, and src/sketches.tests
 draws the plans for it. When a rule changes, change the model too, and keep the two apart.
