@@ -1,15 +1,15 @@
 # Notes
 
 ## Open questions about the spec
-- **What counts toward the quarter, on a stick that's smaller than a part?** We go by your words. A part
-  counts even if it's too large for the stick, and a change that isn't split doesn't, as it has no parts.
-  That only decides whether a change's short last part is put back there.
-- **Should quizzes have more protection on a route that's always overloaded?** We keep your order, in
-  which a split lesson that's no larger than the stick is never put back. Say a 1MB stick goes
-  `Lira Soroti Mbale Lira Lira Gulu` weekly, while Lira writes 1MB a week and Soroti a 200KB quiz. In ten
-  years, 80 of the 520 quizzes get everywhere with `parts 300KB`, and 309 without it.
-- **Should the message for an unknown line name `parts`?** It doesn't, since plans without that line are
-  to print what they do today.
+- **May urgent changes keep an unmarked lesson off for good?** We say no, since rule 8 forbids it. An urgent
+  200KB quiz every week would keep a 900KB atlas off a 1MB stick for ever. So once 9 urgent changes have
+  kept a lesson off, on as many loads, it goes in line with them, and may hold one up. The 9 is our choice.
+- **Should the mark outrank the two rules for silent schools?** We say no, since rule 9 forbids it. An
+  urgent change that only a silent stop needs would fill the stick for ever, and a silent school would
+  erase others' lessons for an urgent one that it never gets to write.
+- **Should the mark wear off when no receipt comes back?** It doesn't, as you put it ahead of turns, and
+  rules 7 and 8 ask for receipts. So an urgent change that has arrived keeps its room until a receipt says
+  so, and on a one-way road, what doesn't fit beside it never goes.
 
 ## Rules that must always hold
 What these say of a change holds for each part too. Rules 7 to 9 hold within README.md's limits.
@@ -31,6 +31,7 @@ What these say of a change holds for each part too. Rules 7 to 9 hold within REA
 10. A school decides only from its own disk, the stick and what the technician tells it.
 11. A read says `nothing new` only if the stick has nothing new for that school.
 12. No school shows a change, or is counted or marked as holding it, until it has saved every part.
+13. Every copy of a change carries just the mark that its author gave it.
 
 ## Other rules
 - Each part of a split change follows the rules below for a change. It has its own need, turns and
@@ -52,14 +53,21 @@ What these say of a change holds for each part too. Rules 7 to 9 hold within REA
   goes first, and then the others in the order it first heard from them.
 - The first needed change that fits the stick otherwise has a turn even if receipts then keep it off.
 - Among changes that are needed equally, one that only silent stops need goes after the others. Next,
-  the one with the fewest turns for a stop that needs it goes first, then a current version before a
-  replaced one, and then the one that was saved first.
+  an urgent or overdue one goes first, then the one with the fewest turns for a stop that needs it, then a
+  current version before a replaced one, and then the one that was saved first.
 - When the loading school is itself silent, among changes that are needed equally, those already aboard
   go first. That comes before all of the order above.
-- Going down that line, the sizes of the parts of all changes that are larger than the stick are added
+- The urgent mark takes no room and no write. It counts for nothing in a load where the change is spare,
+  or at a school that holds a change which replaces it, and the change's row then doesn't say `urgent`.
+- Marks keep a change off if a stop is known to lack it, and it has no turn on a load where it would have
+  had one with nothing urgent or overdue. The school then notes against it the urgent change in that line
+  that it saved last. With 9 different ones noted, the change is overdue at that school, whenever it's
+  needed and current. That isn't printed or passed on. A load that's done over notes nothing.
+- Going down the line, the sizes of the parts of all changes that are larger than the stick are added
   up. Once the total has reached a quarter of its capacity, with no rounding, each later such part is put
   back. It goes after what isn't put back and ties with it on all but which was saved first. Parts that
-  are put back keep their order, and the first needed change is the first in this new line.
+  are put back keep their order, and the first needed change is the first in this new line. A part counts
+  toward the total even if it's too large for the stick, and a change that isn't split doesn't.
 - Turns are counted for silent stops too, but a change goes by those only if no other stop needs it.
   That holds both for its place in line and for when receipts leave it room, until its turns grow long.
   A known lack at a silent stop still goes before no word from another.
