@@ -50,7 +50,7 @@ fn Problem.message(self) -> Text {
   match self {
     :not_text => "this isn't plain UTF-8 text"
     :unknown_line =>
-      "expected school, stick, or day N and then edit, trip, lose, delay, reread or cut"
+      "expected school, stick, parts, or day N and then edit, trip, lose, delay, reread or cut"
     :usage(form) => "expected {form}"
     :declared_twice(name) => "{name} is declared twice"
     :undeclared(kind, name) => "no {kind} called {name} is declared above"

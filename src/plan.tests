@@ -62,8 +62,8 @@ test "a mistake is explained, with its line" {
   expect mistake_in("day 1 trip red Gulu Arua") == "no school called Arua is declared above"
   expect mistake_in("day 1 trip red") == "expected day N trip STICK SCHOOL..."
   expect mistake_in("day 1 cut Gulu after -1") == "-1 isn't a number of writes"
-  expect mistake_in(each("day", "day 1", "day 1 fly red", "hello"))
-    == "expected school, stick, or day N and then edit, trip, lose, delay, reread or cut"
+  expect mistake_in(each("day", "day 1", "day 1 fly red", "hello", "part 300KB"))
+    == "expected school, stick, parts, or day N and then edit, trip, lose, delay, reread or cut"
   expect parse([0xff]) fails Mistake { line_number: 1, .. }
 }
 
