@@ -17,6 +17,7 @@ pub data Change {
   lesson: Text,
   size: Size,  // The bytes that it takes on a stick.
   part_count: PartCount,
+  is_urgent: Bool,  // Its author's mark, which later versions don't inherit.
   // Each author's last change to the lesson, up to and with this one.
   history: Map<SchoolId, Size>,
 }
@@ -91,7 +92,7 @@ pub fn Collection.new() -> Collection { Collection { changes: Map(), current: Ma
 
 pub fn Collection.has(self, id: ChangeId) -> Bool { @changes.has(id) }
 
-// Whether this very change is here, with the same lesson, size and history.
+// Whether this very change is here, with the same lesson, size, mark and history.
 pub spec fn Collection.holds(self, change: Frozen<Change>) -> Bool {
   @changes.get(change.id) is some(saved) and identical(saved, change)
 }
@@ -145,9 +146,10 @@ pub fn Collection.draft(
   lesson: Str,
   size: Size,
   part_count: PartCount = 1,
+  is_urgent: Bool = false,
 ) -> Change {
   claim result.id == id and result.lesson == lesson and result.size == size
-  claim result.part_count == part_count
+  claim result.part_count == part_count and result.is_urgent == is_urgent
   claim if @is_consistent() { @leads_to(result) }
 
   var history = Map<SchoolId, Size>()
@@ -164,7 +166,7 @@ pub fn Collection.draft(
   }
 
   history[id.author] = id.number
-  Change { id, lesson, size, part_count, history }
+  Change { id, lesson, size, part_count, is_urgent, history }
 }
 
 // Each author's last change in any of the versions' histories.

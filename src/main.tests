@@ -1081,6 +1081,22 @@ test "films share a quarter of the stick, and then let other lessons go first" w
   expect_output(plan, "", expected)
 }
 
+test "an edit says whether it's urgent" with scenarios {
+  actions = """
+    parts 300KB
+    day 1 edit Gulu exam 200KB urgent
+    day 1 edit Gulu exam 200KB
+    day 1 edit Gulu film 700KB urgent
+    """
+  with_tool(() => {
+    expect output_of(actions).lines()[..3] == [
+      "Day 1: Gulu edits exam, as Gulu#1 (200KB, urgent)",
+      "Day 1: Gulu edits exam, as Gulu#2 (200KB)",
+      "Day 1: Gulu edits film, as Gulu#3 (700KB, 3 parts, urgent)",
+    ]
+  })
+}
+
 // The rest of the first line of a load that begins with `label`, from `day` on.
 fn loaded_on(day: Int, actions: Str, label: Str = "Gulu#") -> Text {
   stop = output_of(actions).cut_text("Day {day}: ").1 else panic("nothing happens that day")

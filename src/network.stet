@@ -209,6 +209,7 @@ pub fn Network.edit_lesson(
   size: Size,
   part_size: PartSize?,
   edit power: Power,
+  is_urgent: Bool = false,
 ) -> ChangeId? {
   // An edit is saved as it was written, under a number that's on no disk and no stick.
   claim if result is some(id) {
@@ -216,6 +217,7 @@ pub fn Network.edit_lesson(
       and @schools[school].collection.changes.get(id) is some(change)
       and change.lesson == lesson
       and change.size == size
+      and change.is_urgent == is_urgent
   }
 
   claim if result is some(id) {
@@ -245,7 +247,7 @@ pub fn Network.edit_lesson(
   claim if old power is :steady { result is not none }
 
   spec before = @schools
-  saved = @schools[school].edit_lesson(lesson, size, part_size, edit power)
+  saved = @schools[school].edit_lesson(lesson, size, part_size, edit power, is_urgent)
   prove keeps_changes(before, @schools)
   prove if saved is some(id) { not before[school].has(id) }
   prove every _, part in @schools[school].shelf.parts { is_genuine_part(part, @schools) } by {

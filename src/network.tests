@@ -5,7 +5,7 @@ type Bytes = Int where 1 <= it <= 120
 type Writes = Int where 0 <= it <= 4
 
 type Step =
-  | write(school: Four, Topic, Bytes, cut: Writes?)
+  | write(school: Four, Topic, Bytes, cut: Writes?, is_urgent: Bool)
   | visit(school: Four, stick: Two, stops: List<Four>, cut: Writes?, departure: Departure)
   | lose(stick: Two)
 
@@ -34,9 +34,9 @@ fn play(steps: [Step], check: fn(Network, Network) = no_check) -> (Network, List
   for step in steps {
     before = copy network
     match step {
-      :write(school, topic, size, cut) => {
+      :write(school, topic, size, cut, is_urgent) => {
         var power = power_for(cut)
-        if network.edit_lesson(school, topic.name, size, none, edit power) is some(id) {
+        if network.edit_lesson(school, topic.name, size, none, edit power, is_urgent) is some(id) {
           saved.push(id)
         }
       }
@@ -98,7 +98,7 @@ test "after any mishaps, one tight stick going round brings everything to everyo
 }
 
 test "everything gets down a one-way road, though no receipt ever comes back" (sizes: List<Bytes>) {
-  var network = play(sizes.map(size => Step.write(0, :maps, size, none))).0
+  var network = play(sizes.map(size => Step.write(0, :maps, size, none, false))).0
   for _ in 0..4 * sizes.size {
     network.lose(0)
     network.visit(0, 0, [1, 2])
@@ -111,7 +111,7 @@ test "everything gets down a one-way road, though no receipt ever comes back" (s
 }
 
 test "receipts come home secondhand, and then nothing more is sent" (sizes: List<Bytes>) {
-  (start, saved) = play(sizes.map(size => Step.write(0, :maps, size, none)))
+  (start, saved) = play(sizes.map(size => Step.write(0, :maps, size, none, false)))
   var network = start
   for _ in 0..6 * (sizes.size + 2) {
     network.visit(0, 0, [1, 2])

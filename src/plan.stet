@@ -28,7 +28,7 @@ pub data StickPlan {
 pub data Trip { day: Int, stops: List<SchoolId> }
 pub data Mishap { day: Int, kind: MishapKind }
 pub type MishapKind = lost | delayed(Days) | read_twice
-pub data Edit { day: Int, school: SchoolId, lesson: Text, size: Size }
+pub data Edit { day: Int, school: SchoolId, lesson: Text, size: Size, is_urgent: Bool = false }
 
 // The school's computer manages this many writes, and is then off for the rest of the day.
 pub data Cut { day: Int, school: SchoolId, writes: Size }
@@ -105,8 +105,9 @@ fn Plan.add_line(edit self, line: [u8]) {
 
 fn Plan.add_action(edit self, day: Days, words: [Str]) {
   match words {
-    ["edit", school, lesson, size] => {
-      change = Edit { day, school: @find_school(school), lesson, size: parse_size(size) }
+    ["edit", school, lesson, size] | ["edit", school, lesson, size, "urgent"] => {
+      is_urgent = words.size == 5
+      change = Edit { day, school: @find_school(school), lesson, size: parse_size(size), is_urgent }
       if count_parts(change.size, @part_size) is none { fail Problem.too_many_parts }
       @edits.push(change)
     }
@@ -121,7 +122,7 @@ fn Plan.add_action(edit self, day: Days, words: [Str]) {
     ["cut", school] => @cuts.push(Cut { day, school: @find_school(school), writes: 0 })
     ["cut", school, "after", writes] =>
       @cuts.push(Cut { day, school: @find_school(school), writes: parse_writes(writes) })
-    ["edit", ..] => fail Problem.usage("day N edit SCHOOL LESSON SIZE")
+    ["edit", ..] => fail Problem.usage("day N edit SCHOOL LESSON SIZE [urgent]")
     ["trip", ..] => fail Problem.usage("day N trip STICK SCHOOL...")
     ["lose", ..] => fail Problem.usage("day N lose STICK")
     ["delay", ..] => fail Problem.usage("day N delay STICK DAYS")

@@ -77,3 +77,15 @@ test "the parts line comes once, above every edit, and allows an edit 1,000 part
     message: "the parts line is given twice",
   }
 }
+
+test "an edit may end in the word urgent, which may also name a lesson" {
+  (words, is_urgent) = each(("urgent 1KB", false), ("urgent 1KB urgent", true))
+  expect parse(declarations + "day 1 edit Gulu {words}").edits
+    == [Edit { day: 1, school: 0, lesson: "urgent", size: 1000, is_urgent }]
+}
+
+test "any other word after an edit's size is a mistake" {
+  word = each("soon", "Urgent", "urgent urgent", "urgent soon")
+  expect mistake_in("day 1 edit Gulu exam 200KB {word}")
+    == "expected day N edit SCHOOL LESSON SIZE [urgent]"
+}

@@ -62,6 +62,7 @@ pub fn School.edit_lesson(
   size: Size,
   part_size: PartSize?,
   edit power: Power,
+  is_urgent: Bool = false,
 ) -> ChangeId? {
   claim @id == old @id and identical(@receipts, old @receipts)
   claim every id: ChangeId { @has(id) == (result == id or (old self).has(id)) }
@@ -81,6 +82,7 @@ pub fn School.edit_lesson(
   claim if result is some(id) and not (old self).has(id) {
     @collection.changes[id].lesson == lesson
       and @collection.changes[id].size == size
+      and @collection.changes[id].is_urgent == is_urgent
       and if (old @collection).is_consistent() {
         (old @collection).leads_to(@collection.changes[id])
       }
@@ -92,7 +94,7 @@ pub fn School.edit_lesson(
   if not power.spend() { return none }
   @edit_count += 1
   id = ChangeId { author: @id, number: @edit_count }
-  change = Frozen.of(@collection.draft(id, lesson, size, count))
+  change = Frozen.of(@collection.draft(id, lesson, size, count, is_urgent))
   parts = split(change, part_size)
   @shelf.add_all(parts)
 

@@ -63,14 +63,21 @@ fn Simulation.cut_power(edit self, cut: Cut) -> Text {
 
 fn Simulation.edit_lesson(edit self, change: Edit) -> Text {
   edit power = @power.get_or_insert(change.school, :steady)
-  saved =
-    @network.edit_lesson(change.school, change.lesson, change.size, @plan.part_size, edit power)
+  saved = @network.edit_lesson(
+    change.school,
+    change.lesson,
+    change.size,
+    @plan.part_size,
+    edit power,
+    change.is_urgent,
+  )
   what = "{@plan.schools[change.school]} edits {change.lesson}"
   id = saved else return "{what}, but has no power to save it"
   @dates[id] = Dates { written: @today, last_arrival: @today }
   count = @network.schools[change.school].collection.changes[id].part_count
   parts = if count > 1 { ", {count.with_commas()} parts" } else { "" }
-  "{what}, as {change_name(@plan, id)} ({sizes.show(change.size)}{parts})"
+  mark = if change.is_urgent { ", urgent" } else { "" }
+  "{what}, as {change_name(@plan, id)} ({sizes.show(change.size)}{parts}{mark})"
 }
 
 fn Simulation.visit(edit self, visit: Visit) -> List<Text> {
