@@ -46,7 +46,7 @@ pub fn contents(plan: Plan, school: School, stick: Stick, stops: [SchoolId]) -> 
       continue
     }
 
-    why = reason(plan, school, stops, part.id)
+    why = reason(plan, school, stops, part)
     if edit rows.last() is some(row) and part.id.follows(row.last) and row.why == why {
       row.last = part.id
       row.size += part.size
@@ -70,10 +70,11 @@ fn Row.cells(self, plan: Plan) -> List<Text> {
   [run_name(plan, @first.id, @last), @first.change.lesson, sizes.show(@size), @why]
 }
 
-fn reason(plan: Plan, school: School, stops: [SchoolId], id: PartId) -> Text {
-  lacking = stops.filter(stop => school.need_at(stop, id) == :lacked)
-  unheard = stops.filter(stop => school.need_at(stop, id) == :unheard)
+fn reason(plan: Plan, school: School, stops: [SchoolId], part: Part) -> Text {
+  lacking = stops.filter(stop => school.need_at(stop, part.id) == :lacked)
+  unheard = stops.filter(stop => school.need_at(stop, part.id) == :unheard)
   var clauses = List<Text>()
+  if school.is_urgent(part.change) { clauses.push("urgent") }
   if lacking.size > 0 { clauses.push("lacked by {school_list(plan, lacking)}") }
   if unheard.size > 0 { clauses.push("no word from {school_list(plan, unheard)}") }
   clauses.join("; ")

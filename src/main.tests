@@ -1097,6 +1097,304 @@ test "an edit says whether it's urgent" with scenarios {
   })
 }
 
+test "urgent changes go before one that was saved first, until they're spare" with scenarios {
+  plan = """
+    school Gulu
+    school Lira
+    stick red 1MB
+    day 1 edit Gulu atlas 900KB
+    day 1 edit Gulu exam 200KB urgent
+    day 1 edit Gulu key 50KB urgent
+    day 1 trip red Gulu Lira Gulu Lira
+    """
+  expected = """
+    Day 1: Gulu edits atlas, as Gulu#1 (900KB)
+    Day 1: Gulu edits exam, as Gulu#2 (200KB, urgent)
+    Day 1: Gulu edits key, as Gulu#3 (50KB, urgent)
+    Day 1: red is at Gulu, bound for Lira
+      read: nothing new
+      load: 250,020 of 1,000,000 bytes
+        Gulu#2  exam  200KB  urgent; no word from Lira
+        Gulu#3  key    50KB  urgent; no word from Lira
+        receipts: Gulu
+      no room for: Gulu#1
+    Day 2: red is at Lira, bound for Gulu
+      read: Gulu#2-3; receipts from Gulu
+      load: 250,040 of 1,000,000 bytes
+        spare: Gulu#2-3
+        receipts: Gulu, Lira
+    Day 3: red is at Gulu, bound for Lira
+      read: receipts from Lira
+      load: 950,040 of 1,000,000 bytes
+        Gulu#1  atlas  900KB  lacked by Lira
+        spare: Gulu#3
+        receipts: Gulu, Lira
+      gave way: Gulu#2
+    Day 4: red is at Lira, with no stops to come
+      read: Gulu#1
+      load: 950,040 of 1,000,000 bytes
+        spare: Gulu#1, Gulu#3
+        receipts: Gulu, Lira
+
+    How far each change has spread, and how many receipts for it its author has
+      change  lesson   size  day  held by  receipts  spread
+      Gulu#1  atlas   900KB    1   2 of 2    0 of 1  everywhere by day 4
+      Gulu#2  exam    200KB    1   2 of 2    1 of 1  everywhere by day 2
+      Gulu#3  key      50KB    1   2 of 2    1 of 1  everywhere by day 2
+
+    Which versions the schools show
+      atlas  Gulu#1  everywhere
+      exam   Gulu#2  everywhere
+      key    Gulu#3  everywhere
+
+    """
+  expect_output(plan, "", expected)
+}
+
+test "a school that passes an urgent change on puts it before its own" with scenarios {
+  plan = """
+    school Gulu
+    school Lira
+    school Soroti
+    stick red 1MB
+    day 1 edit Lira atlas 900KB
+    day 1 edit Gulu exam 200KB urgent
+    day 1 trip red Gulu Lira Soroti
+    """
+  expected = """
+    Day 1: Lira edits atlas, as Lira#1 (900KB)
+    Day 1: Gulu edits exam, as Gulu#1 (200KB, urgent)
+    Day 1: red is at Gulu, bound for Lira, Soroti
+      read: nothing new
+      load: 200,020 of 1,000,000 bytes
+        Gulu#1  exam  200KB  urgent; no word from Lira, Soroti
+        receipts: Gulu
+    Day 2: red is at Lira, bound for Soroti
+      read: Gulu#1; receipts from Gulu
+      load: 200,052 of 1,000,000 bytes
+        Gulu#1  exam  200KB  urgent; no word from Soroti
+        receipts: Gulu, Lira
+      no room for: Lira#1
+    Day 3: red is at Soroti, with no stops to come
+      read: Gulu#1; receipts from Gulu, Lira
+      load: 200,072 of 1,000,000 bytes
+        spare: Gulu#1
+        receipts: Gulu, Lira, Soroti
+
+    How far each change has spread, and how many receipts for it its author has
+      change  lesson   size  day  held by  receipts  spread
+      Lira#1  atlas   900KB    1   1 of 3    0 of 2  not at Gulu, Soroti
+      Gulu#1  exam    200KB    1   3 of 3    0 of 2  everywhere by day 3
+
+    Which versions the schools show
+      atlas  none    at Gulu, Soroti
+      atlas  Lira#1  at Lira
+      exam   Gulu#1  everywhere
+
+    """
+  expect_output(plan, "", expected)
+}
+
+test "an urgent change goes first though it has had more turns" with scenarios {
+  plan = """
+    school Gulu
+    school Lira
+    stick red 1MB
+    day 1 edit Gulu exam 600KB urgent
+    day 1 trip red Gulu Lira
+    day 2 lose red
+    day 3 edit Gulu atlas 600KB
+    day 8 trip red Gulu Lira
+    """
+  expected = """
+    Day 1: Gulu edits exam, as Gulu#1 (600KB, urgent)
+    Day 1: red is at Gulu, bound for Lira
+      read: nothing new
+      load: 600,020 of 1,000,000 bytes
+        Gulu#1  exam  600KB  urgent; no word from Lira
+        receipts: Gulu
+    Day 2: red is lost, and misses Lira
+    Day 3: Gulu edits atlas, as Gulu#2 (600KB)
+    Day 8: red is at Gulu, bound for Lira
+      read: nothing new
+      load: 600,020 of 1,000,000 bytes
+        Gulu#1  exam  600KB  urgent; no word from Lira
+        receipts: Gulu
+      no room for: Gulu#2
+    Day 9: red is at Lira, with no stops to come
+      read: Gulu#1; receipts from Gulu
+      load: 600,040 of 1,000,000 bytes
+        spare: Gulu#1
+        receipts: Gulu, Lira
+
+    How far each change has spread, and how many receipts for it its author has
+      change  lesson   size  day  held by  receipts  spread
+      Gulu#1  exam    600KB    1   2 of 2    0 of 1  everywhere by day 9
+      Gulu#2  atlas   600KB    3   1 of 2    0 of 1  not at Lira
+
+    Which versions the schools show
+      exam   Gulu#1  everywhere
+      atlas  Gulu#2  at Gulu
+      atlas  none    at Lira
+
+    """
+  expect_output(plan, "", expected)
+}
+
+test "an urgent change doesn't go before one that's needed more" with scenarios {
+  plan = """
+    school Gulu
+    school Lira
+    school Soroti
+    stick red 1MB
+    day 1 edit Gulu exam 200KB urgent
+    day 1 trip red Gulu Lira Gulu
+    day 5 edit Gulu atlas 900KB
+    day 8 trip red Gulu Lira Soroti
+    """
+  expected = """
+    Day 1: Gulu edits exam, as Gulu#1 (200KB, urgent)
+    Day 1: red is at Gulu, bound for Lira
+      read: nothing new
+      load: 200,020 of 1,000,000 bytes
+        Gulu#1  exam  200KB  urgent; no word from Lira
+        receipts: Gulu
+    Day 2: red is at Lira, bound for Gulu
+      read: Gulu#1; receipts from Gulu
+      load: 200,040 of 1,000,000 bytes
+        spare: Gulu#1
+        receipts: Gulu, Lira
+    Day 3: red is at Gulu, bound for Lira, Soroti
+      read: receipts from Lira
+      load: 200,040 of 1,000,000 bytes
+        Gulu#1  exam  200KB  urgent; no word from Soroti
+        receipts: Gulu, Lira
+    Day 5: Gulu edits atlas, as Gulu#2 (900KB)
+    Day 8: red is at Gulu, bound for Lira, Soroti
+      read: nothing new
+      load: 900,040 of 1,000,000 bytes
+        Gulu#2  atlas  900KB  lacked by Lira; no word from Soroti
+        receipts: Gulu, Lira
+      no room for: Gulu#1
+    Day 9: red is at Lira, bound for Soroti
+      read: Gulu#2; receipts from Gulu
+      load: 200,040 of 1,000,000 bytes
+        Gulu#1  exam  200KB  urgent; no word from Soroti
+        receipts: Gulu, Lira
+      no room for: Gulu#2
+    Day 10: red is at Soroti, with no stops to come
+      read: Gulu#1; receipts from Gulu, Lira
+      load: 200,060 of 1,000,000 bytes
+        spare: Gulu#1
+        receipts: Gulu, Lira, Soroti
+
+    How far each change has spread, and how many receipts for it its author has
+      change  lesson   size  day  held by  receipts  spread
+      Gulu#1  exam    200KB    1   3 of 3    1 of 2  everywhere by day 10
+      Gulu#2  atlas   900KB    5   2 of 3    0 of 2  not at Soroti
+
+    Which versions the schools show
+      exam   Gulu#1  everywhere
+      atlas  Gulu#2  at Gulu, Lira
+      atlas  none    at Soroti
+
+    """
+  expect_output(plan, "", expected)
+}
+
+test "a replaced change's mark counts for nothing, and its next version doesn't inherit it"
+    with scenarios {
+  plan = """
+    school Gulu
+    school Lira
+    stick red 1MB
+    day 1 edit Gulu urgent 300KB
+    day 1 edit Gulu exam 400KB urgent
+    day 2 edit Gulu exam 400KB
+    day 3 trip red Gulu Lira
+    """
+  expected = """
+    Day 1: Gulu edits urgent, as Gulu#1 (300KB)
+    Day 1: Gulu edits exam, as Gulu#2 (400KB, urgent)
+    Day 2: Gulu edits exam, as Gulu#3 (400KB)
+    Day 3: red is at Gulu, bound for Lira
+      read: nothing new
+      load: 700,020 of 1,000,000 bytes
+        Gulu#1  urgent  300KB  no word from Lira
+        Gulu#3  exam    400KB  no word from Lira
+        receipts: Gulu
+      no room for: Gulu#2
+    Day 4: red is at Lira, with no stops to come
+      read: Gulu#1, Gulu#3; receipts from Gulu
+      load: 700,052 of 1,000,000 bytes
+        spare: Gulu#1, Gulu#3
+        receipts: Gulu, Lira
+
+    How far each change has spread, and how many receipts for it its author has
+      change  lesson   size  day  held by  receipts  spread
+      Gulu#1  urgent  300KB    1   2 of 2    0 of 1  everywhere by day 4
+      Gulu#2  exam    400KB    1   1 of 2    0 of 1  not at Lira
+      Gulu#3  exam    400KB    2   2 of 2    0 of 1  everywhere by day 4
+
+    Which versions the schools show
+      urgent  Gulu#1  everywhere
+      exam    Gulu#3  everywhere
+
+    """
+  expect_output(plan, "", expected)
+}
+
+test "an urgent part that's put back stays ahead of what isn't urgent" with scenarios {
+  plan = """
+    school Gulu
+    school Lira
+    stick red 1MB
+    parts 300KB
+    day 1 edit Gulu quiz 200KB
+    day 1 edit Gulu film 1100KB urgent
+    day 1 trip red Gulu Lira Gulu Lira
+    """
+  expected = """
+    Day 1: Gulu edits quiz, as Gulu#1 (200KB)
+    Day 1: Gulu edits film, as Gulu#2 (1100KB, 4 parts, urgent)
+    Day 1: red is at Gulu, bound for Lira
+      read: nothing new
+      load: 900,020 of 1,000,000 bytes
+        Gulu#2/1-3  film  900KB  urgent; no word from Lira
+        receipts: Gulu
+      no room for: Gulu#1, Gulu#2/4
+    Day 2: red is at Lira, bound for Gulu
+      read: Gulu#2/1-3; receipts from Gulu
+      load: 900,040 of 1,000,000 bytes
+        spare: Gulu#2/1-3
+        receipts: Gulu, Lira
+    Day 3: red is at Gulu, bound for Lira
+      read: receipts from Lira
+      load: 700,040 of 1,000,000 bytes
+        Gulu#2/4  film  200KB  urgent; lacked by Lira
+        Gulu#1    quiz  200KB  lacked by Lira
+        spare: Gulu#2/1
+        receipts: Gulu, Lira
+      gave way: Gulu#2/2-3
+    Day 4: red is at Lira, with no stops to come
+      read: Gulu#1, Gulu#2/4; completes Gulu#2
+      load: 700,040 of 1,000,000 bytes
+        spare: Gulu#1, Gulu#2/1, Gulu#2/4
+        receipts: Gulu, Lira
+
+    How far each change has spread, and how many receipts for it its author has
+      change  lesson    size  day  held by  receipts  spread
+      Gulu#1  quiz     200KB    1   2 of 2    0 of 1  everywhere by day 4
+      Gulu#2  film    1100KB    1   2 of 2    0 of 1  everywhere by day 4
+
+    Which versions the schools show
+      quiz  Gulu#1  everywhere
+      film  Gulu#2  everywhere
+
+    """
+  expect_output(plan, "", expected)
+}
+
 // The rest of the first line of a load that begins with `label`, from `day` on.
 fn loaded_on(day: Int, actions: Str, label: Str = "Gulu#") -> Text {
   stop = output_of(actions).cut_text("Day {day}: ").1 else panic("nothing happens that day")
@@ -1164,6 +1462,19 @@ test "a stick is loaded for its next trip too while its last stop is silent" wit
       "Day 30: red is at Lira, bound for Soroti",
       "Day 37: red is at Lira, bound for Soroti",
     ]
+  })
+}
+
+test "a replaced change's row says urgent only at a school that lacks the replacement"
+    with scenarios {
+  actions = """
+    day 1 edit Gulu exam 200B urgent
+    day 1 edit Gulu exam 2KB
+    day 1 trip red Gulu Lira Soroti
+    """
+  with_tool(() => {
+    expect loaded_on(1, actions) == "1  exam  200B  no word from Lira, Soroti"
+    expect loaded_on(2, actions) == "1  exam  200B  urgent; no word from Soroti"
   })
 }
 

@@ -19,6 +19,7 @@ pub data Candidate {
   long_turns: Size? = none,          // The most that it has had for a stop that needs it.
   is_only_for_silent: Bool = false,  // No stop needs it that isn't silent.
   is_held_over: Bool = false,        // It's aboard, and the school that's loading is silent.
+  is_hurried: Bool = false,          // It's urgent in this load.
 }
 
 pub data Load {
@@ -47,8 +48,8 @@ spec fn has_first_that_fits(chosen: [Receipt], receipts: [Receipt], room: Int) -
 }
 
 // `receipts` are in order of preference. Parts that are needed equally take turns, so they all
-// get out in the end, even if no receipt ever comes back. Ties go to the earlier candidate, unless
-// it's put back.
+// get out in the end, even if no receipt ever comes back, except that hurried ones go before the
+// rest. Ties go to the earlier candidate, unless it's put back.
 pub fn pack(
   capacity: Size,
   receipts: [Receipt],
@@ -106,9 +107,10 @@ fn line_up(candidates: [Candidate], capacity: Size) -> List<Candidate> {
   line
 }
 
-// The least goes first.
-fn Candidate.standing(self) -> (Int, Bool, Bool, Size, Bool) {
-  (-@need.rank, not @is_held_over, @is_only_for_silent, @turns, not @is_current)
+// The least goes first. Silence comes before hurry, or a silent school could keep lessons from the
+// others for good.
+fn Candidate.standing(self) -> (Int, Bool, Bool, Bool, Size, Bool) {
+  (-@need.rank, not @is_held_over, @is_only_for_silent, not @is_hurried, @turns, not @is_current)
 }
 
 // Changes that are larger than the stick share a quarter of it, and then let their equals go first.

@@ -334,6 +334,11 @@ pub fn School.need_at(self, stop: SchoolId, id: PartId) -> Need {
   if receipt.lists(id) { :spare } else { :lacked }
 }
 
+// A change's mark counts until this school holds one that replaces it.
+pub fn School.is_urgent(self, change: Change) -> Bool {
+  change.is_urgent and @collection.is_current(change)
+}
+
 fn School.greatest_need(self, stops: [SchoolId], id: PartId) -> Need {
   claim result.rank == rank_of(@receipts, stops, id)
 
@@ -382,6 +387,7 @@ fn School.candidates(self, stick: Stick, stops: [SchoolId], silent: [SchoolId]) 
       long_turns: in_need.filter_map(stop => @turns.long_turns(stop, id)).max(),
       is_only_for_silent,
       is_held_over: silent.has(@id) and aboard.has(id),
+      is_hurried: need != :spare and @is_urgent(part.change),
     })
   }
 

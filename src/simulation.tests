@@ -507,3 +507,25 @@ test "each week's quiz arrives on its own trip, while a film takes 25 trips" {
   rows = report_of(plan).lines().map(line => line.cut_text("everywhere by day ").1?.to_int())
   expect rows.filter_map(day => day) == [4 + 24 * 7] + List.filled_by(weeks, week => 4 + week * 7)
 }
+
+test "Lira gets all 52 quizzes, though silent Soroti never gets an urgent atlas" {
+  round = Round { first_day: 1, stops: [0, 1, 2, 0] }
+  var plan =
+    year([round], [Atlas { day: 1, school: 0, size: 900_000 }], [Quiz { first_day: 1, school: 0 }])
+  plan.edits[0].is_urgent = true
+  plan.schools.truncate(3)
+  plan.add_small_stick(300_000, Round { first_day: 4, stops: [0, 2, 0] })
+  plan.cut_visits(2, 1)
+  expect report_of(plan).count("everywhere by day") == 52
+}
+
+// Soroti takes the atlas off on days 10 and 17. By day 24 it's silent, and leaves it aboard.
+test "an atlas gets past Soroti, though its power keeps failing and its own quizzes are urgent" {
+  round = Round { first_day: 1, stops: [0, 1, 2] }
+  var plan =
+    year([round], [Atlas { day: 8, school: 1, size: 900_000 }], [Quiz { first_day: 1, school: 2 }])
+  for edit quiz in plan.edits[1..] { quiz.is_urgent = true }
+  plan.schools.truncate(3)
+  plan.cut_visits(2, 1, writes: 5)
+  expect spread_of(plan, "lesson0").ends_with("everywhere by day 29")
+}
