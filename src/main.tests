@@ -1,7 +1,7 @@
 // These tests run the real main on a simulated machine.
 import server/scenarios { CommandResult, run_command }
 import ./model_output { expected_lines }
-import ./sketches { PartBytes, Silence, Sketch, typed }
+import ./sketches { Marks, PartBytes, Silence, Sketch, marked, typed }
 
 const declarations = "school Gulu\nschool Lira\nschool Soroti\nstick red 1KB\n"
 
@@ -1541,6 +1541,25 @@ test "all that's printed once parts' turns grow long is what the model says" (
   var plan = Plan { ..silence.plan(), part_size }
   for edit change in plan.edits { change.size *= 2 }
   expect_as_modeled(plan)
+}
+
+test "all that's printed for a drawn plan with urgent edits is what the model says" (
+  sketch: Sketch,
+  marks: Marks,
+  part_size: PartBytes?,
+  chance: luck.Percent,
+) with scenarios {
+  set_time_limit(120s)
+  var plan = marked(Plan { ..sketch.plan(), part_size }, marks)
+  luck.add_mishaps(edit plan, chance, 1)
+  expect_as_modeled(plan)
+}
+
+test "all that's printed for urgent edits and silent schools is what the model says" (
+  silence: Silence,
+  marks: Marks,
+) with scenarios {
+  expect_as_modeled(marked(silence.plan(), marks))
 }
 
 // Drawn plans seldom have a lesson whose long turns are out of step at two stops.

@@ -68,10 +68,13 @@ fn World.announce(edit self, story: Str) { @lines.push("Day {@day}: {story}") }
 
 fn World.write(edit self, change: Edit) {
   what = "{@plan.schools[change.school]} edits {change.lesson}"
-  if @computers[change.school].write(change.lesson, change.size, @plan.part_size) is some(version) {
+  saved =
+    @computers[change.school].write(change.lesson, change.size, @plan.part_size, change.is_urgent)
+  if saved is some(version) {
     @written.push((version, @day))
     split = if version.part_count == 1 { "" } else { ", {version.part_count} parts" }
-    @announce("{what}, as {@changes([version.id])} ({change.size}B{split})")
+    ending = if version.is_marked { ", urgent)" } else { ")" }
+    @announce("{what}, as {@changes([version.id])} ({change.size}B{split}{ending}")
   } else {
     @announce("{what}, but has no power to save it")
   }
@@ -152,6 +155,7 @@ fn World.describe_load(
 fn World.rows(self, computer: Computer, drive: Drive, stops: [SchoolId]) -> List<Text> {
   needed = drive.pieces.filter(piece => computer.in_need(stops, piece.id).size > 0)
   reasons = needed.map(piece => parts([
+    ("", if computer.heeds_mark(stops, piece) { "urgent" } else { "" }),
     ("lacked by ", @names(computer.lacking(stops, piece.id))),
     ("no word from ", @names(computer.unheard(stops, piece.id))),
   ]))

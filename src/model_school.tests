@@ -5,7 +5,15 @@ import ./logbook { Departure, StickId }
 
 // A change, with all the changes that it descends from. An id is its author and its number.
 pub type Id = (SchoolId, Size)
-pub data Version { id: Id, lesson: Text, size: Size, part_count: Size, ancestors: Set<Id> }
+
+pub data Version {
+  id: Id,
+  lesson: Text,
+  size: Size,
+  part_count: Size,
+  is_marked: Bool,
+  ancestors: Set<Id>,
+}
 
 // What travels: a part of a change, or with the number 0, the whole of one that isn't split.
 pub type PieceId = (Id, Size)
@@ -72,7 +80,17 @@ pub fn Computer.is_current(self, version: Version) -> Bool {
   not @versions.any(other => other.ancestors.has(version.id))
 }
 
-pub fn Computer.write(edit self, lesson: Str, size: Size, part_size: Int?) -> Version? {
+pub fn Computer.heeds_mark(self, stops: [SchoolId], piece: Piece) -> Bool {
+  piece.version.is_marked and @is_current(piece.version) and @in_need(stops, piece.id).size > 0
+}
+
+pub fn Computer.write(
+  edit self,
+  lesson: Str,
+  size: Size,
+  part_size: Int?,
+  is_marked: Bool,
+) -> Version? {
   if not @can_write() { return none }
   var ancestors = Set<Id>()
   for earlier in @versions.filter(version => version.lesson == lesson) {
@@ -83,7 +101,15 @@ pub fn Computer.write(edit self, lesson: Str, size: Size, part_size: Int?) -> Ve
   number = @versions.count(version => version.id.0 == @id) + 1
   var sizes = List<Size>()
   while sizes.sum() < size { sizes.push(min(size - sizes.sum(), part_size else size)) }
-  version = Version { id: (@id, number), lesson, size, part_count: sizes.size, ancestors }
+  version = Version {
+    id: (@id, number),
+    lesson,
+    size,
+    part_count: sizes.size,
+    is_marked,
+    ancestors,
+  }
+
   for at, bytes in sizes {
     @save(Piece { id: (version.id, if bytes == size { 0 } else { at + 1 }), version, size: bytes })
   }
@@ -193,6 +219,7 @@ fn Computer.queue(self, drive: Drive, stops: [SchoolId], silent: [SchoolId]) -> 
         @in_need(stops, piece.id).is_empty(),
         silent.has(@id) and not drive.has(piece.id),
         @in_need(stops, piece.id).all(stop => silent.has(stop)),
+        not @heeds_mark(stops, piece),
         @fewest_turns(stops, silent, piece.id),
         not @is_current(piece.version),
       )

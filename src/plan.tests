@@ -1,4 +1,4 @@
-import ./sketches { Sketch, typed }
+import ./sketches { Marks, Sketch, marked, typed }
 
 const declarations = "school Gulu\nschool Lira\nstick red 4MB\n"
 
@@ -32,8 +32,8 @@ test "every kind of line is read" {
   }
 }
 
-test "a drawn plan reads back as it's typed" (sketch: Sketch, part_size: PartSize?) {
-  plan = Plan { ..sketch.plan(), part_size }
+test "a drawn plan reads back as it's typed" (sketch: Sketch, part_size: PartSize?, marks: Marks) {
+  plan = marked(Plan { ..sketch.plan(), part_size }, marks)
   expect parse(typed(plan)) == plan
 }
 

@@ -100,6 +100,14 @@ pub fn Silence.plan(self) -> Plan {
   plan
 }
 
+// Which edits are urgent. The pattern repeats.
+pub type Marks = List<Bool> where 1 <= it.size <= 7
+
+pub fn marked(take plan: Plan, marks: Marks) -> Plan {
+  for at, edit change in plan.edits { change.is_urgent = marks[at % marks.size] }
+  plan
+}
+
 // The plan as someone would type it. Its days aren't in order.
 pub fn typed(plan: Plan) -> Text {
   var lines = plan.schools.map(name => "school {name}")
@@ -121,7 +129,8 @@ pub fn typed(plan: Plan) -> Text {
   }
 
   for each in plan.edits {
-    lines.push("day {each.day} edit {plan.schools[each.school]} {each.lesson} {each.size}B")
+    mark = if each.is_urgent { " urgent" } else { "" }
+    lines.push("day {each.day} edit {plan.schools[each.school]} {each.lesson} {each.size}B{mark}")
   }
 
   for cut in plan.cuts {
