@@ -74,7 +74,7 @@ fn reason(plan: Plan, school: School, stops: [SchoolId], part: Part) -> Text {
   lacking = stops.filter(stop => school.need_at(stop, part.id) == :lacked)
   unheard = stops.filter(stop => school.need_at(stop, part.id) == :unheard)
   var clauses = List<Text>()
-  if school.is_urgent(part.change) { clauses.push("urgent") }
+  if part.change.is_urgent and school.collection.is_current(part.change) { clauses.push("urgent") }
   if lacking.size > 0 { clauses.push("lacked by {school_list(plan, lacking)}") }
   if unheard.size > 0 { clauses.push("no word from {school_list(plan, unheard)}") }
   clauses.join("; ")

@@ -2,13 +2,13 @@
 // plugged in, and what the technician says of where that has been and where it's going.
 import ./lessons { Change, ChangeId, Collection, SchoolId }
 import ./logbook { Departure, Logbook }
-import ./packing { Candidate, Load, Need, bytes_from, pack, receipt_bytes }
+import ./packing { Candidate, Load, Need, bytes_from, pack, passes_in, receipt_bytes }
 import ./parts { Part, PartId, PartSize, count_parts, first_part, split }
 import ./power { Power }
 import ./receipts { Receipt, issue }
 import ./shelf { Shelf }
 import ./stick { Stick }
-import ./turns { Sent, Turn, Turns }
+import ./turns { Pass, Sent, Turn, Turns }
 
 // All of this is on the disk, and each change to it follows a `power.spend()`. Nothing is kept only
 // in memory, so there's nothing to recover after a power cut.
@@ -291,13 +291,12 @@ pub fn School.load(
   // The notes on turns are saved in one write.
   if not power.spend() { return none }
   @turns.settle(logbook)
-  load = pack(
-    stick.capacity,
-    @receipts_to_send(stops),
-    @candidates(stick, stops, logbook.silent_schools()),
-    @turns.are_receipts_overdue(stops.first()),
-  )
-  @turns.record(@sent(load, stops, logbook.departure), logbook)
+  receipts = @receipts_to_send(stops)
+  candidates = @candidates(stick, stops, logbook.silent_schools())
+  are_receipts_overdue = @turns.are_receipts_overdue(stops.first())
+  load = pack(stick.capacity, receipts, candidates, are_receipts_overdue)
+  passes = passes_in(load, stick.capacity, receipts, candidates, are_receipts_overdue)
+  @turns.record(@sent(load, passes, stops, logbook.departure), logbook)
   stick.rewrite(load.receipts, load.parts.map(each => each.part), edit power)
   if power is :out { none } else { load }
 }
@@ -332,11 +331,6 @@ pub fn School.need_at(self, stop: SchoolId, id: PartId) -> Need {
   if stop == id.change.author { return :spare }
   receipt = @receipts.get(stop) else return :unheard
   if receipt.lists(id) { :spare } else { :lacked }
-}
-
-// A change's mark counts until this school holds one that replaces it.
-pub fn School.is_urgent(self, change: Change) -> Bool {
-  change.is_urgent and @collection.is_current(change)
 }
 
 fn School.greatest_need(self, stops: [SchoolId], id: PartId) -> Need {
@@ -379,15 +373,18 @@ fn School.candidates(self, stick: Stick, stops: [SchoolId], silent: [SchoolId]) 
     in_need = @stops_in_need(stops, id)
     is_only_for_silent = in_need.all(stop => silent.has(stop))
     served = in_need.filter(stop => is_only_for_silent or not silent.has(stop))
+    is_current = @collection.is_current(part.change)
     candidates.push(Candidate {
       part,
       need,
       turns: served.map(stop => @turns.count(stop, id)).min() else 0,
-      is_current: @collection.is_current(part.change),
+      is_current,
       long_turns: in_need.filter_map(stop => @turns.long_turns(stop, id)).max(),
       is_only_for_silent,
       is_held_over: silent.has(@id) and aboard.has(id),
-      is_hurried: need != :spare and @is_urgent(part.change),
+      is_hurried: need != :spare
+        and is_current
+        and (part.change.is_urgent or @turns.is_overdue(id)),
     })
   }
 
@@ -407,14 +404,14 @@ fn School.receipts_to_send(self, stops: [SchoolId]) -> List<Receipt> {
   all.sorted_by(receipt => @turns.last_sent(stops.first(), receipt.school))
 }
 
-fn School.sent(self, load: Load, stops: [SchoolId], departure: Departure) -> Sent {
+fn School.sent(self, load: Load, passes: [Pass], stops: [SchoolId], departure: Departure) -> Sent {
   // If the stick is coming back, it's loaded again before it goes on to the other stops.
   served = stops.filter(stop => departure is not :out_and_back(between) or between.has(stop))
-  var ids = load.parts.map(each => each.part.id)
-  if load.leader is some(leader) { ids.push_unique(leader.part.id) }
+  ids = load.turn_takers()
   Sent {
     next_stop: stops.first(),
     turns: ids.flat_map(id => @stops_in_need(served, id).map(stop => Turn { stop, id })),
+    passes,
     receipts: load.receipts.map(receipt => receipt.school),
     keeps_receipt_waiting: load.keeps_receipt_waiting,
   }

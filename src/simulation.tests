@@ -1,6 +1,7 @@
 // These tests run weekly routes on which new lessons never stop being written, and expect the
 // earlier lessons to arrive all the same. They say nothing about how the schools manage it.
 import ./plan { Mishap, StickPlan, Trip }
+import ./sketches { Marks, marked }
 import ./timetable
 
 const capacity = 1_000_000
@@ -504,8 +505,7 @@ test "each week's quiz arrives on its own trip, while a film takes 25 trips" {
     year([Round { first_day: 1, stops: [0, 1, 2, 3, 0] }], [], [Quiz { first_day: 1, school: 0 }])
   plan.part_size = 130_000
   plan.edits.insert(0, Edit { day: 1, school: 0, lesson: "film", size: 19_500_000 })
-  rows = report_of(plan).lines().map(line => line.cut_text("everywhere by day ").1?.to_int())
-  expect rows.filter_map(day => day) == [4 + 24 * 7] + List.filled_by(weeks, week => 4 + week * 7)
+  expect arrival_days(plan) == [4 + 24 * 7] + List.filled_by(weeks, week => 4 + week * 7)
 }
 
 test "Lira gets all 52 quizzes, though silent Soroti never gets an urgent atlas" {
@@ -528,4 +528,93 @@ test "an atlas gets past Soroti, though its power keeps failing and its own quiz
   plan.schools.truncate(3)
   plan.cut_visits(2, 1, writes: 5)
   expect spread_of(plan, "lesson0").ends_with("everywhere by day 29")
+}
+
+// The day on which each change had got everywhere, for those that did, in the order of writing.
+fn arrival_days(plan: Plan) -> List<Int> {
+  report_of(plan).lines().filter_map(line => line.cut_text("everywhere by day ").1?.to_int())
+}
+
+// Gulu writes an atlas on day 8, by when it has Lira's receipt, and then these urgent lessons.
+fn atlas_and_exams(days: [Int], size: Size) -> Plan {
+  atlas = Atlas { day: 8, school: 0, size: 900_000 }
+  var plan = year([Round { first_day: 1, stops: [0, 1, 0] }], [atlas], [], week_count: 20)
+  plan.schools.truncate(2)
+  for at, day in days {
+    plan.edits.push(Edit { day, school: 0, lesson: "exam{at}", size, is_urgent: true })
+  }
+
+  plan
+}
+
+test "weekly urgent quizzes keep an atlas off 9 trips, and then one of them waits a week" {
+  plan = atlas_and_exams(List.filled_by(12, week => 8 + week * 7), quiz_size)
+  expect arrival_days(plan) == [72, 9, 16, 23, 30, 37, 44, 51, 58, 65, 79, 79, 86]
+}
+
+test "exams that are written together all go first, however many trips they take" {
+  plan = atlas_and_exams(List.filled(15, 8), 600_000)
+  expect arrival_days(plan) == [9 + 15 * 7] + List.filled_by(15, week => 9 + week * 7)
+}
+
+test "an exam stays first, however often it's lost" {
+  var plan = atlas_and_exams([8], quiz_size)
+  for week in 0..15 {
+    plan.sticks[0].mishaps.push(Mishap { day: 9 + week * 7, kind: :lost })
+  }
+
+  expect arrival_days(plan) == [9 + 16 * 7, 9 + 15 * 7]
+}
+
+test "every lesson and film reaches every school, though urgent ones never stop being written" (
+  routes: Routes,
+  atlases: Atlases,
+  film: Film?,
+  part_size: PartBytes,
+  quizzes: Quizzes,
+  marks: Marks,
+  setbacks: List<Setback>,
+) {
+  set_time_limit(120s)
+  var plan = year(routes.map(route => route.round()), atlases, quizzes, setbacks, 5 * weeks)
+  if film is some(large) { plan.add_films([large], part_size) }
+  plan = marked(plan, marks)
+  for edit change in plan.edits {
+    if change.day > early_days { change.is_urgent = true }
+  }
+
+  expect stranded(plan, [0, 1, 2, 3]) == []
+}
+
+test "early lessons arrive, though a school fills the stick with an urgent one every week" (
+  route: Route,
+  flood: Quiz,
+  slack: Slack,
+  atlases: Atlases,
+  setbacks: List<Setback>,
+) {
+  set_time_limit(120s)
+  var plan = year([route.round()], atlases, [], setbacks, 10 * weeks)
+  plan.flood(flood, capacity - slack, 10 * weeks)
+  for edit change in plan.edits { change.is_urgent = change.day > early_days }
+  expect stranded(plan, [0, 1, 2, 3]) == []
+}
+
+test "whatever is urgent, the others get each other's lessons past silent schools" (
+  route: Route,
+  silents: Silents,
+  atlases: Atlases,
+  quizzes: Quizzes,
+  marks: Marks,
+  setbacks: List<Setback>,
+) {
+  set_time_limit(120s)
+  var plan = marked(year([route.round()], atlases, quizzes, setbacks, 3 * weeks), marks)
+  var others: List<SchoolId> = [0, 1, 2, 3]
+  for Silent { school, first_day, writes } in silents {
+    plan.cut_visits(school, first_day, writes)
+    others.retain(other => other != school)
+  }
+
+  expect stranded(plan, others) == []
 }

@@ -1,6 +1,6 @@
 // A school's notes on what it has sent. They only order things that are needed equally, and never
 // stand for a delivery.
-import ./lessons { SchoolId }
+import ./lessons { ChangeId, SchoolId }
 import ./logbook { Logbook, StickId }
 import ./parts { PartId }
 
@@ -14,6 +14,14 @@ const short_turns = 9
 // After this many loads in a row that keep the first in line waiting, they're overdue.
 const longest_receipt_wait = 9
 
+// New urgent changes could keep a part off for ever. Once this many have, each on a different load,
+// it's overdue, and goes in line with them. A single batch of exams, or one that keeps being lost,
+// never gets that far, since the same change is noted each time.
+const most_passes = 9
+
+// A part that marks kept off a load, and the urgent change in that line that was saved last.
+pub data Pass { id: PartId, by: ChangeId }
+
 // One part's turn on a stick, for one stop that needs it.
 pub data Turn { stop: SchoolId, id: PartId }
 
@@ -21,6 +29,7 @@ pub data Turn { stop: SchoolId, id: PartId }
 pub data Sent {
   next_stop: SchoolId?,
   turns: List<Turn>,
+  passes: List<Pass>,
   receipts: List<SchoolId>,
   keeps_receipt_waiting: Bool,
 }
@@ -32,6 +41,7 @@ pub type Turns {
   counts: Map<SchoolId, Map<PartId, Size>> = Map(),  // For each stop, since its newest receipt.
   // For each stop that has sent a receipt, all the loads since its first.
   tries: Map<SchoolId, Map<PartId, Size>> = Map(),
+  passed_by: Map<PartId, Set<ChangeId>> = Map(),
   load_count: Size = 0,
   // The last load that took each school's receipt to each next stop. A count of turns wouldn't do,
   // as a school's new receipt would be kept waiting for all the turns that its old ones had.
@@ -56,6 +66,10 @@ pub fn Turns.long_turns(self, stop: SchoolId, id: PartId) -> Size? {
   for_stop = try @tries.get(stop)
   tries = try for_stop.get(id)
   if tries < short_turns { none } else { tries.isqrt() - short_turns.isqrt() }
+}
+
+pub fn Turns.is_overdue(self, id: PartId) -> Bool {
+  @passed_by.get(id) is some(changes) and changes.size >= most_passes
 }
 
 pub fn Turns.last_sent(self, next_stop: SchoolId?, signer: SchoolId) -> Size {
@@ -107,6 +121,8 @@ fn Turns.add(edit self, sent: Sent) {
 
     @counts.get_or_insert(turn.stop, Map()).get_or_insert(turn.id, 0) += 1
   }
+
+  for pass in sent.passes { @passed_by.get_or_insert(pass.id, Set()).add(pass.by) }
 
   @load_count += 1
   for signer in sent.receipts { @receipt_last_sent[(sent.next_stop, signer)] = @load_count }
