@@ -1,7 +1,7 @@
 // These tests run the real main on a simulated machine.
 import server/scenarios { CommandResult, run_command }
 import ./model_output { expected_lines }
-import ./sketches { Marks, PartBytes, Silence, Sketch, marked, typed }
+import ./sketches { Marks, PartBytes, Rush, Silence, Sketch, marked, typed }
 
 const declarations = "school Gulu\nschool Lira\nschool Soroti\nstick red 1KB\n"
 
@@ -1560,6 +1560,17 @@ test "all that's printed for urgent edits and silent schools is what the model s
   marks: Marks,
 ) with scenarios {
   expect_as_modeled(marked(silence.plan(), marks))
+}
+
+test "all that's printed once lessons are overdue is what the model says" (
+  rush: Rush,
+  part_size: PartBytes?,
+  is_unlucky: Bool,
+) with scenarios {
+  set_time_limit(120s)
+  var plan = Plan { ..rush.plan(), part_size }
+  luck.add_mishaps(edit plan, if is_unlucky { 20 } else { 0 }, 1)
+  expect_as_modeled(plan)
 }
 
 // Drawn plans seldom have a lesson whose long turns are out of step at two stops.

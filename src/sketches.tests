@@ -108,6 +108,22 @@ pub fn marked(take plan: Plan, marks: Marks) -> Plan {
   plan
 }
 
+type Early = List<Writing> where 1 <= it.size <= 3
+
+// A long plan in which lessons become overdue. A new urgent one is written every few days.
+pub data Rush { stops: Stops, early: Early, author: Four, size: Bytes, days_apart: Few }
+
+pub fn Rush.plan(self) -> Plan {
+  rounds: Rounds = [Round { stick: 0, first_day: 1, stops: @stops, repeats: 20, days_apart: 6 }]
+  var plan = Sketch { capacities: [220, 1], rounds, writings: @early, setbacks: [] }.plan()
+  for day in 1..100 by @days_apart + 2 {
+    lesson = "exam{day % 20}"
+    plan.edits.push(Edit { day, school: @author, lesson, size: 220 - @size, is_urgent: true })
+  }
+
+  plan
+}
+
 // The plan as someone would type it. Its days aren't in order.
 pub fn typed(plan: Plan) -> Text {
   var lines = plan.schools.map(name => "school {name}")
