@@ -7,7 +7,8 @@
   for Mbale, and receipts keep it off on its second, so Soroti and Lira get nothing, urgent or not.
 - **May urgent changes keep an unmarked lesson off for good?** We say no, since rule 8 forbids it. An urgent
   200KB quiz every week would keep a 900KB atlas off a 1MB stick for ever. So once 9 urgent changes have
-  kept a lesson off, on as many loads, it goes in line with them, and may hold one up. The 9 is our choice.
+  kept a lesson off, on as many loads, it goes in line with them as far as the next stop, and may hold
+  one up. The 9 is our choice.
 - **Should the mark outrank the two rules for silent schools?** We say no, since rule 9 forbids it. An
   urgent change that only a silent stop needs would fill the stick for ever, and a silent school would
   erase others' lessons for an urgent one that it never gets to write.
@@ -63,10 +64,12 @@ What these say of a change holds for each part too. Rules 7 to 9 hold within REA
   go first. That comes before all of the order above.
 - The urgent mark takes no room and no write. It counts for nothing in a load where the change is spare,
   or at a school that holds a change which replaces it, and the change's row then doesn't say `urgent`.
-- Marks keep a change off if a stop is known to lack it, and it has no turn on a load where it would have
-  had one with nothing urgent or overdue. The school then notes against it the urgent change in that line
-  that it saved last. With 9 different ones noted, the change is overdue at that school, whenever it's
-  needed and current. That isn't printed or passed on. A load that's done over notes nothing.
+- A change is waiting if it's current and unmarked, and the first remaining stop that isn't silent is known
+  to lack it. It's overdue while it's waiting, once the school has noted 9 different urgent changes against
+  it. That isn't printed or passed on.
+- A load with urgent changes in line notes the one that was saved last. It's noted against the waiting
+  changes that are left behind and aren't overdue, as many as would fit an empty stick, going down the
+  line. A load that's done over notes nothing.
 - Going down the line, the sizes of the parts of all changes that are larger than the stick are added
   up. Once the total has reached a quarter of its capacity, with no rounding, each later such part is put
   back. It goes after what isn't put back and ties with it on all but which was saved first. Parts that

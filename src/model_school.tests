@@ -37,7 +37,7 @@ pub fn Drive.has(self, id: PieceId) -> Bool { @pieces.any(piece => piece.id == i
 data Outing {
   next_stop: SchoolId?,
   turns: List<(SchoolId, PieceId)>,
-  kept_off: List<(PieceId, Id)>,  // By marks, with the urgent change that's noted against each.
+  noted: List<(PieceId, Id)> = [],  // Waiting pieces, and the urgent change noted against each.
   signers: List<SchoolId>,
   skips_first_receipt: Bool,
   has_left: Bool = false,
@@ -52,7 +52,7 @@ pub type Computer {
   turns: Map<(SchoolId, PieceId), Int> = Map(),
   // Those that were for a stop that's known to lack it.
   loads: Map<(SchoolId, PieceId), Int> = Map(),
-  kept_off: Set<(PieceId, Id)> = Set(),
+  noted: Set<(PieceId, Id)> = Set(),
   outings: List<Outing> = [],
   parked: Map<StickId, Outing> = Map(),
 }
@@ -178,39 +178,7 @@ pub fn Computer.load(
   if not @can_write() { return [] }
   if @parked.swap_remove(stick) is some(earlier) and earlier.has_left { @count(earlier) }
 
-  Choice { queue, wanted, served, skips_first_receipt } = @choose(drive, stops, silent, true)
-  var outing = Outing {
-    next_stop: stops.first(),
-    turns: served.flat_map(id => @in_need(stops, id).map(stop => (stop, id))),
-    kept_off: [],
-    signers: wanted.receipts.map(receipt => receipt.signer),
-    skips_first_receipt,
-  }
-
-  if @pieces.filter(piece => @heeds_mark(stops, piece)).last() is some(urgent) {
-    for id in @choose(drive, stops, silent, false).served {
-      if @lacking(stops, id).size > 0 and not served.has(id) {
-        outing.kept_off.push((id, urgent.version.id))
-      }
-    }
-  }
-
-  if departure is :out_and_back(between) { outing.turns.retain(((stop, _)) => between.has(stop)) }
-  if departure == :parked { @parked[stick] = outing } else { @count(outing) }
-  @copy_to(edit drive, wanted)
-  queue.filter(piece => not wanted.has(piece.id))
-}
-
-data Choice { queue: List<Piece>, wanted: Drive, served: List<PieceId>, skips_first_receipt: Bool }
-
-fn Computer.choose(
-  self,
-  drive: Drive,
-  stops: [SchoolId],
-  silent: [SchoolId],
-  hurries: Bool,
-) -> Choice {
-  queue = @queue(drive, stops, silent, hurries)
+  queue = @queue(drive, stops, silent)
   var leader: Piece? =
     queue.first_where(piece => piece.size <= drive.capacity and @in_need(stops, piece.id).size > 0)
   this_way = @outings.filter(outing => outing.next_stop == stops.first())
@@ -229,24 +197,42 @@ fn Computer.choose(
     if wanted.used() + piece.size <= drive.capacity { wanted.pieces.push(piece) }
   }
 
-  served = queue.map(piece => piece.id).filter(id => wanted.has(id) or id == leader?.id)
-  skips_first_receipt = line.size > 0 and not wanted.receipts.has(line[0])
-  Choice { queue, wanted, served, skips_first_receipt }
+  served = queue.filter(piece => wanted.has(piece.id) or piece.id == leader?.id)
+  var outing = Outing {
+    next_stop: stops.first(),
+    turns: served.flat_map(piece => @in_need(stops, piece.id).map(stop => (stop, piece.id))),
+    signers: wanted.receipts.map(receipt => receipt.signer),
+    skips_first_receipt: line.size > 0 and not wanted.receipts.has(line[0]),
+  }
+
+  if @pieces.filter(piece => @heeds_mark(stops, piece)).last() is some(urgent) {
+    var empty = Drive { capacity: drive.capacity }
+    for piece in queue.filter(piece => @is_waiting(stops, silent, piece)) {
+      if wanted.has(piece.id) or @is_overdue(stops, silent, piece) { continue }
+      if empty.used() + piece.size <= empty.capacity { empty.pieces.push(piece) }
+    }
+
+    outing.noted = empty.pieces.map(piece => (piece.id, urgent.version.id))
+  }
+
+  if departure is :out_and_back(between) { outing.turns.retain(((stop, _)) => between.has(stop)) }
+  if departure == :parked { @parked[stick] = outing } else { @count(outing) }
+  @copy_to(edit drive, wanted)
+  queue.filter(piece => not wanted.has(piece.id))
 }
 
-fn Computer.is_overdue(self, stops: [SchoolId], piece: Piece) -> Bool {
-  @kept_off.count(((id, _)) => id == piece.id) >= 9
+fn Computer.is_waiting(self, stops: [SchoolId], silent: [SchoolId], piece: Piece) -> Bool {
+  next = stops.filter(stop => not silent.has(stop))
+  not piece.version.is_marked
     and @is_current(piece.version)
-    and @in_need(stops, piece.id).size > 0
+    and @lacking(next.first_items(1), piece.id).size > 0
 }
 
-fn Computer.queue(
-  self,
-  drive: Drive,
-  stops: [SchoolId],
-  silent: [SchoolId],
-  hurries: Bool,
-) -> List<Piece> {
+fn Computer.is_overdue(self, stops: [SchoolId], silent: [SchoolId], piece: Piece) -> Bool {
+  @noted.count(((id, _)) => id == piece.id) >= 9 and @is_waiting(stops, silent, piece)
+}
+
+fn Computer.queue(self, drive: Drive, stops: [SchoolId], silent: [SchoolId]) -> List<Piece> {
   // Those in one group tie on everything but which was saved first.
   groups = @pieces
     .filter(piece => @in_need(stops, piece.id).size > 0 or drive.has(piece.id))
@@ -256,7 +242,7 @@ fn Computer.queue(
         @in_need(stops, piece.id).is_empty(),
         silent.has(@id) and not drive.has(piece.id),
         @in_need(stops, piece.id).all(stop => silent.has(stop)),
-        not (hurries and (@heeds_mark(stops, piece) or @is_overdue(stops, piece))),
+        not (@heeds_mark(stops, piece) or @is_overdue(stops, silent, piece)),
         @fewest_turns(stops, silent, piece.id),
         not @is_current(piece.version),
       )
@@ -322,7 +308,7 @@ fn Computer.receipts_in_order(self, next_stop: SchoolId?) -> List<Receipt> {
 
 fn Computer.count(edit self, outing: Outing) {
   @outings.push(outing)
-  @kept_off.extend(outing.kept_off)
+  @noted.extend(outing.noted)
   for turn in outing.turns {
     if @receipts.has(turn.0) { @loads.increment(turn) }
     loads = @loads.get(turn) else 0

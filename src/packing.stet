@@ -1,7 +1,6 @@
 // Chooses what goes on a stick when there isn't room for everything.
 import ./parts { Part, PartId }
 import ./receipts { Receipt }
-import ./turns { Pass }
 
 // How badly a stop needs a part, as far as the loading school knows.
 pub table Need | rank: Int {
@@ -31,13 +30,6 @@ pub data Load {
   // turn, even if it's left behind.
   leader: Candidate?,
   keeps_receipt_waiting: Bool,  // The first that the stick could hold was left off.
-}
-
-// The parts that have a turn on this load.
-pub fn Load.turn_takers(self) -> List<PartId> {
-  var ids = @parts.map(each => each.part.id)
-  if @leader is some(leader) { ids.push_unique(leader.part.id) }
-  ids
 }
 
 pub spec fn receipt_bytes(receipts: [Receipt]) -> Int { receipts.sum(receipt => receipt.size) }
@@ -103,28 +95,6 @@ pub fn pack(
   first_receipt = receipts.first_where(receipt => receipt.size <= capacity)
   keeps_receipt_waiting = first_receipt?.school != chosen_receipts.first()?.school
   Load { receipts: chosen_receipts, parts, left_behind, leader, keeps_receipt_waiting }
-}
-
-// Finds the lacked parts that have no turn on `load`, and would have had one with nothing hurried.
-// The other arguments are those that it was packed from.
-pub fn passes_in(
-  load: Load,
-  capacity: Size,
-  receipts: [Receipt],
-  candidates: [Candidate],
-  are_receipts_overdue: Bool,
-) -> List<Pass> {
-  proved require receipts.all_distinct(receipt => receipt.school)
-  proved require candidates.all_distinct(each => each.part.id)
-
-  newest =
-    candidates.last_where(each => each.is_hurried and each.part.change.is_urgent) else return []
-  unhurried = candidates.map(each => Candidate { ..each, is_hurried: false })
-  due = Set.of(pack(capacity, receipts, unhurried, are_receipts_overdue).turn_takers())
-  kept_off = due.difference(Set.of(load.turn_takers()))
-  candidates
-    .filter(each => each.need == :lacked and not each.is_hurried and kept_off.has(each.part.id))
-    .map(each => Pass { id: each.part.id, by: newest.part.change.id })
 }
 
 fn line_up(candidates: [Candidate], capacity: Size) -> List<Candidate> {

@@ -2,7 +2,7 @@
 // plugged in, and what the technician says of where that has been and where it's going.
 import ./lessons { Change, ChangeId, Collection, SchoolId }
 import ./logbook { Departure, Logbook }
-import ./packing { Candidate, Load, Need, bytes_from, pack, passes_in, receipt_bytes }
+import ./packing { Candidate, Load, Need, bytes_from, pack, receipt_bytes }
 import ./parts { Part, PartId, PartSize, count_parts, first_part, split }
 import ./power { Power }
 import ./receipts { Receipt, issue }
@@ -291,11 +291,15 @@ pub fn School.load(
   // The notes on turns are saved in one write.
   if not power.spend() { return none }
   @turns.settle(logbook)
-  receipts = @receipts_to_send(stops)
-  candidates = @candidates(stick, stops, logbook.silent_schools())
-  are_receipts_overdue = @turns.are_receipts_overdue(stops.first())
-  load = pack(stick.capacity, receipts, candidates, are_receipts_overdue)
-  passes = passes_in(load, stick.capacity, receipts, candidates, are_receipts_overdue)
+  silent = logbook.silent_schools()
+  candidates = @candidates(stick, stops, silent)
+  load = pack(
+    stick.capacity,
+    @receipts_to_send(stops),
+    candidates,
+    @turns.are_receipts_overdue(stops.first()),
+  )
+  passes = @passes(load, candidates, first_not_silent(stops, silent), stick.capacity)
   @turns.record(@sent(load, passes, stops, logbook.departure), logbook)
   stick.rewrite(load.receipts, load.parts.map(each => each.part), edit power)
   if power is :out { none } else { load }
@@ -363,6 +367,7 @@ fn School.candidates(self, stick: Stick, stops: [SchoolId], silent: [SchoolId]) 
   }
 
   aboard = Set.of(stick.parts.map(part => part.id))
+  next_stop = first_not_silent(stops, silent)
   var candidates = List<Candidate>()
   for id, part in @shelf.parts {
     invariant every each in candidates { not _rest.has(each.part.id) }
@@ -384,11 +389,47 @@ fn School.candidates(self, stick: Stick, stops: [SchoolId], silent: [SchoolId]) 
       is_held_over: silent.has(@id) and aboard.has(id),
       is_hurried: need != :spare
         and is_current
-        and (part.change.is_urgent or @turns.is_overdue(id)),
+        and (part.change.is_urgent or @is_overdue(next_stop, id)),
     })
   }
 
   candidates
+}
+
+fn first_not_silent(stops: [SchoolId], silent: [SchoolId]) -> SchoolId? {
+  stops.first_where(stop => not silent.has(stop))
+}
+
+fn School.is_lacked_at(self, stop: SchoolId?, id: PartId) -> Bool {
+  stop is some(school) and @need_at(school, id) == :lacked
+}
+
+// An overdue part is hurried only as far as the next stop. That school may not pass it on for a
+// while, and urgent changes shouldn't wait behind it meanwhile.
+fn School.is_overdue(self, next_stop: SchoolId?, id: PartId) -> Bool {
+  @turns.is_overdue(id) and @is_lacked_at(next_stop, id)
+}
+
+// If an urgent change is in line, it has passed the first stickful that's left waiting for the next
+// stop. The rest of a backlog isn't counted, or it would all be overdue at once.
+fn School.passes(
+  self,
+  load: Load,
+  candidates: [Candidate],
+  next_stop: SchoolId?,
+  capacity: Size,
+) -> List<Pass> {
+  urgent =
+    candidates.last_where(each => each.is_hurried and each.part.change.is_urgent) else return []
+  var passes = List<Pass>(), room = capacity
+  for Candidate { part, is_current, is_hurried, .. } in load.left_behind {
+    if part.size > room or is_hurried or not is_current { continue }
+    if not @is_lacked_at(next_stop, part.id) { continue }
+    room -= part.size
+    passes.push(Pass { id: part.id, by: urgent.part.change.id })
+  }
+
+  passes
 }
 
 pub fn School.stops_in_need(self, stops: [SchoolId], id: PartId) -> List<SchoolId> {
@@ -407,7 +448,8 @@ fn School.receipts_to_send(self, stops: [SchoolId]) -> List<Receipt> {
 fn School.sent(self, load: Load, passes: [Pass], stops: [SchoolId], departure: Departure) -> Sent {
   // If the stick is coming back, it's loaded again before it goes on to the other stops.
   served = stops.filter(stop => departure is not :out_and_back(between) or between.has(stop))
-  ids = load.turn_takers()
+  var ids = load.parts.map(each => each.part.id)
+  if load.leader is some(leader) { ids.push_unique(leader.part.id) }
   Sent {
     next_stop: stops.first(),
     turns: ids.flat_map(id => @stops_in_need(served, id).map(stop => Turn { stop, id })),

@@ -586,6 +586,24 @@ test "every lesson and film reaches every school, though urgent ones never stop 
   expect stranded(plan, [0, 1, 2, 3]) == []
 }
 
+// A quiz takes 8 or 9 days when nothing holds it up.
+test "urgent quizzes don't wait while an overdue lesson is held up at a later school" {
+  atlases = [Atlas { day: 2, school: 0, size: 999_933 }, Atlas { day: 1, school: 2, size: 999_877 }]
+  quizzes = [Quiz { first_day: 1, school: 3 }, Quiz { first_day: 1, school: 0 }]
+  var plan =
+    year([Round { first_day: 7, stops: [0, 1, 2, 3] }], atlases, quizzes, [:loss(22)], 2 * weeks)
+  plan.add_films([Film { day: 15, school: 0, size: 2_999_800 }], 999_933)
+  for edit change in plan.edits { change.is_urgent = change.day > early_days }
+  expect stranded(plan, [0, 1, 2, 3]) == []
+
+  edits = plan.edits.sorted_by(change => change.day)
+  arrivals = arrival_days(plan)
+  expect arrivals.size == edits.size - 1  // Mbale's last quiz has no trip left to go on.
+  for at, change in edits[..edits.size - 2] {
+    if change.is_urgent { expect arrivals[at] - change.day <= 9 + 2 * 7 }
+  }
+}
+
 // Marks the lessons that follow the early ones, and returns the early ones that only this strands.
 fn stranded_by_marks(plan: Plan) -> List<ChangeId> {
   edits = plan.edits.map(change => Edit { ..change, is_urgent: change.day > early_days })

@@ -15,11 +15,12 @@ const short_turns = 9
 const longest_receipt_wait = 9
 
 // New urgent changes could keep a part off for ever. Once this many have, each on a different load,
-// it's overdue, and goes in line with them. A single batch of exams, or one that keeps being lost,
-// never gets that far, since the same change is noted each time.
+// it's overdue. A single batch of exams, or one that keeps being lost, doesn't get that far, since
+// the same change is noted each time.
 const most_passes = 9
 
-// A part that marks kept off a load, and the urgent change in that line that was saved last.
+// A part that was left behind though the next stop lacks it, and the urgent change in that line
+// that was saved last.
 pub data Pass { id: PartId, by: ChangeId }
 
 // One part's turn on a stick, for one stop that needs it.
