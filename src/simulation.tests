@@ -598,8 +598,8 @@ test "urgent quizzes don't wait while an overdue lesson is held up at a later sc
 
   edits = plan.edits.sorted_by(change => change.day)
   arrivals = arrival_days(plan)
-  expect arrivals.size == edits.size - 1  // Mbale's last quiz has no trip left to go on.
-  for at, change in edits[..edits.size - 2] {
+  expect arrivals.size == edits.size
+  for at, change in edits {
     if change.is_urgent { expect arrivals[at] - change.day <= 9 + 2 * 7 }
   }
 }
