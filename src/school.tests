@@ -319,3 +319,51 @@ test "neither receipts nor lessons keep the other off a stick for good, whatever
 
   for week in 0..20 { expect lessons.has("lesson{week}") }
 }
+
+fn School.write_urgent(edit self, lesson: Str, size: Size = 100) -> PartId {
+  var mains = Power.steady
+  change = @edit_lesson(lesson, size, none, edit mains, true) else panic("the power is steady")
+  PartId { change }
+}
+
+// Writes an urgent quiz before each load for Lira, by way of the `silent` schools. Returns what
+// went on each blank stick, which has room for one lesson.
+fn School.send_quizzes(edit self, weeks: Size, silent: [SchoolId] = []) -> List<Text> {
+  var sent = List<Text>()
+  for _ in 0..weeks {
+    _ = @write_urgent("quiz")
+    var stick = Stick.blank(199)
+    sent.push(@send_past(silent, edit stick, silent + [lira]).join(" "))
+  }
+
+  sent
+}
+
+test "a lesson is overdue after nine urgent ones, for the first stop that isn't silent" {
+  var home = School.new(gulu)
+  maps = home.write("maps")
+  _ = home.take_in(stick_with([issue(lira, []), issue(soroti, [maps])]))
+  silent: List<SchoolId> = each([], [soroti])
+  expect home.send_quizzes(10, silent) == List<Text>.filled(9, "quiz") + ["maps"]
+}
+
+test "an overdue lesson that's left behind doesn't keep the next from falling overdue" {
+  var home = School.new(gulu)
+  _ = home.write("maps")
+  _ = home.write("verbs")
+  _ = home.take_in(stick_with([issue(lira, [])]))
+  expect home.send_quizzes(20).find("verbs") == 18
+}
+
+test "a lesson that's only overdue isn't noted against another" {
+  var home = School.new(gulu), stick = Stick.blank(199)
+  _ = home.write("maps")
+  _ = home.write("verbs")
+  _ = home.take_in(stick_with([issue(lira, [])]))
+  expect home.send_quizzes(10).last() == "maps"
+
+  // One quiz has been noted against verbs. With the quiz replaced, maps is all that's hurried.
+  _ = home.write("quiz")
+  expect home.send(edit stick, [lira]) == ["maps"]
+  expect home.send_quizzes(10).find("verbs") == 8
+}
