@@ -145,6 +145,29 @@ pub proof fn full_receipt_is_true(
   }
 }
 
+// Every copy of a change, on any disk or stick, has the mark that's on its author's.
+pub proof fn copies_keep_the_mark(network: Network, original: Frozen<Change>) {
+  require is_genuine(original, network.schools)
+
+  claim every school in network.schools {
+    if school.collection.changes.get(original.id) is some(change) {
+      change.is_urgent == original.is_urgent
+    }
+  }
+
+  claim every school in network.schools {
+    every _, part in school.shelf.parts { has_mark_of(original, part) }
+  }
+
+  claim every stick in network.sticks {
+    every part in stick.parts { has_mark_of(original, part) }
+  }
+}
+
+spec fn has_mark_of(original: Change, part: Part) -> Bool {
+  part.change.id != original.id or part.change.is_urgent == original.is_urgent
+}
+
 spec fn is_true(receipt: Receipt, schools: [School]) -> Bool {
   every id: PartId {
     if receipt.lists(id) {

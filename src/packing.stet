@@ -39,6 +39,24 @@ pub spec fn bytes_from(parts: [Candidate], need: Need) -> Int {
   parts.sum(each => if each.need.rank >= need.rank { each.part.size } else { 0 })
 }
 
+// Whether `part` has to go after `other`, whatever their turns and whichever was saved first.
+spec fn yields(part: Candidate, other: Candidate) -> Bool {
+  if part.need != other.need { return part.need.rank < other.need.rank }
+  if part.is_held_over != other.is_held_over { return other.is_held_over }
+  if part.is_only_for_silent != other.is_only_for_silent { return part.is_only_for_silent }
+  other.is_hurried and not part.is_hurried
+}
+
+spec fn is_in_line(parts: [Candidate]) -> Bool {
+  every i in 0..parts.size {
+    every j in 0..i { not yields(parts[j], parts[i]) }
+  }
+}
+
+spec fn bytes_not_yielding(parts: [Candidate], other: Candidate) -> Int {
+  parts.sum(each => if yields(each, other) { 0 } else { each.part.size })
+}
+
 spec fn has_first_that_fits(chosen: [Receipt], receipts: [Receipt], room: Int) -> Bool {
   every at, receipt in receipts {
     receipt.size > room
@@ -74,6 +92,15 @@ pub fn pack(
   claim every each in candidates {
     result.parts.has(each)
       or receipt_bytes(result.receipts) + bytes_from(result.parts, each.need) + each.part.size
+        > capacity
+  }
+
+  // A hurried part goes before its equals, even if it's put back, and isn't left behind for them.
+  // But it never takes the room of one that the rules for silent schools put first.
+  claim is_in_line(result.parts)
+  claim every each in candidates {
+    result.parts.has(each)
+      or receipt_bytes(result.receipts) + bytes_not_yielding(result.parts, each) + each.part.size
         > capacity
   }
 
@@ -165,7 +192,9 @@ fn fit_parts(ranked: [Candidate], room: Size) -> List<Candidate> {
     every j in 0..i { ranked[j].need.rank >= ranked[i].need.rank }
   }
 
+  proved require is_in_line(ranked)
   proved require ranked.all_distinct(each => each.part.id)
+  claim is_in_line(result)
   claim result.all_distinct(each => each.part.id)
   claim result.sum(each => each.part.size) <= room
   claim every chosen in result {
@@ -176,8 +205,17 @@ fn fit_parts(ranked: [Candidate], room: Size) -> List<Candidate> {
     result.has(each) or bytes_from(result, each.need) + each.part.size > room
   }
 
+  claim every each in ranked {
+    result.has(each) or bytes_not_yielding(result, each) + each.part.size > room
+  }
+
   var chosen = List<Candidate>(), left = room
-  for candidate in ranked {
+  for at, candidate in ranked {
+    invariant every each in ranked[at..] { bytes_not_yielding(chosen, each) == room - left }
+    invariant every each in ranked[..at] {
+      chosen.has(each) or bytes_not_yielding(chosen, each) + each.part.size > room
+    }
+
     if candidate.part.size > left { continue }
     left -= candidate.part.size
     chosen.push(candidate)

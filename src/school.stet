@@ -366,6 +366,17 @@ fn School.candidates(self, stick: Stick, stops: [SchoolId], silent: [SchoolId]) 
     rank_of(@receipts, stops, id) == 0 or any each in result { identical(each.part, part) }
   }
 
+  // The mark counts just while the part is needed and current. An unmarked part is hurried only if
+  // it's overdue, and a stop is known to lack it.
+  claim every each in result { each.is_current == @collection.is_current(each.part.change) }
+  claim every each in result {
+    if each.part.change.is_urgent {
+      each.is_hurried == (each.need != :spare and each.is_current)
+    } else if each.is_hurried {
+      each.need == :lacked and each.is_current and @turns.is_overdue(each.part.id)
+    }
+  }
+
   aboard = Set.of(stick.parts.map(part => part.id))
   next_stop = first_not_silent(stops, silent)
   var candidates = List<Candidate>()
