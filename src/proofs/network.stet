@@ -9,6 +9,7 @@ proof fn longer_lists_all(shorter: Receipt, longer: Receipt, schools: [School]) 
     if shorter.lists(id) { longer.lists(id) }
   }
 
+  // Both list their school's shelf from its start.
   prove shorter.ids.keys().is_prefix_of(longer.ids.keys())
 }
 
@@ -53,7 +54,7 @@ proof fn new_change_agrees(change: Change, other: Frozen<Change>, schools: [Scho
   prove not other.covers(change)
   if change.covers(other) {
     // The author holds `other` itself if it wrote it, and otherwise took that entry from a version.
-    prove author.collection.knows_of(other) by { cases other.id.author == change.id.author }
+    prove author.collection.knows_of(other)
 
     prove every _, held in author.collection.changes {
       if held.covers(other) { reaches(change.history, other.history) }
