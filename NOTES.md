@@ -5,6 +5,7 @@
   what they did. Say a 1MB stick goes `Mbale Gulu Soroti Lira Gulu` weekly from day 1. Gulu writes a 999,957B
   atlas on day 3, and a 999,980B lesson every week from day 31. Each lesson's first turn goes on the load
   for Mbale, and receipts keep it off on its second, so Soroti and Lira get nothing, urgent or not.
+  Marks can also tip such an overloaded route into stranding a lesson, as README.md's limits say.
 - **May urgent changes keep an unmarked lesson off for good?** We say no, since rule 8 forbids it. An urgent
   200KB quiz every week would keep a 900KB atlas off a 1MB stick for ever. So once 9 urgent changes have
   kept a lesson off, on as many loads, it goes in line with them as far as the next stop, and may hold

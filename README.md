@@ -46,6 +46,7 @@ used. Days may be in any order, and `#` begins a comment.
 | `stick red 4MB` | Declares a stick. Sizes are in B, KB, MB or GB, and a KB is 1,000 bytes. |
 | `parts 300KB` | Splits every larger change into parts of that size. It comes at most once, above every edit. |
 | `day 1 edit Gulu maps 300KB` | Gulu writes a new version of a lesson, which takes that much room on a stick. |
+| `day 1 edit Gulu exam 200KB urgent` | The same, and that version is marked urgent. |
 | `day 2 trip red Gulu Lira Gulu` | The stick sets out, and makes one stop a day. |
 | `day 3 delay red 4` | It makes no stop for 4 days. |
 | `day 3 lose red` | It's lost, with the rest of its trip. A blank one makes its next trip. |
@@ -79,11 +80,43 @@ the report says how far it has got, as in `not at Lira (2 of 5 parts)`.
 Changes that are larger than the stick keep their place in line until their parts add up to a quarter of
 it. Their later parts go behind whatever they'd lead only by having been saved first, such as this quiz.
 
+## Urgent changes
+Among changes that are needed equally, an urgent one goes first at every school, even if it was saved
+later or has had more turns. These lines are from `tmp/main examples/exam.plan`. The exam paper is
+everywhere by day 3, and the atlas follows a week later.
+
+    Day 1: Gulu edits atlas, as Gulu#1 (900KB)
+    Day 1: Gulu edits exam, as Gulu#2 (200KB, urgent)
+    Day 1: red is at Gulu, bound for Lira, Soroti
+      read: nothing new
+      load: 200,020 of 1,000,000 bytes
+        Gulu#2  exam  200KB  urgent; no word from Lira, Soroti
+        receipts: Gulu
+      no room for: Gulu#1
+
+Each part of an urgent change is urgent, and one that's put back stays ahead of what isn't. The mark
+counts for nothing where the change is spare or has been replaced, and a later version needs its own.
+
+Two things outrank the mark, so that it can't keep other lessons back for good:
+- The rules for silent schools. What only silent stops need still goes last among equals, and a school
+  that's itself silent still puts what's aboard first.
+- A long wait. Once 9 different urgent changes have kept a lesson off, on as many loads, it's *overdue*,
+  and takes turns with them as far as the next stop. NOTES.md has the exact rule.
+
 ## Limits
 Parts can slow other lessons on a full route. A film that used to stay at home now takes a quarter of the
 stick or more, and a part that nearly fills the stick leaves no room for a quiz. If more is written than
 the route can carry, the delays multiply at each school that passes parts on, and can run to many years.
 Small parts also take more writes, and gaps between them make receipts larger.
+
+A steady run of urgent changes can hold an unmarked lesson for 9 trips or more at each school on its way.
+An urgent change also keeps its room until a receipt says that it has arrived. So if receipts don't get
+back, as on a one-way road or past a school whose power always fails, what doesn't fit beside it may
+never go.
+
+A route that's overloaded for ever can strand a lesson with no mishap at all. It's rare, and the known
+cases have a lesson that about fills the stick written every week. NOTES.md's first question has one
+with no marks. Marks can bring on another, when that weekly lesson is urgent, split and rewritten each time.
 
 A silent school's known lack goes before no word from a school that has power, which can keep lessons
 from that school for as long as it's never heard from. Say red goes `Gulu Lira Soroti` and is lost after
@@ -124,9 +157,9 @@ counts as one part.
   parts from the school's disk, no spare one that wasn't already aboard, and only the newest
   receipts that the school has. How many receipts go on, and that the school is told the right stops,
   are only tested.
-- An edit is saved as it was written, under a number that has never been used. Every copy of a change
-  or a part, on a disk or a stick, is the same as its author's, and no school loses or alters one that it
-  has saved.
+- An edit is saved as it was written, urgent or not, under a number that has never been used. Every copy
+  of a change or a part, on a disk or a stick, is the same as its author's, mark and all, and no school
+  loses or alters one that it has saved.
 - A read that the power doesn't cut short saves every part on the stick, and marks all that other
   schools' receipts there list. Reading that stick again changes nothing and takes no write, and
   neither does reading a late one that has nothing new.
@@ -144,6 +177,12 @@ are what's printed, is only tested.
 - A change is split just when it's larger than the part size. Its parts are numbered from 1, all but the
   last are full, and they add up to its size. It has too many just when it would have over 1,000.
 - A part is current unless a change that the school holds has replaced its change.
+- An urgent part is hurried just when it's current and a remaining stop lacks or may lack it. An unmarked
+  one is hurried only if it's current, known to be lacked and overdue. When it's overdue is only tested.
+- In packing a load, a hurried part goes before those that tie with it on need and on the rules for
+  silent schools, even if it's put back. It's left behind only if it wouldn't fit with those taken off
+  too. It never goes before, or takes the room of, a part that need or those rules put first. The order
+  among hurried parts is only tested.
 - The timetable is in order of days, and within a day, mishaps come before edits and those before stops.
 - The remaining stops are the other schools on the rest of the trip, each once, and those on just as
   many more trips as it takes to reach one that isn't silent. Which are silent is only tested.
@@ -155,6 +194,7 @@ are what's printed, is only tested.
 The proofs are about calls that return, and don't rule out a panic.
 
 ## What's only tested
+The first five are for plans with no urgent edit.
 - Every change gets everywhere in the end, and receipts come home, even on very tight sticks.
 - Early lessons arrive within a year though small ones are written every week, on drawn routes of four
   schools with early mishaps, and with one or two of the schools silent, or one that's silent but
@@ -169,12 +209,16 @@ The proofs are about calls that return, and don't rule out a panic.
   early mishaps or a silent school. They arrive within ten if one school's power always fails, or if one
   fills the stick every week for a year, or for ever on a route of two schools. In one example, every
   weekly quiz arrives on its own trip while a film takes 25.
+- Early lessons and a film arrive within five years though urgent quizzes are written every week, on
+  drawn routes with early mishaps. If one school fills the stick with a new urgent lesson every week, they
+  arrive within ten, unless they don't with no marks either. Whatever is urgent, schools that have power
+  get each other's early lessons past one or two silent ones.
 - Neither receipts nor lessons keep the other off a stick for good.
 - All that's printed for a plan is what a plain model says, on drawn plans of four schools and one or
-  two small sticks, with and without random mishaps and parts. That covers which loads count as turns and
-  for which stops, the order among equals and what silence does to it, which parts are put back, how room
-  is shared between receipts and changes, and where the power fails. The model follows NOTES.md, so it
-  would share a mistake there.
+  two small sticks, with and without random mishaps, parts and urgent edits. That covers which loads
+  count as turns and for which stops, the order among equals and what silence and marks do to it, when a
+  lesson is overdue, which parts are put back, how room is shared between receipts and changes, and where
+  the power fails. The model follows NOTES.md, so it would share a mistake there.
 - The day of each stop after delays and losses, and which loads are done over, against a model that
   goes day by day. A stick makes at most one stop a day, and each planned stop is made or said to be
   missed.
@@ -184,7 +228,8 @@ The proofs are about calls that return, and don't rule out a panic.
 The simulation assumes that each write is whole or absent, and that nobody forges a receipt. A lesson
 is a name and a size, with no text. test/large.sh runs 50 schools, 2,000 changes and 7,000 stops, in
 about 3 seconds, and test/films.sh sends ten films of 1,000 parts round ten schools in about as long.
-Time grows with parts times stops. slow/overloaded.sh follows a film round an overloaded route.
+test/urgent.sh does that with half of them urgent. Time grows with parts times stops.
+slow/overloaded.sh follows a film round an overloaded route.
 
 ## The code
 src/school.stet has a computer's rules, and uses packing, turns, lessons, parts, shelf, receipts, stick,
