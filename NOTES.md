@@ -13,9 +13,11 @@
 - **Should the mark outrank the two rules for silent schools?** We say no, since rule 9 forbids it. An
   urgent change that only a silent stop needs would fill the stick for ever, and a silent school would
   erase others' lessons for an urgent one that it never gets to write.
-- **Should the mark wear off when no receipt comes back?** It doesn't, as you put it ahead of turns, and
-  rules 7 and 8 ask for receipts. So an urgent change that has arrived keeps its room until a receipt says
-  so, and on a one-way road, what doesn't fit beside it never goes.
+- **May a mark last for ever?** Not where a stop is known to lack the change, since rules 7 and 8 forbid
+  it. Two schools that disagree on which of two urgent changes is current can each send one that the other
+  won't pass on. So a mark wears off after 36 loads, even if they were all lost, which a school can't
+  tell. The 36 is our choice. It never wears off for a stop that there's no word from, so on a one-way
+  road, what doesn't fit beside an urgent change never goes.
 
 ## Rules that must always hold
 What these say of a change holds for each part too. Rules 7 to 9 hold within README.md's limits.
@@ -65,12 +67,15 @@ What these say of a change holds for each part too. Rules 7 to 9 hold within REA
   go first. That comes before all of the order above.
 - The urgent mark takes no room and no write. It counts for nothing in a load where the change is spare,
   or at a school that holds a change which replaces it, and the change's row then doesn't say `urgent`.
+- A mark is worn off in a load if some stop that isn't silent needs the change, and the school has loaded it
+  36 times for each such stop, counted as for long turns. The change then goes as an unmarked one does,
+  and may fall overdue, but its row still says `urgent`.
 - A change is waiting if it's current and unmarked, and the first remaining stop that isn't silent is known
   to lack it. It's overdue while it's waiting, once the school has noted 9 different urgent changes against
   it. That isn't printed or passed on.
-- A load with urgent changes in line notes the one that was saved last. It's noted against the waiting
-  changes that are left behind and aren't overdue, as many as would fit an empty stick, going down the
-  line. A load that's done over notes nothing.
+- A load with marked changes in line that are urgent or overdue notes the one that was saved last. It's
+  noted against the waiting changes that are left behind and aren't overdue, as many as would fit an empty
+  stick, going down the line. A load that's done over notes nothing.
 - Going down the line, the sizes of the parts of all changes that are larger than the stick are added
   up. Once the total has reached a quarter of its capacity, with no rounding, each later such part is put
   back. It goes after what isn't put back and ties with it on all but which was saved first. Parts that

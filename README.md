@@ -97,11 +97,13 @@ everywhere by day 3, and the atlas follows a week later.
 Each part of an urgent change is urgent, and one that's put back stays ahead of what isn't. The mark
 counts for nothing where the change is spare or has been replaced, and a later version needs its own.
 
-Two things outrank the mark, so that it can't keep other lessons back for good:
+Three things outrank the mark, so that it can't keep other lessons back for good:
 - The rules for silent schools. What only silent stops need still goes last among equals, and a school
   that's itself silent still puts what's aboard first.
 - A long wait. Once 9 different urgent changes have kept a lesson off, on as many loads, it's *overdue*,
-  and takes turns with them as far as the next stop. NOTES.md has the exact rule.
+  and takes turns with them as far as the next stop.
+- Many tries. Once a school has loaded an urgent change 36 times for stops that are still known to lack it,
+  the mark *wears off* for those stops, and it takes ordinary turns. NOTES.md has the exact rules.
 
 ## Limits
 Parts can slow other lessons on a full route. A film that used to stay at home now takes a quarter of the
@@ -110,9 +112,9 @@ the route can carry, the delays multiply at each school that passes parts on, an
 Small parts also take more writes, and gaps between them make receipts larger.
 
 A steady run of urgent changes can hold an unmarked lesson for 9 trips or more at each school on its way.
-An urgent change also keeps its room until a receipt says that it has arrived. So if receipts don't get
-back, as on a one-way road or past a school whose power always fails, what doesn't fit beside it may
-never go.
+An urgent change also keeps its room until a receipt says that it has arrived, or its mark wears off. It
+never does for a stop that there's no word from, and nor does being overdue. So if receipts don't get back,
+as on a one-way road or a stick that's too small for them, what doesn't fit beside it may never go.
 
 A route that's overloaded for ever can strand a lesson with no mishap at all. It's rare, and the known
 cases have a lesson that about fills the stick written every week. NOTES.md's first question has one
@@ -177,8 +179,9 @@ are what's printed, is only tested.
 - A change is split just when it's larger than the part size. Its parts are numbered from 1, all but the
   last are full, and they add up to its size. It has too many just when it would have over 1,000.
 - A part is current unless a change that the school holds has replaced its change.
-- An urgent part is hurried just when it's current and a remaining stop lacks or may lack it. An unmarked
-  one is hurried only if it's current, known to be lacked and overdue. When it's overdue is only tested.
+- A current urgent part is hurried if a remaining stop that isn't silent lacks or may lack it, unless its
+  mark has worn off for that stop. No spare or replaced part is hurried, and an unmarked one is only if
+  it's known to be lacked and overdue. When a mark wears off, or a part is overdue, is only tested.
 - In packing a load, a hurried part goes before those that tie with it on need and on the rules for
   silent schools, even if it's put back. It's left behind only if it wouldn't fit with those taken off
   too. It never goes before, or takes the room of, a part that need or those rules put first. The order
@@ -209,6 +212,7 @@ The first five are for plans with no urgent edit.
   early mishaps or a silent school. They arrive within ten if one school's power always fails, or if one
   fills the stick every week for a year, or for ever on a route of two schools. In one example, every
   weekly quiz arrives on its own trip while a film takes 25.
+- Whatever is urgent, a very tight stick that keeps going round four schools gets everything everywhere.
 - Early lessons and a film arrive within five years though urgent quizzes are written every week, on
   drawn routes with early mishaps. If one school fills the stick with a new urgent lesson every week, they
   arrive within ten, unless they don't with no marks either. Whatever is urgent, schools that have power
@@ -217,8 +221,8 @@ The first five are for plans with no urgent edit.
 - All that's printed for a plan is what a plain model says, on drawn plans of four schools and one or
   two small sticks, with and without random mishaps, parts and urgent edits. That covers which loads
   count as turns and for which stops, the order among equals and what silence and marks do to it, when a
-  lesson is overdue, which parts are put back, how room is shared between receipts and changes, and where
-  the power fails. The model follows NOTES.md, so it would share a mistake there.
+  lesson is overdue or a mark wears off, which parts are put back, how room is shared between receipts and
+  changes, and where the power fails. The model follows NOTES.md, so it would share a mistake there.
 - The day of each stop after delays and losses, and which loads are done over, against a model that
   goes day by day. A stick makes at most one stop a day, and each planned stop is made or said to be
   missed.

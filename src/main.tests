@@ -1,7 +1,7 @@
 // These tests run the real main on a simulated machine.
 import server/scenarios { CommandResult, run_command }
 import ./model_output { expected_lines }
-import ./sketches { Marks, PartBytes, Rush, Silence, Sketch, marked, typed }
+import ./sketches { Losses, Marks, PartBytes, Rush, Silence, Sketch, marked, typed }
 
 const declarations = "school Gulu\nschool Lira\nschool Soroti\nstick red 1KB\n"
 
@@ -1571,6 +1571,12 @@ test "all that's printed once lessons are overdue is what the model says" (
   var plan = Plan { ..rush.plan(), part_size }
   luck.add_mishaps(edit plan, if is_unlucky { 20 } else { 0 }, 1)
   expect_as_modeled(plan)
+}
+
+test "all that's printed once marks wear off is what the model says" (losses: Losses, marks: Marks)
+    with scenarios {
+  set_time_limit(120s)
+  expect_as_modeled(marked(losses.plan(), marks))
 }
 
 // Drawn plans seldom have a lesson whose long turns are out of step at two stops.

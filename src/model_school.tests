@@ -205,7 +205,8 @@ pub fn Computer.load(
     skips_first_receipt: line.size > 0 and not wanted.receipts.has(line[0]),
   }
 
-  if @pieces.filter(piece => @heeds_mark(stops, piece)).last() is some(urgent) {
+  hurried = @pieces.filter(piece => @is_hurried(stops, silent, piece))
+  if hurried.filter(piece => piece.version.is_marked).last() is some(urgent) {
     var empty = Drive { capacity: drive.capacity }
     for piece in queue.filter(piece => @is_waiting(stops, silent, piece)) {
       if wanted.has(piece.id) or @is_overdue(stops, silent, piece) { continue }
@@ -221,9 +222,19 @@ pub fn Computer.load(
   queue.filter(piece => not wanted.has(piece.id))
 }
 
+fn Computer.is_worn(self, stops: [SchoolId], silent: [SchoolId], piece: Piece) -> Bool {
+  with_power = @in_need(stops, piece.id).filter(stop => not silent.has(stop))
+  with_power.map(stop => @loads.get((stop, piece.id)) else 0).min() is some(loads) and loads >= 36
+}
+
+fn Computer.is_hurried(self, stops: [SchoolId], silent: [SchoolId], piece: Piece) -> Bool {
+  (@heeds_mark(stops, piece) and not @is_worn(stops, silent, piece))
+    or @is_overdue(stops, silent, piece)
+}
+
 fn Computer.is_waiting(self, stops: [SchoolId], silent: [SchoolId], piece: Piece) -> Bool {
   next = stops.filter(stop => not silent.has(stop))
-  not piece.version.is_marked
+  (not piece.version.is_marked or @is_worn(stops, silent, piece))
     and @is_current(piece.version)
     and @lacking(next.first_items(1), piece.id).size > 0
 }
@@ -242,7 +253,7 @@ fn Computer.queue(self, drive: Drive, stops: [SchoolId], silent: [SchoolId]) -> 
         @in_need(stops, piece.id).is_empty(),
         silent.has(@id) and not drive.has(piece.id),
         @in_need(stops, piece.id).all(stop => silent.has(stop)),
-        not (@heeds_mark(stops, piece) or @is_overdue(stops, silent, piece)),
+        not @is_hurried(stops, silent, piece),
         @fewest_turns(stops, silent, piece.id),
         not @is_current(piece.version),
       )

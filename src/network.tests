@@ -77,9 +77,8 @@ test "reading a stick twice is the same as reading it once" (
   expect network == once
 }
 
-test "after any mishaps, one tight stick going round brings everything to everyone" (
-  steps: List<Step>,
-) {
+// Plays the steps, and then sends the tight stick round and round.
+fn go_round(steps: [Step]) -> (Network, List<ChangeId>) {
   (start, saved) = play(steps)
   var network = start
   for _ in 0..10 * (saved.size + 4) {
@@ -88,13 +87,76 @@ test "after any mishaps, one tight stick going round brings everything to everyo
     }
   }
 
-  for school in network.schools {
+  (network, saved)
+}
+
+fn Step.unmarked(self) -> Step {
+  :write(school, topic, size, cut, _) = self else return self
+  :write(school, topic, size, cut, false)
+}
+
+fn Network.expect_everywhere(self, saved: [ChangeId]) {
+  for school in @schools {
     expect saved.all(id => school.has(id))
     for topic in Topic.all {
-      expect school.collection.versions(topic.name)
-        == network.schools[0].collection.versions(topic.name)
+      expect school.collection.versions(topic.name) == @schools[0].collection.versions(topic.name)
     }
   }
+}
+
+test "after any mishaps, one tight stick going round brings everything to everyone" (
+  steps: List<Step>,
+) {
+  (network, saved) = go_round(steps.map(step => step.unmarked()))
+  network.expect_everywhere(saved)
+}
+
+test "it does so whatever is urgent" (steps: List<Step>) {
+  (network, saved) = go_round(steps)
+  network.expect_everywhere(saved)
+}
+
+// School 1 has replaced its verbs, and school 3 the maps. Each hurries the one that the other holds
+// up.
+test "two urgent changes don't block each other for good" {
+  steps: List<Step> = [
+    :write(0, :verbs, 1, none, false),
+    :write(1, :maps, 25, none, true),
+    :write(1, :verbs, 96, none, true),
+    :visit(1, 1, [0], none, :parked),
+    :visit(3, 1, [], none, :parked),
+    :write(3, :maps, 25, none, false),
+    :write(1, :verbs, 64, none, false),
+  ]
+  (network, saved) = go_round(steps)
+  network.expect_everywhere(saved)
+}
+
+// School 3 first gets every other change, so its receipt has ten runs.
+test "an urgent change doesn't keep its room for good when a receipt outgrows the stick" {
+  edits: List<(Four, Topic, Bytes)> = [
+    (1, :verbs, 1),
+    (1, :maps, 53),
+    (1, :maps, 1),
+    (0, :verbs, 1),
+    (1, :maps, 34),
+    (0, :maps, 34),
+    (1, :maps, 1),
+    (1, :verbs, 34),
+    (1, :verbs, 1),
+    (1, :verbs, 34),
+    (2, :verbs, 1),
+    (1, :verbs, 1),
+    (0, :verbs, 35),
+    (0, :maps, 34),
+    (1, :maps, 34),
+    (0, :maps, 31),
+    (1, :maps, 9),
+  ]
+  steps =
+    edits.map(((school, topic, size)) => Step.write(school, topic, size, none, size is 35 | 31))
+  (network, saved) = go_round(steps)
+  network.expect_everywhere(saved)
 }
 
 test "everything gets down a one-way road, though no receipt ever comes back" (sizes: List<Bytes>) {

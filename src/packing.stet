@@ -19,7 +19,7 @@ pub data Candidate {
   long_turns: Size? = none,          // The most that it has had for a stop that needs it.
   is_only_for_silent: Bool = false,  // No stop needs it that isn't silent.
   is_held_over: Bool = false,        // It's aboard, and the school that's loading is silent.
-  is_hurried: Bool = false,          // It's urgent or overdue in this load.
+  is_hurried: Bool = false,          // Its mark counts in this load, or it's overdue.
 }
 
 pub data Load {

@@ -366,14 +366,23 @@ fn School.candidates(self, stick: Stick, stops: [SchoolId], silent: [SchoolId]) 
     rank_of(@receipts, stops, id) == 0 or any each in result { identical(each.part, part) }
   }
 
-  // The mark counts just while the part is needed and current. An unmarked part is hurried only if
-  // it's overdue, and a stop is known to lack it.
+  // Only a needed and current part is hurried. If it's unmarked, it's lacked and overdue too.
   claim every each in result { each.is_current == @collection.is_current(each.part.change) }
   claim every each in result {
-    if each.part.change.is_urgent {
-      each.is_hurried == (each.need != :spare and each.is_current)
-    } else if each.is_hurried {
-      each.need == :lacked and each.is_current and @turns.is_overdue(each.part.id)
+    if each.is_hurried {
+      each.need != :spare
+        and each.is_current
+        and (each.part.change.is_urgent
+          or (each.need == :lacked and @turns.is_overdue(each.part.id)))
+    }
+  }
+
+  // A current part's mark counts for as long as it's fresh for any stop in need that isn't silent.
+  claim every each in result {
+    every stop in stops {
+      if each.part.change.is_urgent and each.is_current and @need_at(stop, each.part.id) != :spare {
+        each.is_hurried or silent.has(stop) or @turns.is_mark_worn(stop, each.part.id)
+      }
     }
   }
 
@@ -390,6 +399,8 @@ fn School.candidates(self, stick: Stick, stops: [SchoolId], silent: [SchoolId]) 
     is_only_for_silent = in_need.all(stop => silent.has(stop))
     served = in_need.filter(stop => is_only_for_silent or not silent.has(stop))
     is_current = @collection.is_current(part.change)
+    has_fresh_mark = part.change.is_urgent
+      and (is_only_for_silent or served.any(stop => not @turns.is_mark_worn(stop, id)))
     candidates.push(Candidate {
       part,
       need,
@@ -398,9 +409,7 @@ fn School.candidates(self, stick: Stick, stops: [SchoolId], silent: [SchoolId]) 
       long_turns: in_need.filter_map(stop => @turns.long_turns(stop, id)).max(),
       is_only_for_silent,
       is_held_over: silent.has(@id) and aboard.has(id),
-      is_hurried: need != :spare
-        and is_current
-        and (part.change.is_urgent or @is_overdue(next_stop, id)),
+      is_hurried: need != :spare and is_current and (has_fresh_mark or @is_overdue(next_stop, id)),
     })
   }
 

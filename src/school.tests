@@ -367,3 +367,43 @@ test "a lesson that's only overdue isn't noted against another" {
   expect home.send(edit stick, [lira]) == ["maps"]
   expect home.send_quizzes(10).find("verbs") == 8
 }
+
+test "a mark wears off after 36 loads, but not for a stop that's unheard from or silent" {
+  (is_heard, is_silent) = (each(false, true), each(false, true))
+  var home = School.new(gulu), sent = List<Text>()
+  _ = home.write("maps")
+  _ = home.write_urgent("exam")
+  if is_heard { _ = home.take_in(stick_with([issue(lira, [])])) }
+  for _ in 0..50 {
+    var stick = Stick.blank(199)
+    sent.extend(home.send_past(if is_silent { [lira] } else { [] }, edit stick, [lira]))
+  }
+
+  expect sent.find("maps") == if is_heard and not is_silent { 36 } else { none }
+}
+
+test "a mark that has worn off for one stop still counts for another" {
+  var home = School.new(gulu), stick = Stick.blank(199)
+  _ = home.write("maps")
+  _ = home.write_urgent("exam")
+  _ = home.take_in(stick_with([issue(lira, []), issue(soroti, [])]))
+  for _ in 0..36 { expect home.send(edit stick, [lira]) == ["exam"] }
+
+  expect home.send(edit stick, [lira, soroti]) == ["exam"]
+  expect home.send_past([soroti], edit stick, [lira, soroti]) == ["maps"]
+}
+
+test "a change whose mark has worn off falls overdue as an unmarked one does" {
+  var home = School.new(gulu), stick = Stick.blank(199)
+  _ = home.write_urgent("exam")
+  _ = home.take_in(stick_with([issue(lira, [])]))
+  for _ in 0..36 { _ = home.send(edit stick, [lira]) }
+
+  quizzes = each(8, 9)
+  expect home.send_quizzes(quizzes).all(lesson => lesson == "quiz")
+
+  // A newer receipt starts the exam's turns over, but doesn't bring its mark back.
+  first_quiz = PartId { change: ChangeId { author: gulu, number: 2 } }
+  _ = home.take_in(stick_with([issue(lira, [first_quiz])]))
+  expect home.send_quizzes(1) == [if quizzes == 9 { "exam" } else { "quiz" }]
+}

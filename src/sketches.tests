@@ -100,6 +100,23 @@ pub fn Silence.plan(self) -> Plan {
   plan
 }
 
+// The same for twice as long, with the stick lost partway round every week, so that marks wear off.
+pub data Losses { silence: Silence, stops_made: Few }
+
+pub fn Losses.plan(self) -> Plan {
+  var plan = @silence.plan()
+  edit stick = plan.sticks[0]
+  for week in 40..80 {
+    stick.trips.push(Trip { ..stick.trips[1], day: 1 + week * 7 })
+  }
+
+  for week in 1..80 {
+    stick.mishaps.push(Mishap { day: 1 + week * 7 + @stops_made, kind: :lost })
+  }
+
+  plan
+}
+
 // Which edits are urgent. The pattern repeats.
 pub type Marks = List<Bool> where 1 <= it.size <= 7
 

@@ -19,6 +19,11 @@ const longest_receipt_wait = 9
 // the same change is noted each time.
 const most_passes = 9
 
+// Schools that disagree on which of two urgent changes is current can each send one that the other
+// won't pass on, for ever. So a mark wears off for a stop that's known to lack the part, once it
+// has been loaded for that stop this many times. That's the end of its third long turn.
+const most_urgent_loads = 36
+
 // A part that was left behind though the next stop lacks it, and the urgent change in that line
 // that was saved last.
 pub data Pass { id: PartId, by: ChangeId }
@@ -67,6 +72,11 @@ pub fn Turns.long_turns(self, stop: SchoolId, id: PartId) -> Size? {
   for_stop = try @tries.get(stop)
   tries = try for_stop.get(id)
   if tries < short_turns { none } else { tries.isqrt() - short_turns.isqrt() }
+}
+
+pub fn Turns.is_mark_worn(self, stop: SchoolId, id: PartId) -> Bool {
+  tries = @tries.get(stop) else return false
+  (tries.get(id) else 0) >= most_urgent_loads
 }
 
 pub fn Turns.is_overdue(self, id: PartId) -> Bool {
