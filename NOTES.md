@@ -17,7 +17,7 @@
   it. Two schools that disagree on which of two urgent changes is current can each send one that the other
   won't pass on. So a mark wears off after 36 loads, even if they were all lost, which a school can't
   tell. The 36 is our choice. It never wears off for a stop that there's no word from, so on a one-way
-  road, what doesn't fit beside an urgent change never goes.
+  road, or once a receipt outgrows the stick, what doesn't fit beside an urgent change may never go.
 
 ## Rules that must always hold
 What these say of a change holds for each part too. Rules 7 to 9 hold within README.md's limits.

@@ -212,7 +212,8 @@ The first five are for plans with no urgent edit.
   early mishaps or a silent school. They arrive within ten if one school's power always fails, or if one
   fills the stick every week for a year, or for ever on a route of two schools. In one example, every
   weekly quiz arrives on its own trip while a film takes 25.
-- Whatever is urgent, a very tight stick that keeps going round four schools gets everything everywhere.
+- Whatever is urgent, a very tight stick that keeps going round four schools gets everything everywhere,
+  unless gaps have made a receipt larger than the stick.
 - Early lessons and a film arrive within five years though urgent quizzes are written every week, on
   drawn routes with early mishaps. If one school fills the stick with a new urgent lesson every week, they
   arrive within ten, unless they don't with no marks either. Whatever is urgent, schools that have power

@@ -1,3 +1,5 @@
+import ./receipts { issue }
+
 type Four = Int where 0 <= it < 4
 type Two = Int where 0 <= it < 2
 type Topic = maps | verbs
@@ -111,9 +113,14 @@ test "after any mishaps, one tight stick going round brings everything to everyo
   network.expect_everywhere(saved)
 }
 
-test "it does so whatever is urgent" (steps: List<Step>) {
+// Rule 7 in NOTES.md promises nothing once a receipt can't get back.
+fn Network.has_outgrown_receipt(self) -> Bool {
+  @schools.any(school => issue(school.id, school.shelf.parts.keys()).size > capacities[0])
+}
+
+test "it does so whatever is urgent, unless a receipt has outgrown the stick" (steps: List<Step>) {
   (network, saved) = go_round(steps)
-  network.expect_everywhere(saved)
+  if not network.has_outgrown_receipt() { network.expect_everywhere(saved) }
 }
 
 // School 1 has replaced its verbs, and school 3 the maps. Each hurries the one that the other holds
@@ -157,6 +164,20 @@ test "an urgent change doesn't keep its room for good when a receipt outgrows th
     edits.map(((school, topic, size)) => Step.write(school, topic, size, none, size is 35 | 31))
   (network, saved) = go_round(steps)
   network.expect_everywhere(saved)
+}
+
+// Tiny versions go first, and leave ten gaps in each school's first receipt.
+test "an urgent change keeps its room for a stop whose first receipt is larger than the stick" {
+  var steps = List<Step>()
+  for _ in 0..10 {
+    steps.extend([:write(0, :maps, 1, none, false), :write(0, :maps, 120, none, false)])
+  }
+
+  steps.push(:write(0, :verbs, 1, none, true))
+  (network, saved) = go_round(steps)
+  expect network.has_outgrown_receipt()
+  expect saved.count(id => network.schools[3].has(id)) == 11
+  go_round(steps.map(step => step.unmarked())).0.expect_everywhere(saved)
 }
 
 test "everything gets down a one-way road, though no receipt ever comes back" (sizes: List<Bytes>) {
