@@ -97,7 +97,7 @@ everywhere by day 3, and the atlas follows a week later.
 Each part of an urgent change is urgent, and one that's put back stays ahead of what isn't. The mark
 counts for nothing where the change is spare or has been replaced, and a later version needs its own.
 
-Three things outrank the mark, so that it can't keep other lessons back for good:
+Three things outrank the mark, so that, within the limits below, it can't keep lessons back for good:
 - The rules for silent schools. What only silent stops need still goes last among equals, and a school
   that's itself silent still puts what's aboard first.
 - A long wait. Once 9 different urgent changes have kept a lesson off, on as many loads, it's *overdue*,
@@ -112,9 +112,10 @@ the route can carry, the delays multiply at each school that passes parts on, an
 Small parts also take more writes, and gaps between them make receipts larger.
 
 A steady run of urgent changes can hold an unmarked lesson for 9 trips or more at each school on its way.
-An urgent change also keeps its room until a receipt says that it has arrived, or its mark wears off. It
-never does for a stop that there's no word from, and nor does being overdue. So if receipts don't get back,
-as on a one-way road or a stick that's too small for them, what doesn't fit beside it may never go.
+An urgent change also keeps its room until a receipt says that it has arrived, or its mark wears off. The
+mark never wears off for a stop that there's no word from, and an overdue lesson stays overdue until a
+receipt lists it. So if receipts don't get back, as on a one-way road or a stick that's too small for
+them, what doesn't fit beside those may never go.
 
 A route that's overloaded for ever can strand a lesson with no mishap at all. It's rare, and the known
 cases have a lesson that about fills the stick written every week. NOTES.md's first question has one
