@@ -145,57 +145,57 @@ keeps all its quizzes from Soroti. More rarely, so can a school that always has 
 and never on the way back.
 
 ## What's proved
-These hold for any order of edits, stops, lost sticks and power cuts. Here a change that isn't split
-counts as one part.
+The proofs are about the rules that the schools follow. That the command reads a plan rightly, gives those
+rules the right edits, stops and power cuts, and prints their answers, is only tested. The proofs don't rule
+out a panic, and none says that a lesson ever arrives, urgent or not. REVIEWS.md has routes on which one
+takes decades. Here a change that isn't split counts as one part.
+
+These hold for any order of edits, stops, lost sticks and power cuts.
 - A school holds a change just when it has saved every part. Until then it doesn't show it, and no school
-  has it marked as holding it.
+  has it marked as received there.
 - A stick's contents never exceed its capacity, even after a load that was cut short. It never has
-  two copies of a part, or two receipts from one school. A receipt takes just the room that NOTES.md
-  says. Wherever the power fails, what was aboard and is meant to stay is still there.
-- Only reading a stick marks a part as received, and a mark is never taken back. Every receipt,
-  wherever it is, lists just what its school had saved at some time. Loading a stick or losing one
-  gives no school a part, a change or a mark.
-- After a finished load, a part that a remaining stop lacks or may lack is missing only if it
-  wouldn't fit beside the receipts even with every less needed part taken off. That load has only
-  parts from the school's disk, no spare one that wasn't already aboard, and only the newest
-  receipts that the school has. How many receipts go on, and that the school is told the right stops,
-  are only tested.
+  two copies of a part, or two receipts from one school. A receipt takes just the room that NOTES.md says.
+- Only reading a stick marks a part as received, and that's never taken back. Every receipt, wherever it
+  is, lists just what its school had saved at some time.
+- Loading a stick or losing one gives no school a part or a receipt. An edit or a read at one school
+  changes nothing at any other.
+- A finished load leaves behind a part that a remaining stop lacks or may lack only if it wouldn't fit
+  beside the receipts, even with every less needed part taken off. That load has only parts from the
+  school's disk, no spare one that wasn't already aboard, and only the newest receipts that the school
+  has. How many receipts go on is only tested.
 - An edit is saved as it was written, urgent or not, under a number that has never been used. Every copy
-  of a change or a part, on a disk or a stick, is the same as its author's, mark and all, and no school
-  loses or alters one that it has saved.
-- A read that the power doesn't cut short saves every part on the stick, and marks all that other
-  schools' receipts there list. Reading that stick again changes nothing and takes no write, and
+  of a change or a part, on a disk or a stick, is the same as its author's, and is urgent just if that is.
+  No school loses or alters one that it has saved.
+- A read that the power doesn't cut short saves every part on the stick, and marks as received all that
+  other schools' receipts there list. Reading that stick again changes nothing and takes no write, and
   neither does reading a late one that has nothing new.
 - A read reports nothing new only if the stick has nothing new for that school, and is cut short just
-  when it leaves something new unsaved. The words that are printed for it are only tested.
-- A school shows just the versions of a lesson that no other change that it holds replaces, whatever
-  order they came in. So schools with the same changes show the same versions. An edit replaces just
+  when it leaves something new unsaved.
+- A school shows every version of a lesson that it holds, except those that another there replaces. So
+  schools with the same changes show the same versions, whatever order they came in. An edit replaces just
   the versions that its author held, and those that they had replaced.
-- An edit, a read or a load at one school gives no other school a part, a change or a mark.
-- A read sets a stop's counted turns to none if it saves that stop's first receipt or a longer one,
-  and leaves every other stop's turns and receipt as they were.
+- A read starts a stop's turns over just when it saves that stop's first receipt or a newer one.
 
-These are proved of single functions. That they're given the right arguments, and that their answers
-are what's printed, is only tested.
+Each of these is proved of one step alone. That the steps are joined up rightly is only tested.
 - A change is split just when it's larger than the part size. Its parts are numbered from 1, all but the
   last are full, and they add up to its size. It has too many just when it would have over 1,000.
-- A part is current unless a change that the school holds has replaced its change.
-- A current urgent part is hurried if a remaining stop that isn't silent lacks or may lack it, unless its
+- A part is *current* unless the school holds a change that replaces the one it belongs to.
+- A current urgent part is *hurried* if a remaining stop that isn't silent lacks or may lack it, unless its
   mark has worn off for that stop. No spare or replaced part is hurried, and an unmarked one is only if
   it's known to be lacked and overdue. When a mark wears off, or a part is overdue, is only tested.
-- In packing a load, a hurried part goes before those that tie with it on need and on the rules for
-  silent schools, even if it's put back. It's left behind only if it wouldn't fit with those taken off
-  too. It never goes before, or takes the room of, a part that need or those rules put first. The order
-  among hurried parts is only tested.
+- A load is ordered by need, then by the rules for silent schools, and then with hurried parts first, even
+  a film's later ones. No part is left behind to make room for one that this order puts after it. But
+  receipts or other hurried parts can keep a hurried one off. The rest of the order is only tested.
+- Wherever the power fails in writing a load, what was already aboard and was chosen again is still there.
+- Once receipts have waited too long, the first in line that fits the stick goes on. When they have, and
+  which is first, are only tested.
 - The timetable is in order of days, and within a day, mishaps come before edits and those before stops.
+  That it has everything in the plan, each on the right day, is only tested.
 - The remaining stops are the other schools on the rest of the trip, each once, and those on just as
   many more trips as it takes to reach one that isn't silent. Which are silent is only tested.
-- Once receipts are overdue, the first in line that fits the stick goes on. When they're overdue is
-  only tested.
 - The report counts the schools that hold a change, names those that don't, and counts its author's
-  receipts for it. There are never more of those than other schools that hold it.
-
-The proofs are about calls that return, and don't rule out a panic.
+  receipts for it. There are never more receipts than other schools that hold it. The report's days and
+  counts of parts are only tested.
 
 ## What's only tested
 The first five are for plans with no urgent edit.
