@@ -72,3 +72,59 @@ Already named in README.md or NOTES.md:
    that school got none of 52 quizzes.
 8. **May an overloaded route deliver nothing?** In NOTES.md's first question, none of 517 lessons got
    everywhere in ten years.
+
+## 2027-01-08, of commit cfa2cb4
+The code is as it was in the review above, whose bug and questions still stand. This one looked elsewhere, and
+found one more bug, which is about speed. Nothing panicked, and no stop, version or report was wrong.
+
+### What was tried
+- 5,000 random plans of up to 9 schools and 4 sticks, with overlapping trips, delays, losses and cuts. Separate
+  checkers agreed on the day of every stop, and on which versions and conflicts each school shows, the latter
+  with `--mishaps` too. Putting the days in reverse, moving them to the largest, reading every stick twice and
+  repeating every cut changed nothing that it shouldn't.
+- Networks of up to 14 schools and 6 sticks of mixed sizes, with branches and trips that alternate, and no
+  mishap. In 12,000 where the writing stops, everything arrived. In 5,200 where light writing never stops, every
+  early lesson that wasn't replaced did. So did the atlases on some 11,000 simple routes with quizzes.
+- Odd options, a plan cut short at each byte, given twice or through a link, and other encodings and line ends.
+- Many schools, sticks, edits, versions, parts and cuts, each in turn. Four large unmarked plans print what they
+  did before the urgent ticket, and about as fast, on a noisy machine.
+- The two gaps in README.md that the last review left. The one for a known lack is question 3 below. A silent
+  school erasing lessons for receipts, or the reverse, held a lesson up for four weeks at most in 180 tries.
+
+### Bug: minutes go on trips that have nothing left to deliver
+Forty films go round 50 schools, every eight weeks for ten years. That's 12,000 parts and 3,315 stops.
+
+    awk 'BEGIN {
+      for (n = 0; n < 50; n++) { print "school s" n; route = route " s" n }
+      print "stick red 4GB\nparts 1MB"
+      for (n = 0; n < 40; n++) print "day 1 edit s0 film" n, "300MB"
+      for (n = 0; n < 65; n++) print "day", 1 + n * 56, "trip red" route, "s0"
+    }' | tmp/main
+
+**The right answer** is this output in seconds. README.md says that "time grows with parts times stops", and
+test/films.sh takes 3.6 seconds here for 10,000 parts and 1,485 stops, which makes this about 10.
+
+**The program** takes 2 minutes 20 seconds. Every film and receipt has arrived within five trips, which take 14
+seconds by themselves. The other two minutes go on stops that all read `nothing new` and load nothing that's
+needed. With the same films and about 2,040 stops, 10 schools take 10 seconds, 25 take 39, and 50 take 104 and
+1.4GB. So the time grows with the schools on a trip as well, which README.md doesn't say.
+
+The output is right, and `parts 10MB` is twenty times as fast, so this is the lesser bug. Question 2 above met
+the like at 200 schools. It's counted now since it shows at the sizes that README.md gives as taking seconds.
+
+### For the owner to decide
+Each was seen, with a 1MB stick.
+1. **Should `--summary` mention an edit that wasn't saved?** NOTES.md says that "the output says so", but only
+   the full output does. Gulu writes a 20KB quiz on each of 52 weekly trips `Gulu Lira Gulu`, from day 1. With
+   `--mishaps 30 --seed 13 --summary`, random cuts stop two from being saved. The report has the other 50, all
+   `everywhere`, and no word of those two, so the run looks like a full success.
+2. **May a version that can't travel hold back one that can?** On those trips Gulu writes a 200KB quiz each week,
+   and a 900KB atlas on day 2, which reaches Lira on day 9. Add `day 3 edit Gulu atlas 1100KB`, with no `parts`
+   line, and Lira has no atlas at all after ten years. NOTES.md lets a replaced version wait behind current
+   ones, but here its replacement can never arrive.
+3. **May a silent school erase a lesson for one that it never writes?** README.md names this gap. Blue takes
+   Gulu's 900KB atlas `Gulu Mbale Lira` once, and then Lira writes 900KB of maps. Red goes `Gulu Lira Soroti
+   Mbale` weekly and is lost after each trip, and Lira's power always fails after 2 writes. Red leaves Lira with
+   no lesson aboard, and Soroti has no atlas after ten years. Without the maps, it has it on day 10.
+4. **Should a plan whose lines end in CR alone be refused?** If it begins with a comment, as examples/term.plan
+   does, all of it is taken as that comment. The program prints `No changes were saved.` and exits with 0.
