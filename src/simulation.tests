@@ -650,3 +650,100 @@ test "whatever is urgent, the others get each other's lessons past silent school
 
   expect stranded(plan, others) == []
 }
+
+// A lesson of which there's a new one on the first day of each trip.
+data Regular { school: SchoolId, size: Size, is_urgent: Bool = false }
+
+// Two ways to visit five schools, and come home.
+type Road = ring | out_and_back
+
+fn Road.plan(self, atlases: [Edit], regulars: [Regular], trip_count: Size) -> Plan {
+  stops: List<SchoolId> = if self == :ring {
+    [0, 1, 2, 3, 4, 0]
+  } else {
+    [0, 1, 2, 3, 4, 3, 2, 1, 0]
+  }
+
+  trips = List.filled_by(trip_count, at => Trip { day: 1 + at * stops.size.round_up(7), stops })
+  var plan = Plan { schools: ["Gulu", "Lira", "Soroti", "Mbale", "Arua"], edits: copy atlases }
+  for trip in trips {
+    for Regular { school, size, is_urgent } in regulars {
+      plan.edits.push(Edit {
+        day: trip.day,
+        school,
+        lesson: "lesson{plan.edits.size}",
+        size,
+        is_urgent,
+      })
+    }
+  }
+
+  plan.sticks.push(StickPlan { name: "red", capacity, trips })
+  plan
+}
+
+// The day on which each change was written, for those that don't get everywhere.
+fn undelivered_days(plan: Plan) -> List<Int> {
+  report = report_of(plan)
+  report.lines().filter(line => line.contains("not at")).map(line => {
+    line.words().get(3)?.to_int() else panic("the fourth column is the day")
+  })
+}
+
+fn one_atlas_on_a_busy_ring(trip_count: Size) -> Plan {
+  regulars = [
+    Regular { school: 1, size: 300_000 },
+    Regular { school: 3, size: 200_000 },
+    Regular { school: 3, size: 300_000 },
+  ]
+  Road.ring.plan(
+    [Edit { day: 15, school: 4, lesson: "atlas", size: 900_000 }],
+    regulars,
+    trip_count,
+  )
+}
+
+test "ten years after one atlas, only the last three weeks' lessons are undelivered" {
+  set_time_limit(120s)
+  expect undelivered_days(one_atlas_on_a_busy_ring(520)).count(day => day <= 517 * 7) == 0
+}
+
+test "lessons are late after one atlas, and then catch up" {
+  expect arrival_days(one_atlas_on_a_busy_ring(30)) == [
+    6, 10, 10, 13, 17, 17, 32, 27, 38, 38, 34, 45, 45, 48, 52, 52, 55, 59, 59, 62, 66, 66, 69, 73,
+    73, 76, 80, 80, 83, 87, 87, 90, 94, 94, 97, 101, 101, 104, 108, 108, 111, 115, 115, 118, 122,
+    122, 125, 129, 129, 132, 136, 136, 139, 143, 143, 146, 150, 150, 153, 157, 157, 160, 164, 164,
+    167, 171, 171, 174, 178, 178, 181, 185, 185, 188, 192, 192, 195, 199, 199, 202, 206, 206, 209,
+  ]
+}
+
+fn four_atlases_and_exams(trip_count: Size) -> Plan {
+  atlases = List.filled_by(4, at => Edit {
+    day: if at == 0 { 1 } else { 15 },
+    school: 0,
+    lesson: "atlas{at}",
+    size: capacity,
+  })
+
+  regulars = [
+    Regular { school: 4, size: quiz_size, is_urgent: true },
+    Regular { school: 1, size: quiz_size },
+    Regular { school: 3, size: quiz_size },
+  ]
+  Road.out_and_back.plan(atlases, regulars, trip_count)
+}
+
+test "ten years of an urgent exam each trip leave nothing undelivered" {
+  set_time_limit(120s)
+  expect undelivered_days(four_atlases_and_exams(260)).size == 0
+}
+
+test "four atlases get past an urgent exam each trip by day 551" {
+  expect arrival_days(four_atlases_and_exams(42)) == [
+    131, 9, 9, 9, 271, 411, 551, 23, 47, 23, 37, 47, 135, 51, 135, 135, 65, 149, 149, 79, 163, 261,
+    93, 247, 275, 107, 275, 275, 121, 373, 401, 135, 387, 401, 149, 401, 415, 163, 415, 415, 177,
+    429, 555, 191, 453, 569, 205, 565, 569, 219, 565, 583, 233, 579, 583, 247, 579, 261, 579, 275,
+    579, 289, 303, 317, 331, 345, 359, 373, 387, 401, 415, 429, 443, 457, 471, 485, 499, 513, 527,
+    541, 555, 569, 583,
+  ]
+}
