@@ -20,6 +20,7 @@ pub data Candidate {
   is_only_for_silent: Bool = false,  // No stop needs it that isn't silent.
   is_held_over: Bool = false,        // It's aboard, and the school that's loading is silent.
   is_hurried: Bool = false,          // Its mark counts in this load, or it's overdue.
+  is_wanted_next: Bool = false,  // The first stop that isn't silent lacks it, or may.
 }
 
 pub data Load {
@@ -39,12 +40,17 @@ pub spec fn bytes_from(parts: [Candidate], need: Need) -> Int {
   parts.sum(each => if each.need.rank >= need.rank { each.part.size } else { 0 })
 }
 
-// Whether `part` has to go after `other`, whatever their turns and whichever was saved first.
+// Whether `part` has to go after `other`, whichever was saved first.
 spec fn yields(part: Candidate, other: Candidate) -> Bool {
   if part.need != other.need { return part.need.rank < other.need.rank }
   if part.is_held_over != other.is_held_over { return other.is_held_over }
   if part.is_only_for_silent != other.is_only_for_silent { return part.is_only_for_silent }
-  other.is_hurried and not part.is_hurried
+  if part.is_hurried != other.is_hurried { return other.is_hurried }
+  if part.turns != other.turns { return part.turns > other.turns }
+  if part.is_current != other.is_current { return other.is_current }
+
+  // A part of a split change may be put back, though it's wanted.
+  other.is_wanted_next and not part.is_wanted_next and not other.part.id.is_split()
 }
 
 spec fn is_in_line(parts: [Candidate]) -> Bool {
@@ -95,8 +101,8 @@ pub fn pack(
         > capacity
   }
 
-  // A hurried part goes before its equals, even if it's put back, and isn't left behind for them.
-  // But it never takes the room of one that the rules for silent schools put first.
+  // No part goes before one that it yields to, or takes its room. So what the next stop wants isn't
+  // left behind for an equal that it has, and being wanted there outranks nothing else.
   claim is_in_line(result.parts)
   claim every each in candidates {
     result.parts.has(each)

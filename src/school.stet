@@ -386,6 +386,13 @@ fn School.candidates(self, stick: Stick, stops: [SchoolId], silent: [SchoolId]) 
     }
   }
 
+  // A part is wanted next just if the first stop that isn't silent lacks it, or may.
+  claim every each in result {
+    each.is_wanted_next == any at in 0..stops.size {
+      is_next_stop(stops, silent, at) and rank_of(@receipts, [stops[at]], each.part.id) > 0
+    }
+  }
+
   aboard = Set.of(stick.parts.map(part => part.id))
   next_stop = first_not_silent(stops, silent)
   var candidates = List<Candidate>()
@@ -410,10 +417,15 @@ fn School.candidates(self, stick: Stick, stops: [SchoolId], silent: [SchoolId]) 
       is_only_for_silent,
       is_held_over: silent.has(@id) and aboard.has(id),
       is_hurried: need != :spare and is_current and (has_fresh_mark or @is_overdue(next_stop, id)),
+      is_wanted_next: next_stop is some(next) and in_need.has(next),
     })
   }
 
   candidates
+}
+
+spec fn is_next_stop(stops: [SchoolId], silent: [SchoolId], at: Int) -> Bool {
+  not silent.has(stops[at]) and every earlier in 0..at { silent.has(stops[earlier]) }
 }
 
 fn first_not_silent(stops: [SchoolId], silent: [SchoolId]) -> SchoolId? {

@@ -747,3 +747,50 @@ test "four atlases get past an urgent exam each trip by day 551" {
     541, 555, 569, 583,
   ]
 }
+
+type Five = Int where 0 <= it < 5
+data Writer { school: Five, writes_more: Bool }
+
+// The trips carry 600KB to 900KB each. Some such routes never make up for a larger backlog.
+test "a busy route catches up after one large lesson" (
+  road: Road,
+  writers: [Writer; 3],
+  author: Five,
+  day: EarlyDay,
+) {
+  set_time_limit(120s)
+  regulars = writers.map(writer => Regular {
+    school: writer.school,
+    size: if writer.writes_more { 300_000 } else { quiz_size },
+  })
+
+  plan = road.plan([Edit { day, school: author, lesson: "atlas", size: 900_000 }], regulars, 60)
+  expect trips_behind(plan) <= 5
+}
+
+// After 260 trips, five of these 5,000 plans are from 5 to 21 trips behind. The rest have caught
+// up.
+test "on a route with room to spare, large lessons and urgent exams hold nothing up for years" (
+  road: Road,
+  writers: [Five; 3],
+  author: Five,
+  more_atlases: Four,
+) {
+  set_time_limit(120s)
+  atlases = List.filled_by(1 + more_atlases, at => Edit {
+    day: 15,
+    school: author,
+    lesson: "atlas{at}",
+    size: capacity,
+  })
+
+  regulars =
+    List.filled_by(3, at => Regular { school: writers[at], size: quiz_size, is_urgent: at == 0 })
+  expect trips_behind(road.plan(atlases, regulars, 260)) <= 26
+}
+
+// How many trips have set out since the oldest change was written that doesn't get everywhere.
+fn trips_behind(plan: Plan) -> Size {
+  oldest = undelivered_days(plan).min() else return 0
+  plan.sticks[0].trips.count(trip => trip.day >= oldest)
+}
