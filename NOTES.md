@@ -1,18 +1,6 @@
 # Notes
 
 ## Open questions about the spec
-- **May the order change for unmarked plans, where it breaks rule 8?** We left it, since those are to print
-  what they did. Say a 1MB stick goes `Mbale Gulu Soroti Lira Gulu` weekly from day 1. Gulu writes a 999,957B
-  atlas on day 3, and a 999,980B lesson every week from day 31. Each lesson's first turn goes on the load
-  for Mbale, and receipts keep it off on its second, so Soroti and Lira get nothing, urgent or not.
-  Marks can also tip such an overloaded route into stranding a lesson, as README.md's limits say.
-- **May urgent changes keep an unmarked lesson off for good?** We say no, since rule 8 forbids it. An urgent
-  200KB quiz every week would keep a 900KB atlas off a 1MB stick for ever. So once 9 urgent changes have
-  kept a lesson off, on as many loads, it goes in line with them as far as the next stop, and may hold
-  one up. The 9 is our choice.
-- **Should the mark outrank the two rules for silent schools?** We say no, since rule 9 forbids it. An
-  urgent change that only a silent stop needs would fill the stick for ever, and a silent school would
-  erase others' lessons for an urgent one that it never gets to write.
 - **May a mark last for ever?** Not where a stop is known to lack the change, since rules 7 and 8 forbid
   it. Two schools that disagree on which of two urgent changes is current can each send one that the other
   won't pass on. So a mark wears off after 36 loads, even if they were all lost, which a school can't
@@ -40,6 +28,7 @@ What these say of a change holds for each part too. Rules 7 to 9 hold within REA
 11. A read says `nothing new` only if the stick has nothing new for that school.
 12. No school shows a change, or is counted or marked as holding it, until it has saved every part.
 13. Every copy of a change carries just the mark that its author gave it.
+14. Being wanted at the next stop never outranks need, silence, urgency, turns or being the current version.
 
 ## Other rules
 - Each part of a split change follows the rules below for a change. It has its own need, turns and
@@ -62,7 +51,9 @@ What these say of a change holds for each part too. Rules 7 to 9 hold within REA
 - The first needed change that fits the stick otherwise has a turn even if receipts then keep it off.
 - Among changes that are needed equally, one that only silent stops need goes after the others. Next,
   an urgent or overdue one goes first, then the one with the fewest turns for a stop that needs it, then a
-  current version before a replaced one, and then the one that was saved first.
+  current version before a replaced one, then one that's wanted next, and then the one that was saved first.
+- A change is wanted next if the first remaining stop that isn't silent lacks it or may lack it. If there's
+  no such stop, none is.
 - When the loading school is itself silent, among changes that are needed equally, those already aboard
   go first. That comes before all of the order above.
 - The urgent mark takes no room and no write. It counts for nothing in a load where the change is spare,
@@ -78,9 +69,9 @@ What these say of a change holds for each part too. Rules 7 to 9 hold within REA
   stick, going down the line. A load that's done over notes nothing.
 - Going down the line, the sizes of the parts of all changes that are larger than the stick are added
   up. Once the total has reached a quarter of its capacity, with no rounding, each later such part is put
-  back. It goes after what isn't put back and ties with it on all but which was saved first. Parts that
-  are put back keep their order, and the first needed change is the first in this new line. A part counts
-  toward the total even if it's too large for the stick, and a change that isn't split doesn't.
+  back. It goes after what isn't put back and ties with it on all but being wanted next and which was saved
+  first. Parts that are put back keep their order, and the first needed change is the first in this new line.
+  A part counts toward the total even if it's too large for the stick, and a change that isn't split doesn't.
 - Turns are counted for silent stops too, but a change goes by those only if no other stop needs it.
   That holds both for its place in line and for when receipts leave it room, until its turns grow long.
   A known lack at a silent stop still goes before no word from another.

@@ -446,9 +446,9 @@ test "a silent school whose receipts come home on another stick doesn't hold the
     How far each change has spread, and how many receipts for it its author has
       change  lesson   size  day  held by  receipts  spread
       Gulu#1  atlas   900KB    1   2 of 3    1 of 2  not at Soroti
-      Gulu#2  quiz1   200KB    1   3 of 3    2 of 2  everywhere by day 23
-      Gulu#3  quiz2   200KB    8   3 of 3    2 of 2  everywhere by day 23
-      Gulu#4  quiz3   200KB   15   3 of 3    2 of 2  everywhere by day 23
+      Gulu#2  quiz1   200KB    1   3 of 3    2 of 2  everywhere by day 9
+      Gulu#3  quiz2   200KB    8   3 of 3    2 of 2  everywhere by day 12
+      Gulu#4  quiz3   200KB   15   3 of 3    2 of 2  everywhere by day 19
       Gulu#5  quiz4   200KB   22   3 of 3    2 of 2  everywhere by day 26
       Gulu#6  quiz5   200KB   29   3 of 3    2 of 2  everywhere by day 33
       Gulu#7  quiz6   200KB   36   3 of 3    2 of 2  everywhere by day 40
@@ -1390,6 +1390,143 @@ test "an urgent part that's put back stays ahead of what isn't urgent" with scen
     Which versions the schools show
       quiz  Gulu#1  everywhere
       film  Gulu#2  everywhere
+
+    """
+  expect_output(plan, "", expected)
+}
+
+test "a lesson that the next stop lacks goes before one that was saved first" with scenarios {
+  plan = """
+    school Gulu
+    school Lira
+    school Soroti
+    stick red 1MB
+    day 1 trip red Soroti Lira Gulu
+    day 4 edit Gulu maps 600KB
+    day 4 trip red Gulu Lira Gulu
+    day 8 edit Gulu songs 600KB
+    day 8 trip red Gulu Lira Soroti
+    """
+  expected = """
+    Day 1: red is at Soroti, bound for Lira, Gulu
+      read: nothing new
+      load: 8 of 1,000,000 bytes
+        receipts: Soroti
+    Day 2: red is at Lira, bound for Gulu
+      read: receipts from Soroti
+      load: 16 of 1,000,000 bytes
+        receipts: Lira, Soroti
+    Day 3: red is at Gulu, bound for Lira
+      read: receipts from Lira, Soroti
+      load: 24 of 1,000,000 bytes
+        receipts: Gulu, Lira, Soroti
+    Day 4: Gulu edits maps, as Gulu#1 (600KB)
+    Day 4: red is at Gulu, bound for Lira
+      read: nothing new
+      load: 600,036 of 1,000,000 bytes
+        Gulu#1  maps  600KB  lacked by Lira
+        receipts: Gulu, Lira, Soroti
+    Day 5: red is at Lira, bound for Gulu
+      read: Gulu#1; receipts from Gulu
+      load: 600,048 of 1,000,000 bytes
+        spare: Gulu#1
+        receipts: Gulu, Lira, Soroti
+    Day 6: red is at Gulu, bound for Lira, Soroti
+      read: receipts from Lira
+      load: 600,048 of 1,000,000 bytes
+        Gulu#1  maps  600KB  lacked by Soroti
+        receipts: Gulu, Lira, Soroti
+    Day 8: Gulu edits songs, as Gulu#2 (600KB)
+    Day 8: red is at Gulu, bound for Lira, Soroti
+      read: nothing new
+      load: 600,048 of 1,000,000 bytes
+        Gulu#2  songs  600KB  lacked by Lira, Soroti
+        receipts: Gulu, Lira, Soroti
+      no room for: Gulu#1
+    Day 9: red is at Lira, bound for Soroti
+      read: Gulu#2; receipts from Gulu
+      load: 600,048 of 1,000,000 bytes
+        Gulu#1  maps  600KB  lacked by Soroti
+        receipts: Gulu, Lira, Soroti
+      no room for: Gulu#2
+    Day 10: red is at Soroti, with no stops to come
+      read: Gulu#1; receipts from Gulu, Lira
+      load: 600,060 of 1,000,000 bytes
+        spare: Gulu#1
+        receipts: Gulu, Lira, Soroti
+
+    How far each change has spread, and how many receipts for it its author has
+      change  lesson   size  day  held by  receipts  spread
+      Gulu#1  maps    600KB    4   3 of 3    1 of 2  everywhere by day 10
+      Gulu#2  songs   600KB    8   2 of 3    0 of 2  not at Soroti
+
+    Which versions the schools show
+      maps   Gulu#1  everywhere
+      songs  Gulu#2  at Gulu, Lira
+      songs  none    at Soroti
+
+    """
+  expect_output(plan, "", expected)
+}
+
+test "a part that's put back goes behind a lesson that the next stop already has" with scenarios {
+  plan = """
+    school Gulu
+    school Lira
+    school Soroti
+    stick red 1MB
+    parts 300KB
+    day 1 edit Lira quiz 200KB
+    day 1 trip red Soroti Lira Gulu
+    day 8 edit Gulu film 1500KB
+    day 8 trip red Gulu Lira Soroti
+    """
+  expected = """
+    Day 1: Lira edits quiz, as Lira#1 (200KB)
+    Day 1: red is at Soroti, bound for Lira, Gulu
+      read: nothing new
+      load: 8 of 1,000,000 bytes
+        receipts: Soroti
+    Day 2: red is at Lira, bound for Gulu
+      read: receipts from Soroti
+      load: 200,028 of 1,000,000 bytes
+        Lira#1  quiz  200KB  no word from Gulu
+        receipts: Lira, Soroti
+    Day 3: red is at Gulu, bound for Lira, Soroti
+      read: Lira#1; receipts from Lira, Soroti
+      load: 200,048 of 1,000,000 bytes
+        Lira#1  quiz  200KB  lacked by Soroti
+        receipts: Gulu, Lira, Soroti
+    Day 8: Gulu edits film, as Gulu#1 (1500KB, 5 parts)
+    Day 8: red is at Gulu, bound for Lira, Soroti
+      read: nothing new
+      load: 800,060 of 1,000,000 bytes
+        Gulu#1/1  film  300KB  lacked by Lira, Soroti
+        Lira#1    quiz  200KB  lacked by Soroti
+        Gulu#1/2  film  300KB  lacked by Lira, Soroti
+        receipts: Gulu, Lira, Soroti
+      no room for: Gulu#1/3-5
+    Day 9: red is at Lira, bound for Soroti
+      read: Gulu#1/1-2; receipts from Gulu
+      load: 800,072 of 1,000,000 bytes
+        Lira#1      quiz  200KB  lacked by Soroti
+        Gulu#1/1-2  film  600KB  lacked by Soroti
+        receipts: Gulu, Lira, Soroti
+    Day 10: red is at Soroti, with no stops to come
+      read: Gulu#1/1-2, Lira#1; receipts from Gulu, Lira
+      load: 800,096 of 1,000,000 bytes
+        spare: Gulu#1/1-2, Lira#1
+        receipts: Gulu, Lira, Soroti
+
+    How far each change has spread, and how many receipts for it its author has
+      change  lesson    size  day  held by  receipts  spread
+      Lira#1  quiz     200KB    1   3 of 3    1 of 2  everywhere by day 10
+      Gulu#1  film    1500KB    8   1 of 3    0 of 2  not at Lira (2 of 5 parts), Soroti (2 of 5 parts)
+
+    Which versions the schools show
+      quiz  Lira#1  everywhere
+      film  Gulu#1  at Gulu
+      film  none    at Lira, Soroti
 
     """
   expect_output(plan, "", expected)

@@ -244,7 +244,7 @@ fn Computer.is_overdue(self, stops: [SchoolId], silent: [SchoolId], piece: Piece
 }
 
 fn Computer.queue(self, drive: Drive, stops: [SchoolId], silent: [SchoolId]) -> List<Piece> {
-  // Those in one group tie on everything but which was saved first.
+  // Those in one group tie on everything but what the next stop wants, and which was saved first.
   groups = @pieces
     .filter(piece => @in_need(stops, piece.id).size > 0 or drive.has(piece.id))
     .group_by(
@@ -259,10 +259,13 @@ fn Computer.queue(self, drive: Drive, stops: [SchoolId], silent: [SchoolId]) -> 
       )
     )
 
+  with_power = stops.filter(stop => not silent.has(stop))
   var queue = List<Piece>(), total = 0
   for key in groups.keys().sorted() {
     var put_back = List<Piece>()
-    for piece in groups[key] {
+    wanted = groups[key].filter(piece => @in_need(with_power.first_items(1), piece.id).size > 0)
+    others = groups[key].filter(piece => @in_need(with_power.first_items(1), piece.id).is_empty())
+    for piece in wanted + others {
       counts = piece.id.1 > 0 and piece.version.size > drive.capacity
       if counts and total >= drive.capacity.ceil_div(4) {
         put_back.push(piece)

@@ -20,7 +20,7 @@ pub data Candidate {
   is_only_for_silent: Bool = false,  // No stop needs it that isn't silent.
   is_held_over: Bool = false,        // It's aboard, and the school that's loading is silent.
   is_hurried: Bool = false,          // Its mark counts in this load, or it's overdue.
-  is_wanted_next: Bool = false,  // The first stop that isn't silent lacks it, or may.
+  is_wanted_next: Bool = false,      // The first stop that isn't silent lacks it, or may.
 }
 
 pub data Load {
@@ -73,7 +73,8 @@ spec fn has_first_that_fits(chosen: [Receipt], receipts: [Receipt], room: Int) -
 
 // `receipts` are in order of preference. Parts that are needed equally take turns, so they all
 // get out in the end, even if no receipt ever comes back, except that hurried ones go before the
-// rest. Ties go to the earlier candidate, unless it's put back.
+// rest. Ties go to what the next stop wants, and then to the earlier candidate, unless it's put
+// back.
 pub fn pack(
   capacity: Size,
   receipts: [Receipt],
@@ -131,7 +132,7 @@ pub fn pack(
 }
 
 fn line_up(candidates: [Candidate], capacity: Size) -> List<Candidate> {
-  var line = candidates.sorted_by(each => each.standing())
+  var line = candidates.sorted_by(each => (each.standing(), not each.is_wanted_next))
   put_back = parts_to_put_back(line, capacity)
   if put_back.size > 0 {
     line.sort_by(each => (each.standing(), put_back.has(each.part.id)))
@@ -149,6 +150,8 @@ fn Candidate.standing(self) -> (Int, Bool, Bool, Bool, Size, Bool) {
 // Changes that are larger than the stick share a quarter of it, and then let their equals go first.
 // Otherwise a film's parts would fill every load until the last had gone.
 fn parts_to_put_back(line: [Candidate], capacity: Size) -> Set<PartId> {
+  claim every id in result { id.is_split() }
+
   var put_back = Set<PartId>(), total = 0
   for Candidate { part, .. } in line {
     if not part.id.is_split() or part.change.size <= capacity { continue }

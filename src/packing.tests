@@ -31,6 +31,21 @@ test "among equals, fewer turns go first, and then current versions" {
   expect load.numbers() == [3, 2, 1]
 }
 
+test "being wanted at the next stop outranks only having been saved first" {
+  (first, wanted) =
+    (candidate(1, 10, :lacked), Candidate { ..candidate(2, 10, :lacked), is_wanted_next: true })
+  expect pack(10, [], [first, wanted]).numbers() == [2]
+
+  pair = each(
+    [Candidate { ..wanted, need: :unheard }, first],
+    [wanted, Candidate { ..first, is_held_over: true }],
+    [wanted, Candidate { ..first, is_hurried: true }],
+    [Candidate { ..wanted, turns: 1 }, first],
+    [Candidate { ..wanted, is_current: false }, first],
+  )
+  expect pack(10, [], pair).numbers() == [1]
+}
+
 test "a change that fills the stick takes turns with the receipts" {
   first = pack(100, [issue(0, [])], [candidate(1, 100, :lacked, 0)])
   expect first.numbers() == [1] and first.receipts.is_empty()
@@ -93,4 +108,10 @@ test "a part that's too large for the stick counts toward the quarter, but an un
   (parts, quiz) = (film(2, 60, 50), candidate(3, 10, :lacked))
   expect pack(40, [], parts + [quiz]).numbers() == [3, 2]
   expect pack(40, [], [candidate(1, 50, :lacked), parts[1], quiz]).numbers() == [2, 3]
+}
+
+test "the film that the next stop wants gets the quarter, and leads the parts that are put back" {
+  wanted = film(2, 50, 10).map(each => Candidate { ..each, is_wanted_next: true })
+  expect pack(40, [], film(1, 50, 10) + wanted + [candidate(3, 10, :lacked)]).numbers()
+    == [2, 3, 2, 2]
 }
