@@ -1532,6 +1532,56 @@ test "a part that's put back goes behind a lesson that the next stop already has
   expect_output(plan, "", expected)
 }
 
+const atlas_and_exam = """
+  school Gulu
+  school Lira
+  stick red 1MB
+  day 1 edit Gulu atlas 900KB
+  day 1 edit Gulu exam 200KB urgent
+
+  """
+
+test "a delivered exam doesn't block a one-way road" with scenarios {
+  var plan: Text = atlas_and_exam
+  for day in 1..=78 by 7 {
+    plan += "day {day} trip red Gulu Lira\nday {day + 3} lose red\n"
+  }
+
+  expected = """
+    How far each change has spread, and how many receipts for it its author has
+      change  lesson   size  day  held by  receipts  spread
+      Gulu#1  atlas   900KB    1   2 of 2    0 of 1  everywhere by day 65
+      Gulu#2  exam    200KB    1   2 of 2    0 of 1  everywhere by day 2
+
+    Which versions the schools show
+      atlas  Gulu#1  everywhere
+      exam   Gulu#2  everywhere
+
+    """
+  expect_output(plan, "--summary", expected)
+}
+
+test "a stop's first receipt brings back a mark that had worn off" with scenarios {
+  var plan: Text = atlas_and_exam
+  for day in 1..=64 by 7 {
+    plan += "day {day} trip red Gulu Lira\nday {day + 1} lose red\n"
+  }
+
+  plan += "day 71 trip red Lira Gulu Lira Gulu Lira\n"
+  expected = """
+    How far each change has spread, and how many receipts for it its author has
+      change  lesson   size  day  held by  receipts  spread
+      Gulu#1  atlas   900KB    1   2 of 2    0 of 1  everywhere by day 75
+      Gulu#2  exam    200KB    1   2 of 2    1 of 1  everywhere by day 73
+
+    Which versions the schools show
+      atlas  Gulu#1  everywhere
+      exam   Gulu#2  everywhere
+
+    """
+  expect_output(plan, "--summary", expected)
+}
+
 // The rest of the first line of a load that begins with `label`, from `day` on.
 fn loaded_on(day: Int, actions: Str, label: Str = "Gulu#") -> Text {
   stop = output_of(actions).cut_text("Day {day}: ").1 else panic("nothing happens that day")
