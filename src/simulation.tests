@@ -651,6 +651,23 @@ test "whatever is urgent, the others get each other's lessons past silent school
   expect stranded(plan, others) == []
 }
 
+// The stick is lost after every trip, so no school hears from those that come after it.
+test "whatever is urgent, every lesson gets to the end of a one-way road" (
+  atlases: Atlases,
+  film: Film?,
+  part_size: PartBytes,
+  marks: Marks,
+) {
+  var plan = year([Round { first_day: 1, stops: [0, 1, 2, 3] }], atlases, [], week_count: 5 * weeks)
+  if film is some(large) { plan.add_films([large], part_size) }
+  for week in 0..5 * weeks {
+    plan.sticks[0].mishaps.push(Mishap { day: 6 + week * 7, kind: :lost })
+  }
+
+  report = report_of(marked(plan, marks))
+  expect report.lines().filter(line => line.cut_text("not at").1?.contains("Mbale") == true) == []
+}
+
 // A lesson of which there's a new one on the first day of each trip.
 data Regular { school: SchoolId, size: Size, is_urgent: Bool = false }
 
