@@ -1,11 +1,7 @@
 # Notes
 
 ## Open questions about the spec
-- **May a mark last for ever?** Not where a stop is known to lack the change, since rules 7 and 8 forbid
-  it. Two schools that disagree on which of two urgent changes is current can each send one that the other
-  won't pass on. So a mark wears off after 36 loads, even if they were all lost, which a school can't
-  tell. The 36 is our choice. It never wears off for a stop that there's no word from, so on a one-way
-  road, or once a receipt outgrows the stick, what doesn't fit beside an urgent change may never go.
+None.
 
 ## Rules that must always hold
 What these say of a change holds for each part too. Rules 7 to 9 hold within README.md's limits.
@@ -59,8 +55,11 @@ What these say of a change holds for each part too. Rules 7 to 9 hold within REA
 - The urgent mark takes no room and no write. It counts for nothing in a load where the change is spare,
   or at a school that holds a change which replaces it, and the change's row then doesn't say `urgent`.
 - A mark is worn off in a load if some stop that isn't silent needs the change, and the school has loaded it
-  36 times for each such stop, counted as for long turns. The change then goes as an unmarked one does,
-  and may fall overdue, but its row still says `urgent`.
+  enough times for each such stop, counted as for long turns. That's 36 for a stop that's known to lack it,
+  and 9 for one that there's no word from. The change then goes as an unmarked one does, and may fall
+  overdue, but its row still says `urgent`.
+- Once a stop's first receipt is saved, only the 36 apply to it, from zero, so a mark that had worn off
+  counts again. The 9 don't count toward long turns.
 - A change is waiting if it's current and unmarked, and the first remaining stop that isn't silent is known
   to lack it. It's overdue while it's waiting, once the school has noted 9 different urgent changes against
   it. That isn't printed or passed on.

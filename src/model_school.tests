@@ -52,6 +52,7 @@ pub type Computer {
   turns: Map<(SchoolId, PieceId), Int> = Map(),
   // Those that were for a stop that's known to lack it.
   loads: Map<(SchoolId, PieceId), Int> = Map(),
+  unheard_loads: Map<(SchoolId, PieceId), Int> = Map(),
   noted: Set<(PieceId, Id)> = Set(),
   outings: List<Outing> = [],
   parked: Map<StickId, Outing> = Map(),
@@ -224,7 +225,10 @@ pub fn Computer.load(
 
 fn Computer.is_worn(self, stops: [SchoolId], silent: [SchoolId], piece: Piece) -> Bool {
   with_power = @in_need(stops, piece.id).filter(stop => not silent.has(stop))
-  with_power.map(stop => @loads.get((stop, piece.id)) else 0).min() is some(loads) and loads >= 36
+  with_power.size > 0
+    and @lacking(with_power, piece.id).all(stop => (@loads.get((stop, piece.id)) else 0) >= 36)
+    and @unheard(with_power, piece.id)
+      .all(stop => (@unheard_loads.get((stop, piece.id)) else 0) >= 9)
 }
 
 fn Computer.is_hurried(self, stops: [SchoolId], silent: [SchoolId], piece: Piece) -> Bool {
@@ -324,7 +328,7 @@ fn Computer.count(edit self, outing: Outing) {
   @outings.push(outing)
   @noted.extend(outing.noted)
   for turn in outing.turns {
-    if @receipts.has(turn.0) { @loads.increment(turn) }
+    if @receipts.has(turn.0) { @loads.increment(turn) } else { @unheard_loads.increment(turn) }
     loads = @loads.get(turn) else 0
     if loads <= 9 or long_turn_ends.has(loads) { @turns.increment(turn) }
   }

@@ -167,7 +167,7 @@ test "an urgent change doesn't keep its room for good when a receipt outgrows th
 }
 
 // Tiny versions go first, and leave ten gaps in each school's first receipt.
-test "an urgent change keeps its room for a stop whose first receipt is larger than the stick" {
+test "an urgent change gives up its room for a stop whose first receipt is larger than the stick" {
   var steps = List<Step>()
   for _ in 0..10 {
     steps.extend([:write(0, :maps, 1, none, false), :write(0, :maps, 120, none, false)])
@@ -175,8 +175,7 @@ test "an urgent change keeps its room for a stop whose first receipt is larger t
 
   steps.push(:write(0, :verbs, 1, none, true))
   (network, saved) = go_round(steps)
-  expect network.has_outgrown_receipt()
-  expect saved.count(id => network.schools[3].has(id)) == 11
+  network.expect_everywhere(saved)
   go_round(steps.map(step => step.unmarked())).0.expect_everywhere(saved)
 }
 

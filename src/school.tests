@@ -368,7 +368,7 @@ test "a lesson that's only overdue isn't noted against another" {
   expect home.send_quizzes(10).find("verbs") == 8
 }
 
-test "a mark wears off after 36 loads, but not for a stop that's unheard from or silent" {
+test "a mark wears off after 36 loads, or 9 with no word, but not for a stop that's silent" {
   (is_heard, is_silent) = (each(false, true), each(false, true))
   var home = School.new(gulu), sent = List<Text>()
   _ = home.write("maps")
@@ -379,7 +379,19 @@ test "a mark wears off after 36 loads, but not for a stop that's unheard from or
     sent.extend(home.send_past(if is_silent { [lira] } else { [] }, edit stick, [lira]))
   }
 
-  expect sent.find("maps") == if is_heard and not is_silent { 36 } else { none }
+  expect sent.find("maps") == if is_silent { none } else if is_heard { 36 } else { 9 }
+}
+
+test "a stop's first receipt gives a mark all 36 loads, however many came before" {
+  var home = School.new(gulu), stick = Stick.blank(199)
+  _ = home.write("maps")
+  _ = home.write_urgent("exam")
+  for _ in 0..each(8, 9, 100) { _ = home.send(edit stick, [lira]) }
+
+  _ = home.take_in(stick_with([issue(lira, [])]))
+  for _ in 0..36 { expect home.send(edit stick, [lira]) == ["exam"] }
+
+  expect home.send(edit stick, [lira]) == ["maps"]
 }
 
 test "a mark that has worn off for one stop still counts for another" {

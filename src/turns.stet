@@ -24,6 +24,10 @@ const most_passes = 9
 // has been loaded for that stop this many times. That's the end of its third long turn.
 const most_urgent_loads = 36
 
+// On a one-way road no receipt ever says that a part has arrived. So a mark wears off sooner for a
+// stop that there's no word from.
+const most_unheard_loads = 9
+
 // A part that was left behind though the next stop lacks it, and the urgent change in that line
 // that was saved last.
 pub data Pass { id: PartId, by: ChangeId }
@@ -75,7 +79,8 @@ pub fn Turns.long_turns(self, stop: SchoolId, id: PartId) -> Size? {
 }
 
 pub fn Turns.is_mark_worn(self, stop: SchoolId, id: PartId) -> Bool {
-  tries = @tries.get(stop) else return false
+  // Until the stop's first receipt, every load for it is a turn, and nothing starts those over.
+  tries = @tries.get(stop) else return @count(stop, id) >= most_unheard_loads
   (tries.get(id) else 0) >= most_urgent_loads
 }
 
