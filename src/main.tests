@@ -1582,6 +1582,62 @@ test "a stop's first receipt brings back a mark that had worn off" with scenario
   expect_output(plan, "--summary", expected)
 }
 
+test "the summary ends with the edits that weren't saved, even if a later one was" with scenarios {
+  plan = """
+    school Gulu
+    school Lira
+    stick red 1MB
+    day 1 edit Gulu quiz1 20KB
+    day 1 trip red Gulu Lira Gulu
+    day 8 cut Gulu after 1
+    day 8 edit Gulu quiz2 20KB
+    day 8 edit Gulu exam 200KB urgent
+    day 5 cut Lira
+    day 5 edit Lira maps 300KB
+    day 9 edit Gulu exam 200KB urgent
+    day 9 trip red Gulu Lira Gulu
+    """
+  expected = """
+    How far each change has spread, and how many receipts for it its author has
+      change  lesson   size  day  held by  receipts  spread
+      Gulu#1  quiz1    20KB    1   2 of 2    1 of 1  everywhere by day 2
+      Gulu#2  quiz2    20KB    8   2 of 2    1 of 1  everywhere by day 10
+      Gulu#3  exam    200KB    9   2 of 2    1 of 1  everywhere by day 10
+
+    Which versions the schools show
+      quiz1  Gulu#1  everywhere
+      quiz2  Gulu#2  everywhere
+      exam   Gulu#3  everywhere
+
+    Edits that weren't saved
+      maps at Lira, day 5
+      exam at Gulu, day 8
+
+    """
+  expect_output(plan, "--summary", expected)
+}
+
+test "an edit that wasn't saved is listed though no change was" with scenarios {
+  plan = """
+    school Gulu
+    school Lira
+    stick red 1MB
+    day 1 cut Gulu
+    day 1 edit Gulu quiz 20KB
+    """
+  expected = """
+    Day 1: Gulu has no power
+    Day 1: Gulu edits quiz, but has no power to save it
+
+    No changes were saved.
+
+    Edits that weren't saved
+      quiz at Gulu, day 1
+
+    """
+  expect_output(plan, "", expected)
+}
+
 // The rest of the first line of a load that begins with `label`, from `day` on.
 fn loaded_on(day: Int, actions: Str, label: Str = "Gulu#") -> Text {
   stop = output_of(actions).cut_text("Day {day}: ").1 else panic("nothing happens that day")
