@@ -1752,6 +1752,28 @@ test "all that's printed with random mishaps is what the model says" (
   })
 }
 
+// The edit that a line of the report is about, whether it was saved or not.
+fn edit_in(line: Str) -> Text? {
+  match line.words().list() {
+    [change, lesson, _, day, _, "of", ..] => "{lesson} at {change.cut('#').0}, day {day}"
+    [_, "at", _, "day", _] => "{line.trim()}"
+    else => none
+  }
+}
+
+test "every edit in a plan is in the report just once" (
+  sketch: Sketch,
+  chance: luck.Percent,
+  seed: u16,
+) with scenarios {
+  plan = sketch.plan()
+  edits = plan.edits.map(each => "{each.lesson} at {plan.schools[each.school]}, day {each.day}")
+  with_tool(() => {
+    report = run_command("--summary --mishaps {chance} --seed {seed}", input: typed(plan)).stdout
+    expect report.lines().filter_map(edit_in).sorted() == edits.sorted()
+  })
+}
+
 fn expect_as_modeled(plan: Plan) {
   (days, report) = expected_lines(plan)
   with_tool(() => expect_lines(plan, "", days + [""] + report))

@@ -13,9 +13,13 @@ pub type Simulation {
   plan: read Plan,
   network: Network,
   dates: Map<ChangeId, Dates> = Map(),
+  unsaved: List<Edit> = [],  // In the order they were tried.
   today: Int = 0,
   power: Map<SchoolId, Power> = Map(),  // For today. It's steady at any school that isn't here.
 }
+  claim every id, _ in @dates {
+    id.author < @network.schools.size and @network.schools[id.author].has(id)
+  }
 
 pub fn Simulation.new(plan: Plan) -> Simulation {
   Simulation {
@@ -27,6 +31,10 @@ pub fn Simulation.new(plan: Plan) -> Simulation {
 // Plays the next event of the timetable, and returns what there is to say about it.
 pub fn Simulation.play(edit self, event: Event) -> Text {
   require event.day >= @today
+
+  // Each edit is noted for the report just once, as a change or as not saved, and nothing else is.
+  claim @dates.size + @unsaved.size
+    == old @dates.size + old @unsaved.size + if event.kind is :edit_lesson(_) { 1 } else { 0 }
 
   if event.day > @today { @power.clear() }
   @today = event.day
