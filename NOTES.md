@@ -25,6 +25,7 @@ What these say of a change holds for each part too. Rules 7 to 9 hold within REA
 12. No school shows a change, or is counted or marked as holding it, until it has saved every part.
 13. Every copy of a change carries just the mark that its author gave it.
 14. Being wanted at the next stop never outranks need, silence, urgency, turns or being the current version.
+15. Every edit in a plan is in the report just once, as a change or as not saved.
 
 ## Other rules
 - Each part of a split change follows the rules below for a change. It has its own need, turns and

@@ -33,6 +33,12 @@ A school is *silent* for a stick once it has finished no load at that stick's la
 changes that are needed equally, one that only silent stops need goes last. So a school that seldom
 has power may wait for a large lesson for as long as the others fill the stick.
 
+If the power stopped any edit from being saved, the report ends with a list of them, in the order they were
+tried. An edit is listed even if its lesson was saved later, and the exit code is still 0.
+
+    Edits that weren't saved
+      exam at Gulu, day 8
+
 The exit code is 1 for a mistake in the plan, 2 for a wrong option or a file that can't be read, and
 3 if output was lost.
 

@@ -112,6 +112,9 @@ test "mishaps are printed, and a cut lasts only for its day" with scenarios {
       verbs  Gulu#2  at Gulu
       verbs  none    at Lira, Soroti
 
+    Edits that weren't saved
+      soil at Lira, day 2
+
     """
   with_tool(() => { expect output_of(actions) == expected })
 }

@@ -13,6 +13,7 @@ type World {
   drives: List<Drive>,
   day: Int = 0,
   written: List<(Version, Int)> = [],  // Each change, and its day.
+  unsaved: List<Text> = [],
   last_arrival: Map<Id, Int> = Map(),
   outages: Map<(StickId, SchoolId), List<Bool>> = Map(),  // Whether the power was out at each stop.
   lines: List<Text> = [],
@@ -27,7 +28,11 @@ pub fn expected_lines(plan: Plan) -> (List<Text>, List<Text>) {
   }
 
   for event in day_by_day(plan) { world.play(event) }
-  report = world.report()
+  var report = world.report()
+  if world.unsaved.size > 0 {
+    report.append(["", "Edits that weren't saved"] + world.unsaved)
+  }
+
   (world.lines, report)
 }
 
@@ -77,6 +82,7 @@ fn World.write(edit self, change: Edit) {
     @announce("{what}, as {@changes([version.id])} ({change.size}B{split}{ending}")
   } else {
     @announce("{what}, but has no power to save it")
+    @unsaved.push("{change.lesson} at {@names([change.school])}, day {@day}")
   }
 }
 

@@ -54,7 +54,9 @@ pub fn Simulation.play(edit self, event: Event) -> Text {
   "Day {event.day}: {story}\n"
 }
 
-pub fn Simulation.report(self) -> Text { spread.report(@plan, @network, @dates) }
+pub fn Simulation.report(self) -> Text {
+  spread.report(@plan, @network, @dates) + spread.unsaved_edits(@plan, @unsaved)
+}
 
 fn Simulation.cut_power(edit self, cut: Cut) -> Text {
   // Of two cuts on one day, the sooner counts.
@@ -80,7 +82,11 @@ fn Simulation.edit_lesson(edit self, change: Edit) -> Text {
     change.is_urgent,
   )
   what = "{@plan.schools[change.school]} edits {change.lesson}"
-  id = saved else return "{what}, but has no power to save it"
+  id = saved else {
+    @unsaved.push(change)
+    return "{what}, but has no power to save it"
+  }
+
   @dates[id] = Dates { written: @today, last_arrival: @today }
   count = @network.schools[change.school].collection.changes[id].part_count
   parts = if count > 1 { ", {count.with_commas()} parts" } else { "" }

@@ -3,7 +3,7 @@
 import unicode
 import ./lessons { Change, ChangeId, SchoolId }
 import ./network { Network, full_receipt_is_true }
-import ./plan { Plan }
+import ./plan { Edit, Plan }
 import ./school { School }
 import ./sizes
 import ./wording { change_list, change_name, school_list }
@@ -36,6 +36,13 @@ pub fn report(plan: Plan, network: Network, dates: Map<ChangeId, Dates>) -> Text
   text + indented(
     unicode.format_table(lessons.flat_map(lesson => lesson_rows(plan, schools, lesson)), [])
   )
+}
+
+// The end of the report, which is empty if every edit was saved.
+pub fn unsaved_edits(plan: Plan, edits: [Edit]) -> Text {
+  if edits.is_empty() { return "" }
+  lines = edits.map(each => "  {each.lesson} at {plan.schools[each.school]}, day {each.day}\n")
+  "\nEdits that weren't saved\n" + lines.join("")
 }
 
 fn indented(block: Str) -> Text { block.lines().map(line => "  {line}\n").join("") }
