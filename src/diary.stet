@@ -39,9 +39,10 @@ data Row { first: Part, last: PartId, size: Size, why: Text }
 
 // Describes what's really on the stick, which after a power cut isn't all that was meant to be.
 pub fn contents(plan: Plan, school: School, stick: Stick, stops: [SchoolId]) -> List<Text> {
+  spare_changes = school.spare_changes(stops, stick.parts.map(part => part.id))
   var rows = List<Row>(), spare = List<PartId>()
   for part in stick.parts {
-    if school.stops_in_need(stops, part.id).is_empty() {
+    if spare_changes.has(part.id.first()) or school.stops_in_need(stops, part.id).is_empty() {
       spare.push(part.id)
       continue
     }

@@ -12,6 +12,9 @@ pub spec fn PartId.is_of(self, change: ChangeId, count: Int) -> Bool {
   @change == change and @count == count
 }
 
+// The first part of the same change.
+pub fn PartId.first(self) -> PartId { PartId { ..self, number: 1 } }
+
 pub fn PartId.follows(self, other: PartId) -> Bool {
   @change == other.change and @number == other.number + 1
 }

@@ -1,6 +1,6 @@
 // A receipt is a school's own word for what's on its disk. Other schools only keep it and pass it
 // on.
-import ./lessons { ChangeId, SchoolId }
+import ./lessons { ChangeId, PartCount, SchoolId }
 import ./parts { PartId }
 
 // On a stick, a receipt is a header and a list of runs, such as "Gulu's changes 1 to 40" or
@@ -12,7 +12,10 @@ pub type Receipt {
   pub readonly school: SchoolId,
   pub readonly ids: Frozen<Set<PartId>>,
   pub readonly size: Size,
+  completed: Frozen<Map<ChangeId, PartCount>>,
 }
+  claim lists_completed(@ids, @completed)
+
   // A receipt takes no more room than its runs need, and no less.
   claim @size == 8 + 12 * @ids.keys().count(id => starts_run(@ids, id))
 
@@ -43,19 +46,18 @@ pub fn issue(school: SchoolId, saved: [PartId]) -> Receipt {
   claim every id: PartId { result.lists(id) == saved.has(id) }
 
   ids = Set.of(saved)
-  size = header_bytes + run_bytes * count_runs(ids)
-  Receipt { school, ids: Frozen.of(ids), size }
+  completed = completed_changes(ids)
+  size = header_bytes + run_bytes * ids.count(id => not continues_run(ids, completed, id))
+  Receipt { school, ids: Frozen.of(ids), size, completed: Frozen.of(completed) }
 }
 
-fn count_runs(ids: Set<PartId>) -> Size {
-  claim result == ids.keys().count(id => starts_run(ids, id))
+// The split changes that have all their parts here. Most changes aren't split, and need no entry.
+fn completed_changes(ids: Set<PartId>) -> Map<ChangeId, PartCount> {
+  claim lists_completed(ids, result)
 
-  // The split changes that have all their parts here. Most changes aren't split, and need no entry.
-  var completed = Set<ChangeId>()
+  var completed = Map<ChangeId, PartCount>()
   for id in ids {
-    invariant every change in completed {
-      any each in ids { each.change == change and has_every_part(ids, each) }
-    }
+    invariant every change, count in completed { has_every_part(ids, PartId { change, count }) }
 
     invariant every each in ids {
       if not _rest.has(each)
@@ -67,7 +69,7 @@ fn count_runs(ids: Set<PartId>) -> Size {
     }
 
     if id.is_split() and id.number == 1 and id.is_complete(each => ids.has(each)) {
-      completed.add(id.change)
+      completed[id.change] = id.count
     }
   }
 
@@ -78,19 +80,17 @@ fn count_runs(ids: Set<PartId>) -> Size {
     prove ids.has(first) and has_every_part(ids, first)
   }
 
-  ids.count(id => not continues_run(ids, completed, id))
+  completed
 }
 
-spec fn lists_completed(ids: Set<PartId>, completed: Set<ChangeId>) -> Bool {
-  (every change in completed {
-    any id in ids { id.change == change and has_every_part(ids, id) }
-  })
+spec fn lists_completed(ids: Set<PartId>, completed: Map<ChangeId, PartCount>) -> Bool {
+  (every change, count in completed { has_every_part(ids, PartId { change, count }) })
     and every id in ids {
       if id.is_split() and has_every_part(ids, id) { completed.has(id.change) }
     }
 }
 
-fn continues_run(ids: Set<PartId>, completed: Set<ChangeId>, id: PartId) -> Bool {
+fn continues_run(ids: Set<PartId>, completed: Map<ChangeId, PartCount>, id: PartId) -> Bool {
   claim if ids.has(id) and lists_completed(ids, completed) { result == not starts_run(ids, id) }
 
   if id.number > 1 { return ids.has(PartId { ..id, number: id.number - 1 }) }
@@ -103,6 +103,15 @@ fn continues_run(ids: Set<PartId>, completed: Set<ChangeId>, id: PartId) -> Bool
 }
 
 pub fn Receipt.lists(self, id: PartId) -> Bool { @ids.has(id) }
+
+// Whether it lists all the parts of this one's change. That takes one look, however many there are.
+pub fn Receipt.lists_whole(self, id: PartId) -> Bool {
+  claim every other: PartId {
+    if result and other.is_of(id.change, id.count) { @lists(other) }
+  }
+
+  if id.is_split() { @completed.get(id.change) == id.count } else { @lists(id) }
+}
 
 // Compares two receipts from one school. It never gives up a part, so the longer list is the
 // later one, and no clock has to survive a power cut.

@@ -27,3 +27,9 @@ test "the last part joins a change to its neighbors' run, in a newer and smaller
   expect before.size == 56 and after.size == 20
   expect after.is_newer_than(before) and not before.is_newer_than(after)
 }
+
+test "a receipt lists a change whole only if it lists every part" {
+  receipt = issue(0, [whole(1, 1)] + parts_of(2, [4, 2, 3, 1]) + parts_of(3, [1, 2, 4]))
+  expect receipt.lists_whole(each(whole(1, 1), parts_of(2, [1])[0], parts_of(2, [3])[0]))
+  expect not receipt.lists_whole(each(parts_of(3, [1])[0], whole(1, 4)))
+}

@@ -352,6 +352,32 @@ fn School.greatest_need(self, stops: [SchoolId], id: PartId) -> Need {
   greatest
 }
 
+// Of the changes that these parts belong to, those that no stop needs any of, each by its first
+// part. In time that's nearly all of them, so the stops are asked once a change, and not once a
+// part.
+pub fn School.spare_changes(self, stops: [SchoolId], ids: [PartId]) -> Set<PartId> {
+  claim every id: PartId {
+    if result.has(id.first()) { rank_of(@receipts, stops, id) == 0 }
+  }
+
+  var spare = ids.map(id => id.first())
+  spare.dedup()
+  for at, stop in stops {
+    invariant every id: PartId {
+      if spare.has(id.first()) {
+        every asked in stops[..at] { asked == id.change.author or @has_receipt(asked, id) }
+      }
+    }
+
+    receipt = @receipts.get(stop)
+    spare.retain(
+      id => stop == id.change.author or (receipt is some(newest) and newest.lists_whole(id))
+    )
+  }
+
+  Set.of(spare)
+}
+
 // Every part that a stop may need, oldest first, and the spare ones that are already on the
 // stick.
 fn School.candidates(self, stick: Stick, stops: [SchoolId], silent: [SchoolId]) -> List<Candidate> {
@@ -388,21 +414,23 @@ fn School.candidates(self, stick: Stick, stops: [SchoolId], silent: [SchoolId]) 
 
   // A part is wanted next just if the first stop that isn't silent lacks it, or may.
   claim every each in result {
-    each.is_wanted_next == any at in 0..stops.size {
-      is_next_stop(stops, silent, at) and rank_of(@receipts, [stops[at]], each.part.id) > 0
-    }
+    each.is_wanted_next
+      == (first_not_silent(stops, silent) is some(next) and @need_at(next, each.part.id) != :spare)
   }
 
   aboard = Set.of(stick.parts.map(part => part.id))
   next_stop = first_not_silent(stops, silent)
+  spare = @spare_changes(stops, @shelf.parts.keys())
   var candidates = List<Candidate>()
   for id, part in @shelf.parts {
     invariant every each in candidates { not _rest.has(each.part.id) }
     invariant candidates.all_distinct(each => each.part.id)
 
-    need = @greatest_need(stops, id)
+    need = if spare.has(id.first()) { Need.spare } else { @greatest_need(stops, id) }
     if need == :spare and not aboard.has(id) { continue }
-    in_need = @stops_in_need(stops, id)
+    in_need: List<SchoolId> = if need == :spare { [] } else { @stops_in_need(stops, id) }
+    prove every stop in stops { in_need.has(stop) == (@need_at(stop, id) != :spare) }
+    prove if @is_lacked_at(next_stop, id) { need == :lacked }
     is_only_for_silent = in_need.all(stop => silent.has(stop))
     served = in_need.filter(stop => is_only_for_silent or not silent.has(stop))
     is_current = @collection.is_current(part.change)
@@ -424,11 +452,15 @@ fn School.candidates(self, stick: Stick, stops: [SchoolId], silent: [SchoolId]) 
   candidates
 }
 
-spec fn is_next_stop(stops: [SchoolId], silent: [SchoolId], at: Int) -> Bool {
-  not silent.has(stops[at]) and every earlier in 0..at { silent.has(stops[earlier]) }
-}
-
 fn first_not_silent(stops: [SchoolId], silent: [SchoolId]) -> SchoolId? {
+  claim if result is some(stop) { stops.has(stop) and not silent.has(stop) }
+  claim (result is none) == every stop in stops { silent.has(stop) }
+  claim every at, stop in stops {
+    if not silent.has(stop) and every earlier in 0..at { silent.has(stops[earlier]) } {
+      result == stop
+    }
+  }
+
   stops.first_where(stop => not silent.has(stop))
 }
 
@@ -480,7 +512,7 @@ fn School.receipts_to_send(self, stops: [SchoolId]) -> List<Receipt> {
 fn School.sent(self, load: Load, passes: [Pass], stops: [SchoolId], departure: Departure) -> Sent {
   // If the stick is coming back, it's loaded again before it goes on to the other stops.
   served = stops.filter(stop => departure is not :out_and_back(between) or between.has(stop))
-  var ids = load.parts.map(each => each.part.id)
+  var ids = load.parts.filter_map(each => if each.need == :spare { none } else { each.part.id })
   if load.leader is some(leader) { ids.push_unique(leader.part.id) }
   Sent {
     next_stop: stops.first(),
