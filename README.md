@@ -24,8 +24,9 @@ A stop is printed like this:
 `Kitgum#1` is Kitgum's first change. It's *lacked* by a stop whose newest receipt here doesn't list
 it. Those go on first, and then changes for stops that there's *no word from*. A *spare* change is
 one that every remaining stop has, and it stays aboard only until its room is needed. Changes that
-are needed equally take turns, and a stop's newer receipt starts its turns over. NOTES.md says what
-counts as a turn, and which stops remain.
+are needed equally take turns, and a stop's newer receipt starts its turns over. Where they tie on all
+else, one that the next stop lacks or may lack goes first, and then the one that was saved first. NOTES.md
+says what counts as a turn, which stops remain and which is next.
 
 A read ends in `cut short` if the power failed before it had saved every new change and receipt.
 
@@ -108,24 +109,39 @@ Three things outrank the mark, so that, within the limits below, it can't keep l
   that's itself silent still puts what's aboard first.
 - A long wait. Once 9 different urgent changes have kept a lesson off, on as many loads, it's *overdue*,
   and takes turns with them as far as the next stop.
-- Many tries. Once a school has loaded an urgent change 36 times for stops that are still known to lack it,
-  the mark *wears off* for those stops, and it takes ordinary turns. NOTES.md has the exact rules.
+- Many tries. Once a school has loaded an urgent change 36 times for a stop that's still known to lack it,
+  or 9 times for one that there's no word from, the mark *wears off* for that stop, and it takes ordinary
+  turns. A stop's first receipt starts the 36 from zero. NOTES.md has the exact rules.
 
 ## Limits
+No order suits every route, and a nearly full one can still fall behind. Say a 1MB stick goes `Gulu Lira
+Soroti Mbale Arua Gulu` weekly, and Gulu, Soroti and Arua each write 300KB a week, Gulu's being urgent. Add
+four 900KB atlases at Arua, and lessons are still up to 14 weeks late after twenty years. More rarely, a
+backlog does the like to a route that's only 60% full.
+
 Parts can slow other lessons on a full route. A film that used to stay at home now takes a quarter of the
 stick or more, and a part that nearly fills the stick leaves no room for a quiz. If more is written than
 the route can carry, the delays multiply at each school that passes parts on, and can run to many years.
 Small parts also take more writes, and gaps between them make receipts larger.
 
-A steady run of urgent changes can hold an unmarked lesson for 9 trips or more at each school on its way.
-An urgent change also keeps its room until a receipt says that it has arrived, or its mark wears off. The
-mark never wears off for a stop that there's no word from, and an overdue lesson stays overdue until a
-receipt lists it. So if receipts don't get back, as on a one-way road or a stick that's too small for
-them, what doesn't fit beside those may never go.
+A replacement that's too large for the stick can hold back the version that fits, which now waits behind
+current lessons. If Gulu writes a 200KB quiz every week for a 1MB stick, and replaces a 900KB atlas that
+hasn't yet left with one of 1100KB, Lira gets neither. A `parts` line lets the new one travel.
 
-A route that's overloaded for ever can strand a lesson with no mishap at all. It's rare, and the known
-cases have a lesson that about fills the stick written every week. NOTES.md's first question has one
-with no marks. Marks can bring on another, when that weekly lesson is urgent, split and rewritten each time.
+A steady run of urgent changes can hold an unmarked lesson for 9 trips or more at each school on its way.
+An urgent change also keeps its room until a receipt says that it has arrived, or its mark wears off. A
+lesson never falls overdue for a stop that there's no word from, and one that's overdue stays so until a
+receipt lists it. So if receipts don't get back, as on a one-way road or a stick that's too small for
+them, what doesn't fit beside an overdue lesson, or each week's new urgent one, may never go.
+
+An urgent exam can wait too. It may miss a trip behind an unmarked lesson that's overdue. And a school
+can't tell that its loads were lost, so lost sticks wear a mark off though the exam has never arrived.
+
+A route that's overloaded for ever can strand lessons, even all of them, with no mishap at all. It's rare,
+and the known cases have a lesson that about fills the stick written every week. Say a 1MB stick goes `Mbale
+Gulu Soroti Lira Gulu` weekly from day 1. Gulu writes a 999,957B atlas on day 3, and a 999,980B lesson every
+week from day 31. Each lesson's first turn goes on the load for Mbale, and receipts keep it off on its
+second, so Soroti and Lira get nothing, urgent or not. Marks may also tip such a route into stranding a lesson.
 
 A silent school's known lack goes before no word from a school that has power, which can keep lessons
 from that school for as long as it's never heard from. Say red goes `Gulu Lira Soroti` and is lost after
@@ -143,6 +159,10 @@ even for good:
   to lack. That lasts until it has saved a receipt from that stop.
 - It also erases a lesson to make room for receipts, or receipts to make room for a lesson, where both
   won't fit. And it erases a receipt when it has a newer one from the same school.
+- Where one school's load fails on every round, putting the next stop's wants first strands a few lessons
+  that would get through in the order they were saved.
+
+That can happen to urgent lessons, and to small ones on a stick with room to spare.
 
 A load on the way out isn't a turn for the stops after the stick comes back, even if the load on the way
 back is never made. A large lesson for one of those stops then keeps its place for as long as it fails
@@ -150,11 +170,29 @@ to arrive. If red goes `Gulu Lira Soroti Lira Gulu` and is lost after Soroti eve
 keeps all its quizzes from Soroti. More rarely, so can a school that always has power on the way out
 and never on the way back.
 
+A plan's lines have to end in LF or CR LF. One whose lines end in CR alone is read as a single line. If it
+begins with a comment, it's all taken as that comment, so the program prints `No changes were saved.` and
+exits with 0.
+
+### Time and memory
+Every stop takes time for each part that the school has, even with nothing to deliver. It also takes time
+for each change, and each part that's still needed, times the schools that remain on the trip. So very long
+trips are slow, and so is a backlog that lasts for years. Memory grows with parts times schools, and at
+worst with parts times the square of the schools on a trip, since each school counts each part's turns for
+every stop ahead. `--summary` saves neither.
+
+| Plan | Stops | Time | Memory |
+|-|-:|-:|-:|
+| 2,000 changes and 50 schools, on trips round six (test/large.sh) | 7,000 | 1.5 s | 100MB |
+| Forty films of 300 parts, on the 5 trips round 50 schools that deliver them (test/idle.sh) | 255 | 5 s | 1.4GB |
+| The same, and 60 more trips with nothing to deliver | 3,315 | 10 s | 1.4GB |
+| 2,000 lessons of 1MB, and ten trips of a 4GB stick round 200 schools | 2,000 | 20 s | 3GB |
+
 ## What's proved
 The proofs are about the rules that the schools follow. That the command reads a plan rightly, gives those
 rules the right edits, stops and power cuts, and prints their answers, is only tested. The proofs don't rule
-out a panic, and none says that a lesson ever arrives, urgent or not. REVIEWS.md has routes on which one
-takes decades. Here a change that isn't split counts as one part.
+out a panic, and none says that a lesson ever arrives, urgent or not. The limits above have routes on which
+one never does. Here a change that isn't split counts as one part.
 
 These hold for any order of edits, stops, lost sticks and power cuts.
 - A school holds a change just when it has saved every part. Until then it doesn't show it, and no school
@@ -189,9 +227,14 @@ Each of these is proved of one step alone. That the steps are joined up rightly 
 - A current urgent part is *hurried* if a remaining stop that isn't silent lacks or may lack it, unless its
   mark has worn off for that stop. No spare or replaced part is hurried, and an unmarked one is only if
   it's known to be lacked and overdue. When a mark wears off, or a part is overdue, is only tested.
-- A load is ordered by need, then by the rules for silent schools, and then with hurried parts first, even
-  a film's later ones. No part is left behind to make room for one that this order puts after it. But
-  receipts or other hurried parts can keep a hurried one off. The rest of the order is only tested.
+- A part is *wanted next* just when the first remaining stop that isn't silent lacks it or may lack it.
+- A load is ordered by need, then by the rules for silent schools, then with hurried parts first, even a
+  film's later ones, then by fewest turns, and then with current parts first. Being wanted next outranks none
+  of those. Where they all tie, an unsplit change that's wanted next goes before any part that isn't. No part
+  is left behind to make room for one that this order puts after it. But receipts or other hurried parts can
+  keep a hurried one off. How turns are counted, and the rest of the order, are only tested.
+- Each edit that's played adds just one entry to what the report is made from, as a change or as not saved,
+  and nothing else adds any. What that entry says, and that it's printed, are only tested.
 - Wherever the power fails in writing a load, what was already aboard and was chosen again is still there.
 - Once receipts have waited too long, the first in line that fits the stick goes on. When they have, and
   which is first, are only tested.
@@ -225,6 +268,11 @@ The first five are for plans with no urgent edit.
   drawn routes with early mishaps. If one school fills the stick with a new urgent lesson every week, they
   arrive within ten, unless they don't with no marks either. Whatever is urgent, schools that have power
   get each other's early lessons past one or two silent ones.
+- On drawn routes of five schools with no mishap, a 1MB stick that carries 600KB to 900KB a trip is at most
+  5 trips behind after 60, despite an early 900KB atlas. One that carries 600KB, a third of it urgent, is at
+  most 26 behind after 260, despite up to four atlases of 1MB.
+- Whatever is urgent, a few lessons and a film get to the end of a one-way road within five years.
+- Every edit in a plan is in the printed report just once, with random cuts too.
 - Neither receipts nor lessons keep the other off a stick for good.
 - All that's printed for a plan is what a plain model says, on drawn plans of four schools and one or
   two small sticks, with and without random mishaps, parts and urgent edits. That covers which loads
@@ -238,9 +286,9 @@ The first five are for plans with no urgent edit.
   plans, exit codes and the layout of the output have examples only.
 
 The simulation assumes that each write is whole or absent, and that nobody forges a receipt. A lesson
-is a name and a size, with no text. test/large.sh runs 50 schools, 2,000 changes and 7,000 stops, in
-about 3 seconds, and test/films.sh sends ten films of 1,000 parts round ten schools in about as long.
-test/urgent.sh does that with half of them urgent. Time grows with parts times stops.
+is a name and a size, with no text. test/large.sh runs 50 schools, 2,000 changes and 7,000 stops, and
+test/films.sh sends ten films of 1,000 parts round ten schools. test/urgent.sh does that with half of them
+urgent. test/idle.sh and test/long_trips.sh check that films cost little time once they're delivered.
 slow/overloaded.sh follows a film round an overloaded route.
 
 ## The code

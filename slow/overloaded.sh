@@ -1,6 +1,6 @@
 #!/bin/sh
-# A drawn plan with 1200KB written every week for a 1MB stick. Its film was once thought stranded,
-# and arrives in the 75th year. Run it as `PROGRAM=tmp/main slow/overloaded.sh`.
+# A drawn plan with 1200KB a week for a 1MB stick, for 80 years. Checks that its film arrives.
+# Run it as `PROGRAM=tmp/main slow/overloaded.sh`.
 set -eu
 
 awk 'BEGIN {

@@ -452,7 +452,7 @@ test "early films and quizzes get everywhere, though a school fills the stick fo
   expect stranded(plan, [0, 1, 2, 3]) == []
 }
 
-test "a film gets round a route that's always overloaded, though it takes over 20 years" {
+test "a film gets round a route that's always overloaded" {
   set_time_limit(120s)
   round = Round { first_day: 1, stops: [0, 3, 2, 1, 0] }
   quiz = Quiz { first_day: 1, school: 3 }
@@ -624,7 +624,7 @@ test "marks strand nothing, though a school fills the stick with an urgent lesso
   expect stranded_by_marks(plan) == []
 }
 
-// This is the gap in NOTES.md's first question. The atlas never arrives, whatever is urgent.
+// This route is in README.md's limits. The atlas never arrives, whatever is urgent.
 test "marks aren't why an atlas is stranded when each new lesson's first turn is wasted" {
   round = Round { first_day: 1, stops: [3, 0, 2, 1, 0] }
   var plan = year([round], [Atlas { day: 3, school: 0, size: 999_957 }], [], week_count: 10 * weeks)
