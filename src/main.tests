@@ -1,5 +1,5 @@
 // These tests run the real main on a simulated machine.
-import server/scenarios { CommandResult, run_command }
+import server/scenarios { CommandResult, run_command, write_file }
 import ./model_output { expected_lines }
 import ./sketches { Losses, Marks, PartBytes, Rush, Silence, Sketch, marked, typed }
 
@@ -1887,5 +1887,409 @@ test "each exit code" with scenarios {
       == CommandResult { exit_code: 2, stderr: "sticks: \"x\": no such file or folder\n" }
     expect run_command("--mishaps 101").exit_code == 2
     expect run_command("--help").stdout.contains("usage")
+  })
+}
+
+// Trips from Gulu to Lira, from day 8. The first are lost on the way, and the rest once they've
+// arrived, so no receipt comes back.
+fn weekly_trips(lost: Size, arriving: Size) -> Text {
+  var lines = ""
+  for week in 0..lost + arriving {
+    day = 8 + week * 7
+    lines += "day {day} trip red Gulu Lira\nday {day + if week < lost { 1 } else { 2 }} lose red\n"
+  }
+
+  lines
+}
+
+test "delays overlap, a late trip holds up the next, and a loss ends a delay" with scenarios {
+  plan = """
+    school Gulu
+    school Lira
+    school Soroti
+    stick red 1MB
+    day 1 edit Gulu maps 300KB
+    day 1 trip red Gulu Lira
+    day 2 delay red 4
+    day 3 delay red 2
+    day 4 trip red Soroti Gulu
+    day 8 delay red 30
+    day 9 lose red
+    day 10 trip red Lira Gulu
+    """
+  expected = """
+    Day 1: Gulu edits maps, as Gulu#1 (300KB)
+    Day 1: red is at Gulu, bound for Lira
+      read: nothing new
+      load: 300,020 of 1,000,000 bytes
+        Gulu#1  maps  300KB  no word from Lira
+        receipts: Gulu
+    Day 2: red is held up for 4 days
+    Day 3: red is held up for 2 days
+    Day 6: red is at Lira, bound for Soroti, Gulu
+      read: Gulu#1; receipts from Gulu
+      load: 300,040 of 1,000,000 bytes
+        Gulu#1  maps  300KB  no word from Soroti
+        receipts: Gulu, Lira
+    Day 7: red is at Soroti, bound for Gulu
+      read: Gulu#1; receipts from Gulu, Lira
+      load: 300,060 of 1,000,000 bytes
+        spare: Gulu#1
+        receipts: Gulu, Lira, Soroti
+    Day 8: red is held up for 30 days
+    Day 9: red is lost, and misses Gulu
+    Day 10: red is at Lira, bound for Gulu
+      read: nothing new
+      load: 40 of 1,000,000 bytes
+        receipts: Gulu, Lira
+    Day 11: red is at Gulu, with no stops to come
+      read: receipts from Lira
+      load: 40 of 1,000,000 bytes
+        receipts: Gulu, Lira
+
+    How far each change has spread, and how many receipts for it its author has
+      change  lesson   size  day  held by  receipts  spread
+      Gulu#1  maps    300KB    1   3 of 3    1 of 2  everywhere by day 7
+
+    Which versions the schools show
+      maps  Gulu#1  everywhere
+
+    """
+  expect_output(plan, "", expected)
+}
+
+test "a plan from Notepad is read, and an edit settles a conflict where two sticks meet"
+    with scenarios {
+  plan = """
+    # Two sticks meet at Lira.
+    school Gulu
+    school Lira
+    school Soroti
+    stick red 1MB
+    stick blue 1MB
+
+    day 5 trip blue Lira Soroti
+    day 5 trip red Lira Gulu
+    day 4 edit Lira maps 300KB  # Lira has both versions by now.
+    day 1 trip blue Soroti Lira
+    day 1 trip red Gulu Lira
+    day 1 edit Soroti maps 200KB
+    day 1 edit Gulu maps 100KB
+
+    """
+  expected = """
+    Day 1: Soroti edits maps, as Soroti#1 (200KB)
+    Day 1: Gulu edits maps, as Gulu#1 (100KB)
+    Day 1: red is at Gulu, bound for Lira
+      read: nothing new
+      load: 100,020 of 1,000,000 bytes
+        Gulu#1  maps  100KB  no word from Lira
+        receipts: Gulu
+    Day 1: blue is at Soroti, bound for Lira
+      read: nothing new
+      load: 200,020 of 1,000,000 bytes
+        Soroti#1  maps  200KB  no word from Lira
+        receipts: Soroti
+    Day 2: red is at Lira, bound for Gulu
+      read: Gulu#1; receipts from Gulu
+      load: 100,040 of 1,000,000 bytes
+        spare: Gulu#1
+        receipts: Gulu, Lira
+    Day 2: blue is at Lira, bound for Soroti
+      read: Soroti#1; receipts from Soroti
+      load: 300,072 of 1,000,000 bytes
+        Gulu#1  maps  100KB  lacked by Soroti
+        spare: Soroti#1
+        receipts: Gulu, Lira, Soroti
+    Day 4: Lira edits maps, as Lira#1 (300KB)
+    Day 5: red is at Lira, bound for Gulu
+      read: nothing new
+      load: 600,084 of 1,000,000 bytes
+        Lira#1    maps  300KB  lacked by Gulu
+        Soroti#1  maps  200KB  lacked by Gulu
+        spare: Gulu#1
+        receipts: Gulu, Lira, Soroti
+    Day 5: blue is at Lira, bound for Soroti
+      read: nothing new
+      load: 600,084 of 1,000,000 bytes
+        Lira#1  maps  300KB  lacked by Soroti
+        Gulu#1  maps  100KB  lacked by Soroti
+        spare: Soroti#1
+        receipts: Gulu, Lira, Soroti
+    Day 6: red is at Gulu, with no stops to come
+      read: Lira#1, Soroti#1; receipts from Lira, Soroti
+      load: 600,108 of 1,000,000 bytes
+        spare: Gulu#1, Lira#1, Soroti#1
+        receipts: Gulu, Lira, Soroti
+    Day 6: blue is at Soroti, with no stops to come
+      read: Gulu#1, Lira#1; receipts from Gulu, Lira
+      load: 600,108 of 1,000,000 bytes
+        spare: Gulu#1, Lira#1, Soroti#1
+        receipts: Gulu, Lira, Soroti
+
+    How far each change has spread, and how many receipts for it its author has
+      change    lesson   size  day  held by  receipts  spread
+      Soroti#1  maps    200KB    1   3 of 3    1 of 2  everywhere by day 6
+      Gulu#1    maps    100KB    1   3 of 3    1 of 2  everywhere by day 6
+      Lira#1    maps    300KB    4   3 of 3    0 of 2  everywhere by day 6
+
+    Which versions the schools show
+      maps  Lira#1  everywhere
+
+    """
+  with_tool(() => {
+    write_file("term.plan", "\u{feff}" + plan.replace("\n", "\r\n"))
+    expect run_command("term.plan") == CommandResult { exit_code: 0, stdout: expected }
+  })
+}
+
+test "an atlas is overdue after nine urgent quizzes, and goes before the tenth" with scenarios {
+  var plan: Text = """
+    school Gulu
+    school Lira
+    stick red 1MB
+    day 1 trip red Gulu Lira Gulu
+    day 8 edit Gulu atlas 900KB
+
+    """
+  for week in 1..=11 {
+    day = 1 + week * 7
+    plan += "day {day} edit Gulu quiz{week} 200KB urgent\nday {day} trip red Gulu Lira Gulu\n"
+  }
+
+  expected = """
+    How far each change has spread, and how many receipts for it its author has
+      change   lesson   size  day  held by  receipts  spread
+      Gulu#1   atlas   900KB    8   2 of 2    1 of 1  everywhere by day 72
+      Gulu#2   quiz1   200KB    8   2 of 2    1 of 1  everywhere by day 9
+      Gulu#3   quiz2   200KB   15   2 of 2    1 of 1  everywhere by day 16
+      Gulu#4   quiz3   200KB   22   2 of 2    1 of 1  everywhere by day 23
+      Gulu#5   quiz4   200KB   29   2 of 2    1 of 1  everywhere by day 30
+      Gulu#6   quiz5   200KB   36   2 of 2    1 of 1  everywhere by day 37
+      Gulu#7   quiz6   200KB   43   2 of 2    1 of 1  everywhere by day 44
+      Gulu#8   quiz7   200KB   50   2 of 2    1 of 1  everywhere by day 51
+      Gulu#9   quiz8   200KB   57   2 of 2    1 of 1  everywhere by day 58
+      Gulu#10  quiz9   200KB   64   2 of 2    1 of 1  everywhere by day 65
+      Gulu#11  quiz10  200KB   71   2 of 2    1 of 1  everywhere by day 79
+      Gulu#12  quiz11  200KB   78   2 of 2    1 of 1  everywhere by day 79
+
+    Which versions the schools show
+      atlas   Gulu#1   everywhere
+      quiz1   Gulu#2   everywhere
+      quiz2   Gulu#3   everywhere
+      quiz3   Gulu#4   everywhere
+      quiz4   Gulu#5   everywhere
+      quiz5   Gulu#6   everywhere
+      quiz6   Gulu#7   everywhere
+      quiz7   Gulu#8   everywhere
+      quiz8   Gulu#9   everywhere
+      quiz9   Gulu#10  everywhere
+      quiz10  Gulu#11  everywhere
+      quiz11  Gulu#12  everywhere
+
+    """
+  expect_output(plan, "--summary", expected)
+}
+
+test "a mark wears off after 36 loads for a stop that's known to lack the change" with scenarios {
+  var plan: Text = """
+    school Gulu
+    school Lira
+    stick red 1MB
+    day 1 trip red Lira Gulu
+    day 3 edit Gulu atlas 900KB
+    day 3 edit Gulu exam 200KB urgent
+
+    """
+  plan += weekly_trips(lost: 35, arriving: 3)
+  expected = """
+    How far each change has spread, and how many receipts for it its author has
+      change  lesson   size  day  held by  receipts  spread
+      Gulu#1  atlas   900KB    3   2 of 2    0 of 1  everywhere by day 261
+      Gulu#2  exam    200KB    3   2 of 2    0 of 1  everywhere by day 254
+
+    Which versions the schools show
+      atlas  Gulu#1  everywhere
+      exam   Gulu#2  everywhere
+
+    """
+  expect_output(plan, "--summary", expected)
+}
+
+test "after nine loads each, two lessons take long turns" with scenarios {
+  var plan: Text = """
+    school Gulu
+    school Lira
+    stick red 1MB
+    day 1 trip red Lira Gulu
+    day 3 edit Gulu atlas 900KB
+    day 3 edit Gulu choir 900KB
+
+    """
+  plan += weekly_trips(lost: 19, arriving: 7)
+  expected = """
+    How far each change has spread, and how many receipts for it its author has
+      change  lesson   size  day  held by  receipts  spread
+      Gulu#1  atlas   900KB    3   2 of 2    0 of 1  everywhere by day 142
+      Gulu#2  choir   900KB    3   2 of 2    0 of 1  everywhere by day 184
+
+    Which versions the schools show
+      atlas  Gulu#1  everywhere
+      choir  Gulu#2  everywhere
+
+    """
+  expect_output(plan, "--summary", expected)
+}
+
+test "a lesson that fills the stick takes turns with receipts" with scenarios {
+  plan = """
+    school Gulu
+    school Lira
+    stick red 1MB
+    day 1 edit Gulu atlas 1MB
+    day 1 trip red Gulu Lira
+    day 2 lose red
+    day 3 trip red Gulu Lira
+    day 5 lose red
+    day 6 trip red Gulu Lira Gulu
+    """
+  expected = """
+    Day 1: Gulu edits atlas, as Gulu#1 (1MB)
+    Day 1: red is at Gulu, bound for Lira
+      read: nothing new
+      load: 1,000,000 of 1,000,000 bytes
+        Gulu#1  atlas  1MB  no word from Lira
+    Day 2: red is lost, and misses Lira
+    Day 3: red is at Gulu, bound for Lira
+      read: nothing new
+      load: 20 of 1,000,000 bytes
+        receipts: Gulu
+      no room for: Gulu#1
+    Day 4: red is at Lira, bound for Gulu
+      read: receipts from Gulu
+      load: 28 of 1,000,000 bytes
+        receipts: Gulu, Lira
+    Day 5: red is lost
+    Day 6: red is at Gulu, bound for Lira
+      read: nothing new
+      load: 1,000,000 of 1,000,000 bytes
+        Gulu#1  atlas  1MB  no word from Lira
+    Day 7: red is at Lira, bound for Gulu
+      read: Gulu#1
+      load: 40 of 1,000,000 bytes
+        receipts: Gulu, Lira
+      gave way: Gulu#1
+    Day 8: red is at Gulu, with no stops to come
+      read: receipts from Lira
+      load: 40 of 1,000,000 bytes
+        receipts: Gulu, Lira
+
+    How far each change has spread, and how many receipts for it its author has
+      change  lesson  size  day  held by  receipts  spread
+      Gulu#1  atlas    1MB    1   2 of 2    1 of 1  everywhere by day 7
+
+    Which versions the schools show
+      atlas  Gulu#1  everywhere
+
+    """
+  expect_output(plan, "", expected)
+}
+
+test "a silent school isn't counted as the next stop" with scenarios {
+  plan = """
+    school Gulu
+    school Lira
+    school Soroti
+    school Mbale
+    stick red 1MB
+    stick blue 1MB
+    day 1 trip red Mbale Mbale Mbale
+    day 1 cut Mbale
+    day 2 cut Mbale
+    day 3 cut Mbale
+    day 1 edit Lira maps 600KB
+    day 1 trip blue Soroti Lira Gulu
+    day 8 edit Gulu songs 600KB
+    day 8 trip red Gulu Mbale Lira Soroti
+    day 9 cut Mbale
+    """
+  expected = """
+    Day 1: Mbale has no power
+    Day 1: Lira edits maps, as Lira#1 (600KB)
+    Day 1: red is at Mbale, bound for Gulu, Lira, Soroti
+      read: nothing new
+      the power is out, so the load isn't finished
+      load: 0 of 1,000,000 bytes
+    Day 1: blue is at Soroti, bound for Lira, Gulu
+      read: nothing new
+      load: 8 of 1,000,000 bytes
+        receipts: Soroti
+    Day 2: Mbale has no power
+    Day 2: red is at Mbale, bound for Gulu, Lira, Soroti
+      read: nothing new
+      the power is out, so the load isn't finished
+      load: 0 of 1,000,000 bytes
+    Day 2: blue is at Lira, bound for Gulu
+      read: receipts from Soroti
+      load: 600,028 of 1,000,000 bytes
+        Lira#1  maps  600KB  no word from Gulu
+        receipts: Lira, Soroti
+    Day 3: Mbale has no power
+    Day 3: red is at Mbale, bound for Gulu, Lira, Soroti
+      read: nothing new
+      the power is out, so the load isn't finished
+      load: 0 of 1,000,000 bytes
+    Day 3: blue is at Gulu, with no stops to come
+      read: Lira#1; receipts from Lira, Soroti
+      load: 600,048 of 1,000,000 bytes
+        spare: Lira#1
+        receipts: Gulu, Lira, Soroti
+    Day 8: Gulu edits songs, as Gulu#1 (600KB)
+    Day 8: red is at Gulu, bound for Mbale, Lira, Soroti
+      read: nothing new
+      load: 600,060 of 1,000,000 bytes
+        Gulu#1  songs  600KB  lacked by Lira, Soroti; no word from Mbale
+        receipts: Gulu, Lira, Soroti
+      no room for: Lira#1
+    Day 9: Mbale has no power
+    Day 9: red is at Mbale, bound for Lira, Soroti
+      read: cut short
+      the power is out, so the load isn't finished
+      load: 600,060 of 1,000,000 bytes
+        Gulu#1  songs  600KB  no word from Lira, Soroti
+        receipts: Gulu, Lira, Soroti
+    Day 10: red is at Lira, bound for Soroti
+      read: Gulu#1; receipts from Gulu
+      load: 600,072 of 1,000,000 bytes
+        Lira#1  maps  600KB  lacked by Soroti
+        receipts: Gulu, Lira, Soroti
+      no room for: Gulu#1
+    Day 11: red is at Soroti, with no stops to come
+      read: Lira#1; receipts from Gulu, Lira
+      load: 600,084 of 1,000,000 bytes
+        spare: Lira#1
+        receipts: Gulu, Lira, Soroti
+
+    How far each change has spread, and how many receipts for it its author has
+      change  lesson   size  day  held by  receipts  spread
+      Lira#1  maps    600KB    1   3 of 4    1 of 3  not at Mbale
+      Gulu#1  songs   600KB    8   2 of 4    0 of 3  not at Soroti, Mbale
+
+    Which versions the schools show
+      maps   Lira#1  at Gulu, Lira, Soroti
+      maps   none    at Mbale
+      songs  Gulu#1  at Gulu, Lira
+      songs  none    at Soroti, Mbale
+
+    """
+  expect_output(plan, "", expected)
+}
+
+test "a file that's missing is named" with scenarios {
+  with_tool(() => {
+    expect run_command("missing.plan") == CommandResult {
+      exit_code: 2,
+      stderr: "sticks: \"missing.plan\": no such file or folder\n",
+    }
   })
 }
