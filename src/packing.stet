@@ -27,8 +27,8 @@ pub data Load {
   receipts: List<Receipt>,
   parts: List<Candidate>,
   left_behind: List<Candidate>,
-  // The first needed part that the stick could hold, unless receipts were overdue. It has had a
-  // turn, even if it's left behind.
+  // The first needed part that the stick could hold, unless receipts had waited too long. It has
+  // had a turn, even if it's left behind.
   leader: Candidate?,
   keeps_receipt_waiting: Bool,  // The first that the stick could hold was left off.
 }
@@ -79,7 +79,7 @@ pub fn pack(
   capacity: Size,
   receipts: [Receipt],
   candidates: [Candidate],
-  are_receipts_overdue: Bool = false,
+  have_receipts_waited_too_long: Bool = false,
 ) -> Load {
   proved require receipts.all_distinct(receipt => receipt.school)
   proved require candidates.all_distinct(each => each.part.id)
@@ -111,11 +111,13 @@ pub fn pack(
         > capacity
   }
 
-  // Once receipts are overdue, no part keeps off the first that fits.
-  claim if are_receipts_overdue { has_first_that_fits(result.receipts, receipts, capacity) }
+  // Once receipts have waited too long, no part keeps off the first that fits.
+  claim if have_receipts_waited_too_long {
+    has_first_that_fits(result.receipts, receipts, capacity)
+  }
 
   ranked = line_up(candidates, capacity)
-  leader: Candidate? = if are_receipts_overdue {
+  leader: Candidate? = if have_receipts_waited_too_long {
     none
   } else {
     ranked.first_where(each => each.need != :spare and each.part.size <= capacity)

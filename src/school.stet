@@ -1,14 +1,15 @@
 // The rules that each school's computer follows. It sees only its own disk, the stick that's
 // plugged in, and what the technician says of where that has been and where it's going.
 import ./lessons { Change, ChangeId, Collection, SchoolId }
+import ./load_notes { Attempt, LoadNotes, Sent }
 import ./logbook { Departure, Logbook }
 import ./packing { Candidate, Load, Need, bytes_from, pack, receipt_bytes }
 import ./parts { Part, PartId, PartSize, count_parts, first_part, split }
+import ./passes { Pass }
 import ./power { Power }
 import ./receipts { Receipt, issue }
 import ./shelf { Shelf }
 import ./stick { Stick }
-import ./turns { Pass, Sent, Turn, Turns }
 
 // All of this is on the disk, and each change to it follows a `power.spend()`. Nothing is kept only
 // in memory, so there's nothing to recover after a power cut.
@@ -18,7 +19,7 @@ pub type School {
   pub readonly shelf: Shelf = Shelf.new(),
   pub readonly receipts: Map<SchoolId, Receipt> = Map(),  // The newest from each other school.
   pub readonly edit_count: Size = 0,
-  turns: Turns = Turns.new(),
+  notes: LoadNotes = LoadNotes.new(),
 }
   claim every school, receipt in @receipts { receipt.school == school }
   claim not @receipts.has(@id)
@@ -165,8 +166,8 @@ pub fn School.read(edit self, stick: Stick, edit power: Power) -> News {
 
   // A stop's turns start over just when a newer receipt from it is saved.
   claim every stop: SchoolId, id: PartId {
-    @turns.count(stop, id)
-      == if result.receipts.has(stop) { 0 } else { (old @turns).count(stop, id) }
+    @notes.turns.count(stop, id)
+      == if result.receipts.has(stop) { 0 } else { (old @notes.turns).count(stop, id) }
   }
 
   claim every stop: SchoolId {
@@ -199,7 +200,7 @@ pub fn School.read(edit self, stick: Stick, edit power: Power) -> News {
     if not @is_news(receipt) { continue }
     if not power.spend() { return News { ..news, is_cut_short: true } }
     @receipts[receipt.school] = receipt
-    @turns.start_over(receipt.school)
+    @notes.record_receipt(receipt.school)
     news.receipts.push(receipt.school)
   }
 
@@ -288,19 +289,19 @@ pub fn School.load(
     }
   }
 
-  // The notes on turns are saved in one write.
+  // The notes on this load are saved in one write.
   if not power.spend() { return none }
-  @turns.settle(logbook)
+  @notes.settle(logbook)
   silent = logbook.silent_schools()
   candidates = @candidates(stick, stops, silent)
   load = pack(
     stick.capacity,
     @receipts_to_send(stops),
     candidates,
-    @turns.are_receipts_overdue(stops.first()),
+    @notes.receipt_waits.have_waited_too_long(stops.first()),
   )
   passes = @passes(load, candidates, first_not_silent(stops, silent), stick.capacity)
-  @turns.record(@sent(load, passes, stops, logbook.departure), logbook)
+  @notes.record_load(@sent(load, passes, stops, logbook.departure), logbook)
   stick.rewrite(load.receipts, load.parts.map(each => each.part), edit power)
   if power is :out { none } else { load }
 }
@@ -399,7 +400,7 @@ fn School.candidates(self, stick: Stick, stops: [SchoolId], silent: [SchoolId]) 
       each.need != :spare
         and each.is_current
         and (each.part.change.is_urgent
-          or (each.need == :lacked and @turns.is_overdue(each.part.id)))
+          or (each.need == :lacked and @notes.passes.is_passed_too_often(each.part.id)))
     }
   }
 
@@ -407,7 +408,7 @@ fn School.candidates(self, stick: Stick, stops: [SchoolId], silent: [SchoolId]) 
   claim every each in result {
     every stop in stops {
       if each.part.change.is_urgent and each.is_current and @need_at(stop, each.part.id) != :spare {
-        each.is_hurried or silent.has(stop) or @turns.is_mark_worn(stop, each.part.id)
+        each.is_hurried or silent.has(stop) or @notes.turns.is_mark_worn(stop, each.part.id)
       }
     }
   }
@@ -435,13 +436,13 @@ fn School.candidates(self, stick: Stick, stops: [SchoolId], silent: [SchoolId]) 
     served = in_need.filter(stop => is_only_for_silent or not silent.has(stop))
     is_current = @collection.is_current(part.change)
     has_fresh_mark = part.change.is_urgent
-      and (is_only_for_silent or served.any(stop => not @turns.is_mark_worn(stop, id)))
+      and (is_only_for_silent or served.any(stop => not @notes.turns.is_mark_worn(stop, id)))
     candidates.push(Candidate {
       part,
       need,
-      turns: served.map(stop => @turns.count(stop, id)).min() else 0,
+      turns: served.map(stop => @notes.turns.count(stop, id)).min() else 0,
       is_current,
-      long_turns: in_need.filter_map(stop => @turns.long_turns(stop, id)).max(),
+      long_turns: in_need.filter_map(stop => @notes.turns.long_turns(stop, id)).max(),
       is_only_for_silent,
       is_held_over: silent.has(@id) and aboard.has(id),
       is_hurried: need != :spare and is_current and (has_fresh_mark or @is_overdue(next_stop, id)),
@@ -471,7 +472,7 @@ fn School.is_lacked_at(self, stop: SchoolId?, id: PartId) -> Bool {
 // An overdue part is hurried only as far as the next stop. That school may not pass it on for a
 // while, and urgent changes shouldn't wait behind it meanwhile.
 fn School.is_overdue(self, next_stop: SchoolId?, id: PartId) -> Bool {
-  @turns.is_overdue(id) and @is_lacked_at(next_stop, id)
+  @notes.passes.is_passed_too_often(id) and @is_lacked_at(next_stop, id)
 }
 
 // If an urgent change is in line, it has passed the first stickful that's left waiting for the next
@@ -506,7 +507,7 @@ fn School.receipts_to_send(self, stops: [SchoolId]) -> List<Receipt> {
   claim every receipt in result { @is_newest(receipt) }
 
   all = [issue(@id, @shelf.parts.keys())] + @receipts.values()
-  all.sorted_by(receipt => @turns.last_sent(stops.first(), receipt.school))
+  all.sorted_by(receipt => @notes.receipt_waits.last_sent(stops.first(), receipt.school))
 }
 
 fn School.sent(self, load: Load, passes: [Pass], stops: [SchoolId], departure: Departure) -> Sent {
@@ -515,8 +516,8 @@ fn School.sent(self, load: Load, passes: [Pass], stops: [SchoolId], departure: D
   var ids = load.parts.filter_map(each => if each.need == :spare { none } else { each.part.id })
   if load.leader is some(leader) { ids.push_unique(leader.part.id) }
   Sent {
-    next_stop: stops.first(),
-    turns: ids.flat_map(id => @stops_in_need(served, id).map(stop => Turn { stop, id })),
+    first_stop: stops.first(),
+    attempts: ids.flat_map(id => @stops_in_need(served, id).map(stop => Attempt { stop, id })),
     passes,
     receipts: load.receipts.map(receipt => receipt.school),
     keeps_receipt_waiting: load.keeps_receipt_waiting,
