@@ -42,7 +42,7 @@ pub fn contents(plan: Plan, school: School, stick: Stick, stops: [SchoolId]) -> 
   spare_changes = school.spare_changes(stops, stick.parts.map(part => part.id))
   var rows = List<Row>(), spare = List<PartId>()
   for part in stick.parts {
-    if spare_changes.has(part.id.first()) or school.stops_in_need(stops, part.id).is_empty() {
+    if spare_changes.has(part.id.whole()) or school.stops_in_need(stops, part.id).is_empty() {
       spare.push(part.id)
       continue
     }

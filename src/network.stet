@@ -5,7 +5,7 @@ part proofs/network
 import ./lessons { Change, ChangeId, SchoolId, reaches }
 import ./logbook { Departure, Logbook, StickId }
 import ./packing { Load }
-import ./parts { Part, PartId, PartSize, first_part }
+import ./parts { Part, PartId, PartSize, whole_of }
 import ./power { Power }
 import ./receipts { Receipt }
 import ./school { News, School }
@@ -141,7 +141,7 @@ pub proof fn full_receipt_is_true(
   }
 
   if network.schools[marker].has_full_receipt(at, change) {
-    prove network.schools[at].shelf.has(first_part(change))
+    prove network.schools[at].shelf.has(whole_of(change).part(1))
   }
 }
 

@@ -12,15 +12,25 @@ pub spec fn PartId.is_of(self, change: ChangeId, count: Int) -> Bool {
   @change == change and @count == count
 }
 
-// The first part of the same change.
-pub fn PartId.first(self) -> PartId { PartId { ..self, number: 1 } }
-
 pub fn PartId.follows(self, other: PartId) -> Bool {
   @change == other.change and @number == other.number + 1
 }
 
-// Whether `has` is true of every part of this one's change.
-pub fn PartId.is_complete(self, has: fn(PartId) -> Bool) -> Bool {
+// All the parts of one change, taken together.
+pub data Whole { change: ChangeId, count: PartCount }
+
+pub fn whole_of(change: Change) -> Whole { Whole { change: change.id, count: change.part_count } }
+
+pub fn PartId.whole(self) -> Whole { Whole { change: @change, count: @count } }
+
+pub fn Whole.part(self, number: PartCount) -> PartId {
+  require number <= @count
+
+  PartId { change: @change, number, count: @count }
+}
+
+// Whether `has` is true of each of its parts.
+pub fn Whole.all_parts(self, has: fn(PartId) -> Bool) -> Bool {
   claim result == every id: PartId {
     if id.is_of(@change, @count) { has(id) }
   }
@@ -31,14 +41,10 @@ pub fn PartId.is_complete(self, has: fn(PartId) -> Bool) -> Bool {
       if id.is_of(@change, @count) and id.number > at { has(id) }
     }
 
-    if not has(PartId { ..self, number: at + 1 }) { return false }
+    if not has(@part(at + 1)) { return false }
   }
 
   true
-}
-
-pub fn first_part(change: Change) -> PartId {
-  PartId { change: change.id, count: change.part_count }
 }
 
 pub type Part {

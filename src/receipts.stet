@@ -1,7 +1,7 @@
 // A receipt is a school's own word for what's on its disk. Other schools only keep it and pass it
 // on.
-import ./lessons { ChangeId, PartCount, SchoolId }
-import ./parts { PartId }
+import ./lessons { ChangeId, SchoolId }
+import ./parts { PartId, Whole }
 
 // On a stick, a receipt is a header and a list of runs, such as "Gulu's changes 1 to 40" or
 // "parts 2 to 4 of Lira's change 7". So it doesn't grow with the collection, only with its gaps.
@@ -12,9 +12,10 @@ pub type Receipt {
   pub readonly school: SchoolId,
   pub readonly ids: Frozen<Set<PartId>>,
   pub readonly size: Size,
-  completed: Frozen<Map<ChangeId, PartCount>>,
+  // The split changes that it lists every part of. Most changes aren't split, and need no entry.
+  wholes: Frozen<Set<Whole>>,
 }
-  claim lists_completed(@ids, @completed)
+  claim are_wholes_of(@ids, @wholes)
 
   // A receipt takes no more room than its runs need, and no less.
   claim @size == 8 + 12 * @ids.keys().count(id => starts_run(@ids, id))
@@ -40,77 +41,90 @@ spec fn has_every_part(ids: Set<PartId>, id: PartId) -> Bool {
   }
 }
 
+spec fn are_wholes_of(ids: Set<PartId>, wholes: Set<Whole>) -> Bool {
+  every id: PartId {
+    wholes.has(id.whole()) == (id.is_split() and has_every_part(ids, id))
+  }
+}
+
+spec fn are_whole_changes_of(ids: Set<PartId>, changes: Set<ChangeId>) -> Bool {
+  every change: ChangeId {
+    changes.has(change) == any id in ids {
+      id.change == change and id.is_split() and has_every_part(ids, id)
+    }
+  }
+}
+
 pub fn issue(school: SchoolId, saved: [PartId]) -> Receipt {
   claim result.school == school
   claim if saved.all_distinct(id => id) { result.ids.keys() == saved }
   claim every id: PartId { result.lists(id) == saved.has(id) }
 
   ids = Set.of(saved)
-  completed = completed_changes(ids)
-  size = header_bytes + run_bytes * ids.count(id => not continues_run(ids, completed, id))
-  Receipt { school, ids: Frozen.of(ids), size, completed: Frozen.of(completed) }
+  wholes = find_wholes(ids)
+  whole_changes = Set.of(wholes.keys().map(whole => whole.change))
+  prove every whole in wholes {
+    ids.has(whole.part(1)) and has_every_part(ids, whole.part(1))
+  }
+
+  prove are_whole_changes_of(ids, whole_changes)
+  size = header_bytes + run_bytes * ids.count(id => not continues_run(ids, whole_changes, id))
+  Receipt { school, ids: Frozen.of(ids), size, wholes: Frozen.of(wholes) }
 }
 
-// The split changes that have all their parts here. Most changes aren't split, and need no entry.
-fn completed_changes(ids: Set<PartId>) -> Map<ChangeId, PartCount> {
-  claim lists_completed(ids, result)
+fn find_wholes(ids: Set<PartId>) -> Set<Whole> {
+  claim are_wholes_of(ids, result)
 
-  var completed = Map<ChangeId, PartCount>()
+  var wholes = Set<Whole>()
   for id in ids {
-    invariant every change, count in completed { has_every_part(ids, PartId { change, count }) }
-
+    invariant every whole in wholes { whole.count > 1 and has_every_part(ids, whole.part(1)) }
     invariant every each in ids {
       if not _rest.has(each)
           and each.is_split()
           and each.number == 1
           and has_every_part(ids, each) {
-        completed.has(each.change)
+        wholes.has(each.whole())
       }
     }
 
-    if id.is_split() and id.number == 1 and id.is_complete(each => ids.has(each)) {
-      completed[id.change] = id.count
+    if id.is_split() and id.number == 1 and id.whole().all_parts(each => ids.has(each)) {
+      wholes.add(id.whole())
     }
   }
 
-  prove every id in ids {
-    if id.is_split() and has_every_part(ids, id) { completed.has(id.change) }
+  prove every id: PartId {
+    if id.is_split() and has_every_part(ids, id) { wholes.has(id.whole()) }
   } by {
-    spec first = PartId { ..id, number: 1 }
+    spec first = id.whole().part(1)
     prove ids.has(first) and has_every_part(ids, first)
   }
 
-  completed
+  wholes
 }
 
-spec fn lists_completed(ids: Set<PartId>, completed: Map<ChangeId, PartCount>) -> Bool {
-  (every change, count in completed { has_every_part(ids, PartId { change, count }) })
-    and every id in ids {
-      if id.is_split() and has_every_part(ids, id) { completed.has(id.change) }
-    }
-}
-
-fn continues_run(ids: Set<PartId>, completed: Map<ChangeId, PartCount>, id: PartId) -> Bool {
-  claim if ids.has(id) and lists_completed(ids, completed) { result == not starts_run(ids, id) }
+fn continues_run(ids: Set<PartId>, whole_changes: Set<ChangeId>, id: PartId) -> Bool {
+  claim if ids.has(id) and are_whole_changes_of(ids, whole_changes) {
+    result == not starts_run(ids, id)
+  }
 
   if id.number > 1 { return ids.has(PartId { ..id, number: id.number - 1 }) }
-  if id.change.number == 0 or (id.is_split() and not id.is_complete(each => ids.has(each))) {
+  if id.change.number == 0 or (id.is_split() and not id.whole().all_parts(each => ids.has(each))) {
     return false
   }
 
   previous = ChangeId { ..id.change, number: id.change.number - 1 }
-  ids.has(PartId { change: previous }) or completed.has(previous)
+  ids.has(PartId { change: previous }) or whole_changes.has(previous)
 }
 
 pub fn Receipt.lists(self, id: PartId) -> Bool { @ids.has(id) }
 
-// Whether it lists all the parts of this one's change. That takes one look, however many there are.
-pub fn Receipt.lists_whole(self, id: PartId) -> Bool {
-  claim every other: PartId {
-    if result and other.is_of(id.change, id.count) { @lists(other) }
+// Whether it lists every part of the change. That takes one look, however many there are.
+pub fn Receipt.lists_whole(self, whole: Whole) -> Bool {
+  claim result == every id: PartId {
+    if id.is_of(whole.change, whole.count) { @lists(id) }
   }
 
-  if id.is_split() { @completed.get(id.change) == id.count } else { @lists(id) }
+  if whole.count == 1 { @lists(whole.part(1)) } else { @wholes.has(whole) }
 }
 
 // Compares two receipts from one school. It never gives up a part, so the longer list is the

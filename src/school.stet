@@ -4,7 +4,7 @@ import ./lessons { Change, ChangeId, Collection, SchoolId }
 import ./load_notes { Attempt, LoadNotes, Sent }
 import ./logbook { Departure, Logbook }
 import ./packing { Candidate, Load, Need, bytes_from, pack, receipt_bytes }
-import ./parts { Part, PartId, PartSize, count_parts, first_part, split }
+import ./parts { Part, PartId, PartSize, Whole, count_parts, split }
 import ./passes { Pass }
 import ./power { Power }
 import ./receipts { Receipt, issue }
@@ -48,12 +48,10 @@ pub fn School.has_receipt(self, other: SchoolId, id: PartId) -> Bool {
 }
 
 // Whether it has marked every part of the change.
-pub fn School.has_full_receipt(self, other: SchoolId, change: Change) -> Bool {
-  claim result == every id: PartId {
+pub spec fn School.has_full_receipt(self, other: SchoolId, change: Change) -> Bool {
+  every id: PartId {
     if id.is_of(change.id, change.part_count) { @has_receipt(other, id) }
   }
-
-  first_part(change).is_complete(id => @has_receipt(other, id))
 }
 
 // Saves a new version of a lesson, with all its parts. Returns none if the power fails first.
@@ -218,7 +216,7 @@ fn School.save(edit self, part: Part) -> Bool {
   claim if result { not (old self).has(part.change.id) }
 
   @shelf.add(part)
-  if @collection.has(part.change.id) or not @shelf.has_whole(part.id) { return false }
+  if @collection.has(part.change.id) or not @shelf.has_whole(part.id.whole()) { return false }
   @collection.add(part.change)
   true
 }
@@ -353,26 +351,26 @@ fn School.greatest_need(self, stops: [SchoolId], id: PartId) -> Need {
   greatest
 }
 
-// Of the changes that these parts belong to, those that no stop needs any of, each by its first
-// part. In time that's nearly all of them, so the stops are asked once a change, and not once a
-// part.
-pub fn School.spare_changes(self, stops: [SchoolId], ids: [PartId]) -> Set<PartId> {
+// Of the changes that these parts belong to, those that no stop needs any of. In time that's nearly
+// all of them, so the stops are asked once a change, and not once a part.
+pub fn School.spare_changes(self, stops: [SchoolId], ids: [PartId]) -> Set<Whole> {
   claim every id: PartId {
-    if result.has(id.first()) { rank_of(@receipts, stops, id) == 0 }
+    if result.has(id.whole()) { rank_of(@receipts, stops, id) == 0 }
   }
 
-  var spare = ids.map(id => id.first())
+  var spare = ids.map(id => id.whole())
   spare.dedup()
   for at, stop in stops {
     invariant every id: PartId {
-      if spare.has(id.first()) {
+      if spare.has(id.whole()) {
         every asked in stops[..at] { asked == id.change.author or @has_receipt(asked, id) }
       }
     }
 
     receipt = @receipts.get(stop)
     spare.retain(
-      id => stop == id.change.author or (receipt is some(newest) and newest.lists_whole(id))
+      whole => stop == whole.change.author
+        or (receipt is some(newest) and newest.lists_whole(whole))
     )
   }
 
@@ -427,7 +425,7 @@ fn School.candidates(self, stick: Stick, stops: [SchoolId], silent: [SchoolId]) 
     invariant every each in candidates { not _rest.has(each.part.id) }
     invariant candidates.all_distinct(each => each.part.id)
 
-    need = if spare.has(id.first()) { Need.spare } else { @greatest_need(stops, id) }
+    need = if spare.has(id.whole()) { Need.spare } else { @greatest_need(stops, id) }
     if need == :spare and not aboard.has(id) { continue }
     in_need: List<SchoolId> = if need == :spare { [] } else { @stops_in_need(stops, id) }
     prove every stop in stops { in_need.has(stop) == (@need_at(stop, id) != :spare) }

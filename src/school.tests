@@ -266,7 +266,7 @@ test "a change is held once its last part is saved, in any order and with no ext
 
     _ = author.take_in(stick_with([issue(lira, reader.shelf.parts.keys())]))
     expect author.has_receipt(lira, parts[at].id)
-    expect author.has_full_receipt(lira, film) == (step == 2)
+    expect author.receipts[lira].lists_whole(parts[at].id.whole()) == (step == 2)
   }
 }
 

@@ -1,7 +1,7 @@
 // All the parts that a school has saved, in the order it saved them, whether or not their changes
 // are complete.
 import ./lessons { Change, ChangeId }
-import ./parts { Part, PartId, first_part }
+import ./parts { Part, PartId, Whole, whole_of }
 
 pub type Shelf { pub readonly parts: Map<PartId, Part> }
   claim every id, part in @parts { part.id == id }
@@ -10,11 +10,10 @@ pub fn Shelf.new() -> Shelf { Shelf { parts: Map() } }
 
 pub fn Shelf.has(self, id: PartId) -> Bool { @parts.has(id) }
 
-// Whether every part of this one's change is here.
-pub fn Shelf.has_whole(self, id: PartId) -> Bool {
-  claim result == @has_every_part(id.change, id.count)
+pub fn Shelf.has_whole(self, whole: Whole) -> Bool {
+  claim result == @has_every_part(whole.change, whole.count)
 
-  id.is_complete(each => @has(each))
+  whole.all_parts(id => @has(id))
 }
 
 pub spec fn Shelf.has_every_part(self, change: ChangeId, count: Int) -> Bool {
@@ -27,7 +26,7 @@ pub spec fn Shelf.has_every_part(self, change: ChangeId, count: Int) -> Bool {
 pub fn Shelf.count_of(self, change: Change) -> Size {
   var count = 0
   for at in 0..change.part_count {
-    if @has(PartId { ..first_part(change), number: at + 1 }) { count += 1 }
+    if @has(whole_of(change).part(at + 1)) { count += 1 }
   }
 
   count

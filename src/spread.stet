@@ -3,6 +3,7 @@
 import unicode
 import ./lessons { Change, ChangeId, SchoolId }
 import ./network { Network, full_receipt_is_true }
+import ./parts { whole_of }
 import ./plan { Edit, Plan }
 import ./school { School }
 import ./sizes
@@ -73,7 +74,9 @@ fn reach_of(network: Network, change: Change) -> Reach {
   Reach {
     held_by: schools.count(school => school.has(change.id)),
     missing: schools.filter_map(school => if school.has(change.id) { none } else { school.id }),
-    receipts: schools.count(school => author.has_full_receipt(school.id, change)),
+    receipts: schools.count(school => {
+      author.receipts.get(school.id) is some(receipt) and receipt.lists_whole(whole_of(change))
+    }),
   }
 }
 
