@@ -1,6 +1,7 @@
 // Says what happened at a stop: what the school read, and what the stick left with.
 import unicode
 import ./lessons { SchoolId }
+import ./needs { Needs }
 import ./packing { Load }
 import ./parts { Part, PartId }
 import ./plan { Plan }
@@ -39,15 +40,15 @@ data Row { first: Part, last: PartId, size: Size, why: Text }
 
 // Describes what's really on the stick, which after a power cut isn't all that was meant to be.
 pub fn contents(plan: Plan, school: School, stick: Stick, stops: [SchoolId]) -> List<Text> {
-  spare_changes = school.spare_changes(stops, stick.parts.map(part => part.id))
+  needs = Needs.new(school.receipts, stops, stick.parts.map(part => part.id))
   var rows = List<Row>(), spare = List<PartId>()
   for part in stick.parts {
-    if spare_changes.has(part.id.whole()) or school.stops_in_need(stops, part.id).is_empty() {
+    if needs.greatest(part.id) == :spare {
       spare.push(part.id)
       continue
     }
 
-    why = reason(plan, school, stops, part)
+    why = reason(plan, school, needs, part)
     if edit rows.last() is some(row) and part.id.follows(row.last) and row.why == why {
       row.last = part.id
       row.size += part.size
@@ -71,9 +72,9 @@ fn Row.cells(self, plan: Plan) -> List<Text> {
   [run_name(plan, @first.id, @last), @first.change.lesson, sizes.show(@size), @why]
 }
 
-fn reason(plan: Plan, school: School, stops: [SchoolId], part: Part) -> Text {
-  lacking = stops.filter(stop => school.need_at(stop, part.id) == :lacked)
-  unheard = stops.filter(stop => school.need_at(stop, part.id) == :unheard)
+fn reason(plan: Plan, school: School, needs: Needs, part: Part) -> Text {
+  lacking = needs.stops.filter(stop => needs.at(stop, part.id) == :lacked)
+  unheard = needs.stops.filter(stop => needs.at(stop, part.id) == :unheard)
   var clauses = List<Text>()
   if part.change.is_urgent and school.collection.is_current(part.change) { clauses.push("urgent") }
   if lacking.size > 0 { clauses.push("lacked by {school_list(plan, lacking)}") }

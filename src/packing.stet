@@ -1,13 +1,7 @@
 // Chooses what goes on a stick when there isn't room for everything.
+import ./needs { Need }
 import ./parts { Part, PartId }
 import ./receipts { Receipt }
-
-// How badly a stop needs a part, as far as the loading school knows.
-pub table Need | rank: Int {
-  spare        | 0  // It wrote the part, or its receipt lists it.
-  unheard      | 1  // No receipt has come from it.
-  lacked       | 2  // Its newest receipt doesn't list the part.
-}
 
 pub data Candidate {
   part: Part,

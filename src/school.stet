@@ -3,8 +3,9 @@
 import ./lessons { Change, ChangeId, Collection, SchoolId }
 import ./load_notes { Attempt, LoadNotes, Sent }
 import ./logbook { Departure, Logbook }
-import ./packing { Candidate, Load, Need, bytes_from, pack, receipt_bytes }
-import ./parts { Part, PartId, PartSize, Whole, count_parts, split }
+import ./needs { Needs, rank_of }
+import ./packing { Candidate, Load, bytes_from, pack, receipt_bytes }
+import ./parts { Part, PartId, PartSize, count_parts, split }
 import ./passes { Pass }
 import ./power { Power }
 import ./receipts { Receipt, issue }
@@ -291,15 +292,16 @@ pub fn School.load(
   if not power.spend() { return none }
   @notes.settle(logbook)
   silent = logbook.silent_schools()
-  candidates = @candidates(stick, stops, silent)
+  needs = Needs.new(@receipts, stops, @shelf.parts.keys())
+  candidates = @candidates(stick, needs, silent)
   load = pack(
     stick.capacity,
     @receipts_to_send(stops),
     candidates,
     @notes.receipt_waits.have_waited_too_long(stops.first()),
   )
-  passes = @passes(load, candidates, first_not_silent(stops, silent), stick.capacity)
-  @notes.record_load(@sent(load, passes, stops, logbook.departure), logbook)
+  passes = passes_of(needs, load, candidates, first_not_silent(stops, silent), stick.capacity)
+  @notes.record_load(sent(needs, load, passes, logbook.departure), logbook)
   stick.rewrite(load.receipts, load.parts.map(each => each.part), edit power)
   if power is :out { none } else { load }
 }
@@ -308,17 +310,6 @@ pub fn School.load(
 pub spec fn School.is_newest(self, receipt: Receipt) -> Bool {
   if receipt.school != @id { return identical(@receipts.get(receipt.school), receipt) }
   receipt.ids.keys() == @shelf.parts.keys()
-}
-
-// This is 2 if a stop is known to lack the part, 1 if one may lack it, and 0 if they all have it.
-spec fn rank_of(receipts: Map<SchoolId, Receipt>, stops: [SchoolId], id: PartId) -> Int {
-  if any stop in stops {
-    stop != id.change.author and receipts.has(stop) and not receipts[stop].ids.has(id)
-  } {
-    return 2
-  }
-
-  if any stop in stops { stop != id.change.author and not receipts.has(stop) } { 1 } else { 0 }
 }
 
 spec fn bytes_at_rank(
@@ -330,65 +321,22 @@ spec fn bytes_at_rank(
   parts.sum(part => if rank_of(receipts, stops, part.id) >= rank { part.size } else { 0 })
 }
 
-pub fn School.need_at(self, stop: SchoolId, id: PartId) -> Need {
-  if stop == id.change.author { return :spare }
-  receipt = @receipts.get(stop) else return :unheard
-  if receipt.lists(id) { :spare } else { :lacked }
-}
-
-fn School.greatest_need(self, stops: [SchoolId], id: PartId) -> Need {
-  claim result.rank == rank_of(@receipts, stops, id)
-
-  var greatest = Need.spare
-  for stop in stops {
-    match @need_at(stop, id) {
-      :lacked => return :lacked
-      :unheard => greatest = :unheard
-      :spare => {}
-    }
-  }
-
-  greatest
-}
-
-// Of the changes that these parts belong to, those that no stop needs any of. In time that's nearly
-// all of them, so the stops are asked once a change, and not once a part.
-pub fn School.spare_changes(self, stops: [SchoolId], ids: [PartId]) -> Set<Whole> {
-  claim every id: PartId {
-    if result.has(id.whole()) { rank_of(@receipts, stops, id) == 0 }
-  }
-
-  var spare = ids.map(id => id.whole())
-  spare.dedup()
-  for at, stop in stops {
-    invariant every id: PartId {
-      if spare.has(id.whole()) {
-        every asked in stops[..at] { asked == id.change.author or @has_receipt(asked, id) }
-      }
-    }
-
-    receipt = @receipts.get(stop)
-    spare.retain(
-      whole => stop == whole.change.author
-        or (receipt is some(newest) and newest.lists_whole(whole))
-    )
-  }
-
-  Set.of(spare)
-}
-
 // Every part that a stop may need, oldest first, and the spare ones that are already on the
 // stick.
-fn School.candidates(self, stick: Stick, stops: [SchoolId], silent: [SchoolId]) -> List<Candidate> {
+fn School.candidates(self, stick: Stick, needs: Needs, silent: [SchoolId]) -> List<Candidate> {
   claim result.all_distinct(each => each.part.id)
-  claim every each in result { each.need.rank == rank_of(@receipts, stops, each.part.id) }
+  claim every each in result {
+    each.need.rank == rank_of(needs.receipts, needs.stops, each.part.id)
+  }
+
   claim every each in result { @shelf.holds(each.part) }
   claim every each in result {
     each.need != :spare or any aboard in stick.parts { aboard.id == each.part.id }
   }
 
   claim every id, part in @shelf.parts {
-    rank_of(@receipts, stops, id) == 0 or any each in result { identical(each.part, part) }
+    rank_of(needs.receipts, needs.stops, id) == 0
+      or any each in result { identical(each.part, part) }
   }
 
   // Only a needed and current part is hurried. If it's unmarked, it's lacked and overdue too.
@@ -404,8 +352,8 @@ fn School.candidates(self, stick: Stick, stops: [SchoolId], silent: [SchoolId]) 
 
   // A current part's mark counts for as long as it's fresh for any stop in need that isn't silent.
   claim every each in result {
-    every stop in stops {
-      if each.part.change.is_urgent and each.is_current and @need_at(stop, each.part.id) != :spare {
+    every stop in needs.stops {
+      if each.part.change.is_urgent and each.is_current and needs.at(stop, each.part.id) != :spare {
         each.is_hurried or silent.has(stop) or @notes.turns.is_mark_worn(stop, each.part.id)
       }
     }
@@ -414,22 +362,22 @@ fn School.candidates(self, stick: Stick, stops: [SchoolId], silent: [SchoolId]) 
   // A part is wanted next just if the first stop that isn't silent lacks it, or may.
   claim every each in result {
     each.is_wanted_next
-      == (first_not_silent(stops, silent) is some(next) and @need_at(next, each.part.id) != :spare)
+      == (first_not_silent(needs.stops, silent) is some(next)
+        and needs.at(next, each.part.id) != :spare)
   }
 
   aboard = Set.of(stick.parts.map(part => part.id))
-  next_stop = first_not_silent(stops, silent)
-  spare = @spare_changes(stops, @shelf.parts.keys())
+  next_stop = first_not_silent(needs.stops, silent)
   var candidates = List<Candidate>()
   for id, part in @shelf.parts {
     invariant every each in candidates { not _rest.has(each.part.id) }
     invariant candidates.all_distinct(each => each.part.id)
 
-    need = if spare.has(id.whole()) { Need.spare } else { @greatest_need(stops, id) }
+    need = needs.greatest(id)
     if need == :spare and not aboard.has(id) { continue }
-    in_need: List<SchoolId> = if need == :spare { [] } else { @stops_in_need(stops, id) }
-    prove every stop in stops { in_need.has(stop) == (@need_at(stop, id) != :spare) }
-    prove if @is_lacked_at(next_stop, id) { need == :lacked }
+    in_need: List<SchoolId> = if need == :spare { [] } else { needs.stops_in_need(needs.stops, id) }
+    prove every stop in needs.stops { in_need.has(stop) == (needs.at(stop, id) != :spare) }
+    prove if is_lacked_at(needs, next_stop, id) { need == :lacked }
     is_only_for_silent = in_need.all(stop => silent.has(stop))
     served = in_need.filter(stop => is_only_for_silent or not silent.has(stop))
     is_current = @collection.is_current(part.change)
@@ -443,7 +391,9 @@ fn School.candidates(self, stick: Stick, stops: [SchoolId], silent: [SchoolId]) 
       long_turns: in_need.filter_map(stop => @notes.turns.long_turns(stop, id)).max(),
       is_only_for_silent,
       is_held_over: silent.has(@id) and aboard.has(id),
-      is_hurried: need != :spare and is_current and (has_fresh_mark or @is_overdue(next_stop, id)),
+      is_hurried: need != :spare
+        and is_current
+        and (has_fresh_mark or @is_overdue(needs, next_stop, id)),
       is_wanted_next: next_stop is some(next) and in_need.has(next),
     })
   }
@@ -463,20 +413,20 @@ fn first_not_silent(stops: [SchoolId], silent: [SchoolId]) -> SchoolId? {
   stops.first_where(stop => not silent.has(stop))
 }
 
-fn School.is_lacked_at(self, stop: SchoolId?, id: PartId) -> Bool {
-  stop is some(school) and @need_at(school, id) == :lacked
+fn is_lacked_at(needs: Needs, stop: SchoolId?, id: PartId) -> Bool {
+  stop is some(school) and needs.at(school, id) == :lacked
 }
 
 // An overdue part is hurried only as far as the next stop. That school may not pass it on for a
 // while, and urgent changes shouldn't wait behind it meanwhile.
-fn School.is_overdue(self, next_stop: SchoolId?, id: PartId) -> Bool {
-  @notes.passes.is_passed_too_often(id) and @is_lacked_at(next_stop, id)
+fn School.is_overdue(self, needs: Needs, next_stop: SchoolId?, id: PartId) -> Bool {
+  @notes.passes.is_passed_too_often(id) and is_lacked_at(needs, next_stop, id)
 }
 
 // If an urgent change is in line, it has passed the first stickful that's left waiting for the next
 // stop. The rest of a backlog isn't counted, or it would all be overdue at once.
-fn School.passes(
-  self,
+fn passes_of(
+  needs: Needs,
   load: Load,
   candidates: [Candidate],
   next_stop: SchoolId?,
@@ -487,16 +437,12 @@ fn School.passes(
   var passes = List<Pass>(), room = capacity
   for Candidate { part, is_current, is_hurried, .. } in load.left_behind {
     if part.size > room or is_hurried or not is_current { continue }
-    if not @is_lacked_at(next_stop, part.id) { continue }
+    if not is_lacked_at(needs, next_stop, part.id) { continue }
     room -= part.size
     passes.push(Pass { id: part.id, by: urgent.part.change.id })
   }
 
   passes
-}
-
-pub fn School.stops_in_need(self, stops: [SchoolId], id: PartId) -> List<SchoolId> {
-  stops.filter(stop => @need_at(stop, id) != :spare)
 }
 
 // A fresh receipt of this school's, and the others', with the one that has waited longest first.
@@ -508,14 +454,14 @@ fn School.receipts_to_send(self, stops: [SchoolId]) -> List<Receipt> {
   all.sorted_by(receipt => @notes.receipt_waits.last_sent(stops.first(), receipt.school))
 }
 
-fn School.sent(self, load: Load, passes: [Pass], stops: [SchoolId], departure: Departure) -> Sent {
+fn sent(needs: Needs, load: Load, passes: [Pass], departure: Departure) -> Sent {
   // If the stick is coming back, it's loaded again before it goes on to the other stops.
-  served = stops.filter(stop => departure is not :out_and_back(between) or between.has(stop))
+  served = needs.stops.filter(stop => departure is not :out_and_back(between) or between.has(stop))
   var ids = load.parts.filter_map(each => if each.need == :spare { none } else { each.part.id })
   if load.leader is some(leader) { ids.push_unique(leader.part.id) }
   Sent {
-    first_stop: stops.first(),
-    attempts: ids.flat_map(id => @stops_in_need(served, id).map(stop => Attempt { stop, id })),
+    first_stop: needs.stops.first(),
+    attempts: ids.flat_map(id => needs.stops_in_need(served, id).map(stop => Attempt { stop, id })),
     passes,
     receipts: load.receipts.map(receipt => receipt.school),
     keeps_receipt_waiting: load.keeps_receipt_waiting,
