@@ -6,15 +6,15 @@ import ./receipts { Receipt }
 pub data Candidate {
   part: Part,
   need: Need,  // The greatest among the remaining stops.
-  // How many turns the part has had for the least served stop that needs it. Silent stops are
-  // left out, unless it's only for them.
+  // How many turns the part has had for the stop in need that has had fewest. Silent stops
+  // are left out, unless it's only for them.
   turns: Size,
   is_current: Bool,                  // False if a later version has replaced its change.
   long_turns: Size? = none,          // The most that it has had for a stop that needs it.
   is_only_for_silent: Bool = false,  // No stop needs it that isn't silent.
   is_held_over: Bool = false,        // It's aboard, and the school that's loading is silent.
   is_hurried: Bool = false,          // Its mark counts in this load, or it's overdue.
-  is_wanted_next: Bool = false,      // The first stop that isn't silent lacks it, or may.
+  is_wanted_next: Bool = false,      // The next stop lacks it, or may.
 }
 
 pub data Load {

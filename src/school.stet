@@ -1,12 +1,12 @@
 // The rules that each school's computer follows. It sees only its own disk, the stick that's
 // plugged in, and what the technician says of where that has been and where it's going.
 import ./lessons { Change, ChangeId, Collection, SchoolId }
-import ./load_notes { Attempt, LoadNotes, Sent }
-import ./logbook { Departure, Logbook }
+import ./load_notes { LoadNotes }
+import ./logbook { Logbook }
 import ./needs { Needs, rank_of }
-import ./packing { Candidate, Load, bytes_from, pack, receipt_bytes }
+import ./outlook { Outlook }
+import ./packing { Load, pack, receipt_bytes }
 import ./parts { Part, PartId, PartSize, count_parts, split }
-import ./passes { Pass }
 import ./power { Power }
 import ./receipts { Receipt, issue }
 import ./shelf { Shelf }
@@ -292,16 +292,17 @@ pub fn School.load(
   if not power.spend() { return none }
   @notes.settle(logbook)
   silent = logbook.silent_schools()
-  needs = Needs.new(@receipts, stops, @shelf.parts.keys())
-  candidates = @candidates(stick, needs, silent)
+  outlook =
+    Outlook.new(Needs.new(@receipts, stops, @shelf.parts.keys()), silent, @collection, @notes)
+  candidates = outlook.candidates(@id, @shelf, stick)
   load = pack(
     stick.capacity,
-    @receipts_to_send(stops),
+    @receipts_to_send(stops.first()),
     candidates,
     @notes.receipt_waits.have_waited_too_long(stops.first()),
   )
-  passes = passes_of(needs, load, candidates, first_not_silent(stops, silent), stick.capacity)
-  @notes.record_load(sent(needs, load, passes, logbook.departure), logbook)
+  sent = outlook.sent(load, candidates, stick.capacity, logbook.departure)
+  @notes.record_load(sent, logbook)
   stick.rewrite(load.receipts, load.parts.map(each => each.part), edit power)
   if power is :out { none } else { load }
 }
@@ -321,149 +322,11 @@ spec fn bytes_at_rank(
   parts.sum(part => if rank_of(receipts, stops, part.id) >= rank { part.size } else { 0 })
 }
 
-// Every part that a stop may need, oldest first, and the spare ones that are already on the
-// stick.
-fn School.candidates(self, stick: Stick, needs: Needs, silent: [SchoolId]) -> List<Candidate> {
-  claim result.all_distinct(each => each.part.id)
-  claim every each in result {
-    each.need.rank == rank_of(needs.receipts, needs.stops, each.part.id)
-  }
-
-  claim every each in result { @shelf.holds(each.part) }
-  claim every each in result {
-    each.need != :spare or any aboard in stick.parts { aboard.id == each.part.id }
-  }
-
-  claim every id, part in @shelf.parts {
-    rank_of(needs.receipts, needs.stops, id) == 0
-      or any each in result { identical(each.part, part) }
-  }
-
-  // Only a needed and current part is hurried. If it's unmarked, it's lacked and overdue too.
-  claim every each in result { each.is_current == @collection.is_current(each.part.change) }
-  claim every each in result {
-    if each.is_hurried {
-      each.need != :spare
-        and each.is_current
-        and (each.part.change.is_urgent
-          or (each.need == :lacked and @notes.passes.is_passed_too_often(each.part.id)))
-    }
-  }
-
-  // A current part's mark counts for as long as it's fresh for any stop in need that isn't silent.
-  claim every each in result {
-    every stop in needs.stops {
-      if each.part.change.is_urgent and each.is_current and needs.at(stop, each.part.id) != :spare {
-        each.is_hurried or silent.has(stop) or @notes.turns.is_mark_worn(stop, each.part.id)
-      }
-    }
-  }
-
-  // A part is wanted next just if the first stop that isn't silent lacks it, or may.
-  claim every each in result {
-    each.is_wanted_next
-      == (first_not_silent(needs.stops, silent) is some(next)
-        and needs.at(next, each.part.id) != :spare)
-  }
-
-  aboard = Set.of(stick.parts.map(part => part.id))
-  next_stop = first_not_silent(needs.stops, silent)
-  var candidates = List<Candidate>()
-  for id, part in @shelf.parts {
-    invariant every each in candidates { not _rest.has(each.part.id) }
-    invariant candidates.all_distinct(each => each.part.id)
-
-    need = needs.greatest(id)
-    if need == :spare and not aboard.has(id) { continue }
-    in_need: List<SchoolId> = if need == :spare { [] } else { needs.stops_in_need(needs.stops, id) }
-    prove every stop in needs.stops { in_need.has(stop) == (needs.at(stop, id) != :spare) }
-    prove if is_lacked_at(needs, next_stop, id) { need == :lacked }
-    is_only_for_silent = in_need.all(stop => silent.has(stop))
-    served = in_need.filter(stop => is_only_for_silent or not silent.has(stop))
-    is_current = @collection.is_current(part.change)
-    has_fresh_mark = part.change.is_urgent
-      and (is_only_for_silent or served.any(stop => not @notes.turns.is_mark_worn(stop, id)))
-    candidates.push(Candidate {
-      part,
-      need,
-      turns: served.map(stop => @notes.turns.count(stop, id)).min() else 0,
-      is_current,
-      long_turns: in_need.filter_map(stop => @notes.turns.long_turns(stop, id)).max(),
-      is_only_for_silent,
-      is_held_over: silent.has(@id) and aboard.has(id),
-      is_hurried: need != :spare
-        and is_current
-        and (has_fresh_mark or @is_overdue(needs, next_stop, id)),
-      is_wanted_next: next_stop is some(next) and in_need.has(next),
-    })
-  }
-
-  candidates
-}
-
-fn first_not_silent(stops: [SchoolId], silent: [SchoolId]) -> SchoolId? {
-  claim if result is some(stop) { stops.has(stop) and not silent.has(stop) }
-  claim (result is none) == every stop in stops { silent.has(stop) }
-  claim every at, stop in stops {
-    if not silent.has(stop) and every earlier in 0..at { silent.has(stops[earlier]) } {
-      result == stop
-    }
-  }
-
-  stops.first_where(stop => not silent.has(stop))
-}
-
-fn is_lacked_at(needs: Needs, stop: SchoolId?, id: PartId) -> Bool {
-  stop is some(school) and needs.at(school, id) == :lacked
-}
-
-// An overdue part is hurried only as far as the next stop. That school may not pass it on for a
-// while, and urgent changes shouldn't wait behind it meanwhile.
-fn School.is_overdue(self, needs: Needs, next_stop: SchoolId?, id: PartId) -> Bool {
-  @notes.passes.is_passed_too_often(id) and is_lacked_at(needs, next_stop, id)
-}
-
-// If an urgent change is in line, it has passed the first stickful that's left waiting for the next
-// stop. The rest of a backlog isn't counted, or it would all be overdue at once.
-fn passes_of(
-  needs: Needs,
-  load: Load,
-  candidates: [Candidate],
-  next_stop: SchoolId?,
-  capacity: Size,
-) -> List<Pass> {
-  urgent =
-    candidates.last_where(each => each.is_hurried and each.part.change.is_urgent) else return []
-  var passes = List<Pass>(), room = capacity
-  for Candidate { part, is_current, is_hurried, .. } in load.left_behind {
-    if part.size > room or is_hurried or not is_current { continue }
-    if not is_lacked_at(needs, next_stop, part.id) { continue }
-    room -= part.size
-    passes.push(Pass { id: part.id, by: urgent.part.change.id })
-  }
-
-  passes
-}
-
 // A fresh receipt of this school's, and the others', with the one that has waited longest first.
-fn School.receipts_to_send(self, stops: [SchoolId]) -> List<Receipt> {
+fn School.receipts_to_send(self, first_stop: SchoolId?) -> List<Receipt> {
   claim result.all_distinct(receipt => receipt.school)
   claim every receipt in result { @is_newest(receipt) }
 
   all = [issue(@id, @shelf.parts.keys())] + @receipts.values()
-  all.sorted_by(receipt => @notes.receipt_waits.last_sent(stops.first(), receipt.school))
-}
-
-fn sent(needs: Needs, load: Load, passes: [Pass], departure: Departure) -> Sent {
-  // If the stick is coming back, it's loaded again before it goes on to the other stops.
-  served = needs.stops.filter(stop => departure is not :out_and_back(between) or between.has(stop))
-  var ids = load.parts.filter_map(each => if each.need == :spare { none } else { each.part.id })
-  if load.leader is some(leader) { ids.push_unique(leader.part.id) }
-  Sent {
-    first_stop: needs.stops.first(),
-    attempts: ids.flat_map(id => needs.stops_in_need(served, id).map(stop => Attempt { stop, id })),
-    passes,
-    receipts: load.receipts.map(receipt => receipt.school),
-    keeps_receipt_waiting: load.keeps_receipt_waiting,
-  }
+  all.sorted_by(receipt => @notes.receipt_waits.last_sent(first_stop, receipt.school))
 }
