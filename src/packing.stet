@@ -29,11 +29,6 @@ pub data Load {
 
 pub spec fn receipt_bytes(receipts: [Receipt]) -> Int { receipts.sum(receipt => receipt.size) }
 
-// The bytes of the parts that are needed at least as badly as `need` says.
-pub spec fn bytes_from(parts: [Candidate], need: Need) -> Int {
-  parts.sum(each => if each.need.rank >= need.rank { each.part.size } else { 0 })
-}
-
 // Whether `part` has to go after `other`, whichever was saved first.
 spec fn yields(part: Candidate, other: Candidate) -> Bool {
   if part.need != other.need { return part.need.rank < other.need.rank }
@@ -89,15 +84,8 @@ pub fn pack(
   claim result.receipts.all_distinct(receipt => receipt.school)
   claim result.parts.all_distinct(each => each.part.id)
 
-  // A part is left behind only if it wouldn't fit even with every less needed one taken off.
-  claim every each in candidates {
-    result.parts.has(each)
-      or receipt_bytes(result.receipts) + bytes_from(result.parts, each.need) + each.part.size
-        > capacity
-  }
-
-  // No part goes before one that it yields to, or takes its room. So what the next stop wants isn't
-  // left behind for an equal that it has, and being wanted there outranks nothing else.
+  // No part goes before one that it yields to, or takes its room. So none is left behind for one
+  // that's needed less, and what the next stop wants isn't left behind for an equal that it has.
   claim is_in_line(result.parts)
   claim every each in candidates {
     result.parts.has(each)
@@ -127,20 +115,41 @@ pub fn pack(
   Load { receipts: chosen_receipts, parts, left_behind, leader, keeps_receipt_waiting }
 }
 
-fn line_up(candidates: [Candidate], capacity: Size) -> List<Candidate> {
-  var line = candidates.sorted_by(each => (each.standing(), not each.is_wanted_next))
-  put_back = parts_to_put_back(line, capacity)
-  if put_back.size > 0 {
-    line.sort_by(each => (each.standing(), put_back.has(each.part.id)))
-  }
-
-  line
+// A part's place in line. The fields are compared from the top, and the least goes first.
+data Place {
+  negated_need: Int,
+  // Silence comes before hurry, or a silent school could keep lessons from the others for good.
+  is_not_held_over: Bool,
+  is_only_for_silent: Bool,
+  is_not_hurried: Bool,
+  turns: Size,
+  is_replaced: Bool,
+  is_put_back: Bool,
+  is_not_wanted_next: Bool,
 }
 
-// The least goes first. Silence comes before hurry, or a silent school could keep lessons from the
-// others for good.
-fn Candidate.standing(self) -> (Int, Bool, Bool, Bool, Size, Bool) {
-  (-@need.rank, not @is_held_over, @is_only_for_silent, not @is_hurried, @turns, not @is_current)
+Place is Ordered
+
+fn Candidate.place(self, is_put_back: Bool) -> Place {
+  Place {
+    negated_need: -@need.rank,
+    is_not_held_over: not @is_held_over,
+    is_only_for_silent: @is_only_for_silent,
+    is_not_hurried: not @is_hurried,
+    turns: @turns,
+    is_replaced: not @is_current,
+    is_put_back,
+    is_not_wanted_next: not @is_wanted_next,
+  }
+}
+
+// Which parts are put back depends on the line, so it's first formed with none put back. Candidates
+// with the same place keep their order.
+fn line_up(candidates: [Candidate], capacity: Size) -> List<Candidate> {
+  var line = candidates.sorted_by(each => each.place(is_put_back: false))
+  put_back = parts_to_put_back(line, capacity)
+  if put_back.size > 0 { line.sort_by(each => each.place(put_back.has(each.part.id))) }
+  line
 }
 
 // Changes that are larger than the stick share a quarter of it, and then let their equals go first.
@@ -193,10 +202,6 @@ fn fit_receipts(receipts: [Receipt], room: Size) -> List<Receipt> {
 }
 
 fn fit_parts(ranked: [Candidate], room: Size) -> List<Candidate> {
-  proved require every i in 0..ranked.size {
-    every j in 0..i { ranked[j].need.rank >= ranked[i].need.rank }
-  }
-
   proved require is_in_line(ranked)
   proved require ranked.all_distinct(each => each.part.id)
   claim is_in_line(result)
@@ -204,10 +209,6 @@ fn fit_parts(ranked: [Candidate], room: Size) -> List<Candidate> {
   claim result.sum(each => each.part.size) <= room
   claim every chosen in result {
     any each in ranked { identical(chosen, each) }
-  }
-
-  claim every each in ranked {
-    result.has(each) or bytes_from(result, each.need) + each.part.size > room
   }
 
   claim every each in ranked {
