@@ -1,6 +1,6 @@
 // A receipt is a school's own word for what's on its disk. Other schools only keep it and pass it
 // on.
-import ./lessons { ChangeId, SchoolId }
+import ./lessons { ChangeId, PartCount, SchoolId }
 import ./parts { PartId, Whole }
 
 // On a stick, a receipt is a header and a list of runs, such as "Gulu's changes 1 to 40" or
@@ -13,7 +13,7 @@ pub type Receipt {
   pub readonly ids: Frozen<Set<PartId>>,
   pub readonly size: Size,
   // The split changes that it lists every part of. Most changes aren't split, and need no entry.
-  wholes: Frozen<Set<Whole>>,
+  wholes: Frozen<Map<ChangeId, PartCount>>,
 }
   claim are_wholes_of(@ids, @wholes)
 
@@ -41,18 +41,11 @@ spec fn has_every_part(ids: Set<PartId>, id: PartId) -> Bool {
   }
 }
 
-spec fn are_wholes_of(ids: Set<PartId>, wholes: Set<Whole>) -> Bool {
-  every id: PartId {
-    wholes.has(id.whole()) == (id.is_split() and has_every_part(ids, id))
-  }
-}
-
-spec fn are_whole_changes_of(ids: Set<PartId>, changes: Set<ChangeId>) -> Bool {
-  every change: ChangeId {
-    changes.has(change) == any id in ids {
-      id.change == change and id.is_split() and has_every_part(ids, id)
+spec fn are_wholes_of(ids: Set<PartId>, wholes: Map<ChangeId, PartCount>) -> Bool {
+  (every change, count in wholes { has_every_part(ids, PartId { change, count }) })
+    and every id in ids {
+      if id.is_split() and has_every_part(ids, id) { wholes.has(id.change) }
     }
-  }
 }
 
 pub fn issue(school: SchoolId, saved: [PartId]) -> Receipt {
@@ -62,38 +55,32 @@ pub fn issue(school: SchoolId, saved: [PartId]) -> Receipt {
 
   ids = Set.of(saved)
   wholes = find_wholes(ids)
-  whole_changes = Set.of(wholes.keys().map(whole => whole.change))
-  prove every whole in wholes {
-    ids.has(whole.part(1)) and has_every_part(ids, whole.part(1))
-  }
-
-  prove are_whole_changes_of(ids, whole_changes)
-  size = header_bytes + run_bytes * ids.count(id => not continues_run(ids, whole_changes, id))
+  size = header_bytes + run_bytes * ids.count(id => not continues_run(ids, wholes, id))
   Receipt { school, ids: Frozen.of(ids), size, wholes: Frozen.of(wholes) }
 }
 
-fn find_wholes(ids: Set<PartId>) -> Set<Whole> {
+fn find_wholes(ids: Set<PartId>) -> Map<ChangeId, PartCount> {
   claim are_wholes_of(ids, result)
 
-  var wholes = Set<Whole>()
+  var wholes = Map<ChangeId, PartCount>()
   for id in ids {
-    invariant every whole in wholes { whole.count > 1 and has_every_part(ids, whole.part(1)) }
+    invariant every change, count in wholes { has_every_part(ids, PartId { change, count }) }
     invariant every each in ids {
       if not _rest.has(each)
           and each.is_split()
           and each.number == 1
           and has_every_part(ids, each) {
-        wholes.has(each.whole())
+        wholes.has(each.change)
       }
     }
 
     if id.is_split() and id.number == 1 and id.whole().all_parts(each => ids.has(each)) {
-      wholes.add(id.whole())
+      wholes[id.change] = id.count
     }
   }
 
-  prove every id: PartId {
-    if id.is_split() and has_every_part(ids, id) { wholes.has(id.whole()) }
+  prove every id in ids {
+    if id.is_split() and has_every_part(ids, id) { wholes.has(id.change) }
   } by {
     spec first = id.whole().part(1)
     prove ids.has(first) and has_every_part(ids, first)
@@ -102,18 +89,27 @@ fn find_wholes(ids: Set<PartId>) -> Set<Whole> {
   wholes
 }
 
-fn continues_run(ids: Set<PartId>, whole_changes: Set<ChangeId>, id: PartId) -> Bool {
-  claim if ids.has(id) and are_whole_changes_of(ids, whole_changes) {
-    result == not starts_run(ids, id)
-  }
+// Looks a split change up in `wholes`, to save going through its parts.
+inline fn has_whole(ids: Set<PartId>, wholes: Map<ChangeId, PartCount>, whole: Whole) -> Bool {
+  claim if are_wholes_of(ids, wholes) { result == has_every_part(ids, whole.part(1)) }
+
+  if whole.count == 1 { return ids.has(whole.part(1)) }
+  count = wholes.get(whole.change) else return false
+
+  // The counts differ only if two changes share a number, which Network rules out but this can't.
+  count == whole.count or whole.all_parts(id => ids.has(id))
+}
+
+fn continues_run(ids: Set<PartId>, wholes: Map<ChangeId, PartCount>, id: PartId) -> Bool {
+  claim if ids.has(id) and are_wholes_of(ids, wholes) { result == not starts_run(ids, id) }
 
   if id.number > 1 { return ids.has(PartId { ..id, number: id.number - 1 }) }
-  if id.change.number == 0 or (id.is_split() and not id.whole().all_parts(each => ids.has(each))) {
+  if id.change.number == 0 or (id.is_split() and not has_whole(ids, wholes, id.whole())) {
     return false
   }
 
   previous = ChangeId { ..id.change, number: id.change.number - 1 }
-  ids.has(PartId { change: previous }) or whole_changes.has(previous)
+  ids.has(PartId { change: previous }) or wholes.has(previous)
 }
 
 pub fn Receipt.lists(self, id: PartId) -> Bool { @ids.has(id) }
@@ -124,7 +120,7 @@ pub fn Receipt.lists_whole(self, whole: Whole) -> Bool {
     if id.is_of(whole.change, whole.count) { @lists(id) }
   }
 
-  if whole.count == 1 { @lists(whole.part(1)) } else { @wholes.has(whole) }
+  has_whole(@ids, @wholes, whole)
 }
 
 // Compares two receipts from one school. It never gives up a part, so the longer list is the
