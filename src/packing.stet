@@ -48,7 +48,7 @@ spec fn is_in_line(parts: [Candidate]) -> Bool {
   }
 }
 
-spec fn bytes_not_yielding(parts: [Candidate], other: Candidate) -> Int {
+pub spec fn bytes_not_yielding(parts: [Candidate], other: Candidate) -> Int {
   parts.sum(each => if yields(each, other) { 0 } else { each.part.size })
 }
 

@@ -5,7 +5,7 @@ import ./load_notes { LoadNotes }
 import ./logbook { Logbook }
 import ./needs { Needs, rank_of }
 import ./outlook { Outlook }
-import ./packing { Load, pack, receipt_bytes }
+import ./packing { Load, bytes_not_yielding, pack, receipt_bytes }
 import ./parts { Part, PartId, PartSize, count_parts, split }
 import ./power { Power }
 import ./receipts { Receipt, issue }
@@ -301,6 +301,13 @@ pub fn School.load(
     candidates,
     @notes.receipt_waits.have_waited_too_long(stops.first()),
   )
+
+  // What doesn't yield to a part is needed at least as badly, so pack's claim gives the one above.
+  prove every each in candidates {
+    bytes_not_yielding(load.parts, each)
+      <= bytes_at_rank(@receipts, stops, load.parts.map(chosen => chosen.part), each.need.rank)
+  }
+
   sent = outlook.sent(load, candidates, stick.capacity, logbook.departure)
   @notes.record_load(sent, logbook)
   stick.rewrite(load.receipts, load.parts.map(each => each.part), edit power)
