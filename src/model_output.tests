@@ -1,5 +1,5 @@
 // Plays a plan on the models of the timetable and the schools, and says what should be printed. It
-// puts one space between columns, and leaves their padding to the examples in main.tests.
+// puts one space between columns, and leaves their padding to the examples in command/.
 import ./lessons { SchoolId }
 import ./logbook { StickId }
 import ./model_school { Computer, Drive, Id, Piece, PieceId, Version }
