@@ -1,4 +1,4 @@
-// These tests run weekly routes on which new lessons never stop being written, and expect the
+// These tests run regular routes on which new lessons never stop being written, and expect the
 // earlier lessons to arrive all the same. They say nothing about how the schools manage it.
 import ./plan { Mishap, StickPlan, Trip }
 import ./sketches { Marks, marked }
@@ -7,7 +7,8 @@ import ./timetable
 const capacity = 1_000_000
 const quiz_size = 200_000
 const early_days = 28  // The mishaps, and the lessons that are waited for, fall within these.
-const weeks = 52
+const year = 52        // In weekly trips.
+const school_names: List<Text> = ["Gulu", "Lira", "Soroti", "Mbale", "Arua"]
 
 type Two = Int where 0 <= it < 2
 type Four = Int where 0 <= it < 4
@@ -15,32 +16,26 @@ type Weekday = Int where 1 <= it <= 7
 type EarlyDay = Int where 1 <= it <= early_days
 type Large = Int where 500_000 < it <= capacity
 
-data Round { first_day: Weekday, stops: List<SchoolId> }
+data Round { first_day: Weekday, stops: List<SchoolId>, days_apart: Size = 7 }
 data Atlas { day: EarlyDay, school: Four, size: Large }
-data Quiz { first_day: Weekday, school: Four }  // There's a new one every week.
+data Weekly { first_day: Weekday, school: Four }  // Who writes a new lesson every week, and when.
 type Setback = loss(EarlyDay) | delay(EarlyDay, Weekday) | cut(EarlyDay, Four, writes: Four)
 
-// Each round has a stick of its own. Only the first is lost or delayed.
-fn year(
+// Each round has a stick of its own, which makes it `trip_count` times, and the quizzes go on for
+// as many weeks. Only the first stick is lost or delayed.
+fn plan_of(
   rounds: [Round],
-  atlases: [Atlas],
-  quizzes: [Quiz],
+  atlases: [Atlas] = [],
+  quizzes: [Weekly] = [],
   setbacks: [Setback] = [],
-  week_count: Size = weeks,
+  trip_count: Size = year,
+  school_count: Size = 4,
 ) -> Plan {
-  var plan = Plan { schools: ["Gulu", "Lira", "Soroti", "Mbale"] }
-  for round in rounds {
-    trips = List.filled_by(week_count, week => Trip {
-      day: round.first_day + week * 7,
-      stops: round.stops,
-    })
-
-    plan.sticks.push(StickPlan { name: "stick", capacity, trips })
-  }
-
+  var plan = Plan { schools: copy school_names[..school_count] }
+  for round in rounds { plan.add_stick(capacity, round, trip_count) }
   for Atlas { day, school, size } in atlases { plan.write(day, school, size) }
   for quiz in quizzes {
-    for week in 0..week_count {
+    for week in 0..trip_count {
       plan.write(quiz.first_day + week * 7, quiz.school, quiz_size)
     }
   }
@@ -56,14 +51,34 @@ fn year(
   plan
 }
 
+fn Plan.add_stick(edit self, size: Size, round: Round, trip_count: Size = year) {
+  trips = List.filled_by(trip_count, at => Trip {
+    day: round.first_day + at * round.days_apart,
+    stops: round.stops,
+  })
+
+  @sticks.push(StickPlan { name: "stick", capacity: size, trips })
+}
+
 // Each lesson has a name of its own, so that it stays current.
-fn Plan.write(edit self, day: Int, school: SchoolId, size: Size) {
-  @edits.push(Edit { day, school, lesson: "lesson{@edits.size}", size })
+fn Plan.write(edit self, day: Int, school: SchoolId, size: Size, is_urgent: Bool = false) {
+  @edits.push(Edit { day, school, lesson: "lesson{@edits.size}", size, is_urgent })
+}
+
+// The school writes a new lesson on the first day of each of the first stick's trips.
+fn Plan.write_each_trip(edit self, school: SchoolId, size: Size, is_urgent: Bool = false) {
+  for day in @sticks[0].trips.map(trip => trip.day) { @write(day, school, size, is_urgent) }
+}
+
+fn Plan.lose_weekly(edit self, first_day: Int, week_count: Size) {
+  for week in 0..week_count {
+    @sticks[0].mishaps.push(Mishap { day: first_day + week * 7, kind: :lost })
+  }
 }
 
 // From `first_day` on, the school has no power, or too little to write on a stick.
 fn Plan.silence(edit self, school: SchoolId, first_day: Int, writes: Two = 0) {
-  latest_stop = early_days + (weeks + 1) * 7  // Early delays can hold up every trip.
+  latest_stop = early_days + (year + 1) * 7  // Early delays can hold up every trip.
   for day in first_day..=latest_stop { @cuts.push(Cut { day, school, writes }) }
 }
 
@@ -76,21 +91,39 @@ fn Plan.cut_visits(edit self, school: SchoolId, first_day: Int, writes: Size = 0
   }
 }
 
-// Adds a stick that makes the round every week, and holds less than the others.
-fn Plan.add_small_stick(edit self, size: Size, round: Round) {
-  @sticks.push(StickPlan { ..year([round], [], []).sticks[0], capacity: size })
+// One change's row in the closing report. It has an arrival day if the change got everywhere, and
+// otherwise says where it's not at.
+data Row { lesson: Text, day: Int, arrival_day: Int?, not_at: Text }
+
+fn read_row(line: Str) -> Row? {
+  [_, lesson, _, day, _, "of", ..] = line.words().list() else return none
+  Row {
+    lesson,
+    day: try day.to_int(),
+    arrival_day: line.cut_text("everywhere by day ").1?.to_int(),
+    not_at: line.cut_text("not at ").1 else "",
+  }
 }
 
-fn report_of(plan: Plan) -> Text {
+// Plays the whole plan, and reads its report back. The rows are in the order of writing.
+fn report_rows(plan: Plan) -> List<Row> {
   var simulation = Simulation.new(plan)
   for event in timetable.events(plan) { _ = simulation.play(event) }
-  simulation.report()
+  rows = simulation.report().lines().filter_map(read_row)
+  expect rows.size == simulation.dates.size
+  rows
 }
 
-// The report's line on how far the lesson has spread.
-fn spread_of(plan: Plan, lesson: Str) -> Text {
-  report = report_of(plan)
-  report.lines().first_where(line => line.words().has(lesson)) else panic("it wasn't saved")
+fn arrival_days(plan: Plan) -> List<Int> { report_rows(plan).filter_map(row => row.arrival_day) }
+
+fn arrival_of(plan: Plan, lesson: Str) -> Int? {
+  row = report_rows(plan).first_where(row => row.lesson == lesson) else panic("it wasn't saved")
+  row.arrival_day
+}
+
+// The day on which each change was written, for those that don't get everywhere.
+fn undelivered_days(plan: Plan) -> List<Int> {
+  report_rows(plan).filter(row => row.arrival_day is none).map(row => row.day)
 }
 
 // The early lessons that haven't reached all of `schools` by the end of the plan, leaving out any
@@ -133,7 +166,7 @@ type Routes = List<Route> where 1 <= it.size <= 2
 type Atlases = List<Atlas> where 1 <= it.size <= 3
 
 // With more, a stick would be sent more in a week than it can carry, and a year wouldn't do.
-type Quizzes = List<Quiz> where it.size <= 2
+type Quizzes = List<Weekly> where it.size <= 2
 
 test "every lesson reaches every school, though new ones never stop being written" (
   routes: Routes,
@@ -141,29 +174,25 @@ test "every lesson reaches every school, though new ones never stop being writte
   quizzes: Quizzes,
   setbacks: List<Setback>,
 ) {
-  plan = year(routes.map(route => route.round()), atlases, quizzes, setbacks)
+  plan = plan_of(routes.map(route => route.round()), atlases, quizzes, setbacks)
   expect stranded(plan, [0, 1, 2, 3]) == []
 }
 
 type Slack = Int where 0 <= it <= 40
 
-// The films begin once the early lessons are written, and leave little or no room for receipts.
+// The flood begins once the early lessons are written, and leaves little or no room for receipts.
 // With the quizzes, that's more than the stick can carry, so a lesson may take a few years.
 test "early lessons arrive, though a school goes on to fill the stick every week" (
   route: Route,
-  film: Quiz,
+  flood: Weekly,
   slack: Slack,
   atlas: Atlas,
-  quiz: Quiz,
+  quiz: Weekly,
   setbacks: List<Setback>,
 ) {
   set_time_limit(120s)
-  week_count = 10 * weeks
-  var plan = year([route.round()], [atlas], [quiz], setbacks, week_count)
-  for day in early_days + film.first_day..week_count * 7 by 7 {
-    plan.write(day, film.school, capacity - slack)
-  }
-
+  var plan = plan_of([route.round()], [atlas], [quiz], setbacks, 10 * year)
+  plan.flood(flood, capacity - slack, 10 * year)
   expect stranded(plan, [0, 1, 2, 3]) == []
 }
 
@@ -182,7 +211,7 @@ test "a school that goes silent doesn't keep lessons from the others" (
     [0, 1, 2, 3, 2, 1, 0],
     [0, 1, 0, 3, 0, 2, 0],
   )
-  var plan = year([Round { first_day: 1, stops }], atlases, quizzes, setbacks)
+  var plan = plan_of([Round { first_day: 1, stops }], atlases, quizzes, setbacks)
   plan.edits.retain(change => change.school != 3)
   plan.silence(3, last_day)
   expect stranded(plan, [0, 1, 2]) == []
@@ -207,7 +236,7 @@ test "wherever the silent schools are on a route, the others get each other's le
   quizzes: Quizzes,
   setbacks: List<Setback>,
 ) {
-  var plan = year([route.round()], atlases, quizzes, setbacks)
+  var plan = plan_of([route.round()], atlases, quizzes, setbacks)
   var others: List<SchoolId> = [0, 1, 2, 3]
   if split > 0 { plan.sticks[0].split_trips(split) }
   for Silent { school, first_day, writes } in silents {
@@ -233,8 +262,8 @@ test "the others get each other's lessons, though a silent school answers on ano
   quizzes: Quizzes,
   setbacks: List<Setback>,
 ) {
-  var plan = year([route.round()], atlases, quizzes, setbacks)
-  plan.add_small_stick(small_size, Round {
+  var plan = plan_of([route.round()], atlases, quizzes, setbacks)
+  plan.add_stick(small_size, Round {
     first_day: small_day,
     stops: [neighbor, silent.school, neighbor],
   })
@@ -268,7 +297,7 @@ test "the others get each other's lessons, wherever a school's power fails at ev
   quizzes: Quizzes,
   setbacks: List<Setback>,
 ) {
-  var plan = year([route.round_with_one_stop_at(school)], atlases, quizzes, setbacks)
+  var plan = plan_of([route.round_with_one_stop_at(school)], atlases, quizzes, setbacks)
   for edit change in plan.edits { change.size = min(change.size, capacity - 10_000) }
   plan.cut_visits(school, first_day, writes)
 
@@ -282,17 +311,17 @@ test "with no mishap, a large lesson is everywhere in two trips, however the rou
   route: Route,
   author: Four,
 ) {
-  var plan = year([route.round()], [], [], week_count: 3)
+  var plan = plan_of([route.round()], trip_count: 3)
   plan.write(route.first_day + 7, author, 900_000)
   for week in 1..3 { plan.write(route.first_day + week * 7, author, quiz_size) }
-  expect spread_of(plan, "lesson0").contains("everywhere")
+  expect arrival_of(plan, "lesson0") is not none
 }
 
 // Lira loads the atlas on the way out, and mustn't always take it off again on the way back.
 test "a lesson gets home on a road that goes out and back" {
   round = Round { first_day: 1, stops: [0, 1, 2, 1, 0] }
   atlas = Atlas { day: 1, school: 1, size: 900_000 }
-  expect stranded(year([round], [atlas], [Quiz { first_day: 1, school: 1 }]), [0, 1, 2]) == []
+  expect stranded(plan_of([round], [atlas], [Weekly { first_day: 1, school: 1 }]), [0, 1, 2]) == []
 }
 
 // Gulu and Lira each load the atlas for Mbale by way of the other, which has a quiz to send
@@ -303,17 +332,15 @@ test "a lesson gets through where two sticks go opposite ways" {
     Round { first_day: 1, stops: [0, 1, 3, 0, 2, 1, 0] },
   ]
   atlas = Atlas { day: 24, school: 0, size: 900_000 }
-  expect stranded(year(rounds, [atlas], [Quiz { first_day: 3, school: 1 }]), [0, 1, 2, 3]) == []
+  expect stranded(plan_of(rounds, [atlas], [Weekly { first_day: 3, school: 1 }]), [0, 1, 2, 3])
+    == []
 }
 
 test "a lesson gets through though the stick is lost between every two trips" {
   round = Round { first_day: 1, stops: [0, 1, 0] }
   atlas = Atlas { day: 2, school: 0, size: 900_000 }
-  var plan = year([round], [atlas], [Quiz { first_day: 1, school: 0 }])
-  for week in 0..weeks {
-    plan.sticks[0].mishaps.push(Mishap { day: 5 + week * 7, kind: :lost })
-  }
-
+  var plan = plan_of([round], [atlas], [Weekly { first_day: 1, school: 0 }])
+  plan.lose_weekly(5, year)
   expect stranded(plan, [0, 1]) == []
 }
 
@@ -321,14 +348,14 @@ test "a lesson gets through though the stick is lost between every two trips" {
 test "a lesson that fills the stick doesn't keep receipts off it for good" {
   round = Round { first_day: 1, stops: [0, 1, 2, 3, 0] }
   atlas = Atlas { day: 1, school: 0, size: 999_969 }
-  quizzes = [Quiz { first_day: 1, school: 2 }, Quiz { first_day: 1, school: 1 }]
-  expect stranded(year([round], [atlas], quizzes), [0, 1, 2, 3]) == []
+  quizzes = [Weekly { first_day: 1, school: 2 }, Weekly { first_day: 1, school: 1 }]
+  expect stranded(plan_of([round], [atlas], quizzes), [0, 1, 2, 3]) == []
 }
 
 // Soroti saves Lira's lesson, has no room to pass it on, and never has power again.
 test "a lesson that a silent last stop already has still reaches the others" {
   round = Round { first_day: 1, stops: [0, 1, 2] }
-  var plan = year([round], [Atlas { day: 1, school: 2, size: 900_000 }], [])
+  var plan = plan_of([round], [Atlas { day: 1, school: 2, size: 900_000 }])
   plan.write(1, 1, quiz_size)
   plan.silence(2, 10)
   expect stranded(plan, [0, 1]) == []
@@ -337,7 +364,7 @@ test "a lesson that a silent last stop already has still reaches the others" {
 test "a large lesson that was lost once gets past a silent last stop" {
   round = Round { first_day: 1, stops: [0, 1, 2] }
   atlas = Atlas { day: 1, school: 1, size: 900_000 }
-  var plan = year([round], [atlas], [Quiz { first_day: 3, school: 1 }], [:loss(5)])
+  var plan = plan_of([round], [atlas], [Weekly { first_day: 3, school: 1 }], [:loss(5)])
   plan.silence(2, 1)
   expect stranded(plan, [0, 1]) == []
 }
@@ -347,44 +374,53 @@ test "a school that fills the stick on every trip still gets a lesson that it mi
   round = Round { first_day: 1, stops: [0, 1, 0] }
   atlas = Atlas { day: 8, school: 0, size: 900_000 }
   var plan =
-    year([round], [atlas], [Quiz { first_day: 2, school: 0 }], [:cut(9, 1, 0), :cut(16, 1, 0)])
-  for week in 1..weeks { plan.write(3 + week * 7, 1, capacity) }
+    plan_of([round], [atlas], [Weekly { first_day: 2, school: 0 }], [:cut(9, 1, 0), :cut(16, 1, 0)])
+  for week in 1..year { plan.write(3 + week * 7, 1, capacity) }
   expect stranded(plan, [0, 1]) == []
 }
 
 test "Lira gets all 52 quizzes, though silent Soroti's receipts keep asking for the atlas" {
   round = Round { first_day: 1, stops: [0, 1, 2, 0] }
-  var plan =
-    year([round], [Atlas { day: 1, school: 0, size: 900_000 }], [Quiz { first_day: 1, school: 0 }])
-  plan.schools.truncate(3)
-  plan.add_small_stick(300_000, Round { first_day: 4, stops: [0, 2, 0] })
+  var plan = plan_of(
+    [round],
+    [Atlas { day: 1, school: 0, size: 900_000 }],
+    [Weekly { first_day: 1, school: 0 }],
+    school_count: 3,
+  )
+  plan.add_stick(300_000, Round { first_day: 4, stops: [0, 2, 0] })
   plan.cut_visits(2, 1)
-  expect report_of(plan).count("everywhere by day") == 52
+  expect arrival_days(plan).size == 52
 }
 
 test "an atlas gets past Soroti, whose power fails after five writes on every trip" {
   round = Round { first_day: 1, stops: [0, 1, 2] }
-  var plan =
-    year([round], [Atlas { day: 8, school: 1, size: 900_000 }], [Quiz { first_day: 1, school: 2 }])
-  plan.schools.truncate(3)
+  var plan = plan_of(
+    [round],
+    [Atlas { day: 8, school: 1, size: 900_000 }],
+    [Weekly { first_day: 1, school: 2 }],
+    school_count: 3,
+  )
   plan.cut_visits(2, 1, writes: 5)
-  expect spread_of(plan, "lesson0").ends_with("everywhere by day 22")
+  expect arrival_of(plan, "lesson0") == 22
 }
 
 test "an atlas gets home on its first trip out and back" {
   round = Round { first_day: 1, stops: [0, 1, 2, 1, 0] }
-  var plan =
-    year([round], [Atlas { day: 1, school: 1, size: 900_000 }], [Quiz { first_day: 1, school: 1 }])
-  plan.schools.truncate(3)
-  expect spread_of(plan, "lesson0").ends_with("everywhere by day 5")
+  var plan = plan_of(
+    [round],
+    [Atlas { day: 1, school: 1, size: 900_000 }],
+    [Weekly { first_day: 1, school: 1 }],
+    school_count: 3,
+  )
+  expect arrival_of(plan, "lesson0") == 5
 }
 
 // Soroti mustn't spend each atlas's turns for Mbale on the detour to Lira.
 test "two lessons that fill the stick get past a detour to a silent school" {
   round = Round { first_day: 1, stops: [0, 2, 1, 2, 3, 0] }
   atlases = [999_969, 999_981].map(size => Atlas { day: 1, school: 0, size })
-  quizzes = [Quiz { first_day: 1, school: 2 }, Quiz { first_day: 1, school: 3 }]
-  var plan = year([round], atlases, quizzes, [:loss(2), :loss(9), :loss(16)])
+  quizzes = [Weekly { first_day: 1, school: 2 }, Weekly { first_day: 1, school: 3 }]
+  var plan = plan_of([round], atlases, quizzes, [:loss(2), :loss(9), :loss(16)])
   plan.cut_visits(1, 1)
   expect stranded(plan, [0, 2, 3]) == []
 }
@@ -407,13 +443,13 @@ test "films that are larger than the stick get everywhere, though new lessons ne
   quizzes: Quizzes,
   setbacks: List<Setback>,
 ) {
-  var plan = year(routes.map(route => route.round()), [atlas], quizzes, setbacks)
+  var plan = plan_of(routes.map(route => route.round()), [atlas], quizzes, setbacks)
   plan.add_films(films, part_size)
   expect stranded(plan, [0, 1, 2, 3]) == []
 }
 
 // Once the early lessons are written, the school writes one of this size every week.
-fn Plan.flood(edit self, flood: Quiz, size: Size, week_count: Size) {
+fn Plan.flood(edit self, flood: Weekly, size: Size, week_count: Size) {
   for day in early_days + flood.first_day..week_count * 7 by 7 { @write(day, flood.school, size) }
 }
 
@@ -429,10 +465,10 @@ test "films that are put back get across, though their school never stops fillin
 ) {
   set_time_limit(120s)
   schools: List<SchoolId> = [film.school, (film.school + 1) % 4]
-  weekly = Quiz { first_day, school: film.school }
-  var plan = year([Round { first_day: 1, stops: schools }], [], [weekly], setbacks, 10 * weeks)
+  weekly = Weekly { first_day, school: film.school }
+  var plan = plan_of([Round { first_day: 1, stops: schools }], [], [weekly], setbacks, 10 * year)
   plan.add_films([film], part_size)
-  plan.flood(weekly, capacity + extra, 10 * weeks)
+  plan.flood(weekly, capacity + extra, 10 * year)
   expect stranded(plan, schools) == []
 }
 
@@ -440,25 +476,25 @@ test "early films and quizzes get everywhere, though a school fills the stick fo
   route: Route,
   film: Film,
   part_size: PartBytes,
-  flood: Quiz,
+  flood: Weekly,
   extra: Two,
-  quiz: Quiz,
+  quiz: Weekly,
   setbacks: List<Setback>,
 ) {
   set_time_limit(120s)
-  var plan = year([route.round()], [], [quiz], setbacks, 10 * weeks)
+  var plan = plan_of([route.round()], [], [quiz], setbacks, 10 * year)
   plan.add_films([film], part_size)
-  plan.flood(flood, capacity + extra, weeks)
+  plan.flood(flood, capacity + extra, year)
   expect stranded(plan, [0, 1, 2, 3]) == []
 }
 
 test "a film gets round a route that's always overloaded" {
   set_time_limit(120s)
   round = Round { first_day: 1, stops: [0, 3, 2, 1, 0] }
-  quiz = Quiz { first_day: 1, school: 3 }
-  var plan = year([round], [], [quiz], [:delay(2, 3), :loss(10)], 25 * weeks)
+  quiz = Weekly { first_day: 1, school: 3 }
+  var plan = plan_of([round], [], [quiz], [:delay(2, 3), :loss(10)], 25 * year)
   plan.add_films([Film { day: 2, school: 0, size: 2_999_432 }], 199_961)
-  plan.flood(Quiz { first_day: 1, school: 2 }, capacity, 25 * weeks)
+  plan.flood(Weekly { first_day: 1, school: 2 }, capacity, 25 * year)
   expect stranded(plan, [0, 1, 2, 3]) == []
 }
 
@@ -470,7 +506,7 @@ test "the parts that a silent school lacks don't keep films or quizzes from the 
   quizzes: Quizzes,
   setbacks: List<Setback>,
 ) {
-  var plan = year([route.round()], [], quizzes, setbacks)
+  var plan = plan_of([route.round()], [], quizzes, setbacks)
   plan.add_films(films, part_size)
   plan.silence(silent.school, silent.first_day, silent.writes)
   expect stranded(plan, all_but(silent.school)) == []
@@ -485,65 +521,66 @@ test "films get past a school whose power fails at every stop, at any write" (
   part_size: PartBytes,
   quizzes: Quizzes,
 ) {
-  var plan = year([route.round_with_one_stop_at(school)], [], quizzes, week_count: 10 * weeks)
+  var plan = plan_of([route.round_with_one_stop_at(school)], [], quizzes, trip_count: 10 * year)
   plan.add_films(films, min(part_size, capacity - 10_000))  // As README.md's limits require.
   plan.cut_visits(school, first_day, writes)
   expect stranded(plan, all_but(school)).filter(id => id.author != school) == []
 }
 
 test "parts that can't share the stick with a quiz get past a school whose power always fails" {
-  quizzes = [Quiz { first_day: 6, school: 2 }, Quiz { first_day: 4, school: 0 }]
+  quizzes = [Weekly { first_day: 6, school: 2 }, Weekly { first_day: 4, school: 0 }]
   films = [Film { day: 2, school: 1, size: 1_599_795 }, Film { day: 1, school: 1, size: 1_799_846 }]
-  var plan = year([Round { first_day: 1, stops: [1, 2, 0, 3, 2] }], [], quizzes, week_count: 60)
+  var plan = plan_of([Round { first_day: 1, stops: [1, 2, 0, 3, 2] }], [], quizzes, trip_count: 60)
   plan.add_films(films, 799_897)
   plan.cut_visits(0, 1, writes: 6)
   expect stranded(plan, [1, 2, 3]).filter(id => id.author != 0) == []
 }
 
 test "each week's quiz arrives on its own trip, while a film takes 25 trips" {
-  var plan =
-    year([Round { first_day: 1, stops: [0, 1, 2, 3, 0] }], [], [Quiz { first_day: 1, school: 0 }])
+  var plan = plan_of(
+    [Round { first_day: 1, stops: [0, 1, 2, 3, 0] }],
+    [],
+    [Weekly { first_day: 1, school: 0 }],
+  )
   plan.part_size = 130_000
   plan.edits.insert(0, Edit { day: 1, school: 0, lesson: "film", size: 19_500_000 })
-  expect arrival_days(plan) == [4 + 24 * 7] + List.filled_by(weeks, week => 4 + week * 7)
+  expect arrival_days(plan) == [4 + 24 * 7] + List.filled_by(year, week => 4 + week * 7)
 }
 
 test "Lira gets all 52 quizzes, though silent Soroti never gets an urgent atlas" {
   round = Round { first_day: 1, stops: [0, 1, 2, 0] }
-  var plan =
-    year([round], [Atlas { day: 1, school: 0, size: 900_000 }], [Quiz { first_day: 1, school: 0 }])
+  var plan = plan_of(
+    [round],
+    [Atlas { day: 1, school: 0, size: 900_000 }],
+    [Weekly { first_day: 1, school: 0 }],
+    school_count: 3,
+  )
   plan.edits[0].is_urgent = true
-  plan.schools.truncate(3)
-  plan.add_small_stick(300_000, Round { first_day: 4, stops: [0, 2, 0] })
+  plan.add_stick(300_000, Round { first_day: 4, stops: [0, 2, 0] })
   plan.cut_visits(2, 1)
-  expect report_of(plan).count("everywhere by day") == 52
+  expect arrival_days(plan).size == 52
 }
 
 // Soroti takes the atlas off on days 10 and 17. By day 24 it's silent, and leaves it aboard.
 test "an atlas gets past Soroti, though its power keeps failing and its own quizzes are urgent" {
   round = Round { first_day: 1, stops: [0, 1, 2] }
-  var plan =
-    year([round], [Atlas { day: 8, school: 1, size: 900_000 }], [Quiz { first_day: 1, school: 2 }])
+  var plan = plan_of(
+    [round],
+    [Atlas { day: 8, school: 1, size: 900_000 }],
+    [Weekly { first_day: 1, school: 2 }],
+    school_count: 3,
+  )
   for edit quiz in plan.edits[1..] { quiz.is_urgent = true }
-  plan.schools.truncate(3)
   plan.cut_visits(2, 1, writes: 5)
-  expect spread_of(plan, "lesson0").ends_with("everywhere by day 29")
-}
-
-// The day on which each change had got everywhere, for those that did, in the order of writing.
-fn arrival_days(plan: Plan) -> List<Int> {
-  report_of(plan).lines().filter_map(line => line.cut_text("everywhere by day ").1?.to_int())
+  expect arrival_of(plan, "lesson0") == 29
 }
 
 // Gulu writes an atlas on day 8, by when it has Lira's receipt, and then these urgent lessons.
 fn atlas_and_exams(days: [Int], size: Size) -> Plan {
   atlas = Atlas { day: 8, school: 0, size: 900_000 }
-  var plan = year([Round { first_day: 1, stops: [0, 1, 0] }], [atlas], [], week_count: 20)
-  plan.schools.truncate(2)
-  for at, day in days {
-    plan.edits.push(Edit { day, school: 0, lesson: "exam{at}", size, is_urgent: true })
-  }
-
+  var plan =
+    plan_of([Round { first_day: 1, stops: [0, 1, 0] }], [atlas], trip_count: 20, school_count: 2)
+  for day in days { plan.write(day, 0, size, is_urgent: true) }
   plan
 }
 
@@ -557,12 +594,9 @@ test "exams that are written together all go first, however many trips they take
   expect arrival_days(plan) == [9 + 15 * 7] + List.filled_by(15, week => 9 + week * 7)
 }
 
-test "an exam stays first, however often it's lost" {
+test "an exam stays first through 15 lost sticks, as its mark hasn't worn off" {
   var plan = atlas_and_exams([8], quiz_size)
-  for week in 0..15 {
-    plan.sticks[0].mishaps.push(Mishap { day: 9 + week * 7, kind: :lost })
-  }
-
+  plan.lose_weekly(9, 15)
   expect arrival_days(plan) == [9 + 16 * 7, 9 + 15 * 7]
 }
 
@@ -576,7 +610,7 @@ test "every lesson and film reaches every school, though urgent ones never stop 
   setbacks: List<Setback>,
 ) {
   set_time_limit(120s)
-  var plan = year(routes.map(route => route.round()), atlases, quizzes, setbacks, 5 * weeks)
+  var plan = plan_of(routes.map(route => route.round()), atlases, quizzes, setbacks, 5 * year)
   if film is some(large) { plan.add_films([large], part_size) }
   plan = marked(plan, marks)
   for edit change in plan.edits {
@@ -589,9 +623,9 @@ test "every lesson and film reaches every school, though urgent ones never stop 
 // A quiz takes 8 or 9 days when nothing holds it up.
 test "urgent quizzes don't wait while an overdue lesson is held up at a later school" {
   atlases = [Atlas { day: 2, school: 0, size: 999_933 }, Atlas { day: 1, school: 2, size: 999_877 }]
-  quizzes = [Quiz { first_day: 1, school: 3 }, Quiz { first_day: 1, school: 0 }]
+  quizzes = [Weekly { first_day: 1, school: 3 }, Weekly { first_day: 1, school: 0 }]
   var plan =
-    year([Round { first_day: 7, stops: [0, 1, 2, 3] }], atlases, quizzes, [:loss(22)], 2 * weeks)
+    plan_of([Round { first_day: 7, stops: [0, 1, 2, 3] }], atlases, quizzes, [:loss(22)], 2 * year)
   plan.add_films([Film { day: 15, school: 0, size: 2_999_800 }], 999_933)
   for edit change in plan.edits { change.is_urgent = change.day > early_days }
   expect stranded(plan, [0, 1, 2, 3]) == []
@@ -613,22 +647,22 @@ fn stranded_by_marks(plan: Plan) -> List<ChangeId> {
 
 test "marks strand nothing, though a school fills the stick with an urgent lesson every week" (
   route: Route,
-  flood: Quiz,
+  flood: Weekly,
   slack: Slack,
   atlases: Atlases,
   setbacks: List<Setback>,
 ) {
   set_time_limit(120s)
-  var plan = year([route.round()], atlases, [], setbacks, 10 * weeks)
-  plan.flood(flood, capacity - slack, 10 * weeks)
+  var plan = plan_of([route.round()], atlases, [], setbacks, 10 * year)
+  plan.flood(flood, capacity - slack, 10 * year)
   expect stranded_by_marks(plan) == []
 }
 
 // This route is in README.md's limits. The atlas never arrives, whatever is urgent.
 test "marks aren't why an atlas is stranded when each new lesson's first turn is wasted" {
   round = Round { first_day: 1, stops: [3, 0, 2, 1, 0] }
-  var plan = year([round], [Atlas { day: 3, school: 0, size: 999_957 }], [], week_count: 10 * weeks)
-  plan.flood(Quiz { first_day: 3, school: 0 }, 999_980, 10 * weeks)
+  var plan = plan_of([round], [Atlas { day: 3, school: 0, size: 999_957 }], trip_count: 10 * year)
+  plan.flood(Weekly { first_day: 3, school: 0 }, 999_980, 10 * year)
   expect stranded_by_marks(plan) == []
 }
 
@@ -641,7 +675,7 @@ test "whatever is urgent, the others get each other's lessons past silent school
   setbacks: List<Setback>,
 ) {
   set_time_limit(120s)
-  var plan = marked(year([route.round()], atlases, quizzes, setbacks, 3 * weeks), marks)
+  var plan = marked(plan_of([route.round()], atlases, quizzes, setbacks, 3 * year), marks)
   var others: List<SchoolId> = [0, 1, 2, 3]
   for Silent { school, first_day, writes } in silents {
     plan.cut_visits(school, first_day, writes)
@@ -658,66 +692,28 @@ test "whatever is urgent, every lesson gets to the end of a one-way road" (
   part_size: PartBytes,
   marks: Marks,
 ) {
-  var plan = year([Round { first_day: 1, stops: [0, 1, 2, 3] }], atlases, [], week_count: 5 * weeks)
+  var plan = plan_of([Round { first_day: 1, stops: [0, 1, 2, 3] }], atlases, trip_count: 5 * year)
   if film is some(large) { plan.add_films([large], part_size) }
-  for week in 0..5 * weeks {
-    plan.sticks[0].mishaps.push(Mishap { day: 6 + week * 7, kind: :lost })
-  }
-
-  report = report_of(marked(plan, marks))
-  expect report.lines().filter(line => line.cut_text("not at").1?.contains("Mbale") == true) == []
+  plan.lose_weekly(6, 5 * year)
+  expect report_rows(marked(plan, marks)).filter(row => row.not_at.contains("Mbale")) == []
 }
-
-// A lesson of which there's a new one on the first day of each trip.
-data Regular { school: SchoolId, size: Size, is_urgent: Bool = false }
 
 // Two ways to visit five schools, and come home.
 type Road = ring | out_and_back
 
-fn Road.plan(self, atlases: [Edit], regulars: [Regular], trip_count: Size) -> Plan {
-  stops: List<SchoolId> = if self == :ring {
-    [0, 1, 2, 3, 4, 0]
-  } else {
-    [0, 1, 2, 3, 4, 3, 2, 1, 0]
-  }
-
-  trips = List.filled_by(trip_count, at => Trip { day: 1 + at * stops.size.round_up(7), stops })
-  var plan = Plan { schools: ["Gulu", "Lira", "Soroti", "Mbale", "Arua"], edits: copy atlases }
-  for trip in trips {
-    for Regular { school, size, is_urgent } in regulars {
-      plan.edits.push(Edit {
-        day: trip.day,
-        school,
-        lesson: "lesson{plan.edits.size}",
-        size,
-        is_urgent,
-      })
-    }
-  }
-
-  plan.sticks.push(StickPlan { name: "red", capacity, trips })
-  plan
-}
-
-// The day on which each change was written, for those that don't get everywhere.
-fn undelivered_days(plan: Plan) -> List<Int> {
-  report = report_of(plan)
-  report.lines().filter(line => line.contains("not at")).map(line => {
-    line.words().get(3)?.to_int() else panic("the fourth column is the day")
-  })
+table Road.round(self) -> Round {
+  :ring         => Round { first_day: 1, stops: [0, 1, 2, 3, 4, 0] }
+  :out_and_back => Round { first_day: 1, stops: [0, 1, 2, 3, 4, 3, 2, 1, 0], days_apart: 14 }
 }
 
 fn one_atlas_on_a_busy_ring(trip_count: Size) -> Plan {
-  regulars = [
-    Regular { school: 1, size: 300_000 },
-    Regular { school: 3, size: 200_000 },
-    Regular { school: 3, size: 300_000 },
-  ]
-  Road.ring.plan(
-    [Edit { day: 15, school: 4, lesson: "atlas", size: 900_000 }],
-    regulars,
-    trip_count,
-  )
+  var plan = plan_of([Road.ring.round()], trip_count: trip_count, school_count: 5)
+  plan.write(15, 4, 900_000)
+  for (school, size) in [(1, 300_000), (3, 200_000), (3, 300_000)] {
+    plan.write_each_trip(school, size)
+  }
+
+  plan
 }
 
 test "ten years after one atlas, only the last three weeks' lessons are undelivered" {
@@ -735,19 +731,10 @@ test "lessons are late after one atlas, and then catch up" {
 }
 
 fn four_atlases_and_exams(trip_count: Size) -> Plan {
-  atlases = List.filled_by(4, at => Edit {
-    day: if at == 0 { 1 } else { 15 },
-    school: 0,
-    lesson: "atlas{at}",
-    size: capacity,
-  })
-
-  regulars = [
-    Regular { school: 4, size: quiz_size, is_urgent: true },
-    Regular { school: 1, size: quiz_size },
-    Regular { school: 3, size: quiz_size },
-  ]
-  Road.out_and_back.plan(atlases, regulars, trip_count)
+  var plan = plan_of([Road.out_and_back.round()], trip_count: trip_count, school_count: 5)
+  for day in [1, 15, 15, 15] { plan.write(day, 0, capacity) }
+  for at, school in [4, 1, 3] { plan.write_each_trip(school, quiz_size, is_urgent: at == 0) }
+  plan
 }
 
 test "ten years of an urgent exam each trip leave nothing undelivered" {
@@ -776,12 +763,12 @@ test "a busy route catches up after one large lesson" (
   day: EarlyDay,
 ) {
   set_time_limit(120s)
-  regulars = writers.map(writer => Regular {
-    school: writer.school,
-    size: if writer.writes_more { 300_000 } else { quiz_size },
-  })
+  var plan = plan_of([road.round()], trip_count: 60, school_count: 5)
+  plan.write(day, author, 900_000)
+  for Writer { school, writes_more } in writers {
+    plan.write_each_trip(school, if writes_more { 300_000 } else { quiz_size })
+  }
 
-  plan = road.plan([Edit { day, school: author, lesson: "atlas", size: 900_000 }], regulars, 60)
   expect trips_behind(plan) <= 5
 }
 
@@ -794,16 +781,10 @@ test "on a route with room to spare, large lessons and urgent exams hold nothing
   more_atlases: Four,
 ) {
   set_time_limit(120s)
-  atlases = List.filled_by(1 + more_atlases, at => Edit {
-    day: 15,
-    school: author,
-    lesson: "atlas{at}",
-    size: capacity,
-  })
-
-  regulars =
-    List.filled_by(3, at => Regular { school: writers[at], size: quiz_size, is_urgent: at == 0 })
-  expect trips_behind(road.plan(atlases, regulars, 260)) <= 26
+  var plan = plan_of([road.round()], trip_count: 260, school_count: 5)
+  for _ in 0..=more_atlases { plan.write(15, author, capacity) }
+  for at, school in writers { plan.write_each_trip(school, quiz_size, is_urgent: at == 0) }
+  expect trips_behind(plan) <= 26
 }
 
 // How many trips have set out since the oldest change was written that doesn't get everywhere.
