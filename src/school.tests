@@ -4,14 +4,31 @@ const gulu = 0
 const lira = 1
 const soroti = 2
 
-fn School.write(edit self, lesson: Str, size: Size = 100) -> PartId {
+fn School.write(edit self, lesson: Str, size: Size = 100, is_urgent: Bool = false) -> PartId {
   var mains = Power.steady
-  change = @edit_lesson(lesson, size, none, edit mains) else panic("the power is steady")
+  change = @edit_lesson(lesson, size, none, edit mains, is_urgent) else panic("the power is steady")
   PartId { change }
 }
 
 fn School.take_in(edit self, stick: Stick, take power: Power = :steady) -> News {
   @read(stick, edit power)
+}
+
+// Loads the stick for the road, and returns the lessons on it. The `silent` schools have finished
+// no load at the stick's last three stops there.
+fn School.send(
+  edit self,
+  edit stick: Stick,
+  stops: [SchoolId],
+  silent: [SchoolId] = [],
+) -> List<Text> {
+  var mains = Power.steady, logbook = Logbook.new(0)
+  for school in silent {
+    for _ in 0..3 { logbook.record_load(school, is_finished: false) }
+  }
+
+  _ = @load(edit stick, stops, logbook, edit mains)
+  stick.parts.map(part => part.change.lesson)
 }
 
 fn stick_with(receipts: [Receipt], parts: [Part] = []) -> Stick {
@@ -48,13 +65,6 @@ test "a late receipt doesn't undo a newer one" {
   _ = school.take_in(stick_with([issue(lira, [id])]))
   expect school.take_in(stick_with([issue(lira, [])])) == News {}
   expect school.has_receipt(lira, id) and not school.has_receipt(soroti, id)
-}
-
-// Loads the stick for the road, and returns the lessons on it.
-fn School.send(edit self, edit stick: Stick, stops: [SchoolId]) -> List<Text> {
-  var mains = Power.steady
-  _ = @load(edit stick, stops, Logbook.new(0), edit mains)
-  stick.parts.map(part => part.change.lesson)
 }
 
 test "a change is loaded again and again, until the stop's own receipt comes back" {
@@ -126,34 +136,17 @@ test "a first or newer receipt starts that stop's turns over, and no other does"
   expect home.send(edit stick, [soroti]) == ["verbs"]
 }
 
-// As `send`, when the `silent` schools have finished no load at the stick's last three stops
-// there.
-fn School.send_past(
-  edit self,
-  silent: [SchoolId],
-  edit stick: Stick,
-  stops: [SchoolId],
-) -> List<Text> {
-  var mains = Power.steady, logbook = Logbook.new(0)
-  for school in silent {
-    for _ in 0..3 { logbook.record_load(school, is_finished: false) }
-  }
-
-  _ = @load(edit stick, stops, logbook, edit mains)
-  stick.parts.map(part => part.change.lesson)
-}
-
 test "what only a silent stop lacks goes after what another lacks, but before no word" {
   var home = School.new(gulu), stick = Stick.blank(200)
   (maps, verbs) = (home.write("maps"), home.write("verbs"))
   _ = home.take_in(stick_with([issue(soroti, [verbs])]))
   for _ in 0..3 {
-    expect home.send_past([soroti], edit stick, [soroti, lira]) == ["maps"]
+    expect home.send(edit stick, [soroti, lira], silent: [soroti]) == ["maps"]
   }
 
   _ = home.take_in(stick_with([issue(lira, [maps])]))
   for _ in 0..5 {
-    expect home.send_past([soroti], edit stick, [soroti, lira]) == ["verbs"]
+    expect home.send(edit stick, [soroti, lira], silent: [soroti]) == ["verbs"]
   }
 }
 
@@ -162,9 +155,9 @@ test "a silent stop's turns are counted, but order only what no other stop needs
   _ = home.write("maps")
   _ = home.write("verbs")
   expect home.send(edit stick, [lira]) == ["maps"]
-  expect home.send_past([soroti], edit stick, [soroti, lira]) == ["verbs"]
+  expect home.send(edit stick, [soroti, lira], silent: [soroti]) == ["verbs"]
   for lesson in ["maps", "maps", "verbs"] {
-    expect home.send_past([soroti], edit stick, [soroti]) == [lesson]
+    expect home.send(edit stick, [soroti], silent: [soroti]) == [lesson]
   }
 }
 
@@ -175,11 +168,11 @@ test "a silent school keeps what's aboard whatever its turns, but not before a g
 
   _ = home.write("verbs")
   for _ in 0..3 {
-    expect home.send_past([gulu], edit stick, [lira]) == ["maps"]
+    expect home.send(edit stick, [lira], silent: [gulu]) == ["maps"]
   }
 
   _ = home.take_in(stick_with([issue(soroti, [maps])]))
-  expect home.send_past([gulu], edit stick, [lira, soroti]) == ["verbs"]
+  expect home.send(edit stick, [lira, soroti], silent: [gulu]) == ["verbs"]
 }
 
 test "a silent school keeps what's aboard even if only another silent stop needs it" {
@@ -187,7 +180,7 @@ test "a silent school keeps what's aboard even if only another silent stop needs
   (maps, verbs) = (home.write("maps"), home.write("verbs"))
   _ = home.take_in(stick_with([issue(lira, [maps]), issue(soroti, [verbs])]))
   expect home.send(edit stick, [soroti]) == ["maps"]
-  expect home.send_past([gulu, soroti], edit stick, [soroti, lira]) == ["maps"]
+  expect home.send(edit stick, [soroti, lira], silent: [gulu, soroti]) == ["maps"]
 }
 
 test "after nine loads, turns grow longer for a stop that's known to lack a change" {
@@ -320,20 +313,14 @@ test "neither receipts nor lessons keep the other off a stick for good, whatever
   for week in 0..20 { expect lessons.has("lesson{week}") }
 }
 
-fn School.write_urgent(edit self, lesson: Str, size: Size = 100) -> PartId {
-  var mains = Power.steady
-  change = @edit_lesson(lesson, size, none, edit mains, true) else panic("the power is steady")
-  PartId { change }
-}
-
 // Writes an urgent quiz before each load for Lira, by way of the `silent` schools. Returns what
 // went on each blank stick, which has room for one lesson.
 fn School.send_quizzes(edit self, weeks: Size, silent: [SchoolId] = []) -> List<Text> {
   var sent = List<Text>()
   for _ in 0..weeks {
-    _ = @write_urgent("quiz")
+    _ = @write("quiz", is_urgent: true)
     var stick = Stick.blank(199)
-    sent.push(@send_past(silent, edit stick, silent + [lira]).join(" "))
+    sent.push(@send(edit stick, silent + [lira], silent).join(" "))
   }
 
   sent
@@ -372,11 +359,11 @@ test "a mark wears off after 36 loads, or 9 with no word, but not for a stop tha
   (is_heard, is_silent) = (each(false, true), each(false, true))
   var home = School.new(gulu), sent = List<Text>()
   _ = home.write("maps")
-  _ = home.write_urgent("exam")
+  _ = home.write("exam", is_urgent: true)
   if is_heard { _ = home.take_in(stick_with([issue(lira, [])])) }
   for _ in 0..50 {
     var stick = Stick.blank(199)
-    sent.extend(home.send_past(if is_silent { [lira] } else { [] }, edit stick, [lira]))
+    sent.extend(home.send(edit stick, [lira], silent: if is_silent { [lira] } else { [] }))
   }
 
   expect sent.find("maps") == if is_silent { none } else if is_heard { 36 } else { 9 }
@@ -385,7 +372,7 @@ test "a mark wears off after 36 loads, or 9 with no word, but not for a stop tha
 test "a stop's first receipt gives a mark all 36 loads, however many came before" {
   var home = School.new(gulu), stick = Stick.blank(199)
   _ = home.write("maps")
-  _ = home.write_urgent("exam")
+  _ = home.write("exam", is_urgent: true)
   for _ in 0..each(8, 9, 100) { _ = home.send(edit stick, [lira]) }
 
   _ = home.take_in(stick_with([issue(lira, [])]))
@@ -397,17 +384,17 @@ test "a stop's first receipt gives a mark all 36 loads, however many came before
 test "a mark that has worn off for one stop still counts for another" {
   var home = School.new(gulu), stick = Stick.blank(199)
   _ = home.write("maps")
-  _ = home.write_urgent("exam")
+  _ = home.write("exam", is_urgent: true)
   _ = home.take_in(stick_with([issue(lira, []), issue(soroti, [])]))
   for _ in 0..36 { expect home.send(edit stick, [lira]) == ["exam"] }
 
   expect home.send(edit stick, [lira, soroti]) == ["exam"]
-  expect home.send_past([soroti], edit stick, [lira, soroti]) == ["maps"]
+  expect home.send(edit stick, [lira, soroti], silent: [soroti]) == ["maps"]
 }
 
 test "a change whose mark has worn off falls overdue as an unmarked one does" {
   var home = School.new(gulu), stick = Stick.blank(199)
-  _ = home.write_urgent("exam")
+  _ = home.write("exam", is_urgent: true)
   _ = home.take_in(stick_with([issue(lira, [])]))
   for _ in 0..36 { _ = home.send(edit stick, [lira]) }
 
