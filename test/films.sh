@@ -2,6 +2,7 @@
 # Sends ten films of 1,000 parts each round ten schools, with a weekly quiz and random mishaps.
 # Checks that no printed load is over capacity, and that every change gets everywhere.
 set -eu
+. "$(dirname "$0")/helpers.sh"
 
 awk 'BEGIN {
   for (school = 0; school < 10; school++) print "school s" school
@@ -13,10 +14,6 @@ awk 'BEGIN {
 
 "$PROGRAM" plan --mishaps 5 > out
 
-awk '$1 == "load:" {
-  gsub(",", "")
-  loads++
-  if ($2 + 0 > $4 + 0) over++
-} END { exit over > 0 || loads < 1400 }' out
+check_loads 1400
 [ "$(grep -c '(1GB, 1,000 parts)$' out)" = 10 ]
 [ "$(grep -c '10 of 10    9 of 9  everywhere by day' out)" = 62 ]

@@ -2,6 +2,7 @@
 # Sends forty films of 300 parts round 50 schools, which takes five trips. Checks that sixty more
 # trips, with nothing to deliver, don't make the run more than four times as long.
 set -eu
+. "$(dirname "$0")/helpers.sh"
 
 plan() {
   awk -v trips="$1" 'BEGIN {
@@ -12,12 +13,11 @@ plan() {
   }'
 }
 
-# Prints the processor's time, in milliseconds, which other work on the machine changes little.
+# Prints how long the plan takes, and fails unless every film gets everywhere.
 run() {
   plan "$1" > plan
-  ("$PROGRAM" plan > out; times > used)
+  time_plan
   [ "$(grep -c '50 of 50  49 of 49  everywhere by day' out)" = 40 ] || exit 1
-  awk -F '[ms]' 'NR == 2 { print int(($1 * 60 + $2) * 1000) }' used
 }
 
 busy=$(run 5)

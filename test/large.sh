@@ -2,6 +2,7 @@
 # Runs two years of 50 schools, with 10 sticks, 2,000 edits, about 7,000 stops and random mishaps.
 # Checks that no printed load is over capacity, and that every change gets everywhere.
 set -eu
+. "$(dirname "$0")/helpers.sh"
 
 awk 'BEGIN {
   for (school = 0; school < 50; school++) print "school s" school
@@ -20,9 +21,5 @@ awk 'BEGIN {
 
 "$PROGRAM" plan --mishaps 5 > out
 
-awk '$1 == "load:" {
-  gsub(",", "")
-  loads++
-  if ($2 + 0 > $4 + 0) over++
-} END { exit over > 0 || loads < 6000 }' out
+check_loads 6000
 [ "$(grep -c '50 of 50  49 of 49  everywhere by day' out)" = 2000 ]

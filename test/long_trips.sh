@@ -2,6 +2,7 @@
 # Makes 4,000 stops with four films of 500 parts, round 4 schools and then round 40. The films soon
 # arrive, so the longer trips mustn't take much more time, whatever else goes on.
 set -eu
+. "$(dirname "$0")/helpers.sh"
 
 plan() {
   awk -v schools="$1" -v kind="$2" 'BEGIN {
@@ -17,12 +18,11 @@ plan() {
   }'
 }
 
-# Prints the processor's time, in milliseconds, which other work on the machine changes little.
+# Prints how long the plan takes, and fails unless every film gets everywhere.
 run() {
   plan "$1" "$2" > plan
-  ("$PROGRAM" plan > out; times > used)
+  time_plan
   [ "$(grep -c 'film.*everywhere by day' out)" = 4 ] || exit 1
-  awk -F '[ms]' 'NR == 2 { print int(($1 * 60 + $2) * 1000) }' used
 }
 
 code=0

@@ -4,6 +4,7 @@
 # that rows say `urgent` just for what was marked, and that every change gets everywhere, with each
 # urgent film there before the other that its author wrote.
 set -eu
+. "$(dirname "$0")/helpers.sh"
 
 awk 'BEGIN {
   for (school = 0; school < 10; school++) print "school s" school
@@ -22,12 +23,8 @@ awk 'BEGIN {
 
 "$PROGRAM" plan --mishaps 5 > out
 
+check_loads 1400
 awk '
-  $1 == "load:" {
-    gsub(",", "")
-    loads++
-    if ($2 + 0 > $4 + 0) wrong++
-  }
   /^    s[0-9]#/ && ($4 == "urgent;") == ($2 ~ /^film/) { wrong++ }
   /everywhere by day/ { arrival[$2] = $NF }
   END {
@@ -35,7 +32,7 @@ awk '
       if (arrival["exam" school] >= arrival["film" school]) wrong++
     }
 
-    exit wrong > 0 || loads < 1400
+    exit wrong > 0
   }' out
 [ "$(grep -c '(1GB, 1,000 parts, urgent)$' out)" = 5 ]
 [ "$(grep -c '10 of 10    9 of 9  everywhere by day' out)" = 62 ]
