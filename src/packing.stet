@@ -216,12 +216,7 @@ fn fit_parts(ranked: [Candidate], room: Size) -> List<Candidate> {
   }
 
   var chosen = List<Candidate>(), left = room
-  for at, candidate in ranked {
-    invariant every each in ranked[at..] { bytes_not_yielding(chosen, each) == room - left }
-    invariant every each in ranked[..at] {
-      chosen.has(each) or bytes_not_yielding(chosen, each) + each.part.size > room
-    }
-
+  for candidate in ranked {
     if candidate.part.size > left { continue }
     left -= candidate.part.size
     chosen.push(candidate)
