@@ -157,10 +157,10 @@ These are proved of one step alone. That the steps are joined up rightly is only
 - **The command.** Reading a plan, giving the rules the right events, and printing are only tested. On drawn
   plans of four schools, all that's printed is compared with a plain model. The model follows NOTES.md, so it
   would share a mistake there. Mistakes in plans, exit codes and the layout have examples only.
-- **Arrival.** On drawn routes of four schools, early lessons and films arrive despite early mishaps, silent
-  schools and new quizzes every week. The tests allow a year for that, up to five with urgent edits or a
-  one-way road, and up to ten where a school fills the stick or its power always fails. They keep clear of the
-  limits below.
+- **Arrival.** On drawn routes of four schools, early lessons and films reach the schools that have power,
+  despite early mishaps and new quizzes every week. The tests allow a year for that, up to five with urgent
+  edits or a one-way road, and up to ten where a school fills the stick or its power always fails. They keep
+  clear of the limits below.
 - **Catching up.** A busy route of five schools is at most 5 trips behind after 60, despite an early large
   lesson. A lighter one with urgent exams and up to four large lessons is at most 26 behind after 260.
 - **Sharing the room.** Neither receipts nor lessons keep the other off a stick for good.
